@@ -1,0 +1,54 @@
+// The county that the program starts with: a town on a highway, a river and three villages.
+import ./land { Ground, Land, Square, Zone }
+
+// The ground is on the left, and the zones of the same squares are on the right.
+const picture = """
+  ...............~..........  ww..........ww............
+  ...-...........~....-.....  ww.f.......www......f...ww
+  ...-------.....~~...-.....  w..f..f.f...w.......hh..ww
+  ...-.....-......~.------..  ...................hhhh...
+  ...-.....------------..-..  ..f.........f......hhh....
+  ...-.....-......~...-..-..  ........hhh.........h..f..
+  ...-...-----....~...-.....  .......hhhhh..............
+  ...-...-.-.-...~~...-.....  .......hdddh..............
+  ==========================  ...x..hhdddhh.......x.....
+  .....-.-.-.-...~......-...  .......hhdhh..............
+  .....-.-----...~......-...  .......hhhh...........f...
+  .....-...-....~~......-...  .....f...........ww.......
+  .....-...-....~.......-...  ww.......f......ww....h...
+  ..----...-....~....------.  ww..hh..............hhhh..
+  ..-..--------.~....-..-...  w...hhh....f.........hh...
+  ..-..-......--------..-...  w.f..h...........f........
+  ..----.......~~.......-...  ww......ww............f...
+  .............~............  www....wwww...............
+  """
+
+table ground_for(symbol: u8) -> Ground {
+  '-'  => :road
+  '='  => :highway
+  '~'  => :water
+  else => :field
+}
+
+table zone_for(symbol: u8) -> Zone? {
+  'h'  => :homes
+  'd'  => :downtown
+  'f'  => :farms
+  'w'  => :woods
+  'x'  => :crash_spot
+  else => none
+}
+
+pub fn map() -> Land {
+  lines = picture.lines()
+  var drawn = Land()
+  for place in land.places {
+    line = lines[place.row]
+    drawn.square(place) = Square {
+      ground: ground_for(line[place.column]),
+      zone: zone_for(line.last_bytes(land.columns)[place.column]),
+    }
+  }
+
+  drawn
+}
