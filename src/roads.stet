@@ -37,6 +37,7 @@ pub fn Roads.new(map: Land) -> Roads {
 }
 
 pub fn Roads.drives_to(self, place: Place) -> Drives {
+  // allow(slow-guard): it checks a list of one start.
   Drives { paths: @network.shortest_paths([place.index()], @step_seconds) }
 }
 

@@ -1,0 +1,129 @@
+// Chooses an engine for a call, sends it, and brings it home.
+part of fleet
+
+pub fn Fleet.place_of(self, engine: Engine, now: Seconds) -> Place {
+  match engine.duty {
+    :parked => @station(engine.post).place
+    :moving(trip) => trip.place_at(now)
+    :on_call(job) => job.trip.place_at(now)
+  }
+}
+
+// How long a free engine would take to get rolling. One that's on the road already is.
+pub fn Fleet.turnout_of(self, engine: Engine, now: Seconds) -> Seconds {
+  if engine.duty is :moving(trip) { return max(trip.departs - now, 0) }
+  @station(engine.home).turnout(now)
+}
+
+// A free engine's turnout and drive, to the place that `drives` lead to.
+fn Fleet.seconds_to_reach(self, engine: Engine, drives: Drives, now: Seconds) -> Int {
+  @turnout_of(engine, now) + drives.seconds_from(@place_of(engine, now))
+}
+
+pub fn Fleet.can_answer(self, kind: CallKind) -> Bool {
+  @engines.any(engine => engine.can_take(kind))
+}
+
+// Returns the position of the engine to send. A tie goes to the lower number.
+fn Fleet.quickest(self, kind: CallKind, drives: Drives, now: Seconds) -> Size? {
+  claim (result is not none) == @can_answer(kind)
+  claim if result is some(chosen) {
+    chosen < @engines.size and @engines[chosen].can_take(kind) and every other in @engines {
+      if other.can_take(kind) {
+        @seconds_to_reach(@engines[chosen], drives, now) <= @seconds_to_reach(other, drives, now)
+      }
+    }
+  }
+
+  var best: Size? = none, least = 0
+  for at, engine in @engines {
+    invariant if best is some(chosen) {
+      chosen < at
+        and @engines[chosen].can_take(kind)
+        and least == @seconds_to_reach(@engines[chosen], drives, now)
+    }
+
+    invariant every other in @engines[..at] {
+      if other.can_take(kind) {
+        best is not none and least <= @seconds_to_reach(other, drives, now)
+      }
+    }
+
+    if not engine.can_take(kind) { continue }
+    seconds = @seconds_to_reach(engine, drives, now)
+    if best is none or seconds < least { (best, least) = (at, seconds) }
+  }
+
+  best
+}
+
+// The quickest turnout and drive there would be if every engine were idle at its own station.
+pub fn Fleet.best_case(self, kind: CallKind, drives: Drives, now: Seconds) -> Seconds? {
+  @engines
+    .filter_map(engine => {
+      home = @station(engine.home)
+      if suits(engine.kind, kind) {
+        Seconds(home.turnout(now) + drives.seconds_from(home.place))
+      } else {
+        none
+      }
+    })
+    .min()
+}
+
+// Sends an engine by `drives`, which lead to the call. Returns its position, and its response.
+pub fn Fleet.dispatch(edit self, ticket: Ticket, drives: Drives, now: Seconds) -> (Size, Response) {
+  require ticket.call.made <= now and @can_answer(ticket.call.kind)
+
+  spec before = old self
+
+  // The engine was free and suitable, and no other such engine would have been quicker.
+  claim result.0 < before.engines.size and before.engines[result.0].can_take(ticket.call.kind)
+  claim every other in before.engines {
+    if other.can_take(ticket.call.kind) {
+      result.1.turnout + result.1.driving <= before.seconds_to_reach(other, drives, now)
+    }
+  }
+
+  // From the call to the engine's arrival is exactly the waiting, the turnout and the drive.
+  claim result.1.ticket == ticket and result.1.waiting == now - ticket.call.made
+  claim result.1.turnout == before.turnout_of(before.engines[result.0], now)
+  claim result.1.driving == drives.seconds_from(before.place_of(before.engines[result.0], now))
+  claim @engines.size == before.engines.size
+  claim @engines[result.0].duty is :on_call(job)
+    and job.call == ticket.call
+    and job.trip.arrives - ticket.call.made == result.1.seconds()
+    and job.ends == job.trip.arrives + ticket.call.work
+
+  // No other engine is disturbed.
+  claim every at in 0..@engines.size { at == result.0 or @engines[at] == before.engines[at] }
+
+  chosen = @quickest(ticket.call.kind, drives, now) else panic("an engine can answer")
+  turnout = @turnout_of(@engines[chosen], now)
+  trip = drives.trip_from(@place_of(@engines[chosen], now), now + turnout)
+  driving = trip.arrives - trip.departs
+  @engines[chosen].answer(ticket.call, trip, now)
+  (chosen, Response { ticket, waiting: now - ticket.call.made, turnout, driving })
+}
+
+// Turns engines that have finished their calls for home, and parks those that have arrived.
+pub fn Fleet.catch_up(edit self, roads: Roads, now: Seconds) {
+  claim @engines.size == old @engines.size
+  claim every at, engine in old @engines {
+    if engine.duty is :on_call(job) and now < job.ends { @engines[at].duty == engine.duty }
+  }
+
+  for at in 0..@engines.size {
+    if @engines[at].duty is :on_call(job) and job.ends <= now {
+      home = @station(@engines[at].home)
+      @engines[at].leave_scene(roads.drives_to(home.place).trip_from(job.call.place, now))
+    }
+
+    @engines[at].park_if_arrived(now)
+  }
+}
+
+// The next time that an engine finishes a call or a drive.
+pub fn Fleet.next_change(self) -> Seconds? {
+  @engines.filter_map(engine => engine.next_change()).min()
+}

@@ -1,0 +1,90 @@
+// The county's stations and engines, and the changes that the planner can make to them.
+part dispatch
+
+import ./calls { CallKind }
+import ./clock { Seconds }
+import ./engine { Engine, EngineKind, suits }
+import ./land { Place }
+import ./response { Response, Ticket }
+import ./roads { Drives, Roads }
+import ./station { Station }
+
+const station_letters: List<Char> = "ABCDEFGHI".char_list()
+pub const engine_numbers = [1, 2, 3, 4, 5, 6, 7, 8, 9]
+
+pub table Refusal   | message: Str {
+  occupied          | "There's a station there already."
+  too_many_stations | "The county can have nine stations at most."
+  too_many_engines  | "The county can have nine engines at most."
+  has_engines       | "Move or retire this station's engines first."
+  no_such_engine    | "There's no engine with that number."
+  on_call           | "That engine is on a call. It can retire once it's free."
+}
+
+pub type Fleet {
+  pub readonly stations: Map<Char, Station> = Map(),
+  pub readonly engines: List<Engine> = [],  // in order of their numbers
+}
+
+pub fn Fleet.new() -> Fleet { Fleet {} }
+
+pub fn Fleet.station(self, letter: Char) -> Station {
+  @stations.get(letter) else panic("only open stations are named")
+}
+
+pub fn Fleet.letter_at(self, place: Place) -> Char? {
+  for letter, station in @stations {
+    if station.place == place { return letter }
+  }
+
+  none
+}
+
+pub fn Fleet.open_station(edit self, station: Station) -> Char {
+  if @letter_at(station.place) is not none { fail Refusal.occupied }
+  letter =
+    station_letters.first_where(each => not @stations.has(each)) else fail Refusal.too_many_stations
+  @stations[letter] = station
+  letter
+}
+
+// Moves a station, with the engines that are parked in it, or changes its settings.
+pub fn Fleet.change_station(edit self, letter: Char, station: Station) {
+  require @stations.has(letter)
+
+  if @letter_at(station.place) is some(other) and other != letter { fail Refusal.occupied }
+  @stations[letter] = station
+}
+
+pub fn Fleet.close_station(edit self, letter: Char) {
+  if @engines.any(engine => engine.home == letter) { fail Refusal.has_engines }
+  @stations.retain((each, _) => each != letter)
+}
+
+pub fn Fleet.add_engine(edit self, kind: EngineKind, home: Char) {
+  require @stations.has(home)
+
+  number = engine_numbers.first_where(each => @engines.all(engine => engine.number != each))
+    else fail Refusal.too_many_engines
+  @engines.insert(number - 1, Engine(number, kind, home))
+}
+
+fn Fleet.position_of(self, number: Int) -> Size {
+  @engines.find_where(engine => engine.number == number) else fail Refusal.no_such_engine
+}
+
+pub fn Fleet.transfer_engine(edit self, number: Int, home: Char) {
+  require @stations.has(home)
+
+  at = @position_of(number)
+  if @engines[at].home != home { @engines[at].rehouse(home) }
+}
+
+pub fn Fleet.retire_engine(edit self, number: Int) {
+  // No call loses its engine.
+  claim every engine in old @engines { engine.is_free() or @engines.has(engine) }
+
+  at = @position_of(number)
+  if not @engines[at].is_free() { fail Refusal.on_call }
+  @engines.remove(at)
+}

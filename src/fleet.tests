@@ -1,0 +1,106 @@
+import ./calls { Call }
+import ./land { Column, Land }
+
+const noon = 12 * clock.hour
+
+// One road along the top of the map, at 48 seconds a square.
+fn main_street() -> Roads {
+  var map = Land()
+  for column in 0..land.columns { map.square(Place(column, 0)).ground = :road }
+  Roads(map)
+}
+
+// A is staffed, and has pumper 1 and ladder 2. B is ten squares on, and has volunteers' pumper 3.
+fn two_stations() -> Fleet {
+  var fleet = Fleet()
+  _ = fleet.open_station(Station { place: Place(0, 0), is_staffed: true })
+  _ = fleet.open_station(Station { place: Place(10, 0), day_turnout: 300, night_turnout: 120 })
+  fleet.add_engine(:pumper, 'A')
+  fleet.add_engine(:ladder, 'A')
+  fleet.add_engine(:pumper, 'B')
+  fleet
+}
+
+// Sends an engine to half an hour's work, and returns its number, its turnout and its drive.
+fn Fleet.send(edit self, kind: CallKind, column: Column, now: Seconds = noon) -> ignorable (
+  Int,
+  Int,
+  Int,
+) {
+  call = Call { kind, place: Place(column, 0), made: now, work: 1800 }
+  (at, sent) = @dispatch(Ticket { call, best_case: none }, main_street().drives_to(call.place), now)
+  (@engines[at].number, sent.turnout, sent.driving)
+}
+
+test "a staffed engine beats nearer volunteers by day, but not by night" {
+  var by_day = two_stations(), by_night = two_stations()
+  expect by_day.send(:medical, 7) == (1, 60, 7 * 48)
+  expect by_night.send(:medical, 7, now: 0) == (3, 120, 3 * 48)
+}
+
+test "an unsuitable or busy engine is passed over" {
+  var fleet = two_stations()
+  expect fleet.send(:block_fire, 10) == (2, 60, 480)
+  expect not fleet.can_answer(:block_fire) and not fleet.can_answer(:wildfire)
+  expect fleet.send(:medical, 0) == (1, 60, 0)
+  expect fleet.send(:medical, 0) == (3, 300, 480)
+  expect not fleet.can_answer(:medical)
+}
+
+test "an engine is free once its work is done, and needs no turnout on its way home" {
+  var fleet = two_stations()
+  fleet.send(:medical, 20)
+  done = noon + 300 + 480 + 1800
+  expect fleet.next_change() == done
+  fleet.catch_up(main_street(), done - 1)
+  expect not fleet.engines[2].is_free()
+
+  fleet.catch_up(main_street(), done)
+  expect fleet.next_change() == done + 480
+  expect fleet.send(:crash, 20, now: done + 100) == (3, 0, 2 * 48)
+}
+
+test "the best case ignores what the engines are doing" {
+  var fleet = two_stations()
+  fleet.send(:medical, 20)
+  drives = main_street().drives_to(Place(11, 0))
+  expect fleet.best_case(:medical, drives, noon) == 300 + 48
+  expect fleet.best_case(:block_fire, drives, noon) == 60 + 11 * 48
+  expect fleet.best_case(:wildfire, drives, noon) is none
+}
+
+test "an engine on a call can be transferred but not retired" {
+  var fleet = two_stations()
+  fleet.send(:medical, 10)
+  expect fleet.retire_engine(3) fails :on_call
+  expect fleet.close_station('B') fails :has_engines
+  fleet.transfer_engine(3, 'A')
+  fleet.close_station('B')
+  expect not fleet.engines[2].is_free()
+
+  fleet.catch_up(main_street(), noon + 2100)
+  expect fleet.place_of(fleet.engines[2], noon + 2100 + 480) == Place(0, 0)
+}
+
+test "two stations can't share a square" {
+  var fleet = two_stations()
+  expect fleet.open_station(Station { place: Place(0, 0) }) fails :occupied
+  expect fleet.change_station('B', Station { place: Place(0, 0) }) fails :occupied
+}
+
+test "there are nine letters and numbers, which are used again" {
+  var fleet = Fleet()
+  for column in 0..9 {
+    fleet.add_engine(:pumper, fleet.open_station(Station { place: Place(column, 0) }))
+  }
+
+  expect fleet.open_station(Station { place: Place(9, 0) }) fails :too_many_stations
+  expect fleet.add_engine(:brush, 'A') fails :too_many_engines
+
+  fleet.retire_engine(4)
+  expect fleet.retire_engine(4) fails :no_such_engine
+  fleet.close_station('D')
+  expect fleet.open_station(Station { place: Place(9, 0) }) == 'D'
+  fleet.add_engine(:brush, 'A')
+  expect fleet.engines.map(engine => engine.number) == [1, 2, 3, 4, 5, 6, 7, 8, 9]
+}

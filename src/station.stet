@@ -1,0 +1,30 @@
+// A fire station, and what the planner can set for it.
+import ./clock { Seconds }
+import ./land { Place }
+
+// The turnout of a crew that's already with its engine.
+pub const staffed_turnout = 60
+
+pub data Station {
+  place: Place,
+  is_staffed: Bool = false,
+  // How long volunteers take to get an engine out of the door. By day they come from work.
+  day_turnout: Seconds = 5 * clock.minute,
+  night_turnout: Seconds = 4 * clock.minute,
+}
+
+pub fn Station.turnout(self, now: Seconds) -> Seconds {
+  if @is_staffed {
+    staffed_turnout
+  } else if clock.is_night(now) {
+    @night_turnout
+  } else {
+    @day_turnout
+  }
+}
+
+test "only volunteers' turnout depends on the hour" {
+  volunteers = Station { place: Place(0, 0), day_turnout: 400, night_turnout: 200 }
+  expect volunteers.turnout(12 * clock.hour) == 400 and volunteers.turnout(0) == 200
+  expect Station { ..volunteers, is_staffed: true }.turnout(each(0, 12 * clock.hour)) == 60
+}
