@@ -1,5 +1,8 @@
 // The county that the program starts with: a town on a highway, a river and three villages.
-import ./land { Ground, Land, Square, Zone }
+import ./county { County }
+import ./fleet { Fleet }
+import ./land { Ground, Land, Place, Square, Zone }
+import ./station { Station }
 
 // The ground is on the left, and the zones of the same squares are on the right.
 const picture = """
@@ -51,4 +54,23 @@ pub fn map() -> Land {
   }
 
   drawn
+}
+
+fn stations_and_engines() -> Fleet {
+  var built = Fleet()
+  town = built.open_station(Station { place: Place(9, 7), is_staffed: true })
+  built.add_engine(:pumper, town)
+  built.add_engine(:ladder, town)
+  built.add_engine(:pumper, built.open_station(Station { place: Place(20, 4) }))
+  built.add_engine(:pumper, built.open_station(Station { place: Place(22, 13) }))
+  built.add_engine(:brush, built.open_station(Station { place: Place(5, 14) }))
+  built
+}
+
+pub fn start(seed: Int) -> County {
+  County(
+    map(),
+    stations_and_engines() catch e { panic("the sample is refused: {e.message}") },
+    seed,
+  )
 }

@@ -1,0 +1,88 @@
+// The running county. Time jumps from one event to the next, so what happens doesn't depend on how
+// fast it's watched.
+import ./backlog { Backlog }
+import ./calls { Call, CallKind, CallSource }
+import ./clock { Seconds }
+import ./fleet { Fleet }
+import ./land { Ground, Land, Place, Zone }
+import ./report { Report }
+import ./response { Response, Ticket }
+import ./roads { Roads }
+
+// Enough to fill a tall screen.
+const recent_count = 30
+
+pub type County {
+  pub readonly now: Seconds = 0,
+  pub readonly map: Land,
+  pub readonly roads: Roads,
+  pub readonly fleet: Fleet,
+  pub readonly waiting: Backlog = Backlog(),
+  // A call belongs to the year in which it was made, whenever it's answered.
+  pub readonly years: List<Report> = [Report()],
+  // The latest responses, newest first, each with its engine's number.
+  pub readonly recent: Deque<(Int, Response)> = Deque(),
+  source: CallSource,
+}
+  // No call is lost: as many are queued as have been made and not answered.
+  claim @waiting.count() == @years.sum(year => year.still_waiting)
+
+pub fn County.new(map: Land, take fleet: Fleet, seed: Int) -> County {
+  County { map, roads: Roads(map), fleet, source: CallSource(seed) }
+}
+
+spec fn County.nobody_waits_needlessly(self) -> Bool {
+  every kind in CallKind.all {
+    @waiting.queue(kind).is_empty() or not @fleet.can_answer(kind)
+  }
+}
+
+pub fn County.advance_to(edit self, until: Seconds) {
+  require until >= @now
+  claim @now == until and @nobody_waits_needlessly()
+
+  loop {
+    next_event = min(@fleet.next_change() else until, until)
+    call = @source.next_by(next_event, @map)
+    @now = call?.made else next_event
+    while @years.size <= @now / clock.year { @years.push(Report()) }
+
+    // An engine that comes free in the same second as a call is there to take it.
+    @fleet.catch_up(@roads, @now)
+    if call is some(made) { @receive(made) }
+    @assign_engines()
+    if call is none and @now == until { return }
+  }
+}
+
+fn County.receive(edit self, call: Call) {
+  best_case = @fleet.best_case(call.kind, @roads.drives_to(call.place), call.made)
+  @waiting.add(Ticket { call, best_case })
+  @years[call.made / clock.year].count_call()
+}
+
+fn County.assign_engines(edit self) {
+  claim @nobody_waits_needlessly()
+
+  while @waiting.take_oldest(CallKind.all.filter(kind => @fleet.can_answer(kind))) is some(ticket) {
+    (chosen, sent) = @fleet.dispatch(ticket, @roads.drives_to(ticket.call.place), @now)
+    @years[ticket.call.made / clock.year].count_response(sent)
+    @recent.push_front((@fleet.engines[chosen].number, sent))
+    if @recent.size > recent_count { @recent.pop_back() }
+  }
+}
+
+pub fn County.set_ground(edit self, place: Place, ground: Ground) {
+  @map.square(place).ground = ground
+  @roads = Roads(@map)
+}
+
+pub fn County.set_zone(edit self, place: Place, zone: Zone?) { @map.square(place).zone = zone }
+
+// Makes one of the planner's changes. It takes effect at once, even while the clock is stopped.
+pub fn County.change_fleet<E>(edit self, change: fn(edit Fleet) fails E) {
+  claim if succeeds { @nobody_waits_needlessly() }
+
+  change(edit @fleet)
+  @assign_engines()
+}
