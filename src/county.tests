@@ -1,3 +1,4 @@
+import ./coverage { Coverage, Reach }
 import ./engine { EngineKind }
 import ./sample
 import ./station { Station }
@@ -60,6 +61,30 @@ test "the speed at which it's watched changes nothing" (seed: Int, step: u8) {
   at_once.advance_to(in_steps.now)
   expect at_once.years == in_steps.years and at_once.recent == in_steps.recent
   expect at_once.fleet == in_steps.fleet
+}
+
+test "coverage foretells the response that a call gets" (
+  seed: Int,
+  time: u16,
+  kind: CallKind,
+  place: Place,
+) {
+  var county = sample.start(seed)
+  county.advance_to(time)
+
+  // These use up every engine.
+  for _ in 0..6 {
+    foretold = Coverage(county, kind).at(place)
+    county.ring(kind, place, clock.day)
+    if county.waiting.queue(kind).last() is some(ticket) {
+      expect foretold == Reach { seconds: none, best_case: ticket.best_case }
+    } else {
+      sent = county.recent[0].1
+      expect foretold == Reach { seconds: sent.seconds(), best_case: sent.ticket.best_case }
+    }
+
+    county.advance_to(county.now + 400)
+  }
 }
 
 // A plain model of the spec, on one straight road, which looks at every second in turn.
