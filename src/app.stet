@@ -1,8 +1,46 @@
 // What the planner is doing. This module knows nothing about the screen or the keys.
-import ./land { Direction, Land, Place }
+import ./calls { CallKind }
+import ./county { County }
+import ./land { Direction, Place }
 
-pub data App { map: Land, cursor: Place = Place(land.columns / 2, land.rows / 2) }
+pub const ticks_per_second = 20
+
+// How much of the county's time passes in each real second.
+pub table Speed | seconds: Size | title: Str {
+  crawl         | 60            | "1 min/s"
+  slow          | 300           | "5 min/s"
+  normal        | 900           | "15 min/s"
+  fast          | 3600          | "1 hour/s"
+  faster        | 21_600        | "6 hours/s"
+  fastest       | 172_800       | "2 days/s"
+}
+
+pub data App {
+  county: County,
+  cursor: Place = Place(land.columns / 2, land.rows / 2),
+  speed: Speed = :normal,
+  is_paused: Bool = false,
+  shown_kind: CallKind = :medical,  // the kind of call whose coverage colors the map
+}
+
+// The option that's `steps` on from the current one, which stays if there's none that far on.
+fn stepped<T: Equal + Copy>(options: [T], current: T, steps: Int) -> T {
+  at = options.find(current) else panic("the current value is an option")
+  options.get(at + steps) else current
+}
 
 pub fn App.move_cursor(edit self, direction: Direction) {
   @cursor = @cursor.neighbor(direction) else return
+}
+
+pub fn App.is_running(self) -> Bool { not @is_paused }
+
+pub fn App.tick(edit self) {
+  @county.advance_to(@county.now + @speed.seconds / ticks_per_second)
+}
+
+pub fn App.change_speed(edit self, steps: Int) { @speed = stepped(Speed.all, @speed, steps) }
+
+pub fn App.show_next_kind(edit self) {
+  @shown_kind = CallKind.all[(Int(@shown_kind) + 1) % CallKind.all.size]
 }

@@ -11,7 +11,9 @@ import ./sample
 import ./view/screen as view
 
 // Place fire stations in a running county, and watch the gaps in its coverage.
-data Options is cli.Cli {}
+data Options is cli.Cli {
+  seed: Int = 1,  // which calls are invented
+}
 
 // How long the program has to finish after a signal such as SIGTERM.
 const time_to_stop = 5s
@@ -32,8 +34,8 @@ fn run_on_screen(edit app: App) -> ui.Ending {
 }
 
 fn main() -> u8 {
-  _ = cli.read<Options>("covers") catch e { return cli.report(e) }
-  var app = App { map: sample.map() }
+  options = cli.read<Options>("covers") catch e { return cli.report(e) }
+  var app = App { county: sample.start(options.seed) }
   ending = run_on_screen(edit app) catch e {
     return io.report(1, "covers: can't use the terminal: {e}")
   }

@@ -1,12 +1,20 @@
 // Draws the county, at the largest scale that fits.
 import extra/tui { Frame, Style }
+import ../app { App }
+import ../calls { CallKind }
+import ../county { County }
+import ../coverage { Coverage }
 import ../land { Direction, Land, Place, Zone }
+import ./theme { Band }
 
 // How many cells of the terminal one square takes.
 pub data Scale { width: Size, height: Size }
 
 pub const smallest_scale = Scale { width: 2, height: 1 }
 const scales = [Scale { width: 4, height: 2 }, Scale { width: 3, height: 1 }, smallest_scale]
+
+// It's reversed so that it shows on a terminal with no colors.
+const cursor_style = Style { color: :numbered(51), background: :numbered(16), reverse: true }
 
 // These are indexed by a bit for each direction in which the road goes on.
 const road_symbols: List<Char> = "•│─└││┌├─┘─┴┐┤┬┼".char_list()
@@ -58,23 +66,81 @@ fn draw_road(edit frame: Frame, scale: Scale, map: Land, place: Place, style: St
   }
 }
 
-fn draw_square(edit frame: Frame, scale: Scale, map: Land, place: Place, has_cursor: Bool) {
+fn draw_square(
+  edit frame: Frame,
+  scale: Scale,
+  map: Land,
+  place: Place,
+  band: Band,
+  has_cursor: Bool,
+) {
   square = map.square(place)
-  fill = if square.ground is :water { "~" } else { " " }
-  style = Style { reverse: has_cursor }
+  (fill, colors) = if square.ground is :water {
+    ("~", theme.water)
+  } else {
+    (band.fill, band.style())
+  }
+
+  base = if has_cursor { cursor_style } else { colors }
   for line in 0..scale.height {
     frame.put(
       place.column * scale.width,
       place.row * scale.height + line,
       fill.repeat(scale.width),
-      style,
+      base,
     )
   }
 
-  if square.ground.is_paved() { draw_road(edit frame, scale, map, place, style) }
-  if square.zone is some(zone) { scale.put(edit frame, place, 1, zone_symbol(zone), style) }
+  ink = if has_cursor { base } else { Style { ..base, color: :numbered(250) } }
+  if square.ground.is_paved() { draw_road(edit frame, scale, map, place, ink) }
+  if square.zone is some(zone) {
+    bright = if has_cursor { base } else { Style { ..base, color: :numbered(229) } }
+    scale.put(edit frame, place, 1, zone_symbol(zone), bright)
+  }
 }
 
-pub fn draw(edit frame: Frame, scale: Scale, map: Land, cursor: Place) {
-  for place in land.places { draw_square(edit frame, scale, map, place, place == cursor) }
+// A station or an alarm takes a square's first cell, and an engine takes its second.
+data Marker { place: Place, offset: Int, text: Text, style: Style }
+
+// Later markers cover earlier ones.
+fn markers(running: County) -> List<Marker> {
+  var found = List<Marker>(), alarms = Set<Place>()
+  for kind in CallKind.all {
+    for ticket in running.waiting.queue(kind) { alarms.add(ticket.call.place) }
+  }
+
+  for engine in reverse running.fleet.engines {
+    place = running.fleet.place_of(engine, running.now)
+    found.push(Marker {
+      place,
+      offset: 1,
+      text: "{engine.number}",
+      style: theme.engine_style(engine),
+    })
+
+    if engine.duty is :on_call(job) { alarms.add(job.call.place) }
+  }
+
+  for place in alarms {
+    found.push(Marker { place, offset: 0, text: "!", style: theme.alarm })
+  }
+
+  for letter, station in running.fleet.stations {
+    style = if alarms.has(station.place) { theme.alarm } else { theme.station }
+    found.push(Marker { place: station.place, offset: 0, text: "{letter}", style })
+  }
+
+  found
+}
+
+pub fn draw(edit frame: Frame, scale: Scale, state: App, cover: Coverage) {
+  for place in land.places {
+    band = theme.band_for(cover.at(place))
+    draw_square(edit frame, scale, state.county.map, place, band, place == state.cursor)
+  }
+
+  for marker in markers(state.county) {
+    style = if marker.place == state.cursor { cursor_style } else { marker.style }
+    scale.put(edit frame, marker.place, marker.offset, marker.text, style)
+  }
 }

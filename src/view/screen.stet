@@ -1,18 +1,106 @@
-// Lays out the screen.
+// Lays out the screen, and keeps the county's clock going.
 import extra/term_ui as ui
+import extra/tui { Run }
 import ../app { App }
+import ../calls
+import ../clock { Seconds }
+import ../coverage { Coverage }
+import ../response { Verdict }
 import ./keys
 import ./map
+import ./sidebar
+import ./theme { Band }
+
+// The header, the legend, two lines about the cursor's square and two of keys.
+const rows_around_map = 6
 
 // This runs again after every key or timer, so the state changes only inside handlers.
 pub fn show(edit state: App) {
   ui.with_size((columns, rows) => {
-    scale = map.scale_for(columns, rows) else return ui.text(
-      "The county needs a terminal of at least 80 by 24. Enlarge it, or press q to quit."
-    )
+    scale = map.scale_for(columns - sidebar.least_width, rows - rows_around_map)
+      else return ui.text("The county needs a terminal of at least 80 by 24.")
 
-    ui.canvas((edit frame) => map.draw(edit frame, scale, state.map, state.cursor))
+    header(state)
+    county_view(state, scale)
+    ui.spacer()
+    keys.show_hints()
   })
 
   keys.handle(edit state)
+  if state.is_running() and ui.every("tick", 1s / app.ticks_per_second) { state.tick() }
+}
+
+fn header(state: App) {
+  now = state.county.now
+  sky = if clock.is_night(now) { "night" } else { "day" }
+  (pace, pace_style) = if state.is_running() {
+    (state.speed.title, theme.muted)
+  } else {
+    ("paused", theme.warning)
+  }
+
+  var runs: List<Run> = [
+    Run {
+      text: "{clock.date_text(now)} {clock.time_text(now)} {sky} ".pad_end(28),
+      style: theme.heading,
+    },
+    Run { text: pace.pad_end(9), style: pace_style },
+  ]
+  answered = state.county.years[now / clock.year].answered
+  for verdict in Verdict.all {
+    runs.push(Run {
+      text: "  {answered.of(verdict)} {verdict.title}",
+      style: theme.verdict_style(verdict),
+    })
+  }
+
+  ui.styled_text(runs, wraps: false)
+}
+
+fn county_view(state: App, scale: map.Scale) {
+  cover = Coverage(state.county, state.shown_kind)
+  ui.row(height: :fixed(scale.rows()), gap: 1, () => {
+    ui.canvas(
+      width: :fixed(scale.columns()),
+      (edit frame) => map.draw(edit frame, scale, state, cover),
+    )
+    ui.column(width: :fill, () => sidebar.show(state.county, scale.rows()))
+  })
+
+  legend(state)
+  reach = cover.at(state.cursor)
+  (now, at_best) = (reach_text(reach.seconds), reach_text(reach.best_case))
+  ui.label("Response here: {now} now, {at_best} with every engine at home.")
+  ui.label(square_text(state))
+}
+
+fn legend(state: App) {
+  var runs: List<Run> = [Run { text: "{state.shown_kind.title}:", style: theme.heading }]
+  for band in Band.all {
+    runs.extend([
+      Run { text: " " },
+      Run { text: band.fill.repeat(2), style: band.style() },
+      Run { text: " {band.title} " },
+    ])
+  }
+
+  ui.styled_text(runs, wraps: false)
+}
+
+fn square_text(state: App) -> Text {
+  square = state.county.map.square(state.cursor)
+  var parts: List<Text> = [square.ground.name]
+  if state.county.fleet.letter_at(state.cursor) is some(letter) {
+    parts.insert(0, "station {letter}")
+  }
+
+  if square.zone is some(zone) {
+    parts.push("{zone.title} ({calls.total_per_year(zone)} calls a year)")
+  }
+
+  "Here: {parts.join(", ")}."
+}
+
+fn reach_text(seconds: Seconds?) -> Text {
+  if seconds is some(span) { clock.span_text(span) } else { "no engine" }
 }

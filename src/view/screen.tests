@@ -8,7 +8,7 @@ const left = "\x1b[D"
 type Desk { state: App, session: ui.Session }
 
 fn Desk.new(size: (Int, Int) = (80, 24)) -> Desk {
-  Desk { state: App { map: sample.map() }, session: ui.Session.new(size) }
+  Desk { state: App { county: sample.start(1) }, session: ui.Session.new(size) }
 }
 
 // Types the keys, and returns the text on the screen.
@@ -17,8 +17,19 @@ fn Desk.press(edit self, typed: Str) -> ignorable Text {
   @session.render((edit provider) => with ui.View = edit provider { show(edit @state) }).text()
 }
 
+// Lets time pass, a tick at a time, until the screen shows the text.
+fn Desk.watch_for(edit self, text: Str) -> ignorable Text {
+  for _ in 0..1000 {
+    shown = @press("")
+    if shown.contains(text) { return shown }
+    @session.advance(50ms)
+  }
+
+  panic("the screen never showed {text}")
+}
+
 test "roads join up, and the map grows with the terminal" {
-  var small = Desk((60, 24)), large = Desk((140, 44))
+  var small = Desk(), large = Desk((140, 44))
   expect small.press("").contains("╩×══╦══⌂╬")
   expect large.press("").contains("╩×══════╦════⌂══╬")
 }
@@ -32,4 +43,32 @@ test "the cursor stops at the edge" {
   var desk = Desk()
   desk.press(up.repeat(12) + left.repeat(15))
   expect desk.state.cursor == Place(0, 0)
+}
+
+test "the clock runs at the chosen speed, and stops for Space" {
+  var desk = Desk()
+  desk.press("-----+")
+  desk.session.advance(50ms)
+  desk.press("")
+  expect desk.state.county.now == 15
+
+  desk.press(" ")
+  desk.session.advance(1s)
+  expect desk.press("").contains("paused") and desk.state.county.now == 15
+}
+
+test "a gap opens when an engine is called out" {
+  var desk = Desk()
+  quiet = desk.press("++")
+  expect quiet.contains("A1") and quiet.contains("3 pumper B ready") and not quiet.contains("///")
+  busy = desk.watch_for("3 pumper B at")
+  expect busy.contains("///") and busy.contains(" #3 0:00+")
+}
+
+test "the map shows the coverage for one kind of call at a time" {
+  var desk = Desk()
+  desk.state.cursor = Place(9, 7)
+  expect desk.press("").contains("Response here: 1:00 now")
+  expect desk.press("ffff").contains("wildfire:") and not desk.press("").contains("here: 1:00 now")
+  expect desk.press("f").contains("medical:")
 }

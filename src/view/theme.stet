@@ -1,0 +1,50 @@
+// The colors and symbols that several parts of the screen share.
+import extra/tui { Style }
+import ../clock
+import ../coverage { Reach }
+import ../engine { Engine }
+import ../response { Verdict }
+
+pub const heading = Style { bold: true }
+pub const muted = Style { dim: true }
+pub const key = Style { color: :cyan, bold: true }
+pub const warning = Style { color: :yellow, bold: true }
+pub const water = Style { color: :numbered(75), background: :numbered(18) }
+pub const station = Style { color: :numbered(231), background: :numbered(27), bold: true }
+pub const alarm = Style { color: :numbered(231), background: :numbered(201), bold: true }
+pub const free_engine = Style { color: :numbered(16), background: :numbered(231), bold: true }
+pub const busy_engine = Style { color: :numbered(16), background: :numbered(220), bold: true }
+
+// Within this time, a square is well covered.
+const quick = 7 * clock.minute
+
+// How well a square is covered. `fill` tells the bands apart on a terminal with no colors.
+pub table Band | background: u8 | fill_color: u8 | fill: Str | title: Str {
+  well_covered | 28             | 28             | " "       | "within 7 min"
+  covered      | 22             | 22             | " "       | "within 10"
+  gap          | 124            | 160            | "/"       | "gap: engines out"
+  too_far      | 235            | 238            | "·"       | "too far"
+}
+
+pub fn band_for(reach: Reach) -> Band {
+  match reach.verdict() {
+    :on_time if reach.seconds is some(seconds) and seconds <= quick => :well_covered
+    :on_time => :covered
+    :overlap => :gap
+    :distance => :too_far
+  }
+}
+
+pub fn Band.style(self) -> Style {
+  Style { color: :numbered(@fill_color), background: :numbered(@background) }
+}
+
+pub table verdict_style(verdict: Verdict) -> Style {
+  :on_time  => Style { color: :green }
+  :overlap  => Style { color: :red, bold: true }
+  :distance => Style { color: :yellow, bold: true }
+}
+
+pub fn engine_style(engine: Engine) -> Style {
+  if engine.is_free() { free_engine } else { busy_engine }
+}
