@@ -42,7 +42,7 @@ pub fn County.advance_to(edit self, until: Seconds) {
   claim @now == until and @nobody_waits_needlessly()
 
   loop {
-    next_event = min(@fleet.next_change() else until, until)
+    next_event = min(@fleet.next_change(@now) else until, until)
     call = @source.next_by(next_event, @map)
     @now = call?.made else next_event
     while @years.size <= @now / clock.year { @years.push(Report()) }
@@ -61,6 +61,7 @@ fn County.receive(edit self, call: Call) {
   @years[call.made / clock.year].count_call()
 }
 
+// Calls come first, and standby moves get the engines that are left.
 fn County.assign_engines(edit self) {
   claim @nobody_waits_needlessly()
 
@@ -70,6 +71,8 @@ fn County.assign_engines(edit self) {
     @recent.push_front((@fleet.engines[chosen].number, sent))
     if @recent.size > recent_count { @recent.pop_back() }
   }
+
+  @fleet.follow_standby_rules(@roads, @now)
 }
 
 pub fn County.set_ground(edit self, place: Place, ground: Ground) {

@@ -49,7 +49,7 @@ test "a new road speeds up the next drive, and not one that's under way" {
   var county = one_pumper()
   county.ring(:medical, Place(2, 0))
   county.set_ground(Place(1, 0), :highway)
-  expect county.fleet.next_change() == 60 + 360 + 600
+  expect county.fleet.next_change(0) == 60 + 360 + 600
   county.advance_to(clock.day)
   county.ring(:medical, Place(2, 0))
   expect county.recent.map(((_, sent)) => sent.driving) == [210, 360]

@@ -9,10 +9,11 @@ pub fn Fleet.place_of(self, engine: Engine, now: Seconds) -> Place {
   }
 }
 
-// How long a free engine would take to get rolling. One that's on the road already is.
+// How long a free engine would take to get rolling. One that's on the road already is, and a crew
+// that stands by at another station stays with its engine.
 pub fn Fleet.turnout_of(self, engine: Engine, now: Seconds) -> Seconds {
   if engine.duty is :moving(trip) { return max(trip.departs - now, 0) }
-  @station(engine.home).turnout(now)
+  if engine.is_on_standby() { staffed_turnout } else { @station(engine.home).turnout(now) }
 }
 
 // A free engine's turnout and drive, to the place that `drives` lead to.
@@ -24,12 +25,12 @@ pub fn Fleet.can_answer(self, kind: CallKind) -> Bool {
   @engines.any(engine => engine.can_take(kind))
 }
 
-// Returns the position of the engine to send. A tie goes to the lower number.
-fn Fleet.quickest(self, kind: CallKind, drives: Drives, now: Seconds) -> Size? {
-  claim (result is not none) == @can_answer(kind)
+// Returns the position of the quickest engine that's eligible. A tie goes to the lower number.
+fn Fleet.quickest(self, drives: Drives, now: Seconds, is_eligible: fn(Engine) -> Bool) -> Size? {
+  claim (result is not none) == @engines.any(is_eligible)
   claim if result is some(chosen) {
-    chosen < @engines.size and @engines[chosen].can_take(kind) and every other in @engines {
-      if other.can_take(kind) {
+    chosen < @engines.size and is_eligible(@engines[chosen]) and every other in @engines {
+      if is_eligible(other) {
         @seconds_to_reach(@engines[chosen], drives, now) <= @seconds_to_reach(other, drives, now)
       }
     }
@@ -39,17 +40,17 @@ fn Fleet.quickest(self, kind: CallKind, drives: Drives, now: Seconds) -> Size? {
   for at, engine in @engines {
     invariant if best is some(chosen) {
       chosen < at
-        and @engines[chosen].can_take(kind)
+        and is_eligible(@engines[chosen])
         and least == @seconds_to_reach(@engines[chosen], drives, now)
     }
 
     invariant every other in @engines[..at] {
-      if other.can_take(kind) {
+      if is_eligible(other) {
         best is not none and least <= @seconds_to_reach(other, drives, now)
       }
     }
 
-    if not engine.can_take(kind) { continue }
+    if not is_eligible(engine) { continue }
     seconds = @seconds_to_reach(engine, drives, now)
     if best is none or seconds < least { (best, least) = (at, seconds) }
   }
@@ -73,7 +74,7 @@ pub fn Fleet.best_case(self, kind: CallKind, drives: Drives, now: Seconds) -> Se
 
 // Sends an engine by `drives`, which lead to the call. Returns its position, and its response.
 pub fn Fleet.dispatch(edit self, ticket: Ticket, drives: Drives, now: Seconds) -> (Size, Response) {
-  require ticket.call.made <= now and @can_answer(ticket.call.kind)
+  require ticket.call.made <= now
 
   spec before = old self
 
@@ -98,7 +99,8 @@ pub fn Fleet.dispatch(edit self, ticket: Ticket, drives: Drives, now: Seconds) -
   // No other engine is disturbed.
   claim every at in 0..@engines.size { at == result.0 or @engines[at] == before.engines[at] }
 
-  chosen = @quickest(ticket.call.kind, drives, now) else panic("an engine can answer")
+  chosen = @quickest(drives, now, engine => engine.can_take(ticket.call.kind))
+    else panic("only a call that can be answered is dispatched")
   turnout = @turnout_of(@engines[chosen], now)
   trip = drives.trip_from(@place_of(@engines[chosen], now), now + turnout)
   driving = trip.arrives - trip.departs
@@ -123,7 +125,8 @@ pub fn Fleet.catch_up(edit self, roads: Roads, now: Seconds) {
   }
 }
 
-// The next time that an engine finishes a call or a drive.
-pub fn Fleet.next_change(self) -> Seconds? {
-  @engines.filter_map(engine => engine.next_change()).min()
+// The next time that an engine finishes a call or a drive, or a station asks for cover.
+pub fn Fleet.next_change(self, now: Seconds) -> Seconds? {
+  requests = @letters().filter_map(letter => @cover_due(letter)).filter(due => due > now)
+  (@engines.filter_map(engine => engine.next_change()) + requests).min()
 }

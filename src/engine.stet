@@ -37,10 +37,24 @@ pub fn Engine.new(number: Int, kind: EngineKind, home: Char) -> Engine {
 pub fn Engine.is_free(self) -> Bool { @duty is not :on_call(_) }
 pub fn Engine.can_take(self, kind: CallKind) -> Bool { @is_free() and suits(@kind, kind) }
 
+pub fn Engine.is_on_standby(self) -> Bool { @is_free() and @post != @home }
+
+// Whether it's one of this station's own, and is free there or on its way back.
+pub fn Engine.minds(self, letter: Char) -> Bool {
+  @is_free() and @home == letter and @post == letter
+}
+
+pub fn Engine.head_for(edit self, post: Char, take trip: Trip) {
+  proved require @is_free()
+
+  (@post, @duty) = (post, :moving(trip))
+}
+
 pub fn Engine.answer(edit self, call: Call, take trip: Trip, now: Seconds) {
   // An engine serves one call at a time.
   proved require @can_take(call.kind)
 
+  @post = @home
   @duty = :on_call(Job { call, alerted: now, ends: trip.arrives + call.work, trip })
 }
 
@@ -65,7 +79,7 @@ pub fn Engine.leave_scene(edit self, take trip_home: Trip) {
   // It stays until the work is done.
   proved require @duty is :on_call(job) and job.ends <= trip_home.departs
 
-  (@post, @duty) = (@home, :moving(trip_home))
+  @duty = :moving(trip_home)
 }
 
 pub fn Engine.park_if_arrived(edit self, now: Seconds) {

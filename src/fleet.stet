@@ -1,5 +1,5 @@
 // The county's stations and engines, and the changes that the planner can make to them.
-part dispatch
+part dispatch, standby
 
 import ./calls { CallKind }
 import ./clock { Seconds }
@@ -7,7 +7,7 @@ import ./engine { Engine, EngineKind, suits }
 import ./land { Place }
 import ./response { Response, Ticket }
 import ./roads { Drives, Roads }
-import ./station { Station }
+import ./station { Station, staffed_turnout }
 
 const station_letters: List<Char> = "ABCDEFGHI".char_list()
 pub const engine_numbers = [1, 2, 3, 4, 5, 6, 7, 8, 9]
@@ -27,6 +27,8 @@ pub type Fleet {
 }
 
 pub fn Fleet.new() -> Fleet { Fleet {} }
+
+pub fn Fleet.letters(self) -> List<Char> { @stations.keys().sorted() }
 
 pub fn Fleet.station(self, letter: Char) -> Station {
   @stations.get(letter) else panic("only open stations are named")
@@ -59,6 +61,9 @@ pub fn Fleet.change_station(edit self, letter: Char, station: Station) {
 pub fn Fleet.close_station(edit self, letter: Char) {
   if @engines.any(engine => engine.home == letter) { fail Refusal.has_engines }
   @stations.retain((each, _) => each != letter)
+  for edit engine in @engines {
+    if engine.post == letter { engine.rehouse(engine.home) }
+  }
 }
 
 pub fn Fleet.add_engine(edit self, kind: EngineKind, home: Char) {

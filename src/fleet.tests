@@ -1,5 +1,6 @@
 import ./calls { Call }
 import ./land { Column, Land }
+import ./station { Lending }
 
 const noon = 12 * clock.hour
 
@@ -51,12 +52,12 @@ test "an engine is free once its work is done, and needs no turnout on its way h
   var fleet = two_stations()
   fleet.send(:medical, 20)
   done = noon + 300 + 480 + 1800
-  expect fleet.next_change() == done
+  expect fleet.next_change(noon) == done
   fleet.catch_up(main_street(), done - 1)
   expect not fleet.engines[2].is_free()
 
   fleet.catch_up(main_street(), done)
-  expect fleet.next_change() == done + 480
+  expect fleet.next_change(done) == done + 480
   expect fleet.send(:crash, 20, now: done + 100) == (3, 0, 2 * 48)
 }
 
@@ -103,4 +104,74 @@ test "there are nine letters and numbers, which are used again" {
   expect fleet.open_station(Station { place: Place(9, 0) }) == 'D'
   fleet.add_engine(:brush, 'A')
   expect fleet.engines.map(engine => engine.number) == [1, 2, 3, 4, 5, 6, 7, 8, 9]
+}
+
+// B asks for cover after five minutes, and its engine has just left for a call at its own door.
+fn emptied_station(lending: Lending = :keeps_one) -> Fleet {
+  var fleet = two_stations()
+  fleet.change_station('A', Station { ..fleet.station('A'), lending })
+  fleet.change_station('B', Station { ..fleet.station('B'), cover_delay: 300 })
+  fleet.send(:medical, 10)
+  fleet
+}
+
+// Lets the fleet act, and returns the station to which each engine is then posted.
+fn Fleet.posts_at(edit self, now: Seconds) -> Text {
+  @catch_up(main_street(), now)
+  @follow_standby_rules(main_street(), now)
+  @engines.map(engine => "{engine.post}").join("")
+}
+
+test "an engine shifts once the delay is over, and goes home when the station's own is free" {
+  var fleet = emptied_station()
+  expect fleet.next_change(noon) == noon + 300
+  expect fleet.posts_at(noon + 299) == "AAB"
+  expect fleet.posts_at(noon + 300) == "BAB"
+  expect fleet.next_change(noon + 300) == noon + 300 + 60 + 480
+  expect fleet.posts_at(noon + 2099) == "BAB"
+  expect fleet.posts_at(noon + 2100) == "AAB"
+}
+
+test "an engine on standby answers from that station, with its crew at hand" {
+  var fleet = emptied_station()
+  fleet.change_station('A', Station { ..fleet.station('A'), is_staffed: false })
+  expect fleet.posts_at(noon + 300) == "BAB"
+  expect fleet.turnout_of(fleet.engines[0], noon + 400) == 200
+  expect fleet.posts_at(noon + 1200) == "BAB"
+  expect fleet.send(:medical, 11, now: noon + 1200) == (1, 60, 48)
+}
+
+test "a station lends only what its rule allows" {
+  (lending, with_two, with_one) = each(
+    (Lending.keeps_all, "AAB", "AAB"),
+    (Lending.keeps_one, "BAB", "AAB"),
+    (Lending.keeps_none, "BAB", "ABB"),
+  )
+  var full = emptied_station(lending), depleted = emptied_station(lending)
+  depleted.send(:medical, 0)
+  expect full.posts_at(noon + 300) == with_two and depleted.posts_at(noon + 300) == with_one
+}
+
+test "a spare engine is called back when the one that stayed goes out" {
+  var fleet = emptied_station()
+  expect fleet.posts_at(noon + 300) == "BAB"
+  fleet.send(:block_fire, 0, now: noon + 900)
+  expect fleet.posts_at(noon + 900) == "AAB"
+}
+
+test "closing a station sends its guest home" {
+  var fleet = emptied_station()
+  expect fleet.posts_at(noon + 300) == "BAB"
+  fleet.transfer_engine(3, 'A')
+  fleet.close_station('B')
+  expect fleet.posts_at(noon + 300) == "AAA"
+}
+
+test "a guest stays when the station's own engine goes straight on to another call" {
+  var fleet = emptied_station()
+  expect fleet.posts_at(noon + 300) == "BAB"
+  fleet.change_station('B', Station { ..fleet.station('B'), day_turnout: 0 })
+  fleet.catch_up(main_street(), noon + 2100)
+  expect fleet.send(:medical, 10, now: noon + 2100) == (3, 0, 0)
+  expect fleet.posts_at(noon + 2100) == "BAB"
 }

@@ -1,4 +1,5 @@
 // The county that the program starts with: a town on a highway, a river and three villages.
+import ./clock
 import ./county { County }
 import ./fleet { Fleet }
 import ./land { Ground, Land, Place, Square, Zone }
@@ -62,7 +63,11 @@ fn stations_and_engines() -> Fleet {
   built.add_engine(:pumper, town)
   built.add_engine(:ladder, town)
   built.add_engine(:pumper, built.open_station(Station { place: Place(20, 4) }))
-  built.add_engine(:pumper, built.open_station(Station { place: Place(22, 13) }))
+  built.add_engine(:pumper, built.open_station(Station {
+    place: Place(22, 13),
+    cover_delay: 10 * clock.minute,
+  }))
+
   built.add_engine(:brush, built.open_station(Station { place: Place(5, 14) }))
   built
 }

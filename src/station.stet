@@ -5,12 +5,22 @@ import ./land { Place }
 // The turnout of a crew that's already with its engine.
 pub const staffed_turnout = 60
 
+// Which of its idle engines a station lends, to stand by at an empty one.
+pub table Lending | title: Str {
+  keeps_all       | "never"
+  keeps_one       | "if one stays"
+  keeps_none      | "even the last"
+}
+
 pub data Station {
   place: Place,
   is_staffed: Bool = false,
   // How long volunteers take to get an engine out of the door. By day they come from work.
   day_turnout: Seconds = 5 * clock.minute,
   night_turnout: Seconds = 4 * clock.minute,
+  // How long it stays empty before it asks for an engine to stand by. With none, it never asks.
+  cover_delay: Seconds? = none,
+  lending: Lending = :keeps_one,
 }
 
 pub fn Station.turnout(self, now: Seconds) -> Seconds {

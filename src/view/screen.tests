@@ -72,3 +72,11 @@ test "the map shows the coverage for one kind of call at a time" {
   expect desk.press("ffff").contains("wildfire:") and not desk.press("").contains("here: 1:00 now")
   expect desk.press("f").contains("medical:")
 }
+
+test "a standby move closes the gap" {
+  var desk = Desk()
+  desk.press("+")
+  expect desk.watch_for("1 pumper A shifting to C").contains("///")
+  desk.state.cursor = Place(22, 13)
+  expect desk.watch_for("1 pumper A standby at C").contains("Response here: 1:00 now")
+}

@@ -12,7 +12,9 @@ pub const least_width = 28
 
 fn activity(engine: Engine, now: Seconds) -> Text {
   match engine.duty {
+    :parked if engine.is_on_standby() => "standby at {engine.post}"
     :parked => "ready"
+    :moving(_) if engine.is_on_standby() => "shifting to {engine.post}"
     :moving(_) => "returning"
     :on_call(job) if now < job.trip.departs => "turning out"
     :on_call(job) if now < job.trip.arrives => "to {job.call.kind.title}"
