@@ -1,7 +1,9 @@
 // What the planner is doing. This module knows nothing about the screen or the keys.
+part drawing
+
 import ./calls { CallKind }
 import ./county { County }
-import ./land { Direction, Place }
+import ./land { Direction, Ground, Place, Zone }
 
 pub const ticks_per_second = 20
 
@@ -15,8 +17,11 @@ pub table Speed | seconds: Size | title: Str {
   fastest       | 172_800       | "2 days/s"
 }
 
+pub type Mode = watching | drawing(Pen)
+
 pub data App {
   county: County,
+  mode: Mode = :watching,
   cursor: Place = Place(land.columns / 2, land.rows / 2),
   speed: Speed = :normal,
   is_paused: Bool = false,
@@ -31,6 +36,7 @@ fn stepped<T: Equal + Copy>(options: [T], current: T, steps: Int) -> T {
 
 pub fn App.move_cursor(edit self, direction: Direction) {
   @cursor = @cursor.neighbor(direction) else return
+  if @mode is :drawing(pen) { @use_pen(pen) }
 }
 
 pub fn App.is_running(self) -> Bool { not @is_paused }

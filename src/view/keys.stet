@@ -1,9 +1,8 @@
 // What each key does.
 import extra/term_ui as ui
-import extra/tui { Key, Run }
-import ../app { App }
+import extra/tui { Key }
+import ../app { App, Pen }
 import ../land { Direction }
-import ./theme
 
 table arrow(direction: Direction) -> Key {
   :north => :up
@@ -13,28 +12,43 @@ table arrow(direction: Direction) -> Key {
 }
 
 fn is_typed(char: Char) -> Bool { ui.is_pressed(:char(char)) }
+fn is_digit_typed(digit: Int) -> Bool { is_typed(Char("0123456789"[digit])) }
 
 pub fn handle(edit state: App) {
-  for direction in Direction.all {
-    if ui.is_pressed(arrow(direction)) { state.move_cursor(direction) }
+  match state.mode {
+    :watching => map_keys(edit state)
+    :drawing(pen) => drawing_keys(edit state, pen)
   }
 
   if is_typed(' ') { state.is_paused = not state.is_paused }
   if is_typed('+') or is_typed('=') { state.change_speed(1) }
   if is_typed('-') { state.change_speed(-1) }
   if is_typed('f') { state.show_next_kind() }
+  if ui.is_pressed(:escape) { state.mode = :watching }
   if is_typed('q') { ui.quit() }
 }
 
-// Each hint is a key and what it does, with commas between hints.
-fn hint_line(hints: Str) {
-  var runs = List<Run>()
-  for hint in hints.split(',') {
-    (key, some(action)) = hint.trim().cut(' ') else panic("a hint names an action")
-    runs.extend([Run { text: key, style: theme.key }, Run { text: " {action}  " }])
+fn cursor_keys(edit state: App) {
+  for direction in Direction.all {
+    if ui.is_pressed(arrow(direction)) { state.move_cursor(direction) }
   }
-
-  ui.styled_text(runs, wraps: false)
 }
 
-pub fn show_hints() { hint_line("Space pause, +/- speed, f call kind, q quit") }
+fn palette_keys(edit state: App) {
+  if is_typed('r') { state.start_drawing(:roads) }
+  if is_typed('c') { state.start_drawing(:calls) }
+}
+
+fn map_keys(edit state: App) {
+  cursor_keys(edit state)
+  palette_keys(edit state)
+}
+
+fn drawing_keys(edit state: App, pen: Pen) {
+  cursor_keys(edit state)
+  palette_keys(edit state)
+  if ui.is_pressed(:enter) { state.use_pen(Pen { ..pen, is_down: not pen.is_down }) }
+  for at, paint in pen.palette.paints() {
+    if is_digit_typed(at + 1) { state.use_pen(Pen { ..pen, paint }) }
+  }
+}

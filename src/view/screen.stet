@@ -6,6 +6,7 @@ import ../calls
 import ../clock { Seconds }
 import ../coverage { Coverage }
 import ../response { Verdict }
+import ./hints
 import ./keys
 import ./map
 import ./sidebar
@@ -23,7 +24,7 @@ pub fn show(edit state: App) {
     header(state)
     county_view(state, scale)
     ui.spacer()
-    keys.show_hints()
+    hints.show(state)
   })
 
   keys.handle(edit state)

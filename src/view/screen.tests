@@ -2,7 +2,10 @@ import ../land { Place }
 import ../sample
 
 const up = "\x1b[A"
+const down = "\x1b[B"
+const right = "\x1b[C"
 const left = "\x1b[D"
+const escape = "\x1b"
 
 // The program with no terminal.
 type Desk { state: App, session: ui.Session }
@@ -79,4 +82,19 @@ test "a standby move closes the gap" {
   expect desk.watch_for("1 pumper A shifting to C").contains("///")
   desk.state.cursor = Place(22, 13)
   expect desk.watch_for("1 pumper A standby at C").contains("Response here: 1:00 now")
+}
+
+test "the pen draws only while it's down, and a new road shortens the response" {
+  var desk = Desk()
+  expect desk.press("").contains("Response here: 5:24 now")
+  expect desk.press("r\r").contains("Response here: 4:18 now")
+  desk.press("{down}2{down}\r{down}{escape}{right}")
+  grounds = List.filled_by(4, at => desk.state.county.map.square(Place(13, 9 + at)).ground)
+  expect grounds == [:road, :highway, :highway, :field] and desk.state.mode is :watching
+}
+
+test "calls can be marked and erased" {
+  var desk = Desk()
+  expect desk.press("c2\r").contains("Here: field, downtown (120 calls a year).")
+  expect desk.press("6").contains("Here: field.")
 }

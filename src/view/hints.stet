@@ -1,0 +1,58 @@
+// The two lines at the bottom of the screen, which list the keys that matter now.
+import extra/term_ui as ui
+import extra/tui { Run, Style }
+import ../app { App, Paint, Pen }
+import ./map
+import ./theme
+
+// Each hint is a key and what it does, with commas between hints.
+fn line(hints: Str) {
+  var runs = List<Run>()
+  for hint in hints.split(',') {
+    (key, some(action)) = hint.trim().cut(' ') else panic("a hint names an action")
+    if not runs.is_empty() { runs.push(Run { text: "  " }) }
+    runs.extend([Run { text: key, style: theme.key }, Run { text: " {action}" }])
+  }
+
+  ui.styled_text(runs, wraps: false)
+}
+
+fn paint_title(paint: Paint) -> Text {
+  match paint {
+    :ground(ground) => ground.name
+    :zone(some(zone)) => "{map.zone_symbol(zone)} {zone.title}"
+    :zone(none) => "erase"
+  }
+}
+
+fn palette_line(pen: Pen) {
+  var runs = List<Run>()
+  for at, paint in pen.palette.paints() {
+    runs.extend([
+      Run { text: "{at + 1} ", style: theme.key },
+      Run { text: paint_title(paint), style: Style { reverse: paint == pen.paint } },
+      Run { text: "  " },
+    ])
+  }
+
+  ui.styled_text(runs, wraps: false)
+}
+
+pub fn show(state: App) {
+  match state.mode {
+    :watching => {
+      line("Arrows move, r draw roads, c mark calls")
+      line("Space pause, +/- speed, f call kind, q quit")
+    }
+    :drawing(pen) => {
+      palette_line(pen)
+      line(
+        if pen.is_down {
+          "Arrows draw, Enter lift the pen, Esc done"
+        } else {
+          "Arrows move, Enter put the pen down, Esc done"
+        }
+      )
+    }
+  }
+}
