@@ -1,9 +1,11 @@
 // What the planner is doing. This module knows nothing about the screen or the keys.
-part drawing
+part drawing, placing
 
 import ./calls { CallKind }
 import ./county { County }
+import ./fleet { Fleet, Refusal }
 import ./land { Direction, Ground, Place, Zone }
+import ./station { Station }
 
 pub const ticks_per_second = 20
 
@@ -17,7 +19,7 @@ pub table Speed | seconds: Size | title: Str {
   fastest       | 172_800       | "2 days/s"
 }
 
-pub type Mode = watching | drawing(Pen)
+pub type Mode = watching | drawing(Pen) | carrying(station: Char, from: Place)
 
 pub data App {
   county: County,
@@ -26,6 +28,7 @@ pub data App {
   speed: Speed = :normal,
   is_paused: Bool = false,
   shown_kind: CallKind = :medical,  // the kind of call whose coverage colors the map
+  notice: Text? = none,
 }
 
 // The option that's `steps` on from the current one, which stays if there's none that far on.
@@ -37,6 +40,17 @@ fn stepped<T: Equal + Copy>(options: [T], current: T, steps: Int) -> T {
 pub fn App.move_cursor(edit self, direction: Direction) {
   @cursor = @cursor.neighbor(direction) else return
   if @mode is :drawing(pen) { @use_pen(pen) }
+  if @mode is :carrying(letter, _) { @carry_station(letter) }
+}
+
+// Returns to the map. A station that was being moved goes back to where it was.
+pub fn App.back_out(edit self) {
+  if @mode is :carrying(letter, from) {
+    @cursor = from
+    @carry_station(letter)
+  }
+
+  (@mode, @notice) = (:watching, none)
 }
 
 pub fn App.is_running(self) -> Bool { not @is_paused }

@@ -41,8 +41,17 @@ fn palette_line(pen: Pen) {
 pub fn show(state: App) {
   match state.mode {
     :watching => {
-      line("Arrows move, r draw roads, c mark calls")
+      if state.county.fleet.letter_at(state.cursor) is none {
+        line("Arrows move, Tab next station, s build station, r draw roads, c mark calls")
+      } else {
+        line("m move station, 1-9 bring engine here, x close, Tab next")
+      }
+
       line("Space pause, +/- speed, f call kind, q quit")
+    }
+    :carrying(letter, _) => {
+      ui.label("Moving station {letter}. The map shows what it would cover from here.")
+      line("Arrows move it, Enter put it down, Esc put it back")
     }
     :drawing(pen) => {
       palette_line(pen)

@@ -2,6 +2,7 @@
 import extra/term_ui as ui
 import extra/tui { Key }
 import ../app { App, Pen }
+import ../fleet
 import ../land { Direction }
 
 table arrow(direction: Direction) -> Key {
@@ -18,13 +19,14 @@ pub fn handle(edit state: App) {
   match state.mode {
     :watching => map_keys(edit state)
     :drawing(pen) => drawing_keys(edit state, pen)
+    :carrying(letter, _) => carrying_keys(edit state, letter)
   }
 
   if is_typed(' ') { state.is_paused = not state.is_paused }
   if is_typed('+') or is_typed('=') { state.change_speed(1) }
   if is_typed('-') { state.change_speed(-1) }
   if is_typed('f') { state.show_next_kind() }
-  if ui.is_pressed(:escape) { state.mode = :watching }
+  if ui.is_pressed(:escape) { state.back_out() }
   if is_typed('q') { ui.quit() }
 }
 
@@ -42,6 +44,18 @@ fn palette_keys(edit state: App) {
 fn map_keys(edit state: App) {
   cursor_keys(edit state)
   palette_keys(edit state)
+  if ui.is_pressed(:tab) { state.go_to_next_station() }
+  if is_typed('s') { state.build_station() }
+  if is_typed('m') { state.pick_up_station() }
+  if is_typed('x') { state.close_station() }
+  for number in fleet.engine_numbers {
+    if is_digit_typed(number) { state.transfer_engine(number) }
+  }
+}
+
+fn carrying_keys(edit state: App, letter: Char) {
+  cursor_keys(edit state)
+  if ui.is_pressed(:enter) { state.put_down_station(letter) }
 }
 
 fn drawing_keys(edit state: App, pen: Pen) {

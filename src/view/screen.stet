@@ -14,6 +14,7 @@ import ./theme { Band }
 
 // The header, the legend, two lines about the cursor's square and two of keys.
 const rows_around_map = 6
+const notice_time = 4s
 
 // This runs again after every key or timer, so the state changes only inside handlers.
 pub fn show(edit state: App) {
@@ -28,6 +29,7 @@ pub fn show(edit state: App) {
   })
 
   keys.handle(edit state)
+  if state.notice is some(notice) and ui.after(notice, notice_time) { state.notice = none }
   if state.is_running() and ui.every("tick", 1s / app.ticks_per_second) { state.tick() }
 }
 
@@ -72,7 +74,11 @@ fn county_view(state: App, scale: map.Scale) {
   reach = cover.at(state.cursor)
   (now, at_best) = (reach_text(reach.seconds), reach_text(reach.best_case))
   ui.label("Response here: {now} now, {at_best} with every engine at home.")
-  ui.label(square_text(state))
+  if state.notice is some(notice) {
+    ui.label(notice, style: theme.warning)
+  } else {
+    ui.label(square_text(state))
+  }
 }
 
 fn legend(state: App) {

@@ -98,3 +98,27 @@ test "calls can be marked and erased" {
   expect desk.press("c2\r").contains("Here: field, downtown (120 calls a year).")
   expect desk.press("6").contains("Here: field.")
 }
+
+test "a station can be built, given an engine, emptied and closed" {
+  var desk = Desk()
+  expect desk.press("2").contains("There's no station here.")
+  expect desk.press("s2").contains("2 ladder E ready")
+  expect desk.press("x").contains("Move or retire this station's engines first.")
+  expect desk.press("\t2").contains("2 ladder A ready")
+  desk.press("\t\t\t\tx")
+  expect desk.state.county.fleet.letters() == ['A', 'B', 'C', 'D']
+}
+
+test "a station's coverage moves with it, and Escape puts it back" {
+  var desk = Desk()
+  expect desk.press("\tm{up}{up}").contains("Response here: 1:00 now")
+  desk.press("\rm{left}{escape}")
+  expect desk.state.county.fleet.station('A').place == Place(9, 5)
+}
+
+test "a station can be carried past another, but not put down on it" {
+  var desk = Desk()
+  expect desk.press("s{left}sm{right}\r").contains("There's a station there already.")
+  desk.press("{right}\r")
+  expect desk.state.county.fleet.station('F').place == Place(14, 9) and desk.state.mode is :watching
+}
