@@ -1,11 +1,13 @@
 // What the planner is doing. This module knows nothing about the screen or the keys.
-part drawing, placing
+part adjusting, drawing, placing
 
 import ./calls { CallKind }
+import ./clock { Seconds }
 import ./county { County }
+import ./engine { EngineKind }
 import ./fleet { Fleet, Refusal }
 import ./land { Direction, Ground, Place, Zone }
-import ./station { Station }
+import ./station { Lending, Station }
 
 pub const ticks_per_second = 20
 
@@ -19,7 +21,11 @@ pub table Speed | seconds: Size | title: Str {
   fastest       | 172_800       | "2 days/s"
 }
 
-pub type Mode = watching | drawing(Pen) | carrying(station: Char, from: Place)
+pub type Mode =
+  | watching
+  | drawing(Pen)
+  | carrying(station: Char, from: Place)
+  | adjusting(station: Char, selected: Entry)
 
 pub data App {
   county: County,

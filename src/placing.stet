@@ -34,7 +34,8 @@ pub fn App.go_to_next_station(edit self) {
 
 pub fn App.build_station(edit self) {
   built = Station { place: @cursor }
-  @try_change((edit fleet) => { _ = fleet.open_station(built) })
+  is_built = @try_change((edit fleet) => { _ = fleet.open_station(built) })
+  if is_built { @open_settings() }
 }
 
 pub fn App.close_station(edit self) {

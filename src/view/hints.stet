@@ -3,6 +3,7 @@ import extra/term_ui as ui
 import extra/tui { Run, Style }
 import ../app { App, Paint, Pen }
 import ./map
+import ./station_panel
 import ./theme
 
 // Each hint is a key and what it does, with commas between hints.
@@ -44,7 +45,7 @@ pub fn show(state: App) {
       if state.county.fleet.letter_at(state.cursor) is none {
         line("Arrows move, Tab next station, s build station, r draw roads, c mark calls")
       } else {
-        line("m move station, 1-9 bring engine here, x close, Tab next")
+        line("Enter settings, m move station, 1-9 bring engine here, x close, Tab next")
       }
 
       line("Space pause, +/- speed, f call kind, q quit")
@@ -52,6 +53,11 @@ pub fn show(state: App) {
     :carrying(letter, _) => {
       ui.label("Moving station {letter}. The map shows what it would cover from here.")
       line("Arrows move it, Enter put it down, Esc put it back")
+    }
+    :adjusting(_, selected) => {
+      ui.label(station_panel.explanation(state, selected))
+      action = if selected is :engine(_) { "x retire" } else { "←→ change" }
+      line("↑↓ choose, {action}, p/l/b add pumper/ladder/brush, Tab next, Esc done")
     }
     :drawing(pen) => {
       palette_line(pen)

@@ -1,7 +1,7 @@
 // What each key does.
 import extra/term_ui as ui
 import extra/tui { Key }
-import ../app { App, Pen }
+import ../app { App, Entry, Pen }
 import ../fleet
 import ../land { Direction }
 
@@ -20,6 +20,7 @@ pub fn handle(edit state: App) {
     :watching => map_keys(edit state)
     :drawing(pen) => drawing_keys(edit state, pen)
     :carrying(letter, _) => carrying_keys(edit state, letter)
+    :adjusting(letter, selected) => settings_keys(edit state, letter, selected)
   }
 
   if is_typed(' ') { state.is_paused = not state.is_paused }
@@ -48,6 +49,11 @@ fn map_keys(edit state: App) {
   if is_typed('s') { state.build_station() }
   if is_typed('m') { state.pick_up_station() }
   if is_typed('x') { state.close_station() }
+  if ui.is_pressed(:enter) { state.open_settings() }
+  transfer_keys(edit state)
+}
+
+fn transfer_keys(edit state: App) {
   for number in fleet.engine_numbers {
     if is_digit_typed(number) { state.transfer_engine(number) }
   }
@@ -64,5 +70,27 @@ fn drawing_keys(edit state: App, pen: Pen) {
   if ui.is_pressed(:enter) { state.use_pen(Pen { ..pen, is_down: not pen.is_down }) }
   for at, paint in pen.palette.paints() {
     if is_digit_typed(at + 1) { state.use_pen(Pen { ..pen, paint }) }
+  }
+}
+
+fn settings_keys(edit state: App, letter: Char, selected: Entry) {
+  if ui.is_pressed(:up) { state.select_entry(letter, selected, -1) }
+  if ui.is_pressed(:down) { state.select_entry(letter, selected, 1) }
+  match selected {
+    :setting(setting) => {
+      if ui.is_pressed(:left) { state.adjust(letter, setting, -1) }
+      if ui.is_pressed(:right) { state.adjust(letter, setting, 1) }
+    }
+    :engine(number) => if is_typed('x') { state.retire_engine(letter, number) }
+  }
+
+  if is_typed('p') { state.add_engine(letter, :pumper) }
+  if is_typed('l') { state.add_engine(letter, :ladder) }
+  if is_typed('b') { state.add_engine(letter, :brush) }
+  transfer_keys(edit state)
+  if ui.is_pressed(:enter) { state.back_out() }
+  if ui.is_pressed(:tab) {
+    state.go_to_next_station()
+    state.open_settings()
   }
 }

@@ -10,6 +10,7 @@ import ./hints
 import ./keys
 import ./map
 import ./sidebar
+import ./station_panel
 import ./theme { Band }
 
 // The header, the legend, two lines about the cursor's square and two of keys.
@@ -67,7 +68,13 @@ fn county_view(state: App, scale: map.Scale) {
       width: :fixed(scale.columns()),
       (edit frame) => map.draw(edit frame, scale, state, cover),
     )
-    ui.column(width: :fill, () => sidebar.show(state.county, scale.rows()))
+    ui.column(width: :fill, () => {
+      if state.mode is :adjusting(letter, selected) {
+        station_panel.show(state, letter, selected)
+      } else {
+        sidebar.show(state.county, scale.rows())
+      }
+    })
   })
 
   legend(state)

@@ -102,7 +102,7 @@ test "calls can be marked and erased" {
 test "a station can be built, given an engine, emptied and closed" {
   var desk = Desk()
   expect desk.press("2").contains("There's no station here.")
-  expect desk.press("s2").contains("2 ladder E ready")
+  expect desk.press("s\r2").contains("2 ladder E ready")
   expect desk.press("x").contains("Move or retire this station's engines first.")
   expect desk.press("\t2").contains("2 ladder A ready")
   desk.press("\t\t\t\tx")
@@ -118,7 +118,35 @@ test "a station's coverage moves with it, and Escape puts it back" {
 
 test "a station can be carried past another, but not put down on it" {
   var desk = Desk()
-  expect desk.press("s{left}sm{right}\r").contains("There's a station there already.")
+  expect desk.press("s\r{left}s\rm{right}\r").contains("There's a station there already.")
   desk.press("{right}\r")
   expect desk.state.county.fleet.station('F').place == Place(14, 9) and desk.state.mode is :watching
+}
+
+test "a turnout changes the coverage at once, and stops at zero" {
+  var desk = Desk()
+  expect desk.press("\t\t\r{down}{right}{down}{left}").contains("Response here: 3:30 now")
+  expect desk.press("").contains("Day turnout   5:30")
+  expect desk.press(left.repeat(8)).contains("Night turnout 0:00")
+  expect desk.press("{up}{up}{right}").contains("Response here: 1:00 now")
+  expect desk.press("{down}{right}").contains("A staffed crew's turnout is fixed.")
+}
+
+test "a station's standby rules can be set" {
+  var desk = Desk()
+  expect desk.press("\t\r{down}{down}{down}{left}").contains("Ask for cover never")
+  expect desk.press(right).contains("Ask for cover at once")
+  expect desk.press("{right}{down}{right}").contains("Lend engines  even the last")
+  town = desk.state.county.fleet.station('A')
+  expect town.cover_delay == 300 and town.lending is :keeps_none
+}
+
+test "engines can be added and retired" {
+  var desk = Desk()
+  expect desk.press("s").contains("No engines yet")
+  expect desk.press("plb{down.repeat(6)}").contains("medical, house fire, block fire.")
+  shown = desk.press("x")
+  expect shown.contains("6 pumper E")
+    and shown.contains("8 brush  E")
+    and not shown.contains("7 ladder")
 }
