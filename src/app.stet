@@ -1,5 +1,5 @@
 // What the planner is doing. This module knows nothing about the screen or the keys.
-part adjusting, drawing, placing
+part adjusting, drawing, placing, reading
 
 import ./calls { CallKind }
 import ./clock { Seconds }
@@ -26,6 +26,7 @@ pub type Mode =
   | drawing(Pen)
   | carrying(station: Char, from: Place)
   | adjusting(station: Char, selected: Entry)
+  | reading(year: Size)
 
 pub data App {
   county: County,
@@ -59,10 +60,14 @@ pub fn App.back_out(edit self) {
   (@mode, @notice) = (:watching, none)
 }
 
-pub fn App.is_running(self) -> Bool { not @is_paused }
+pub fn App.is_running(self) -> Bool { not @is_paused and @mode is not :reading(_) }
 
 pub fn App.tick(edit self) {
+  year = @county.years.size
   @county.advance_to(@county.now + @speed.seconds / ticks_per_second)
+  if @county.years.size > year {
+    @notice = "Year {year} is over. Press v on the map for its report."
+  }
 }
 
 pub fn App.change_speed(edit self, steps: Int) { @speed = stepped(Speed.all, @speed, steps) }

@@ -9,6 +9,7 @@ import ../response { Verdict }
 import ./hints
 import ./keys
 import ./map
+import ./report_page
 import ./sidebar
 import ./station_panel
 import ./theme { Band }
@@ -24,7 +25,12 @@ pub fn show(edit state: App) {
       else return ui.text("The county needs a terminal of at least 80 by 24.")
 
     header(state)
-    county_view(state, scale)
+    if state.mode is :reading(year) {
+      report_page.show(state, year)
+    } else {
+      county_view(state, scale)
+    }
+
     ui.spacer()
     hints.show(state)
   })

@@ -1,5 +1,8 @@
-import ../land { Place }
+import ../county { County }
+import ../fleet { Fleet }
+import ../land { Land, Place }
 import ../sample
+import ../station { Station }
 
 const up = "\x1b[A"
 const down = "\x1b[B"
@@ -149,4 +152,48 @@ test "engines can be added and retired" {
   expect shown.contains("6 pumper E")
     and shown.contains("8 brush  E")
     and not shown.contains("7 ladder")
+}
+
+// The words that follow a label at the start of a line.
+fn row_of(shown: Str, label: Str) -> List<Text> {
+  line = shown.lines().first_where(each => each.starts_with(label)) else panic("no row for {label}")
+  line.trim_prefix(label).words().map(word => "{word}")
+}
+
+// One downtown square that's next to a staffed ladder, and one farm that's far from it.
+fn small_county() -> County {
+  var drawn = Land(), built = Fleet()
+  drawn.square(Place(1, 0)).zone = :downtown
+  drawn.square(Place(10, 0)).zone = :farms
+  built.add_engine(:ladder, built.open_station(Station { place: Place(0, 0), is_staffed: true }))
+  County(drawn, built, 1)
+}
+
+test "the yearly report shows each cause with its own count and times" {
+  var desk = Desk()
+  desk.state.county = small_county()
+  shown = desk.press("y")
+  year = desk.state.county.years[0]
+  expect desk.state.county.now == clock.year
+    and shown.contains("Report on year 1: {year.calls} calls")
+  expect row_of(shown, "Within 10 minutes")[0] == "{year.answered.on_time}"
+  expect row_of(shown, "Slow from overlap")[0] == "{year.at(Place(1, 0)).overlap}"
+  expect row_of(shown, "Slow from distance")[0] == "{year.at(Place(10, 0)).total()}"
+  expect row_of(shown, "Slow from distance")[3..5] == ["1:00", "30:00"]
+  expect row_of(shown, "Still waiting")[0] == "{desk.state.county.waiting.count()}"
+  expect desk.press("{down}{down}").contains("Report on year 2 so far: 0 calls")
+}
+
+test "the clock waits while a report is open" {
+  var desk = Desk()
+  expect desk.press("v").contains("Report on year 1 so far")
+  desk.session.advance(1s)
+  expect desk.press("").contains("paused") and desk.state.county.now == 0
+}
+
+test "the end of a year is announced" {
+  var desk = Desk()
+  desk.state.county = small_county()
+  desk.state.county.advance_to(clock.year - 100)
+  expect desk.watch_for("Year 2, day 1").contains("Year 1 is over.")
 }

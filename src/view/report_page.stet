@@ -1,0 +1,107 @@
+// The yearly report.
+import extra/term_ui as ui
+import ../app { App }
+import ../calls { CallKind }
+import ../clock
+import ../report { Counts, Report }
+import ../response { Verdict }
+import ./theme
+
+const bar_width = 20
+
+table heading(verdict: Verdict) -> Str {
+  :on_time  => "Within 10 minutes"
+  :overlap  => "Slow from overlap"
+  :distance => "Slow from distance"
+}
+
+const causes = [
+  (
+    Verdict.overlap,
+    "An engine at home would have been in time, but other calls had drawn it away. Try standby rules, or another engine.",
+  ),
+  (
+    Verdict.distance,
+    "It would have been slow even with every engine at home. Try moving a station, drawing a road or shortening a turnout.",
+  ),
+]
+
+// This rounds down, so that 100% means every call.
+fn share(count: Int, whole: Int) -> Text {
+  if whole == 0 { return "-" }
+  tenths = count * 1000 / whole
+  "{tenths / 10}.{tenths % 10}%"
+}
+
+fn table_row(label: Str, label_width: Size, cells: [Text], cell_width: Size) -> Text {
+  label.pad_end(label_width) + cells.map(cell => " {cell}".pad_start(cell_width)).join("")
+}
+
+fn average_text(total: Size, count: Size) -> Text {
+  if count == 0 { return "-" }
+  average = total / count
+  if average < 10 * clock.hour { clock.span_text(average) } else { "{average / clock.hour} h" }
+}
+
+fn cause_table(year: Report) {
+  ui.label(
+    table_row("", 18, ["Calls", "Share", "Wait", "Turnout", "Drive"], 8) + "  (average times)",
+    style: theme.muted,
+  )
+  slow = year.answered.overlap + year.answered.distance
+  for verdict in Verdict.all {
+    (count, totals) = (year.answered.of(verdict), year.time_totals(verdict))
+    var cells: List<Text> = [count.with_commas(), share(count, year.calls)]
+    for total in [totals.waiting, totals.turnout, totals.driving] {
+      cells.push(average_text(total, count))
+    }
+
+    bar = if verdict is :on_time or slow == 0 { 0 } else { (count * bar_width).ceil_div(slow) }
+    ui.label(
+      "{table_row(heading(verdict), 18, cells, 8)}  {"■".repeat(bar)}",
+      style: theme.verdict_style(verdict),
+    )
+  }
+
+  ui.label(
+    table_row(
+      "Still waiting",
+      18,
+      [year.still_waiting.with_commas(), share(year.still_waiting, year.calls)],
+      8,
+    )
+  )
+}
+
+fn counts_row(label: Str, counts: Counts) {
+  cells = [counts.total(), counts.overlap, counts.distance].map(count => count.with_commas())
+  ui.label(table_row(label, 10, cells, 9))
+}
+
+fn breakdown(year: Report) {
+  ui.label(table_row("", 10, ["Answered", "Overlap", "Distance"], 9), style: theme.muted)
+  for kind in CallKind.all { counts_row(kind.title, year.of_kind(kind)) }
+  ui.label("")
+  counts_row("by day", year.by_day)
+  counts_row("by night", year.by_night)
+}
+
+pub fn show(state: App, index: Size) {
+  year = state.county.years[index]
+  so_far = if index == state.county.years.size - 1 { " so far" } else { "" }
+  ui.label("")
+  ui.label(
+    "Report on year {index + 1}{so_far}: {year.calls.with_commas()} calls",
+    style: theme.heading,
+  )
+  cause_table(year)
+  ui.label("")
+  breakdown(year)
+  ui.label("")
+  for (verdict, meaning) in causes {
+    ui.row(() => {
+      ui.label(verdict.title, style: theme.verdict_style(verdict), width: :fixed(10))
+      ui.text(meaning, width: :fill)
+    })
+  }
+}
