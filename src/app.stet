@@ -7,6 +7,7 @@ import ./county { County }
 import ./engine { EngineKind }
 import ./fleet { Fleet, Refusal }
 import ./land { Direction, Ground, Place, Zone }
+import ./report { Report }
 import ./station { Lending, Station }
 
 pub const ticks_per_second = 20
@@ -26,7 +27,7 @@ pub type Mode =
   | drawing(Pen)
   | carrying(station: Char, from: Place)
   | adjusting(station: Char, selected: Entry)
-  | reading(year: Size)
+  | reading(Sheet)
 
 pub data App {
   county: County,
@@ -36,6 +37,7 @@ pub data App {
   is_paused: Bool = false,
   shown_kind: CallKind = :medical,  // the kind of call whose coverage colors the map
   notice: Text? = none,
+  trials: List<Report> = [],
 }
 
 // The option that's `steps` on from the current one, which stays if there's none that far on.

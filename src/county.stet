@@ -22,13 +22,14 @@ pub type County {
   pub readonly years: List<Report> = [Report()],
   // The latest responses, newest first, each with its engine's number.
   pub readonly recent: Deque<(Int, Response)> = Deque(),
+  seed: Int,
   source: CallSource,
 }
   // No call is lost: as many are queued as have been made and not answered.
   claim @waiting.count() == @years.sum(year => year.still_waiting)
 
 pub fn County.new(map: Land, take fleet: Fleet, seed: Int) -> County {
-  County { map, roads: Roads(map), fleet, source: CallSource(seed) }
+  County { map, roads: Roads(map), fleet, seed, source: CallSource(seed) }
 }
 
 spec fn County.nobody_waits_needlessly(self) -> Bool {
@@ -88,4 +89,12 @@ pub fn County.change_fleet<E>(edit self, change: fn(edit Fleet) fails E) {
 
   change(edit @fleet)
   @assign_engines()
+}
+
+// Runs today's plan through a first year of its own, and leaves this county alone. Each trial gets
+// the same calls from the same marks, so a difference between two comes from the plan.
+pub fn County.trial(self) -> Report {
+  var twin = County(@map, @fleet.at_rest(), @seed)
+  twin.advance_to(clock.year)
+  twin.years[0]
 }

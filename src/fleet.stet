@@ -28,6 +28,11 @@ pub type Fleet {
 
 pub fn Fleet.new() -> Fleet { Fleet {} }
 
+// The same stations and engines, with every engine idle at home.
+pub fn Fleet.at_rest(self) -> Fleet {
+  Fleet { ..self, engines: @engines.map(engine => Engine(engine.number, engine.kind, engine.home)) }
+}
+
 pub fn Fleet.letters(self) -> List<Char> { @stations.keys().sorted() }
 
 pub fn Fleet.station(self, letter: Char) -> Station {

@@ -48,7 +48,7 @@ pub fn show(state: App) {
         line("Enter settings, m move station, 1-9 bring engine here, x close, Tab next")
       }
 
-      line("Space pause, +/- speed, f call kind, v report, y end year, q quit")
+      line("Space pause, +/- speed, f kind, v report, y end year, t trial, q quit")
     }
     :carrying(letter, _) => {
       ui.label("Moving station {letter}. The map shows what it would cover from here.")
@@ -59,7 +59,7 @@ pub fn show(state: App) {
       action = if selected is :engine(_) { "x retire" } else { "←→ change" }
       line("↑↓ choose, {action}, p/l/b add pumper/ladder/brush, Tab next, Esc done")
     }
-    :reading(_) => line("↑↓ other reports, y end another year, Esc back")
+    :reading(_) => line("↑↓ other reports, y end another year, t trial of today's plan, Esc back")
     :drawing(pen) => {
       palette_line(pen)
       line(

@@ -1,7 +1,7 @@
 // What each key does.
 import extra/term_ui as ui
 import extra/tui { Key }
-import ../app { App, Entry, Pen }
+import ../app { App, Entry, Pen, Sheet }
 import ../fleet
 import ../land { Direction }
 
@@ -21,7 +21,7 @@ pub fn handle(edit state: App) {
     :drawing(pen) => drawing_keys(edit state, pen)
     :carrying(letter, _) => carrying_keys(edit state, letter)
     :adjusting(letter, selected) => settings_keys(edit state, letter, selected)
-    :reading(year) => report_keys(edit state, year)
+    :reading(sheet) => report_keys(edit state, sheet)
   }
 
   if is_typed(' ') { state.is_paused = not state.is_paused }
@@ -51,6 +51,7 @@ fn map_keys(edit state: App) {
   if is_typed('m') { state.pick_up_station() }
   if is_typed('x') { state.close_station() }
   if is_typed('v') { state.open_report() }
+  if is_typed('t') { state.run_trial() }
   if is_typed('y') { state.finish_year() }
   if ui.is_pressed(:enter) { state.open_settings() }
   transfer_keys(edit state)
@@ -98,9 +99,10 @@ fn settings_keys(edit state: App, letter: Char, selected: Entry) {
   }
 }
 
-fn report_keys(edit state: App, year: Size) {
-  if ui.is_pressed(:up) or ui.is_pressed(:left) { state.turn_page(year, -1) }
-  if ui.is_pressed(:down) or ui.is_pressed(:right) { state.turn_page(year, 1) }
+fn report_keys(edit state: App, sheet: Sheet) {
+  if ui.is_pressed(:up) or ui.is_pressed(:left) { state.turn_page(sheet, -1) }
+  if ui.is_pressed(:down) or ui.is_pressed(:right) { state.turn_page(sheet, 1) }
+  if is_typed('t') { state.run_trial() }
   if is_typed('y') { state.finish_year() }
   if is_typed('v') or ui.is_pressed(:enter) { state.back_out() }
 }

@@ -1,6 +1,7 @@
 // The yearly report.
 import extra/term_ui as ui
-import ../app { App }
+import extra/tui { Style }
+import ../app { App, Sheet }
 import ../calls { CallKind }
 import ../clock
 import ../report { Counts, Report }
@@ -8,6 +9,7 @@ import ../response { Verdict }
 import ./theme
 
 const bar_width = 20
+const compared_count = 8
 
 table heading(verdict: Verdict) -> Str {
   :on_time  => "Within 10 minutes"
@@ -86,17 +88,48 @@ fn breakdown(year: Report) {
   counts_row("by night", year.by_night)
 }
 
-pub fn show(state: App, index: Size) {
-  year = state.county.years[index]
-  so_far = if index == state.county.years.size - 1 { " so far" } else { "" }
+pub fn title(sheet: Sheet) -> Text {
+  match sheet {
+    :year(at) => "year {at + 1}"
+    :trial(at) => "trial {at + 1}"
+  }
+}
+
+// The open report and those around it, side by side.
+fn comparison(state: App, open: Sheet) {
+  ui.label(table_row("", 9, ["On time", "Overlap", "Distance"], 9), style: theme.muted)
+  sheets = state.sheets()
+  position = sheets.find(open) else panic("the open report exists")
+  for sheet in sheets.first_items(max(position + 2, compared_count)).last_items(compared_count) {
+    year = state.report_on(sheet)
+    cells = [
+      share(year.answered.on_time, year.calls),
+      year.answered.overlap.with_commas(),
+      year.answered.distance.with_commas(),
+    ]
+    ui.label(table_row(title(sheet), 9, cells, 9), style: Style { reverse: sheet == open })
+  }
+}
+
+pub fn show(state: App, sheet: Sheet) {
+  year = state.report_on(sheet)
+  remark = match sheet {
+    :year(at) => if at == state.county.years.size - 1 { " so far" } else { "" }
+    :trial(_) => ", which replayed year 1 under your plan"
+  }
+
   ui.label("")
   ui.label(
-    "Report on year {index + 1}{so_far}: {year.calls.with_commas()} calls",
+    "Report on {title(sheet)}{remark}: {year.calls.with_commas()} calls",
     style: theme.heading,
   )
   cause_table(year)
   ui.label("")
-  breakdown(year)
+  ui.row(gap: 5, () => {
+    ui.column(() => breakdown(year))
+    ui.column(() => comparison(state, sheet))
+  })
+
   ui.label("")
   for (verdict, meaning) in causes {
     ui.row(() => {

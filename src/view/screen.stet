@@ -25,8 +25,8 @@ pub fn show(edit state: App) {
       else return ui.text("The county needs a terminal of at least 80 by 24.")
 
     header(state)
-    if state.mode is :reading(year) {
-      report_page.show(state, year)
+    if state.mode is :reading(sheet) {
+      report_page.show(state, sheet)
     } else {
       county_view(state, scale)
     }

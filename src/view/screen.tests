@@ -197,3 +197,17 @@ test "the end of a year is announced" {
   desk.state.county.advance_to(clock.year - 100)
   expect desk.watch_for("Year 2, day 1").contains("Year 1 is over.")
 }
+
+test "trials replay the same calls, and leave the running county alone" {
+  var desk = Desk()
+  desk.state.county = small_county()
+  expect desk.press("yt").contains("Report on trial 1")
+  desk.press("\r\t\rlb\r")
+  before = desk.state.county.years
+  expect desk.press("t").contains("Report on trial 2")
+
+  [unchanged, improved] = desk.state.trials else panic("there were two trials")
+  expect unchanged.calls == before[0].calls and improved.calls == before[0].calls
+  expect unchanged.still_waiting > 0 and improved.still_waiting == 0
+  expect desk.state.county.now == clock.year and desk.state.county.years == before
+}
