@@ -8,6 +8,7 @@ import ./engine { EngineKind }
 import ./fleet { Fleet, Refusal }
 import ./land { Direction, Ground, Place, Zone }
 import ./report { Report }
+import ./response { Verdict }
 import ./station { Lending, Station }
 
 pub const ticks_per_second = 20
@@ -28,6 +29,7 @@ pub type Mode =
   | carrying(station: Char, from: Place)
   | adjusting(station: Char, selected: Entry)
   | reading(Sheet)
+  | locating(Sheet, Verdict)  // where a report's slow calls were
 
 pub data App {
   county: County,
@@ -62,7 +64,9 @@ pub fn App.back_out(edit self) {
   (@mode, @notice) = (:watching, none)
 }
 
-pub fn App.is_running(self) -> Bool { not @is_paused and @mode is not :reading(_) }
+fn Mode.hides_county(self) -> Bool { self is :reading(_) | :locating(_, _) }
+
+pub fn App.is_running(self) -> Bool { not @is_paused and not @mode.hides_county() }
 
 pub fn App.tick(edit self) {
   year = @county.years.size

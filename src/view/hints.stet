@@ -59,7 +59,9 @@ pub fn show(state: App) {
       action = if selected is :engine(_) { "x retire" } else { "←→ change" }
       line("↑↓ choose, {action}, p/l/b add pumper/ladder/brush, Tab next, Esc done")
     }
-    :reading(_) => line("↑↓ other reports, y end another year, t trial of today's plan, Esc back")
+    :reading(_) =>
+      line("↑↓ other reports, o/d map of overlap/distance, y end year, t trial, Esc back")
+    :locating(_, _) => line("o overlap, d distance, Esc back to the report")
     :drawing(pen) => {
       palette_line(pen)
       line(

@@ -22,6 +22,10 @@ pub fn handle(edit state: App) {
     :carrying(letter, _) => carrying_keys(edit state, letter)
     :adjusting(letter, selected) => settings_keys(edit state, letter, selected)
     :reading(sheet) => report_keys(edit state, sheet)
+    :locating(sheet, _) => {
+      locating_keys(edit state, sheet)
+      if ui.is_pressed(:escape) or ui.is_pressed(:enter) { state.mode = :reading(sheet) }
+    }
   }
 
   if is_typed(' ') { state.is_paused = not state.is_paused }
@@ -105,4 +109,10 @@ fn report_keys(edit state: App, sheet: Sheet) {
   if is_typed('t') { state.run_trial() }
   if is_typed('y') { state.finish_year() }
   if is_typed('v') or ui.is_pressed(:enter) { state.back_out() }
+  locating_keys(edit state, sheet)
+}
+
+fn locating_keys(edit state: App, sheet: Sheet) {
+  if is_typed('o') { state.mode = :locating(sheet, :overlap) }
+  if is_typed('d') { state.mode = :locating(sheet, :distance) }
 }

@@ -5,6 +5,8 @@ import ../calls { CallKind }
 import ../county { County }
 import ../coverage { Coverage }
 import ../land { Direction, Land, Place, Zone }
+import ../report { Report }
+import ../response { Verdict }
 import ./theme { Band }
 
 // How many cells of the terminal one square takes.
@@ -142,5 +144,34 @@ pub fn draw(edit frame: Frame, scale: Scale, state: App, cover: Coverage) {
   for marker in markers(state.county) {
     style = if marker.place == state.cursor { cursor_style } else { marker.style }
     scale.put(edit frame, marker.place, marker.offset, marker.text, style)
+  }
+}
+
+// Writes on each square how many of a report's calls from there had this verdict.
+pub fn draw_counts(
+  edit frame: Frame,
+  scale: Scale,
+  running: County,
+  year: Report,
+  verdict: Verdict,
+) {
+  for place in land.places {
+    draw_square(edit frame, scale, running.map, place, :too_far, has_cursor: false)
+    if running.fleet.letter_at(place) is some(letter) {
+      scale.put(edit frame, place, 0, "{letter}", theme.station)
+    }
+
+    count = year.at(place).of(verdict)
+    if count == 0 { continue }
+    text = if "{count}".size > scale.width { "++" } else { "{count}" }
+
+    // Neighbors alternate, as on a chessboard, so that their digits don't run together.
+    style = Style {
+      ..theme.verdict_style(verdict),
+      underline: (place.column + place.row) % 2 == 0,
+      reverse: true,
+    }
+
+    scale.put(edit frame, place, 0, text.pad_start(scale.width), style)
   }
 }

@@ -6,6 +6,7 @@ import ../calls { CallKind }
 import ../clock
 import ../report { Counts, Report }
 import ../response { Verdict }
+import ./map
 import ./theme
 
 const bar_width = 20
@@ -88,7 +89,7 @@ fn breakdown(year: Report) {
   counts_row("by night", year.by_night)
 }
 
-pub fn title(sheet: Sheet) -> Text {
+fn title(sheet: Sheet) -> Text {
   match sheet {
     :year(at) => "year {at + 1}"
     :trial(at) => "trial {at + 1}"
@@ -137,4 +138,18 @@ pub fn show(state: App, sheet: Sheet) {
       ui.text(meaning, width: :fill)
     })
   }
+}
+
+pub fn show_map(state: App, sheet: Sheet, verdict: Verdict, scale: map.Scale) {
+  year = state.report_on(sheet)
+  ui.canvas(
+    height: :fixed(scale.rows()),
+    (edit frame) => map.draw_counts(edit frame, scale, state.county, year, verdict),
+  )
+  total = year.answered.of(verdict).with_commas()
+  ui.label(
+    "{heading(verdict)} in {title(sheet)}: {total} in all",
+    style: theme.verdict_style(verdict),
+  )
+  ui.label("Each number counts one square's. The roads and stations are today's.")
 }

@@ -25,10 +25,10 @@ pub fn show(edit state: App) {
       else return ui.text("The county needs a terminal of at least 80 by 24.")
 
     header(state)
-    if state.mode is :reading(sheet) {
-      report_page.show(state, sheet)
-    } else {
-      county_view(state, scale)
+    match state.mode {
+      :reading(sheet) => report_page.show(state, sheet)
+      :locating(sheet, verdict) => report_page.show_map(state, sheet, verdict, scale)
+      else => county_view(state, scale)
     }
 
     ui.spacer()

@@ -184,6 +184,16 @@ test "the yearly report shows each cause with its own count and times" {
   expect desk.press("{down}{down}").contains("Report on year 2 so far: 0 calls")
 }
 
+test "a report's slow calls can be found on the map" {
+  var desk = Desk()
+  desk.state.county = small_county()
+  top_row = desk.press("yd").lines()[1]
+  count = desk.state.county.years[0].answered.distance
+  expect top_row.starts_with("A··■" + "·".repeat(16) + "{count}".pad_start(2))
+  expect desk.press("o").contains("Slow from overlap in year 1")
+  expect desk.press(escape).contains("Report on year 1")
+}
+
 test "the clock waits while a report is open" {
   var desk = Desk()
   expect desk.press("v").contains("Report on year 1 so far")
