@@ -30,6 +30,8 @@ pub type Mode =
   | adjusting(station: Char, selected: Entry)
   | reading(Sheet)
   | locating(Sheet, Verdict)  // where a report's slow calls were
+  | help
+  | quitting
 
 pub data App {
   county: County,
@@ -54,6 +56,11 @@ pub fn App.move_cursor(edit self, direction: Direction) {
   if @mode is :carrying(letter, _) { @carry_station(letter) }
 }
 
+pub fn App.open(edit self, mode: Mode) {
+  @back_out()
+  @mode = mode
+}
+
 // Returns to the map. A station that was being moved goes back to where it was.
 pub fn App.back_out(edit self) {
   if @mode is :carrying(letter, from) {
@@ -64,7 +71,7 @@ pub fn App.back_out(edit self) {
   (@mode, @notice) = (:watching, none)
 }
 
-fn Mode.hides_county(self) -> Bool { self is :reading(_) | :locating(_, _) }
+fn Mode.hides_county(self) -> Bool { self is :reading(_) | :locating(_, _) | :help }
 
 pub fn App.is_running(self) -> Bool { not @is_paused and not @mode.hides_county() }
 

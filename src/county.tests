@@ -1,7 +1,7 @@
 import ./coverage { Coverage, Reach }
-import ./engine { EngineKind }
+import ./engine { Engine, EngineKind }
 import ./sample
-import ./station { Station }
+import ./station { Lending, Station }
 
 fn County.ring(edit self, kind: CallKind, place: Place, work: Seconds = 600) {
   @receive(Call { kind, place, made: @now, work })
@@ -171,4 +171,128 @@ test "dispatch agrees with a plain model" (postings: Postings, rings: Rings) {
   )
   expect outcomes.reversed() == model_outcomes(postings, made)
   expect county.waiting.count() == made.size - outcomes.size
+}
+
+// The rules, checked in a busy county while the planner keeps changing it.
+
+type Slot = Int where 0 <= it < 5
+data Rules { cover_minutes: Slot?, lending: Lending, turnout: u8 }
+
+type Change =
+  | set(Slot, Rules)
+  | move(Slot, Place)
+  | open(Place)
+  | close(Slot)
+  | add(Slot, EngineKind)
+  | transfer(Slot, engine: Slot)
+  | retire(engine: Slot)
+  | draw(Place, Ground)
+
+type Changes = List<Change> where it.size <= 16
+
+fn Fleet.apply(edit self, change: Change) {
+  letters = @letters()
+  match change {
+    :set(slot, rules) => if letters.get(slot) is some(letter) {
+      var changed = Station {
+        ..@station(letter),
+        lending: rules.lending,
+        night_turnout: rules.turnout,
+      }
+
+      changed.cover_delay = rules.cover_minutes.map(minutes => Seconds(minutes * 300))
+      @change_station(letter, changed)
+    }
+    :move(slot, place) => if letters.get(slot) is some(letter) {
+      @change_station(letter, Station { ..@station(letter), place })
+    }
+    :open(place) => _ = @open_station(Station { place, cover_delay: 0 })
+    :close(slot) => @close_station(letters.get(slot) else return)
+    :add(slot, kind) => @add_engine(kind, letters.get(slot) else return)
+    :transfer(slot, engine) => @transfer_engine(engine + 1, letters.get(slot) else return)
+    :retire(engine) => @retire_engine(engine + 1)
+    :draw(_, _) => {}
+  }
+}
+
+// The sample, with a call about every half hour.
+fn busy_county(seed: Int, rules: [Rules; 4]) -> County {
+  var county = sample.start(seed)
+  for place in land.places {
+    if county.map.square(place).ground.is_paved() { county.set_zone(place, :downtown) }
+  }
+
+  for slot, each in rules {
+    county.change_fleet((edit built) => built.apply(:set(slot, each)))
+  }
+
+  county
+}
+
+fn County.expect_rules(self, earlier: [Engine]) {
+  engines = @fleet.engines
+  for was in earlier {
+    if was.duty is :on_call(job) and job.ends > @now {
+      expect engines.any(engine => engine.number == was.number and engine.duty == was.duty)
+    }
+  }
+
+  free = engines.filter(engine => engine.duty is not :on_call(_))
+  for engine in free {
+    expect model_duties(engine.kind).all(kind => @waiting.queue(kind).is_empty())
+    if engine.post == engine.home { continue }
+
+    // It's the only engine at a station that asked for one, and its own station can spare it.
+    expect free.count(other => other.post == engine.post) == 1
+    expect @fleet.station(engine.post).cover_delay is not none
+    lending = @fleet.station(engine.home).lending
+    has_one_left = free.any(other => other.home == engine.home and other.post == engine.home)
+    expect lending is :keeps_none or (lending is :keeps_one and has_one_left)
+  }
+}
+
+test "the rules hold while the plan changes" (seed: Int, rules: [Rules; 4], changes: Changes) {
+  var county = busy_county(seed, rules)
+  for change in changes {
+    var earlier = county.fleet.engines
+    county.advance_to(county.now + 20 * clock.minute)
+    county.expect_rules(earlier)
+
+    earlier = county.fleet.engines
+    if change is :draw(place, ground) { county.set_ground(place, ground) }
+    county.change_fleet((edit built) => built.apply(change)) catch _ {
+      expect county.fleet.engines == earlier
+    }
+
+    county.expect_rules(earlier)
+  }
+
+  // Once the calls stop, every engine ends up at home.
+  for place in land.places { county.set_zone(place, none) }
+  county.advance_to(county.now + 10 * clock.day)
+  expect county.fleet == county.fleet.at_rest()
+}
+
+test "standby moves don't depend on the speed either" (seed: Int, rules: [Rules; 4]) {
+  var at_once = busy_county(seed, rules), in_steps = busy_county(seed, rules)
+  while in_steps.now < 12 * clock.hour { in_steps.advance_to(in_steps.now + 45) }
+  at_once.advance_to(in_steps.now)
+  expect at_once.recent == in_steps.recent and at_once.fleet == in_steps.fleet
+}
+
+test "a call that has the county to itself is never blamed on overlap" (
+  changes: Changes,
+  kind: CallKind,
+  place: Place,
+  time: u16,
+) {
+  var county = County(Land(), sample.start(1).fleet, 1)
+  county.advance_to(time)
+  for change in changes {
+    county.change_fleet((edit built) => built.apply(change)) catch _ {}
+  }
+
+  county.ring(kind, place)
+  for (_, sent) in county.recent { expect sent.ticket.best_case == sent.seconds() }
+  expect county.years[0].answered.overlap == 0
 }

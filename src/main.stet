@@ -13,6 +13,7 @@ import ./view/screen as view
 // Place fire stations in a running county, and watch the gaps in its coverage.
 data Options is cli.Cli {
   seed: Int = 1,  // which calls are invented
+  blank: Bool,    // start with open fields, in place of the sample county
 }
 
 // How long the program has to finish after a signal such as SIGTERM.
@@ -35,7 +36,8 @@ fn run_on_screen(edit app: App) -> ui.Ending {
 
 fn main() -> u8 {
   options = cli.read<Options>("covers") catch e { return cli.report(e) }
-  var app = App { county: sample.start(options.seed) }
+  county = if options.blank { sample.blank(options.seed) } else { sample.start(options.seed) }
+  var app = App { county }
   ending = run_on_screen(edit app) catch e {
     return io.report(1, "covers: can't use the terminal: {e}")
   }

@@ -10,10 +10,10 @@ with Env = FakeEnv.new(),
   Stdout, Console = FakeStdout.new(),
   Terminal = FakeTerminal.new()
 
-test "q quits, and the terminal is put back" {
+test "q twice quits, and the terminal is put back" {
   // If the q were lost, the program would rightly keep running.
   run_as_written()
-  Stdin.after(2s, "q")
+  Stdin.after(2s, "qq")
   expect main() == 0 and Terminal.mode is :normal
   expect Stdout.out.contains("⌂")
 }
@@ -34,4 +34,14 @@ test "the terminal is put back after SIGTERM" {
 test "it says so if there's no terminal" {
   Terminal.attached = false
   expect main() == 1 and Log.lines.any(line => line.contains("can't use the terminal"))
+}
+
+test "--blank starts with no engines" {
+  run_as_written()
+  Env.arguments = ["--blank", "--seed", "7"]
+  Stdin.after(1s, "qq")
+  expect main() == 0 and not Stdout.out.contains("pumper")
+
+  // Spaces are sent as moves of the cursor, so this looks for one word of "no suitable engine".
+  expect Stdout.out.contains("suitable")
 }

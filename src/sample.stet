@@ -79,3 +79,5 @@ pub fn start(seed: Int) -> County {
     seed,
   )
 }
+
+pub fn blank(seed: Int) -> County { County(Land(), Fleet(), seed) }

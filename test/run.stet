@@ -1,16 +1,21 @@
 // Types into the built program, PROGRAM, on a terminal of its own, and checks what it draws.
 //
-// Keep this to starting, a key or two and quitting. Test whole screens with a ui.Session.
+// It draws the busiest county there can be, and runs a year of it with all nine engines.
 import exec
 import net
 import settings
 import tasks
 import extra/tui
 
+const up = "\x1b[A"
+const down = "\x1b[B"
+const right = "\x1b[C"
+const left = "\x1b[D"
+
 // Plays the program's output on `screen`, which is a terminal emulator, until that shows `text`.
 fn wait_for(terminal: net.Conn, edit screen: tui.Pane, text: Str) {
   while not screen.frame(0).text().contains(text) {
-    output = tasks.limit_waits(10s, () => terminal.next()) catch _ { none }
+    output = tasks.limit_waits(60s, () => terminal.next()) catch _ { none }
     _ = screen.push(output else panic("it didn't show {text}, but {screen.frame(0).text()}"))
   }
 }
@@ -25,12 +30,22 @@ fn main() {
     input_permit: exec.any_input(),
   }
 
-  // To pass arguments, write "{program} ARG" in place of `program`.
   :started(child) = exec.start(program, options) else panic("it didn't start")
   terminal = Exec.stream(child, :input) else panic("it has no terminal")
   var screen = tui.Pane.new(80, 24, 0)
-  wait_for(terminal, edit screen, "⌂")
-  terminal.add("q".bytes)
+  wait_for(terminal, edit screen, "1 pumper A")
+
+  // Pause, build a station with four more engines, and go to the top left corner.
+  terminal.add(" splbb\r{up.repeat(9)}{left.repeat(13)}".bytes)
+  wait_for(terminal, edit screen, "9 brush  E ready")
+
+  // Mark every square as downtown, and end the year.
+  two_rows = "{right.repeat(25)}{down}{left.repeat(25)}{down}"
+  terminal.add("c2\r{two_rows.repeat(9)}??y".bytes)
+
+  // The last digits depend on how long the clock ran before the pause.
+  wait_for(terminal, edit screen, "Report on year 1: 55,")
+  terminal.add("qq".bytes)
 
   // Read to the end, since it can't end while the terminal's buffer is full.
   while tasks.limit_waits(10s, () => terminal.next()) is not none {}

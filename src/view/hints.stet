@@ -48,7 +48,7 @@ pub fn show(state: App) {
         line("Enter settings, m move station, 1-9 bring engine here, x close, Tab next")
       }
 
-      line("Space pause, +/- speed, f kind, v report, y end year, t trial, q quit")
+      line("Space pause, +/- speed, f kind, v report, y end year, t trial, ? help, q quit")
     }
     :carrying(letter, _) => {
       ui.label("Moving station {letter}. The map shows what it would cover from here.")
@@ -62,6 +62,11 @@ pub fn show(state: App) {
     :reading(_) =>
       line("↑↓ other reports, o/d map of overlap/distance, y end year, t trial, Esc back")
     :locating(_, _) => line("o overlap, d distance, Esc back to the report")
+    :help => line("Esc back")
+    :quitting => {
+      ui.label("Quit? The plan isn't saved.", style: theme.warning)
+      line("q quit, Esc stay")
+    }
     :drawing(pen) => {
       palette_line(pen)
       line(

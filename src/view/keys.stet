@@ -18,6 +18,8 @@ fn is_digit_typed(digit: Int) -> Bool { is_typed(Char("0123456789"[digit])) }
 pub fn handle(edit state: App) {
   match state.mode {
     :watching => map_keys(edit state)
+    :help => if is_typed('?') or ui.is_pressed(:enter) { state.back_out() }
+    :quitting => if is_typed('q') { ui.quit() }
     :drawing(pen) => drawing_keys(edit state, pen)
     :carrying(letter, _) => carrying_keys(edit state, letter)
     :adjusting(letter, selected) => settings_keys(edit state, letter, selected)
@@ -33,7 +35,8 @@ pub fn handle(edit state: App) {
   if is_typed('-') { state.change_speed(-1) }
   if is_typed('f') { state.show_next_kind() }
   if ui.is_pressed(:escape) { state.back_out() }
-  if is_typed('q') { ui.quit() }
+  if is_typed('?') { state.open(:help) }
+  if is_typed('q') { state.open(:quitting) }
 }
 
 fn cursor_keys(edit state: App) {

@@ -3,8 +3,8 @@ import extra/term_ui as ui
 import extra/tui { Run }
 import ../app { App }
 import ../calls
-import ../clock { Seconds }
-import ../coverage { Coverage }
+import ../clock
+import ../coverage { Coverage, Reach }
 import ../response { Verdict }
 import ./hints
 import ./keys
@@ -17,17 +17,19 @@ import ./theme { Band }
 // The header, the legend, two lines about the cursor's square and two of keys.
 const rows_around_map = 6
 const notice_time = 4s
+const help_text: Str = embed "help.txt"
 
 // This runs again after every key or timer, so the state changes only inside handlers.
 pub fn show(edit state: App) {
   ui.with_size((columns, rows) => {
     scale = map.scale_for(columns - sidebar.least_width, rows - rows_around_map)
-      else return ui.text("The county needs a terminal of at least 80 by 24.")
+      else return ui.text("The county needs a terminal of at least 80 by 24. Ctrl-C quits.")
 
     header(state)
     match state.mode {
       :reading(sheet) => report_page.show(state, sheet)
       :locating(sheet, verdict) => report_page.show_map(state, sheet, verdict, scale)
+      :help => for line in help_text.lines() { ui.label(line) }
       else => county_view(state, scale)
     }
 
@@ -84,9 +86,7 @@ fn county_view(state: App, scale: map.Scale) {
   })
 
   legend(state)
-  reach = cover.at(state.cursor)
-  (now, at_best) = (reach_text(reach.seconds), reach_text(reach.best_case))
-  ui.label("Response here: {now} now, {at_best} with every engine at home.")
+  ui.label(reach_text(cover.at(state.cursor)))
   if state.notice is some(notice) {
     ui.label(notice, style: theme.warning)
   } else {
@@ -121,6 +121,8 @@ fn square_text(state: App) -> Text {
   "Here: {parts.join(", ")}."
 }
 
-fn reach_text(seconds: Seconds?) -> Text {
-  if seconds is some(span) { clock.span_text(span) } else { "no engine" }
+fn reach_text(reach: Reach) -> Text {
+  best_case = reach.best_case else return "The county has no suitable engine for this kind of call."
+  now = if reach.seconds is some(seconds) { clock.span_text(seconds) } else { "no engine is free" }
+  "Response here: {now} now, {clock.span_text(best_case)} with every engine at home."
 }

@@ -221,3 +221,32 @@ test "trials replay the same calls, and leave the running county alone" {
   expect unchanged.still_waiting > 0 and improved.still_waiting == 0
   expect desk.state.county.now == clock.year and desk.state.county.years == before
 }
+
+test "the help fits the smallest screen" {
+  var desk = Desk()
+  shown = desk.press("?")
+  expect help_text.lines().all(line => shown.contains(line)) and shown.contains("Esc back")
+}
+
+test "q asks before the plan is lost" {
+  var desk = Desk()
+  expect desk.press("").contains("q quit")
+  expect desk.press("q{escape}q").contains("The plan isn't saved.") and not desk.session.has_quit()
+  desk.press("q")
+  expect desk.session.has_quit()
+}
+
+type Choices = List<u8> where it.size <= 40
+
+test "no run of keys panics" (choices: Choices, is_blank: Bool) {
+  set_time_limit(120s)
+  var desk = Desk()
+  desk.state.county = if is_blank { sample.blank(1) } else { small_county() }
+  desk.press("\t")
+  for choice in choices {
+    events = desk.session.active_events()
+    desk.session.send_event(events[choice % events.size])
+    desk.session.advance(50ms)
+    expect desk.press("").starts_with("Year")
+  }
+}

@@ -1,0 +1,21 @@
+Each call gets the free, suitable engine with the shortest turnout and drive.
+Green squares can be reached in 10 minutes now. Red ones could be, if every
+engine were at home. Gray ones are too far even then.
+
+THE MAP                                 THE CLOCK
+Arrows  move the cursor                 Space   pause
+r       draw roads and water            + -     faster, slower
+c       mark where calls arise          y       skip to the end of the year
+f       show another kind of call       v       read the yearly report
+                                        t       trial: replay year 1 under
+STATIONS                                        today's plan, to compare plans
+Tab     go to the next one
+s       build one                       SYMBOLS
+m       move it                         A station   1 engine     ! call
+Enter   set its turnouts and standby    ⌂ homes     ■ downtown   ≡ farms
+        rules, add or retire engines    ♣ woods     × crash spot
+1-9     transfer that engine here       ─ road      ═ highway    ~ water
+x       close it
+
+Every engine answers medical calls. Pumpers also take crashes and house fires,
+ladders take house and block fires, and brush engines crashes and wildfires.
