@@ -6,6 +6,7 @@ const kind_count = CallKind.all.size
 
 // Each kind has its own queue, so that a pile of calls which no engine suits costs nothing to skip.
 pub type Backlog { queues: [Deque<Ticket>; kind_count] }
+  claim every at, queue in @queues { queue.all(ticket => Int(ticket.call.kind) == at) }
 
 pub fn Backlog.new() -> Backlog { Backlog { queues: [Deque<Ticket>(); kind_count] } }
 pub fn Backlog.queue(self, kind: CallKind) -> read Deque<Ticket> { @queues[Int(kind)] }
@@ -20,6 +21,7 @@ pub fn Backlog.add(edit self, ticket: Ticket) {
 // Takes the call that has waited longest, of those whose kind can be answered.
 pub fn Backlog.take_oldest(edit self, answerable: [CallKind]) -> Ticket? {
   claim @count() == (old self).count() - if result is none { 0 } else { 1 }
+  claim if result is some(ticket) { answerable.has(ticket.call.kind) }
   claim if result is none {
     every kind in answerable { @queue(kind).is_empty() }
   }
