@@ -17,3 +17,25 @@
    overlap for a call that no engine could have reached in time.
 6. The map shows a square as covered just when a call there now would be reached in time.
 7. A standby move never takes an engine that its station's rule says to keep.
+
+## Other rules
+- Every square can be crossed: a highway in 30 seconds, a road in 48, a field in 180, water in 600.
+- A call needs one engine. A tie between engines goes to the lower number.
+- Waiting calls go oldest first. One that no engine suits waits until there is one, holds no other
+  call up, and counts as distance if it's then slow.
+- An engine that's driving home or to standby is free. It starts from the last square it reached,
+  with no turnout, or with what's left of one that it had begun.
+- A staffed crew, or any crew parked on standby, turns out in 60 seconds.
+- A response that's slow because an engine was on standby elsewhere, or still driving home, counts
+  as overlap, since another call put it there.
+- A response is counted when its engine is sent, in the year of its call. Its cause is judged by the
+  plan as it stood when the call was made.
+- A station asks for cover only while at least one of its own engines is on a call, and the rest are
+  on calls or lent. Its delay runs from the latest of those calls' alerts.
+- The engine that shifts is the quickest that's parked at home and may be lent, of whatever kind. It
+  goes home once the station has a free engine of its own, or its own station can't spare it.
+- After a call, an engine returns to its own station.
+- Moving a station or transferring a free engine takes no time. A drive that has begun keeps its
+  route, whatever is drawn or moved.
+- An engine can't retire during a call, and a station can't close while it has engines.
+- The clock stops while a report or the help is open.
