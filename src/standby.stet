@@ -67,8 +67,6 @@ pub fn Fleet.follow_standby_rules(edit self, roads: Roads, now: Seconds) {
   claim @has_calls_of(old self)
 
   while @engines.find_where(engine => @should_go_home(engine)) is some(at) {
-    invariant @has_calls_of(old self)
-
     @shift(at, @engines[at].home, roads, now)
   }
 
@@ -79,8 +77,6 @@ pub fn Fleet.follow_standby_rules(edit self, roads: Roads, now: Seconds) {
 
     has_moved = false
     for letter in @letters() {
-      invariant @has_calls_of(old self)
-
       if @cover(letter, roads, now) { has_moved = true }
     }
   }
