@@ -64,6 +64,8 @@ pub fn Fleet.change_station(edit self, letter: Char, station: Station) {
 }
 
 pub fn Fleet.close_station(edit self, letter: Char) {
+  claim @has_calls_of(old self)
+
   if @engines.any(engine => engine.home == letter) { fail Refusal.has_engines }
   @stations.retain((each, _) => each != letter)
   for edit engine in @engines {
@@ -85,6 +87,7 @@ fn Fleet.position_of(self, number: Int) -> Size {
 
 pub fn Fleet.transfer_engine(edit self, number: Int, home: Char) {
   require @stations.has(home)
+  claim @has_calls_of(old self)
 
   at = @position_of(number)
   if @engines[at].home != home { @engines[at].rehouse(home) }

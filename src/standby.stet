@@ -63,7 +63,6 @@ fn Fleet.cover(edit self, letter: Char, roads: Roads, now: Seconds) -> Bool {
 }
 
 pub fn Fleet.follow_standby_rules(edit self, roads: Roads, now: Seconds) {
-  // The engines on calls stay on them, and the free ones stay free.
   claim @has_calls_of(old self)
 
   while @engines.find_where(engine => @should_go_home(engine)) is some(at) {
@@ -82,7 +81,8 @@ pub fn Fleet.follow_standby_rules(edit self, roads: Roads, now: Seconds) {
   }
 }
 
-pub spec fn Fleet.has_calls_of(self, before: Fleet) -> Bool {
+// The same engines are on the same calls, and the rest are free.
+spec fn Fleet.has_calls_of(self, before: Fleet) -> Bool {
   @engines.size == before.engines.size and every at, engine in before.engines {
     @engines[at].kind == engine.kind
       and if engine.is_free() { @engines[at].is_free() } else { @engines[at].duty == engine.duty }
