@@ -29,6 +29,8 @@ pub type County {
   claim @waiting.count() == @years.sum(year => year.still_waiting)
 
 pub fn County.new(map: Land, take fleet: Fleet, seed: Int) -> County {
+  claim result.seed == seed and identical(result.source, CallSource(seed))
+
   County { map, roads: Roads(map), fleet, seed, source: CallSource(seed) }
 }
 
@@ -94,6 +96,10 @@ pub fn County.change_fleet<E>(edit self, change: fn(edit Fleet) fails E) {
 // Runs today's plan through a first year of its own, and leaves this county alone. Each trial gets
 // the same calls from the same marks, so a difference between two comes from the plan.
 pub fn County.trial(self) -> Report {
+  claim before County.new(map, plan, seed) {
+    map == @map and identical(plan, @fleet.at_rest()) and seed == @seed
+  }
+
   var twin = County(@map, @fleet.at_rest(), @seed)
   twin.advance_to(clock.year)
   twin.years[0]

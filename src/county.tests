@@ -8,10 +8,15 @@ fn County.ring(edit self, kind: CallKind, place: Place, work: Seconds = 600) {
   @assign_engines()
 }
 
-fn one_pumper() -> County {
+fn one_pumper(seed: Int = 1) -> County {
   var built = Fleet()
   built.add_engine(:pumper, built.open_station(Station { place: Place(0, 0), is_staffed: true }))
-  County(Land(), built, 1)
+  County(Land(), built, seed)
+}
+
+fn County.mark_a_village(edit self) {
+  @set_ground(Place(1, 0), :road)
+  for column in 2..5 { @set_zone(Place(column, 0), :homes) }
 }
 
 test "waiting calls go oldest first, and one that no engine suits holds nobody up" {
@@ -61,6 +66,19 @@ test "the speed at which it's watched changes nothing" (seed: Int, step: u8) {
   at_once.advance_to(in_steps.now)
   expect at_once.years == in_steps.years and at_once.recent == in_steps.recent
   expect at_once.fleet == in_steps.fleet
+}
+
+test "a trial is the year 1 that today's plan would have had, whatever the seed" (seed: Int) {
+  set_time_limit(120s)
+  var changed_early = one_pumper(seed), changed_late = one_pumper(seed)
+  changed_early.mark_a_village()
+  changed_early.advance_to(clock.year)
+
+  // The trial starts afresh, though the engine is out and another call is waiting for it.
+  changed_late.advance_to(clock.day)
+  changed_late.mark_a_village()
+  for _ in 0..2 { changed_late.ring(:medical, Place(9, 9), clock.year) }
+  expect changed_late.trial() == changed_early.years[0]
 }
 
 test "coverage foretells the response that a call gets" (

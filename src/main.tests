@@ -2,6 +2,10 @@
 import sockets { FakeSignals }
 import system { FakeEnv, FakeLog, FakeStdin, FakeStdout }
 import unix { FakeTerminal }
+import extra/tui
+import ./calls { CallSource }
+import ./clock
+import ./land { Land, Place }
 
 with Env = FakeEnv.new(),
   Log = FakeLog.new(),
@@ -44,4 +48,40 @@ test "--blank starts with no engines" {
 
   // Spaces are sent as moves of the cursor, so this looks for one word of "no suitable engine".
   expect Stdout.out.contains("suitable")
+}
+
+fn calls_in_year_one(seed: Int, map: Land) -> Int {
+  var source = CallSource(seed), count = 0
+  while source.next_by(clock.year, map) is not none { count += 1 }
+  count
+}
+
+// Whether the text was ever on the screen.
+fn has_shown(text: Str) -> Bool {
+  var screen = tui.Pane.new(80, 24, 0)
+  for piece in Stdout.out.chunks(32) {
+    _ = screen.push(piece)
+    if screen.frame(0).text().contains(text) { return true }
+  }
+
+  false
+}
+
+test "--seed chooses the calls of year 1 and of its trials" {
+  run_as_written()
+  set_time_limit(120s)
+  is_blank = each(true, false)
+  Env.arguments = if is_blank { ["--seed", "7", "--blank"] } else { ["--seed", "7"] }
+  var map = if is_blank { Land() } else { sample.map() }
+  map.square(Place(13, 9)).zone = :downtown
+  count = calls_in_year_one(7, map)
+  expect count != calls_in_year_one(1, map)
+
+  // Pause, mark the square under the cursor as downtown, and leave the pen by way of the help.
+  Stdin.after(0s, " c2\r??y")
+  Stdin.after(1s, "t")
+  Stdin.after(2s, "qq")
+  expect main() == 0
+  expect has_shown("Report on year 1: {count.with_commas()} calls")
+  expect has_shown("under your plan: {count.with_commas()} calls")
 }
