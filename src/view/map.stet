@@ -77,8 +77,10 @@ fn draw_square(
   has_cursor: Bool,
 ) {
   square = map.square(place)
+
+  // Water can be marked for calls like any other square, so it shows its coverage too.
   (fill, colors) = if square.ground is :water {
-    ("~", theme.water)
+    ("~", Style { ..theme.water, background: band.style().background })
   } else {
     (band.fill, band.style())
   }

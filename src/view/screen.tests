@@ -1,3 +1,5 @@
+import extra/tui { Color, Frame }
+import ../calls { CallKind }
 import ../county { County }
 import ../fleet { Fleet }
 import ../land { Land, Place }
@@ -17,10 +19,14 @@ fn Desk.new(size: (Int, Int) = (80, 24)) -> Desk {
   Desk { state: App { county: sample.start(1) }, session: ui.Session.new(size) }
 }
 
+fn Desk.frame(edit self) -> Frame {
+  @session.render((edit provider) => with ui.View = edit provider { show(edit @state) })
+}
+
 // Types the keys, and returns the text on the screen.
 fn Desk.press(edit self, typed: Str) -> ignorable Text {
   @session.send_keys(typed, uses_alt: false)
-  @session.render((edit provider) => with ui.View = edit provider { show(edit @state) }).text()
+  @frame().text()
 }
 
 // Lets time pass, a tick at a time, until the screen shows the text.
@@ -77,6 +83,58 @@ test "the map shows the coverage for one kind of call at a time" {
   expect desk.press("").contains("Response here: 1:00 now")
   expect desk.press("ffff").contains("wildfire:") and not desk.press("").contains("here: 1:00 now")
   expect desk.press("f").contains("medical:")
+}
+
+// The background of each cell of a line.
+fn backgrounds(line: [Run]) -> List<Color> {
+  line.flat_map(run => List.filled(run.text.char_count(), run.style.background))
+}
+
+// The color that the legend shows before a title.
+fn legend_color(frame: Frame, title: Str) -> Color {
+  row = 1 + land.rows
+  (lead, some(_)) = frame.text().lines()[row].cut_text(" {title}") else panic("no {title}")
+  backgrounds(frame.runs()[row])[lead.char_count() - 1]
+}
+
+fn legend_title(reach: Reach) -> Str {
+  if reach.seconds is some(seconds) and seconds <= 7 * 60 { return "within 7 min" }
+  if reach.seconds is some(seconds) and seconds <= 10 * 60 { return "within 10" }
+  if reach.best_case is some(best) and best <= 10 * 60 { "gap: engines out" } else { "too far" }
+}
+
+test "each square has the legend's color for a call there now" (
+  seed: Int,
+  minutes: u16,
+  kind: CallKind,
+) {
+  var desk = Desk()
+  desk.state.county = sample.start(seed)
+  desk.state.county.advance_to(minutes * clock.minute)
+  desk.state.shown_kind = kind
+  frame = desk.frame()
+  titles = ["within 7 min", "within 10", "gap: engines out", "too far"]
+  colors = Map.of(titles, title => ("{title}", legend_color(frame, title)))
+  expect Set.of(colors.values().map(color => "{color}")).size == 4
+
+  cover = Coverage(desk.state.county, kind)
+  cells = frame.runs().map(line => backgrounds(line))
+  markers = [theme.station, theme.alarm, theme.free_engine, theme.busy_engine]
+  for place in land.places {
+    if place == desk.state.cursor { continue }
+    for cell in cells[1 + place.row][2 * place.column..2 * place.column + 2] {
+      if markers.any(marker => marker.background == cell) { continue }
+      expect (place, colors.get(legend_title(cover.at(place)))) == (place, cell)
+    }
+  }
+}
+
+test "a river shows its coverage" {
+  var desk = Desk()
+  desk.state.county.set_ground(Place(9, 6), :water)
+  frame = desk.frame()
+  expect frame.text().lines()[1 + 6].char_list()[2 * 9] == '~'
+  expect backgrounds(frame.runs()[1 + 6])[2 * 9] == legend_color(frame, "within 7 min")
 }
 
 test "a standby move closes the gap" {
