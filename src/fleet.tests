@@ -175,3 +175,54 @@ test "a guest stays when the station's own engine goes straight on to another ca
   expect fleet.send(:medical, 10, now: noon + 2100) == (3, 0, 0)
   expect fleet.posts_at(noon + 2100) == "BAB"
 }
+
+// Adds station C, with pumper 4.
+fn Fleet.add_third_station(edit self, station: Station) {
+  @add_engine(:pumper, @open_station(station))
+}
+
+test "the engine that shifts is the quickest to the empty station" {
+  // A's engines take 60 + 480 seconds to B, and C is 192 seconds from it.
+  (day_turnout, posts) = each((347, "AABB"), (348, "BABC"))
+  var fleet = emptied_station()
+  fleet.add_third_station(Station { place: Place(14, 0), day_turnout, lending: :keeps_none })
+  expect fleet.posts_at(noon + 300) == posts
+}
+
+test "an engine that's driving home doesn't shift until it has parked there" {
+  var fleet = two_stations()
+  fleet.change_station('A', Station { ..fleet.station('A'), lending: :keeps_none })
+  fleet.change_station('B', Station { ..fleet.station('B'), cover_delay: 0 })
+  fleet.retire_engine(2)
+  expect fleet.send(:medical, 5) == (1, 60, 240)
+  expect fleet.send(:medical, 25, now: noon + 600) == (3, 300, 720)
+
+  (done, home) = (noon + 2100, noon + 2340)
+  expect fleet.posts_at(done) == "AB" and fleet.engines[0].duty is :moving(_)
+  expect fleet.posts_at(home - 1) == "AB"
+  expect fleet.posts_at(home) == "BB"
+}
+
+test "a station's delay runs from the latest of its engines' alerts" {
+  var fleet = two_stations()
+  fleet.change_station('A', Station { ..fleet.station('A'), cover_delay: 300 })
+  fleet.change_station('B', Station { ..fleet.station('B'), lending: :keeps_none })
+
+  // The later call goes to either the lower number or the higher.
+  (first, second) = each((CallKind.crash, CallKind.block_fire), (:block_fire, :crash))
+  fleet.send(first, 0)
+  fleet.send(second, 0, now: noon + 200)
+  expect fleet.next_change(noon + 200) == noon + 500
+  expect fleet.posts_at(noon + 499) == "AAB"
+  expect fleet.posts_at(noon + 500) == "AAA"
+}
+
+test "a station that lends its last engine can be covered in the same second" {
+  // The ladder is out, so A is empty once its pumper has left for B.
+  var fleet = emptied_station(:keeps_none)
+  fleet.change_station('A', Station { ..fleet.station('A'), cover_delay: 0 })
+  fleet.add_third_station(Station { place: Place(25, 0), lending: :keeps_none })
+  fleet.send(:block_fire, 0)
+  expect fleet.posts_at(noon + 299) == "AABC"
+  expect fleet.posts_at(noon + 300) == "BABA"
+}
