@@ -1,5 +1,7 @@
 import ./coverage { Coverage, Reach }
 import ./engine { Engine, EngineKind }
+import ./model { Answer, Model, duties }
+import ./report { Counts }
 import ./sample
 import ./station { Lending, Station }
 
@@ -105,7 +107,7 @@ test "coverage foretells the response that a call gets" (
   }
 }
 
-// A plain model of the spec, on one straight road, which looks at every second in turn.
+// A model of dispatch on one straight road. Unlike model.tests, it works out its own drives.
 
 type Milepost = Int where 0 <= it < 8
 data Posting { kind: EngineKind, turnout: u8 }
@@ -117,12 +119,6 @@ data ModelEngine { posting: Posting, home: Int, scene: Int, free_at: Int = 0 }
 
 // The engine's number, and the seconds of waiting, turnout and driving.
 type Outcome = (Int, Int, Int, Int)
-
-table model_duties(kind: EngineKind) -> [CallKind; 3] {
-  :pumper => [:medical, :crash, :house_fire]
-  :ladder => [:medical, :house_fire, :block_fire]
-  :brush  => [:medical, :crash, :wildfire]
-}
 
 fn ModelEngine.turnout_and_drive(self, to: Int, now: Int) -> (Int, Int) {
   (driven, way_home) = ((now - @free_at) / 48, @home - @scene)
@@ -137,14 +133,14 @@ fn model_outcomes(postings: Postings, made: [Call]) -> List<Outcome> {
     scene: 2 * at,
   })
 
-  var left = made.filter(call => postings.any(posting => model_duties(posting.kind).has(call.kind)))
+  var left = made.filter(call => postings.any(posting => duties(posting.kind).has(call.kind)))
   var outcomes = List<Outcome>(), now = 0
   while not left.is_empty() {
     left.retain(call => {
       if call.made > now { return true }
       var offers = List<(Int, Int, Int, Int)>()
       for at, engine in engines {
-        if engine.free_at > now or not model_duties(engine.posting.kind).has(call.kind) { continue }
+        if engine.free_at > now or not duties(engine.posting.kind).has(call.kind) { continue }
         (turnout, drive) = engine.turnout_and_drive(call.place.column, now)
         offers.push((turnout + drive, at, turnout, drive))
       }
@@ -194,7 +190,7 @@ test "dispatch agrees with a plain model" (postings: Postings, rings: Rings) {
 // The rules, checked in a busy county while the planner keeps changing it.
 
 type Slot = Int where 0 <= it < 5
-data Rules { cover_minutes: Slot?, lending: Lending, turnout: u8 }
+data Rules { cover_minutes: Slot?, lending: Lending, is_staffed: Bool, day: u8, night: u8 }
 
 type Change =
   | set(Slot, Rules)
@@ -208,18 +204,22 @@ type Change =
 
 type Changes = List<Change> where it.size <= 16
 
+fn Rules.station_at(self, place: Place) -> Station {
+  Station {
+    place,
+    is_staffed: @is_staffed,
+    day_turnout: 3 * Int(@day),
+    night_turnout: @night,
+    cover_delay: @cover_minutes.map(minutes => Seconds(minutes * 300)),
+    lending: @lending,
+  }
+}
+
 fn Fleet.apply(edit self, change: Change) {
   letters = @letters()
   match change {
     :set(slot, rules) => if letters.get(slot) is some(letter) {
-      var changed = Station {
-        ..@station(letter),
-        lending: rules.lending,
-        night_turnout: rules.turnout,
-      }
-
-      changed.cover_delay = rules.cover_minutes.map(minutes => Seconds(minutes * 300))
-      @change_station(letter, changed)
+      @change_station(letter, rules.station_at(@station(letter).place))
     }
     :move(slot, place) => if letters.get(slot) is some(letter) {
       @change_station(letter, Station { ..@station(letter), place })
@@ -234,8 +234,11 @@ fn Fleet.apply(edit self, change: Change) {
 }
 
 // The sample, with a call about every half hour.
-fn busy_county(seed: Int, rules: [Rules; 4]) -> County {
-  var county = sample.start(seed)
+fn busy_county(seed: Int, rules: [Rules; 4], start: Seconds = 0) -> County {
+  var county = County(Land(), sample.start(seed).fleet, seed)
+  county.advance_to(start)
+  county.map = sample.map()
+  county.roads = Roads(county.map)
   for place in land.places {
     if county.map.square(place).ground.is_paved() { county.set_zone(place, :downtown) }
   }
@@ -257,7 +260,7 @@ fn County.expect_rules(self, earlier: [Engine]) {
 
   free = engines.filter(engine => engine.duty is not :on_call(_))
   for engine in free {
-    expect model_duties(engine.kind).all(kind => @waiting.queue(kind).is_empty())
+    expect duties(engine.kind).all(kind => @waiting.queue(kind).is_empty())
     if engine.post == engine.home { continue }
 
     // It's the only engine at a station that asked for one, and its own station can spare it.
@@ -313,4 +316,91 @@ test "a call that has the county to itself is never blamed on overlap" (
   county.ring(kind, place)
   for (_, sent) in county.recent { expect sent.ticket.best_case == sent.seconds() }
   expect county.years[0].answered.overlap == 0
+}
+
+// The busy county beside the model of model.tests.
+
+// Each run starts an hour before one of these.
+table Turn | time: Seconds {
+  dawn     | 6 * clock.hour
+  dusk     | 18 * clock.hour
+  new_year | clock.year
+}
+
+// Waits and work are whole multiples of 30 seconds, so that things often happen in the same second.
+type Step = wait(u8) | ring(CallKind, Place, work: u8)
+type Steps = List<Step> where it.size <= 24
+
+fn tally(answers: [Answer]) -> Counts {
+  Counts {
+    on_time: answers.count(answer => answer.verdict is :on_time),
+    overlap: answers.count(answer => answer.verdict is :overlap),
+    distance: answers.count(answer => answer.verdict is :distance),
+  }
+}
+
+fn County.expect_engines_of(self, plain: Model) {
+  expect @fleet.engines.map(each => (each.number, each.kind, each.home, each.post))
+    == plain.trucks.map(each => (each.number, each.kind, each.home, each.post))
+  expect @fleet.engines.map(each => (each.is_free(), @fleet.place_of(each, @now)))
+    == plain.trucks.map(each => (each.work is none, plain.place_of(each)))
+}
+
+fn County.expect_answers_of(self, plain: Model) {
+  answers = @recent.map(((engine, sent)) => Answer {
+    call: sent.ticket.call,
+    engine,
+    waiting: sent.waiting,
+    turnout: sent.turnout,
+    driving: sent.driving,
+    verdict: sent.verdict(),
+  })
+
+  expect answers.reversed() == plain.answers.last_items(30)
+}
+
+fn County.expect_reports_of(self, plain: Model) {
+  expect @years.size == plain.now / clock.year + 1
+  for at, year in @years {
+    answers = plain.answers.filter(answer => answer.call.made / clock.year == at)
+    expect year.still_waiting == plain.pending.count(each => each.call.made / clock.year == at)
+    expect year.answered == tally(answers)
+    expect year.by_day == tally(answers.filter(answer => 6 <= answer.call.made / 3600 % 24 < 18))
+    expect year.by_day.total() + year.by_night.total() == answers.size
+    for kind in CallKind.all {
+      expect year.of_kind(kind) == tally(answers.filter(answer => answer.call.kind == kind))
+    }
+  }
+}
+
+fn expect_agreement(seed: Int, rules: [Rules; 4], turn: Turn, steps: [Step]) {
+  var county = busy_county(seed, rules, turn.time - clock.hour)
+  var plain = Model(county.map, county.fleet, seed, county.now)
+  for step in steps + List.filled(6, Step.wait(40)) {
+    match step {
+      :wait(length) => {
+        county.advance_to(county.now + 30 * Int(length))
+        plain.advance_to(county.now)
+      }
+      :ring(kind, place, work) => {
+        call = Call { kind, place, made: county.now, work: 30 * (1 + Int(work)) }
+        county.ring(kind, place, call.work)
+        plain.ring(call)
+      }
+    }
+
+    county.expect_engines_of(plain)
+    county.expect_answers_of(plain)
+    county.expect_reports_of(plain)
+  }
+}
+
+test "the county agrees with a plain model" (
+  seed: Int,
+  rules: [Rules; 4],
+  turn: Turn,
+  steps: Steps,
+) {
+  set_time_limit(120s)
+  expect_agreement(seed, rules, turn, steps)
 }

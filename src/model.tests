@@ -1,0 +1,224 @@
+// A plain model of the whole county, which looks at every second in turn. It follows SPEC.md and
+// NOTES.md, and borrows only the invented calls and the routes, which have tests of their own.
+import ./calls { Call, CallKind, CallSource }
+import ./engine { EngineKind }
+import ./fleet { Fleet }
+import ./land { Land, Place }
+import ./response { Verdict }
+import ./roads { Roads, Trip }
+import ./station { Station }
+
+pub data Work { alerted: Int, ends: Int, scene: Place }
+
+// With no trip, it's parked at its post.
+pub data Truck {
+  number: Int,
+  kind: EngineKind,
+  home: Char,
+  post: Char,
+  trip: Trip? = none,
+  work: Work? = none,
+}
+
+pub data Pending { call: Call, best_case: Int? }
+
+pub data Answer {
+  call: Call,
+  engine: Int,
+  waiting: Int,
+  turnout: Int,
+  driving: Int,
+  verdict: Verdict,
+}
+
+pub data Model {
+  now: Int,
+  map: Land,
+  source: CallSource,
+  stations: Map<Char, Station>,
+  trucks: List<Truck>,
+  pending: List<Pending> = [],
+  answers: List<Answer> = [],
+}
+
+pub table duties(kind: EngineKind) -> [CallKind; 3] {
+  :pumper => [:medical, :crash, :house_fire]
+  :ladder => [:medical, :house_fire, :block_fire]
+  :brush  => [:medical, :crash, :wildfire]
+}
+
+// Starts at `now`, with every engine at home and no earlier calls.
+pub fn Model.new(map: Land, plan: Fleet, seed: Int, now: Int) -> Model {
+  var source = CallSource(seed)
+  _ = source.next_by(now, Land())
+  trucks = plan.engines.map(each => Truck {
+    number: each.number,
+    kind: each.kind,
+    home: each.home,
+    post: each.home,
+  })
+
+  Model { now, map, source, stations: plan.stations, trucks }
+}
+
+fn Model.station(self, letter: Char) -> Station { @stations.get(letter) else panic("it's open") }
+
+fn Model.route(self, from: Place, to: Place, departs: Int) -> Trip {
+  Roads(@map).drives_to(to).trip_from(from, departs)
+}
+
+pub fn Model.place_of(self, truck: Truck) -> Place {
+  if truck.trip is some(trip) { trip.place_at(@now) } else { @station(truck.post).place }
+}
+
+fn Model.turnout_of(self, truck: Truck) -> Int {
+  if truck.trip is some(trip) { return max(trip.departs - @now, 0) }
+  home = @station(truck.home)
+  if home.is_staffed or truck.post != truck.home { return 60 }
+  if 6 * 3600 <= @now % 86_400 < 18 * 3600 { home.day_turnout } else { home.night_turnout }
+}
+
+fn Model.trip_to(self, truck: Truck, to: Place) -> Trip {
+  @route(@place_of(truck), to, @now + @turnout_of(truck))
+}
+
+// The position of the eligible engine that would arrive first.
+fn Model.first_to(self, place: Place, is_eligible: fn(Truck) -> Bool) -> Int? {
+  var arrivals = List<(Int, Int, Int)>()
+  for at, truck in @trucks {
+    if is_eligible(truck) {
+      arrivals.push((@trip_to(truck, place).arrives, truck.number, at))
+    }
+  }
+
+  (try arrivals.min()).2
+}
+
+fn Model.engine_for(self, kind: CallKind, place: Place) -> Int? {
+  @first_to(place, truck => truck.work is none and duties(truck.kind).has(kind))
+}
+
+// The response that a call would get now.
+pub fn Model.response(self, kind: CallKind, place: Place) -> Int? {
+  @trip_to(@trucks[try @engine_for(kind, place)], place).arrives - @now
+}
+
+pub fn Model.best_case(self, kind: CallKind, place: Place) -> Int? {
+  trucks = @trucks.map(truck => Truck { ..truck, post: truck.home, trip: none, work: none })
+  Model { ..self, trucks }.response(kind, place)
+}
+
+// Returns false if no engine can go.
+fn Model.answer(edit self, pending: Pending) -> Bool {
+  call = pending.call
+  at = @engine_for(call.kind, call.place) else return false
+  trip = @trip_to(@trucks[at], call.place)
+  verdict: Verdict = if trip.arrives - call.made <= 600 {
+    :on_time
+  } else if pending.best_case is some(best) and best <= 600 {
+    :overlap
+  } else {
+    :distance
+  }
+
+  @answers.push(Answer {
+    call,
+    engine: @trucks[at].number,
+    waiting: @now - call.made,
+    turnout: trip.departs - @now,
+    driving: trip.arrives - trip.departs,
+    verdict,
+  })
+
+  work = Work { alerted: @now, ends: trip.arrives + call.work, scene: call.place }
+  @trucks[at] = Truck { ..@trucks[at], post: @trucks[at].home, trip, work }
+  true
+}
+
+fn Model.send_to_station(edit self, at: Int, post: Char, trip: Trip) {
+  @trucks[at] = Truck { ..@trucks[at], post, trip, work: none }
+  if trip.arrives == @now { @trucks[at].trip = none }
+}
+
+fn Model.shift(edit self, at: Int, post: Char) {
+  @send_to_station(at, post, @trip_to(@trucks[at], @station(post).place))
+}
+
+// Whether a call has left the station empty, and it's one that asks for cover.
+fn Model.needs_cover(self, letter: Char) -> Bool {
+  @station(letter).cover_delay is not none
+    and @trucks.any(truck => truck.home == letter and truck.work is not none)
+    and @trucks.all(truck => truck.home != letter or truck.work is not none or truck.post != letter)
+}
+
+fn Model.is_owed_an_engine(self, letter: Char) -> Bool {
+  delay = @station(letter).cover_delay else return false
+  @needs_cover(letter) and @trucks.all(truck => match truck.work {
+    some(work) => truck.home != letter or @now - work.alerted >= delay
+    none => truck.post != letter
+  })
+}
+
+fn Model.can_spare(self, truck: Truck) -> Bool {
+  staying = @trucks.count(
+    other => other.number != truck.number
+      and other.work is none
+      and other.home == truck.home
+      and other.post == truck.home
+  )
+  lending = @station(truck.home).lending
+  lending is :keeps_none or (lending is :keeps_one and staying > 0)
+}
+
+fn Model.is_due_home(self, truck: Truck) -> Bool {
+  truck.post != truck.home and not (@needs_cover(truck.post) and @can_spare(truck))
+}
+
+// Answers the calls that can be answered, and then makes the standby moves.
+fn Model.settle(edit self) {
+  for each in replace(edit @pending, []) {
+    if not @answer(each) { @pending.push(each) }
+  }
+
+  while @trucks.find_where(truck => @is_due_home(truck)) is some(at) {
+    @shift(at, @trucks[at].home)
+  }
+
+  loop {
+    var moves = 0
+    for letter in @stations.keys().sorted() {
+      if not @is_owed_an_engine(letter) { continue }
+      spare = @first_to(
+        @station(letter).place,
+        truck => truck.trip is none and truck.post == truck.home and @can_spare(truck),
+      )
+      @shift(spare else continue, letter)
+      moves += 1
+    }
+
+    if moves == 0 { return }
+  }
+}
+
+pub fn Model.ring(edit self, call: Call) {
+  @pending.push(Pending { call, best_case: @best_case(call.kind, call.place) })
+  @pending.sort_by(each => (each.call.made, Int(each.call.kind)))
+  @settle()
+}
+
+pub fn Model.advance_to(edit self, until: Int) {
+  while @now < until {
+    @now += 1
+    for at, truck in copy @trucks {
+      if truck.work is some(work) {
+        if work.ends > @now { continue }
+        @send_to_station(at, truck.home, @route(work.scene, @station(truck.home).place, @now))
+      } else if truck.trip?.arrives == @now {
+        @trucks[at].trip = none
+      }
+    }
+
+    while @source.next_by(@now, @map) is some(call) { @ring(call) }
+    @settle()
+  }
+}
