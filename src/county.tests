@@ -1,6 +1,8 @@
+import arrays
+import random
 import ./coverage { Coverage, Reach }
 import ./engine { Engine, EngineKind }
-import ./model { Answer, Model, duties }
+import ./model { Answer, Change, Model, Rules, Slot, duties }
 import ./report { Counts }
 import ./sample
 import ./station { Lending, Station }
@@ -189,31 +191,7 @@ test "dispatch agrees with a plain model" (postings: Postings, rings: Rings) {
 
 // The rules, checked in a busy county while the planner keeps changing it.
 
-type Slot = Int where 0 <= it < 5
-data Rules { cover_minutes: Slot?, lending: Lending, is_staffed: Bool, day: u8, night: u8 }
-
-type Change =
-  | set(Slot, Rules)
-  | move(Slot, Place)
-  | open(Place)
-  | close(Slot)
-  | add(Slot, EngineKind)
-  | transfer(Slot, engine: Slot)
-  | retire(engine: Slot)
-  | draw(Place, Ground)
-
 type Changes = List<Change> where it.size <= 16
-
-fn Rules.station_at(self, place: Place) -> Station {
-  Station {
-    place,
-    is_staffed: @is_staffed,
-    day_turnout: 3 * Int(@day),
-    night_turnout: @night,
-    cover_delay: @cover_minutes.map(minutes => Seconds(minutes * 300)),
-    lending: @lending,
-  }
-}
 
 fn Fleet.apply(edit self, change: Change) {
   letters = @letters()
@@ -231,6 +209,13 @@ fn Fleet.apply(edit self, change: Change) {
     :retire(engine) => @retire_engine(engine + 1)
     :draw(_, _) => {}
   }
+}
+
+// Returns false if the change is refused.
+fn County.try_change(edit self, change: Change) -> Bool {
+  if change is :draw(place, ground) { @set_ground(place, ground) }
+  @change_fleet((edit built) => built.apply(change)) catch _ { return false }
+  true
 }
 
 // The sample, with a call about every half hour.
@@ -280,11 +265,7 @@ test "the rules hold while the plan changes" (seed: Int, rules: [Rules; 4], chan
     county.expect_rules(earlier)
 
     earlier = county.fleet.engines
-    if change is :draw(place, ground) { county.set_ground(place, ground) }
-    county.change_fleet((edit built) => built.apply(change)) catch _ {
-      expect county.fleet.engines == earlier
-    }
-
+    if not county.try_change(change) { expect county.fleet.engines == earlier }
     county.expect_rules(earlier)
   }
 
@@ -328,7 +309,7 @@ table Turn | time: Seconds {
 }
 
 // Waits and work are whole multiples of 30 seconds, so that things often happen in the same second.
-type Step = wait(u8) | ring(CallKind, Place, work: u8)
+type Step = wait(u8) | ring(CallKind, Place, work: u8) | change(Change) | look(CallKind, Place)
 type Steps = List<Step> where it.size <= 24
 
 fn tally(answers: [Answer]) -> Counts {
@@ -339,7 +320,8 @@ fn tally(answers: [Answer]) -> Counts {
   }
 }
 
-fn County.expect_engines_of(self, plain: Model) {
+fn County.expect_fleet_of(self, plain: Model) {
+  expect @fleet.stations == plain.stations
   expect @fleet.engines.map(each => (each.number, each.kind, each.home, each.post))
     == plain.trucks.map(each => (each.number, each.kind, each.home, each.post))
   expect @fleet.engines.map(each => (each.is_free(), @fleet.place_of(each, @now)))
@@ -387,9 +369,15 @@ fn expect_agreement(seed: Int, rules: [Rules; 4], turn: Turn, steps: [Step]) {
         county.ring(kind, place, call.work)
         plain.ring(call)
       }
+      :change(change) => expect county.try_change(change) == plain.try_change(change)
+      :look(kind, place) => {
+        reach = Coverage(county, kind).at(place)
+        expect reach.seconds == plain.response(kind, place)
+        expect reach.best_case == plain.best_case(kind, place)
+      }
     }
 
-    county.expect_engines_of(plain)
+    county.expect_fleet_of(plain)
     county.expect_answers_of(plain)
     county.expect_reports_of(plain)
   }
@@ -403,4 +391,42 @@ test "the county agrees with a plain model" (
 ) {
   set_time_limit(120s)
   expect_agreement(seed, rules, turn, steps)
+}
+
+// Generated steps are mostly few and short. These runs are long, and every station asks for cover.
+test "the county agrees with the model through a long shift" {
+  set_time_limit(120s)
+  seed = each(0..60)
+  var rng = random.new(seed)
+  rules = arrays.map([0, 1, 2, 3], _ => random_rules(edit rng))
+  steps = List.filled_by(150, _ => random_step(edit rng))
+  expect_agreement(seed, rules, Turn.all[seed % 3], steps)
+}
+
+fn random_rules(edit rng: random.Rng) -> Rules {
+  Rules {
+    cover_minutes: rng.below(3),
+    lending: Lending.all[rng.below(3)],
+    is_staffed: rng.below(3) == 0,
+    day: u8(10 * rng.below(16)),
+    night: u8(30 * rng.below(8)),
+  }
+}
+
+fn random_step(edit rng: random.Rng) -> Step {
+  (slot, place) = (Slot(rng.below(5)), Place.at(rng.below(land.square_count)))
+  kind = CallKind.all[rng.below(CallKind.all.size)]
+  match rng.below(32) {
+    0 | 1 => :change(:set(slot, random_rules(edit rng)))
+    2 => :change(:move(slot, place))
+    3 => :change(:open(place))
+    4 => :change(:close(slot))
+    5 | 6 => :change(:add(slot, EngineKind.all[rng.below(3)]))
+    7 => :change(:transfer(slot, rng.below(5)))
+    8 => :change(:retire(slot))
+    9 => :change(:draw(place, Ground.all[rng.below(4)]))
+    10..=12 => :ring(kind, place, u8(rng.below(40)))
+    13..=15 => :look(kind, place)
+    else => :wait(u8(rng.below(30)))
+  }
 }

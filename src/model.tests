@@ -1,12 +1,13 @@
 // A plain model of the whole county, which looks at every second in turn. It follows SPEC.md and
 // NOTES.md, and borrows only the invented calls and the routes, which have tests of their own.
 import ./calls { Call, CallKind, CallSource }
+import ./clock { Seconds }
 import ./engine { EngineKind }
 import ./fleet { Fleet }
-import ./land { Land, Place }
+import ./land { Ground, Land, Place }
 import ./response { Verdict }
 import ./roads { Roads, Trip }
-import ./station { Station }
+import ./station { Lending, Station }
 
 pub data Work { alerted: Int, ends: Int, scene: Place }
 
@@ -221,4 +222,90 @@ pub fn Model.advance_to(edit self, until: Int) {
     while @source.next_by(@now, @map) is some(call) { @ring(call) }
     @settle()
   }
+}
+
+// The planner's changes. A slot picks a station by its position, or an engine by its number less 1.
+
+pub type Slot = Int where 0 <= it < 5
+pub data Rules { cover_minutes: Slot?, lending: Lending, is_staffed: Bool, day: u8, night: u8 }
+
+pub type Change =
+  | set(Slot, Rules)
+  | move(Slot, Place)
+  | open(Place)
+  | close(Slot)
+  | add(Slot, EngineKind)
+  | transfer(Slot, engine: Slot)
+  | retire(engine: Slot)
+  | draw(Place, Ground)
+
+pub fn Rules.station_at(self, place: Place) -> Station {
+  Station {
+    place,
+    is_staffed: @is_staffed,
+    day_turnout: 3 * Int(@day),
+    night_turnout: @night,
+    cover_delay: @cover_minutes.map(minutes => Seconds(minutes * 300)),
+    lending: @lending,
+  }
+}
+
+fn Model.has_station_at(self, place: Place) -> Bool {
+  @stations.any((_, station) => station.place == place)
+}
+
+fn Truck.rehouse(edit self, home: Char) {
+  (@home, @post) = (home, home)
+  if @work is none { @trip = none }
+}
+
+// Returns false if the change is refused. One that names no station does nothing.
+fn Model.apply(edit self, change: Change) -> Bool {
+  letters = @stations.keys().sorted()
+  match change {
+    :set(slot, rules) => if letters.get(slot) is some(letter) {
+      @stations[letter] = rules.station_at(@station(letter).place)
+    }
+    :move(slot, place) => if letters.get(slot) is some(letter) and @station(letter).place != place {
+      if @has_station_at(place) { return false }
+      @stations[letter] = Station { ..@station(letter), place }
+    }
+    :open(place) => {
+      if @has_station_at(place) { return false }
+      letter = "ABCDEFGHI".char_list().first_where(each => not letters.has(each)) else return false
+      @stations[letter] = Station { place, cover_delay: 0 }
+    }
+    :close(slot) => if letters.get(slot) is some(letter) {
+      if @trucks.any(truck => truck.home == letter) { return false }
+      _ = @stations.swap_remove(letter)
+      for edit truck in @trucks {
+        if truck.post == letter { truck.rehouse(truck.home) }
+      }
+    }
+    :add(slot, kind) => if letters.get(slot) is some(letter) {
+      var number = 1
+      while @trucks.any(truck => truck.number == number) { number += 1 }
+      if number > 9 { return false }
+      @trucks.push(Truck { number, kind, home: letter, post: letter })
+      @trucks.sort_by(truck => truck.number)
+    }
+    :transfer(slot, engine) => if letters.get(slot) is some(letter) {
+      at = @trucks.find_where(truck => truck.number == engine + 1) else return false
+      if @trucks[at].home != letter { @trucks[at].rehouse(letter) }
+    }
+    :retire(engine) => {
+      at = @trucks.find_where(truck => truck.number == engine + 1) else return false
+      if @trucks[at].work is not none { return false }
+      @trucks.remove(at)
+    }
+    :draw(place, ground) => @map.square(place).ground = ground
+  }
+
+  true
+}
+
+pub fn Model.try_change(edit self, change: Change) -> Bool {
+  is_made = @apply(change)
+  @settle()
+  is_made
 }
