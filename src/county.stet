@@ -27,11 +27,13 @@ pub type County {
 }
   // No call is lost: as many are queued as have been made and not answered.
   claim @waiting.count() == @years.sum(year => year.still_waiting)
+  // The roads are always those of today's map.
+  claim identical(@roads, Roads(@map.grounds()))
 
 pub fn County.new(map: Land, take fleet: Fleet, seed: Int) -> County {
   claim result.seed == seed and identical(result.source, CallSource(seed))
 
-  County { map, roads: Roads(map), fleet, seed, source: CallSource(seed) }
+  County { map, roads: Roads(map.grounds()), fleet, seed, source: CallSource(seed) }
 }
 
 spec fn County.nobody_waits_needlessly(self) -> Bool {
@@ -68,8 +70,18 @@ fn County.receive(edit self, call: Call) {
 fn County.assign_engines(edit self) {
   claim @nobody_waits_needlessly()
 
+  // Engines are sent now, by today's roads, and the report gets the response that was made.
+  claim before Fleet.dispatch(_, _, by, now) { identical(by, old @roads) and now == old @now }
+  claim before Fleet.follow_standby_rules(_, by, now) {
+    identical(by, old @roads) and now == old @now
+  }
+
+  claim before Report.count_response(_, sent) {
+    last Fleet.dispatch returned made and made.1 == sent
+  }
+
   while @waiting.take_oldest(CallKind.all.filter(kind => @fleet.can_answer(kind))) is some(ticket) {
-    (chosen, sent) = @fleet.dispatch(ticket, @roads.drives_to(ticket.call.place), @now)
+    (chosen, sent) = @fleet.dispatch(ticket, @roads, @now)
     @years[ticket.call.made / clock.year].count_response(sent)
     @recent.push_front((@fleet.engines[chosen].number, sent))
     if @recent.size > recent_count { @recent.pop_back() }
@@ -80,10 +92,14 @@ fn County.assign_engines(edit self) {
 
 pub fn County.set_ground(edit self, place: Place, ground: Ground) {
   @map.square(place).ground = ground
-  @roads = Roads(@map)
+  @roads = Roads(@map.grounds())
 }
 
-pub fn County.set_zone(edit self, place: Place, zone: Zone?) { @map.square(place).zone = zone }
+pub fn County.set_zone(edit self, place: Place, zone: Zone?) {
+  spec grounds = @map.grounds()
+  @map.square(place).zone = zone
+  prove identical(@map.grounds(), grounds)
+}
 
 // Makes one of the planner's changes. It takes effect at once, even while the clock is stopped.
 pub fn County.change_fleet<E>(edit self, change: fn(edit Fleet) fails E) {

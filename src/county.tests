@@ -223,7 +223,7 @@ fn busy_county(seed: Int, rules: [Rules; 4], start: Seconds = 0) -> County {
   var county = County(Land(), sample.start(seed).fleet, seed)
   county.advance_to(start)
   county.map = sample.map()
-  county.roads = Roads(county.map)
+  county.roads = Roads(county.map.grounds())
   for place in land.places {
     if county.map.square(place).ground.is_paved() { county.set_zone(place, :downtown) }
   }

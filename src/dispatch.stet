@@ -72,24 +72,25 @@ pub fn Fleet.best_case(self, kind: CallKind, drives: Drives, now: Seconds) -> Se
     .min()
 }
 
-// Sends an engine by `drives`, which lead to the call. Returns its position, and its response.
-pub fn Fleet.dispatch(edit self, ticket: Ticket, drives: Drives, now: Seconds) -> (Size, Response) {
+// Sends an engine to the call. Returns its position, and its response.
+pub fn Fleet.dispatch(edit self, ticket: Ticket, roads: Roads, now: Seconds) -> (Size, Response) {
   require ticket.call.made <= now
 
   spec before = old self
+  spec to_call = roads.drives_to(ticket.call.place)
 
   // The engine was free and suitable, and no other such engine would have been quicker.
   claim result.0 < before.engines.size and before.engines[result.0].can_take(ticket.call.kind)
   claim every other in before.engines {
     if other.can_take(ticket.call.kind) {
-      result.1.turnout + result.1.driving <= before.seconds_to_reach(other, drives, now)
+      result.1.turnout + result.1.driving <= before.seconds_to_reach(other, to_call, now)
     }
   }
 
   // From the call to the engine's arrival is exactly the waiting, the turnout and the drive.
   claim result.1.ticket == ticket and result.1.waiting == now - ticket.call.made
   claim result.1.turnout == before.turnout_of(before.engines[result.0], now)
-  claim result.1.driving == drives.seconds_from(before.place_of(before.engines[result.0], now))
+  claim result.1.driving == to_call.seconds_from(before.place_of(before.engines[result.0], now))
   claim @engines.size == before.engines.size
   claim @engines[result.0].duty is :on_call(job)
     and job.call == ticket.call
@@ -99,6 +100,7 @@ pub fn Fleet.dispatch(edit self, ticket: Ticket, drives: Drives, now: Seconds) -
   // No other engine is disturbed.
   claim every at in 0..@engines.size { at == result.0 or @engines[at] == before.engines[at] }
 
+  drives = roads.drives_to(ticket.call.place)
   chosen = @quickest(drives, now, engine => engine.can_take(ticket.call.kind))
     else panic("only a call that can be answered is dispatched")
   turnout = @turnout_of(@engines[chosen], now)

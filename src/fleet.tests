@@ -8,7 +8,7 @@ const noon = 12 * clock.hour
 fn main_street() -> Roads {
   var map = Land()
   for column in 0..land.columns { map.square(Place(column, 0)).ground = :road }
-  Roads(map)
+  Roads(map.grounds())
 }
 
 // A is staffed, and has pumper 1 and ladder 2. B is ten squares on, and has volunteers' pumper 3.
@@ -29,7 +29,7 @@ fn Fleet.send(edit self, kind: CallKind, column: Column, now: Seconds = noon) ->
   Int,
 ) {
   call = Call { kind, place: Place(column, 0), made: now, work: 1800 }
-  (at, sent) = @dispatch(Ticket { call, best_case: none }, main_street().drives_to(call.place), now)
+  (at, sent) = @dispatch(Ticket { call, best_case: none }, main_street(), now)
   (@engines[at].number, sent.turnout, sent.driving)
 }
 

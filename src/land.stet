@@ -62,6 +62,9 @@ pub fn Land.new() -> Land { Land { squares: [Square {}; square_count] } }
 
 pub fn Land.square(self, place: Place) -> edit Square { @squares[place.index()] }
 
+// Each square's ground, in reading order.
+pub fn Land.grounds(self) -> List<Ground> { @squares.map(square => square.ground) }
+
 test "the map doesn't wrap around at its edges" {
   expect Place(0, 0).neighbor(each(Direction.north, :west)) is none
   expect Place(25, 17).neighbor(each(Direction.south, :east)) is none

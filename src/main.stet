@@ -7,8 +7,13 @@ import screen_io { ScreenIo }
 import terminal
 import extra/term_ui as ui
 import ./app { App }
+import ./county { County }
+import ./fleet { Fleet }
 import ./sample
 import ./view/screen as view
+
+// Every engine is sent by the one function that's proved to use today's roads.
+claim never uses Fleet.dispatch except [County.assign_engines]
 
 // Place fire stations in a running county, and watch the gaps in its coverage.
 data Options is cli.Cli {

@@ -65,7 +65,7 @@ pub fn Model.new(map: Land, plan: Fleet, seed: Int, now: Int) -> Model {
 fn Model.station(self, letter: Char) -> Station { @stations.get(letter) else panic("it's open") }
 
 fn Model.route(self, from: Place, to: Place, departs: Int) -> Trip {
-  Roads(@map).drives_to(to).trip_from(from, departs)
+  Roads(@map.grounds()).drives_to(to).trip_from(from, departs)
 }
 
 pub fn Model.place_of(self, truck: Truck) -> Place {

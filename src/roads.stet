@@ -1,7 +1,7 @@
 // Finds the quickest way from one square to another.
 import graph
 import ./clock { Seconds }
-import ./land { Direction, Land, Place }
+import ./land { Direction, Ground, Place }
 
 // The network of steps between the squares of a map.
 pub type Roads { network: graph.Network, step_seconds: List<u32> }
@@ -20,13 +20,14 @@ pub type Trip {
   waypoints: List<Waypoint>,
 }
 
-// A step goes from the middle of one square to the middle of the next.
-pub fn Roads.new(map: Land) -> Roads {
+// A step goes from the middle of one square to the middle of the next. This isn't given the zones,
+// so marking calls can't leave the roads out of date.
+pub fn Roads.new(grounds: [Ground]) -> Roads {
   var steps = List<(Int, Int)>(), step_seconds = List<u32>()
   for place in land.places {
     for direction in [Direction.east, :south] {
       next = place.neighbor(direction) else continue
-      (here, there) = (map.square(place).ground, map.square(next).ground)
+      (here, there) = (grounds[place.index()], grounds[next.index()])
       steps.push((place.index(), next.index()))
       step_seconds.push((here.crossing_seconds + there.crossing_seconds) / 2)
     }

@@ -1,4 +1,4 @@
-import ./land { Ground }
+import ./land { Ground, Land }
 import ./sample
 
 // Shortens the drive to each square by way of its neighbors, until none gets any shorter.
@@ -26,7 +26,7 @@ fn plain_drives(map: Land, from: Place) -> List<Int> {
 test "drives agree with a plain search" (edits: List<(Place, Ground)>, to: Place) {
   var map = sample.map()
   for (place, ground) in edits { map.square(place).ground = ground }
-  drives = Roads(map).drives_to(to)
+  drives = Roads(map.grounds()).drives_to(to)
   expected = plain_drives(map, to)
   expect land.places.all(place => drives.seconds_from(place) == expected[place.index()])
 }
@@ -34,7 +34,7 @@ test "drives agree with a plain search" (edits: List<(Place, Ground)>, to: Place
 test "a trip goes round by the highway, a square at a time" {
   var map = Land()
   for column in 0..=4 { map.square(Place(column, 1)).ground = :highway }
-  trip = Roads(map).drives_to(Place(4, 0)).trip_from(Place(0, 0), 1000)
+  trip = Roads(map.grounds()).drives_to(Place(4, 0)).trip_from(Place(0, 0), 1000)
 
   expect trip.arrives == 1000 + 105 + 4 * 30 + 105
   expect trip.place_at(each(0, 1000, 1104)) == Place(0, 0)
@@ -44,6 +44,6 @@ test "a trip goes round by the highway, a square at a time" {
 }
 
 test "a trip to the same square takes no time" {
-  trip = Roads(Land()).drives_to(Place(2, 2)).trip_from(Place(2, 2), 50)
+  trip = Roads(Land().grounds()).drives_to(Place(2, 2)).trip_from(Place(2, 2), 50)
   expect trip.arrives == 50 and trip.place_at(50) == Place(2, 2)
 }
