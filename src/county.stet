@@ -61,8 +61,12 @@ pub fn County.advance_to(edit self, until: Seconds) {
 }
 
 fn County.receive(edit self, call: Call) {
-  best_case = @fleet.best_case(call.kind, @roads.drives_to(call.place), call.made)
-  @waiting.add(Ticket { call, best_case })
+  // Its cause will be judged by the plan and the roads as they stand now.
+  claim before Backlog.add(_, ticket) {
+    ticket.call == call and ticket.best_case == (old @fleet).best_case(call, old @roads)
+  }
+
+  @waiting.add(Ticket { call, best_case: @fleet.best_case(call, @roads) })
   @years[call.made / clock.year].count_call()
 }
 

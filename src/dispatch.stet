@@ -58,13 +58,32 @@ fn Fleet.quickest(self, drives: Drives, now: Seconds, is_eligible: fn(Engine) ->
   best
 }
 
+spec fn Fleet.seconds_from_home(self, engine: Engine, drives: Drives, now: Seconds) -> Int {
+  @station(engine.home).turnout(now) + drives.seconds_from(@station(engine.home).place)
+}
+
 // The quickest turnout and drive there would be if every engine were idle at its own station.
-pub fn Fleet.best_case(self, kind: CallKind, drives: Drives, now: Seconds) -> Seconds? {
+pub fn Fleet.best_case(self, call: Call, roads: Roads) -> Seconds? {
+  spec to_call = roads.drives_to(call.place)
+  claim (result is not none) == @engines.any(engine => suits(engine.kind, call.kind))
+  claim if result is some(best) {
+    any engine in @engines {
+      suits(engine.kind, call.kind) and best == @seconds_from_home(engine, to_call, call.made)
+    }
+  }
+
+  claim every engine in @engines {
+    if suits(engine.kind, call.kind) {
+      result is some(best) and best <= @seconds_from_home(engine, to_call, call.made)
+    }
+  }
+
+  drives = roads.drives_to(call.place)
   @engines
     .filter_map(engine => {
       home = @station(engine.home)
-      if suits(engine.kind, kind) {
-        Seconds(home.turnout(now) + drives.seconds_from(home.place))
+      if suits(engine.kind, call.kind) {
+        Seconds(home.turnout(call.made) + drives.seconds_from(home.place))
       } else {
         none
       }

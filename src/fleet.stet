@@ -1,7 +1,7 @@
 // The county's stations and engines, and the changes that the planner can make to them.
 part dispatch, standby
 
-import ./calls { CallKind }
+import ./calls { Call, CallKind }
 import ./clock { Seconds }
 import ./engine { Engine, EngineKind, suits }
 import ./land { Place }

@@ -64,10 +64,10 @@ test "an engine is free once its work is done, and needs no turnout on its way h
 test "the best case ignores what the engines are doing" {
   var fleet = two_stations()
   fleet.send(:medical, 20)
-  drives = main_street().drives_to(Place(11, 0))
-  expect fleet.best_case(:medical, drives, noon) == 300 + 48
-  expect fleet.best_case(:block_fire, drives, noon) == 60 + 11 * 48
-  expect fleet.best_case(:wildfire, drives, noon) is none
+  call = Call { kind: :medical, place: Place(11, 0), made: noon, work: 0 }
+  expect fleet.best_case(call, main_street()) == 300 + 48
+  expect fleet.best_case(Call { ..call, kind: :block_fire }, main_street()) == 60 + 11 * 48
+  expect fleet.best_case(Call { ..call, kind: :wildfire }, main_street()) is none
 }
 
 test "an engine on a call can be transferred but not retired" {

@@ -24,6 +24,12 @@ pub data Station {
 }
 
 pub fn Station.turnout(self, now: Seconds) -> Seconds {
+  spec is_day = 6 * 3600 <= now % 86_400 < 18 * 3600
+  claim if @is_staffed { result == 60 }
+  claim if not @is_staffed {
+    result == if is_day { @day_turnout } else { @night_turnout }
+  }
+
   if @is_staffed {
     staffed_turnout
   } else if clock.is_night(now) {
