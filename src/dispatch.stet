@@ -36,12 +36,23 @@ fn Fleet.quickest(self, drives: Drives, now: Seconds, is_eligible: fn(Engine) ->
     }
   }
 
+  claim if result is some(chosen) {
+    every other in @engines[..chosen] {
+      if is_eligible(other) {
+        @seconds_to_reach(@engines[chosen], drives, now) < @seconds_to_reach(other, drives, now)
+      }
+    }
+  }
+
   var best: Size? = none, least = 0
   for at, engine in @engines {
     invariant if best is some(chosen) {
       chosen < at
         and is_eligible(@engines[chosen])
         and least == @seconds_to_reach(@engines[chosen], drives, now)
+        and every other in @engines[..chosen] {
+          if is_eligible(other) { least < @seconds_to_reach(other, drives, now) }
+        }
     }
 
     invariant every other in @engines[..at] {
@@ -103,6 +114,13 @@ pub fn Fleet.dispatch(edit self, ticket: Ticket, roads: Roads, now: Seconds) -> 
   claim every other in before.engines {
     if other.can_take(ticket.call.kind) {
       result.1.turnout + result.1.driving <= before.seconds_to_reach(other, to_call, now)
+    }
+  }
+
+  // A tie goes to the lower number.
+  claim every other in before.engines {
+    if other.can_take(ticket.call.kind) and other.number < before.engines[result.0].number {
+      result.1.turnout + result.1.driving < before.seconds_to_reach(other, to_call, now)
     }
   }
 

@@ -23,8 +23,12 @@ pub table Refusal   | message: Str {
 
 pub type Fleet {
   pub readonly stations: Map<Char, Station> = Map(),
-  pub readonly engines: List<Engine> = [],  // in order of their numbers
+  pub readonly engines: List<Engine> = [],
 }
+  // The engines are in order of their numbers, and no two share one.
+  claim every later in 0..@engines.size {
+    every earlier in 0..later { @engines[earlier].number < @engines[later].number }
+  }
 
 pub fn Fleet.new() -> Fleet { Fleet {} }
 
@@ -78,7 +82,8 @@ pub fn Fleet.add_engine(edit self, kind: EngineKind, home: Char) {
 
   number = engine_numbers.first_where(each => @engines.all(engine => engine.number != each))
     else fail Refusal.too_many_engines
-  @engines.insert(number - 1, Engine(number, kind, home))
+  at = @engines.find_where(engine => engine.number > number) else @engines.size
+  @engines.insert(at, Engine(number, kind, home))
 }
 
 fn Fleet.position_of(self, number: Int) -> Size {
