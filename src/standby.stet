@@ -5,6 +5,22 @@ part of fleet
 // engines is free and with it, and at least one of them is on a call. So one move can't set off a
 // chain of others.
 fn Fleet.cover_due(self, letter: Char) -> Seconds? {
+  spec delay_set = @station(letter).cover_delay
+  claim (result is not none) == (delay_set is not none and @is_emptied(letter))
+
+  // The delay runs from the latest alert.
+  claim if result is some(due) and delay_set is some(wait) {
+    every engine in @engines {
+      if engine.home == letter and engine.duty is :on_call(job) { job.alerted + wait <= due }
+    }
+  }
+
+  claim if result is some(due) and delay_set is some(wait) {
+    any engine in @engines {
+      engine.home == letter and engine.duty is :on_call(job) and job.alerted + wait == due
+    }
+  }
+
   delay = try @station(letter).cover_delay
   if @engines.any(engine => engine.minds(letter)) { return none }
   alerts = @engines.filter_map(engine => if engine.home == letter and engine.duty is :on_call(job) {
@@ -22,6 +38,8 @@ fn Fleet.wants_cover(self, letter: Char, now: Seconds) -> Bool {
 
 // Whether the rule of the engine's own station lets it be away on standby.
 fn Fleet.may_lend(self, engine: Engine) -> Bool {
+  claim result == @can_spare(engine)
+
   match @station(engine.home).lending {
     :keeps_all => false
     :keeps_one => @engines.any(other => other.number != engine.number and other.minds(engine.home))
@@ -33,8 +51,16 @@ fn Fleet.may_lend(self, engine: Engine) -> Bool {
 fn Fleet.shift(edit self, at: Size, post: Char, roads: Roads, now: Seconds) {
   proved require at < @engines.size and @engines[at].is_free()
 
-  // An engine goes to another station only if that one asks for it, and its own can spare it.
-  proved require post == @engines[at].home or (@wants_cover(post, now) and @may_lend(@engines[at]))
+  // An engine goes to another station only if that one is owed it, and it's the quickest to get
+  // there of those that are parked at home and can be spared.
+  proved require post == @engines[at].home
+    or (@is_owed_cover(post, now) and @is_spare(@engines[at]))
+  proved require post == @engines[at].home or every other in @engines {
+    to_post = roads.drives_to(@station(post).place)
+    if @is_spare(other) {
+      @seconds_to_reach(@engines[at], to_post, now) <= @seconds_to_reach(other, to_post, now)
+    }
+  }
 
   departs = now + @turnout_of(@engines[at], now)
   trip = roads.drives_to(@station(post).place).trip_from(@place_of(@engines[at], now), departs)
@@ -49,6 +75,12 @@ fn Fleet.should_go_home(self, engine: Engine) -> Bool {
 
 // If the station is owed an engine, sends the quickest that's idle at home, and returns true.
 fn Fleet.cover(edit self, letter: Char, roads: Roads, now: Seconds) -> Bool {
+  spec before = old self
+  claim result == before.could_cover(letter, now)
+  claim if result { @has_guest(letter) } else { identical(self, before) }
+  claim @has_calls_of(before) and identical(@stations, before.stations)
+  claim if before.lends_fairly() { @lends_fairly() }
+
   if not @wants_cover(letter, now) { return false }
   if @engines.any(engine => engine.is_on_standby() and engine.post == letter) { return false }
 
@@ -65,18 +97,79 @@ fn Fleet.cover(edit self, letter: Char, roads: Roads, now: Seconds) -> Bool {
 pub fn Fleet.follow_standby_rules(edit self, roads: Roads, now: Seconds) {
   claim @has_calls_of(old self)
 
+  // No engine is left away from a station that should keep it, or at one that doesn't need it.
+  claim @lends_fairly()
+
+  // No station is left owed an engine while there's one to spare.
+  claim every letter in @letters() { not @could_cover(letter, now) }
+
   while @engines.find_where(engine => @should_go_home(engine)) is some(at) {
     @shift(at, @engines[at].home, roads, now)
   }
 
   // A station that lends its last engine while another is on a call may be owed one in turn.
+  letters = @letters()
   var has_moved = true
   while has_moved {
-    invariant @has_calls_of(old self)
+    invariant @has_calls_of(old self) and @lends_fairly()
+    invariant identical(@stations, old @stations)
+    invariant has_moved or every done in letters { not @could_cover(done, now) }
 
     has_moved = false
-    for letter in @letters() {
+    for at, letter in letters {
+      invariant @has_calls_of(old self) and @lends_fairly()
+      invariant identical(@stations, old @stations)
+      invariant has_moved or every done in letters[..at] { not @could_cover(done, now) }
+
       if @cover(letter, roads, now) { has_moved = true }
+    }
+  }
+}
+
+// The rules, as the claims state them.
+
+// Its own engines are all on calls or lent, and at least one is on a call.
+spec fn Fleet.is_emptied(self, letter: Char) -> Bool {
+  (every engine in @engines {
+    engine.home != letter or engine.duty is :on_call(_) or engine.post != letter
+  }) and any engine in @engines { engine.home == letter and engine.duty is :on_call(_) }
+}
+
+spec fn Fleet.has_guest(self, letter: Char) -> Bool {
+  any engine in @engines {
+    engine.is_free() and engine.post == letter and engine.home != letter
+  }
+}
+
+spec fn Fleet.is_owed_cover(self, letter: Char, now: Seconds) -> Bool {
+  @cover_due(letter) is some(due) and due <= now and not @has_guest(letter)
+}
+
+spec fn Fleet.can_spare(self, engine: Engine) -> Bool {
+  lending = @stations.get(engine.home)?.lending
+  lending == :keeps_none
+    or (lending == :keeps_one and any other in @engines {
+      other.number != engine.number
+        and other.is_free()
+        and other.home == engine.home
+        and other.post == engine.home
+    })
+}
+
+spec fn Fleet.is_spare(self, engine: Engine) -> Bool {
+  engine.duty is :parked and engine.post == engine.home and @can_spare(engine)
+}
+
+spec fn Fleet.could_cover(self, letter: Char, now: Seconds) -> Bool {
+  @is_owed_cover(letter, now) and any engine in @engines { @is_spare(engine) }
+}
+
+spec fn Fleet.lends_fairly(self) -> Bool {
+  every engine in @engines {
+    if engine.is_free() and engine.post != engine.home {
+      @can_spare(engine)
+        and @stations.get(engine.post)?.cover_delay is not none
+        and @is_emptied(engine.post)
     }
   }
 }
