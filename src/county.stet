@@ -42,11 +42,22 @@ spec fn County.nobody_waits_needlessly(self) -> Bool {
   }
 }
 
+// Each engine whose call lasts beyond `until` is still on it.
+spec fn keeps_calls(later: Fleet, earlier: Fleet, until: Int) -> Bool {
+  later.engines.size == earlier.engines.size and every at, engine in earlier.engines {
+    if engine.duty is :on_call(job) and until < job.ends { later.engines[at].duty == engine.duty }
+  }
+}
+
 pub fn County.advance_to(edit self, until: Seconds) {
   require until >= @now
   claim @now == until and @nobody_waits_needlessly()
+  claim keeps_calls(@fleet, old @fleet, until)
+  claim before Fleet.catch_up(_, by, _) { identical(by, old @roads) }
 
   loop {
+    invariant keeps_calls(@fleet, old @fleet, until)
+
     next_event = min(@fleet.next_change(@now) else until, until)
     call = @source.next_by(next_event, @map)
     @now = call?.made else next_event
@@ -72,7 +83,7 @@ fn County.receive(edit self, call: Call) {
 
 // Calls come first, and standby moves get the engines that are left.
 fn County.assign_engines(edit self) {
-  claim @nobody_waits_needlessly()
+  claim @nobody_waits_needlessly() and keeps_calls(@fleet, old @fleet, old @now)
 
   // Engines are sent now, by today's roads, and the report gets the response that was made.
   claim before Fleet.dispatch(_, _, by, now) { identical(by, old @roads) and now == old @now }
@@ -85,6 +96,8 @@ fn County.assign_engines(edit self) {
   }
 
   while @waiting.take_oldest(CallKind.all.filter(kind => @fleet.can_answer(kind))) is some(ticket) {
+    invariant keeps_calls(@fleet, old @fleet, old @now)
+
     (chosen, sent) = @fleet.dispatch(ticket, @roads, @now)
     @years[ticket.call.made / clock.year].count_response(sent)
     @recent.push_front((@fleet.engines[chosen].number, sent))

@@ -154,6 +154,11 @@ pub fn Fleet.catch_up(edit self, roads: Roads, now: Seconds) {
     if engine.duty is :on_call(job) and now < job.ends { @engines[at].duty == engine.duty }
   }
 
+  // None is kept on a call that's done.
+  claim every engine in @engines {
+    if engine.duty is :on_call(job) { now < job.ends }
+  }
+
   for at in 0..@engines.size {
     if @engines[at].duty is :on_call(job) and job.ends <= now {
       home = @station(@engines[at].home)
