@@ -1,8 +1,10 @@
 import extra/tui { Color, Frame }
-import ../calls { CallKind }
+import ../calls { Call, CallKind }
 import ../county { County }
 import ../fleet { Fleet }
 import ../land { Land, Place }
+import ../report { Report }
+import ../response { Response, Ticket }
 import ../sample
 import ../station { Station }
 
@@ -129,6 +131,13 @@ test "each square has the legend's color for a call there now" (
   }
 }
 
+// In the palette of 256, 28 and 22 are greens, 124 is a red and 235 is a gray.
+test "the legend has the colors that the help names" {
+  (title, color) = each(("within 7 min", 28), ("within 10", 22), ("gap", 124), ("too far", 235))
+  var desk = Desk()
+  expect legend_color(desk.frame(), title) == :numbered(u8(color))
+}
+
 test "a river shows its coverage" {
   var desk = Desk()
   desk.state.county.set_ground(Place(9, 6), :water)
@@ -197,7 +206,8 @@ test "a station's standby rules can be set" {
   var desk = Desk()
   expect desk.press("\t\r{down}{down}{down}{left}").contains("Ask for cover never")
   expect desk.press(right).contains("Ask for cover at once")
-  expect desk.press("{right}{down}{right}").contains("Lend engines  even the last")
+  expect desk.press(right).contains("Ask for cover after 5 min")
+  expect desk.press("{down}{right}").contains("Lend engines  even the last")
   town = desk.state.county.fleet.station('A')
   expect town.cover_delay == 300 and town.lending is :keeps_none
 }
@@ -252,9 +262,78 @@ test "a report's slow calls can be found on the map" {
   expect desk.press(escape).contains("Report on year 1")
 }
 
-test "the clock waits while a report is open" {
+// Counts calls that each had the same waiting, turnout and drive.
+fn Report.count_alike(edit self, count: Size, call: Call, parts: (Int, Int, Int)) {
+  (waiting, turnout, driving) = parts
+  ticket = Ticket { call, best_case: turnout + driving }
+  for _ in 0..count {
+    @count_call()
+    @count_response(Response { ticket, waiting, turnout, driving })
+  }
+}
+
+// Of 200 calls, 60 are on time, 101 slow from overlap, 30 slow from distance and 9 still waiting.
+fn made_up_report() -> Report {
+  by_day = Call { kind: :medical, place: Place(2, 0), made: 12 * clock.hour, work: 0 }
+  by_night = Call { kind: :crash, place: Place(4, 0), made: 0, work: 0 }
+  var year = Report()
+  year.count_alike(30, by_day, (0, 60, 100))
+  year.count_alike(30, by_night, (20, 120, 200))
+  year.count_alike(101, by_day, (11 * clock.hour, 60, 130))
+  year.count_alike(30, by_night, (5, 240, 700))
+  for _ in 0..9 { year.count_call() }
+  year
+}
+
+fn has_words(shown: Str, words: Str) -> Bool {
+  shown.lines().any(line => " {line.words().list().join(" ")} ".contains(" {words} "))
+}
+
+test "every figure of a report is in its own row and column" {
   var desk = Desk()
-  expect desk.press("v").contains("Report on year 1 so far")
+  desk.state.trials = [Report(), made_up_report()]
+  shown = desk.press("v{down}{down}")
+  row = each(
+    "Report on trial 2, which replayed year 1 under your plan: 200 calls",
+    "Calls Share Wait Turnout Drive",
+    "Within 10 minutes 60 30.0% 0:10 1:30 2:30",
+    "Slow from overlap 101 50.5% 11 h 1:00 2:10 {"■".repeat(16)}",
+    "Slow from distance 30 15.0% 0:05 4:00 11:40 {"■".repeat(5)}",
+    "Still waiting 9 4.5%",
+    "Answered Overlap Distance On time Overlap Distance",
+    "medical 131 101 0",
+    "crash 60 0 30",
+    "wildfire 0 0 0",
+    "by day 131 101 0",
+    "by night 60 0 30",
+    "trial 1 - 0 0",
+    "trial 2 30.0% 101 30",
+  )
+  expect has_words(shown, row)
+}
+
+test "a report's map shows one cause at a time, and never cuts a count short" {
+  var desk = Desk()
+  desk.state.county = sample.blank(1)
+  desk.state.trials = [made_up_report()]
+  expect desk.press("v{down}o").lines()[1].starts_with("····++······")
+  expect desk.press("d").lines()[1].starts_with("········30··")
+  desk.session.resize((140, 44))
+  expect desk.press("o").lines()[1].starts_with("········ 101····")
+}
+
+test "v opens the last whole year's report" {
+  var desk = Desk()
+  desk.state.county = small_county()
+  expect desk.press("yy").contains("Report on year 2:")
+  expect desk.press("\rv").contains("Report on year 2:")
+}
+
+test "the clock waits while a report or the help is open" {
+  (keys, title) =
+    each(("v", "Report on year 1 so far"), ("vo", "overlap in year 1"), ("?", "SYMBOLS"))
+  var desk = Desk()
+  expect desk.press(keys).contains(title)
   desk.session.advance(1s)
   expect desk.press("").contains("paused") and desk.state.county.now == 0
 }
@@ -264,6 +343,80 @@ test "the end of a year is announced" {
   desk.state.county = small_county()
   desk.state.county.advance_to(clock.year - 100)
   expect desk.watch_for("Year 2, day 1").contains("Year 1 is over.")
+}
+
+// One staffed pumper in the corner, two fields from a downtown square. Its first call is just in.
+fn first_call() -> Desk {
+  var desk = Desk(), drawn = Land(), built = Fleet()
+  drawn.square(Place(2, 0)).zone = :downtown
+  built.add_engine(:pumper, built.open_station(Station { place: Place(0, 0), is_staffed: true }))
+  desk.state.county = County(drawn, built, 1)
+  desk.state.is_paused = true
+  desk.state.cursor = Place(1, 0)
+  edit county = desk.state.county
+  while county.recent.is_empty() { county.advance_to(county.now + 1) }
+  desk
+}
+
+fn Desk.pass(edit self, seconds: Size) -> ignorable Text {
+  @state.county.advance_to(@state.county.now + seconds)
+  @press("")
+}
+
+test "the screen follows an engine to its call" {
+  var desk = first_call()
+  kind = desk.state.county.recent[0].1.ticket.call.kind.title
+  alerted = desk.pass(59)
+  expect alerted.contains("1 pumper A turning out") and alerted.lines()[1].starts_with("A1//!■")
+  expect alerted.contains("Response here: no engine is free now, 4:00 with every engine at home.")
+  expect desk.pass(1).contains("1 pumper A to {kind}")
+  expect desk.pass(359).lines()[1].starts_with("A//1!■")
+  arrived = desk.pass(1)
+  expect arrived.contains("1 pumper A at {kind}") and arrived.lines()[1].starts_with("A///!1")
+}
+
+test "a call that's waiting is on the map and in the sidebar" {
+  var desk = Desk(), drawn = Land()
+  drawn.square(Place(0, 0)).zone = :crash_spot
+  desk.state.county = County(drawn, Fleet(), 1)
+  shown = desk.pass(100 * clock.day)
+  expect shown.lines()[1].starts_with("!×")
+  expect shown.contains("! {desk.state.county.years[0].calls} waiting: crash")
+}
+
+// Reads a time such as 12:05.
+fn seconds_in(text: Str) -> Int? {
+  (minutes, seconds) = text.cut(':')
+  60 * (try minutes.to_int()) + (try (try seconds).to_int())
+}
+
+test "the sidebar shows each response as its waiting, turnout and drive, with its verdict" {
+  var desk = Desk()
+  for place in land.places[..200] { desk.state.county.set_zone(place, :downtown) }
+  var verdicts = Set<Verdict>(), has_waited = false
+  for _ in 0..24 {
+    lines = desk.pass(clock.hour).lines()
+    at = lines.find_where(line => line.contains("#")) else continue
+    (number, sent) = desk.state.county.recent[0]
+    (_, some(sum)) = lines[at].cut_text("#{number} ") else panic("it names the engine")
+    times = sum.trim().replace("=", "+").split('+').map(part => seconds_in(part) else -1)
+    whole = sent.waiting + sent.turnout + sent.driving
+    expect times == [sent.waiting, sent.turnout, sent.driving, whole]
+    expect lines[at - 1].trim().ends_with(sent.verdict().title)
+    verdicts.add(sent.verdict())
+    has_waited = has_waited or sent.waiting > 0
+  }
+
+  expect verdicts.size == 3 and has_waited
+}
+
+test "the header counts this year's responses" {
+  var desk = Desk()
+  desk.state.county = small_county()
+  header_line = desk.pass(clock.year + 200 * clock.day).lines()[0]
+  so_far = desk.state.county.years[1].answered
+  expect header_line.trim()
+    .ends_with(" {so_far.on_time} on time  {so_far.overlap} overlap  {so_far.distance} distance")
 }
 
 test "trials replay the same calls, and leave the running county alone" {
