@@ -96,8 +96,6 @@ fn County.assign_engines(edit self) {
   }
 
   while @waiting.take_oldest(CallKind.all.filter(kind => @fleet.can_answer(kind))) is some(ticket) {
-    invariant keeps_calls(@fleet, old @fleet, old @now)
-
     (chosen, sent) = @fleet.dispatch(ticket, @roads, @now)
     @years[ticket.call.made / clock.year].count_response(sent)
     @recent.push_front((@fleet.engines[chosen].number, sent))

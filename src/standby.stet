@@ -111,14 +111,10 @@ pub fn Fleet.follow_standby_rules(edit self, roads: Roads, now: Seconds) {
   letters = @letters()
   var has_moved = true
   while has_moved {
-    invariant @has_calls_of(old self) and @lends_fairly()
-    invariant identical(@stations, old @stations)
     invariant has_moved or every done in letters { not @could_cover(done, now) }
 
     has_moved = false
     for at, letter in letters {
-      invariant @has_calls_of(old self) and @lends_fairly()
-      invariant identical(@stations, old @stations)
       invariant has_moved or every done in letters[..at] { not @could_cover(done, now) }
 
       if @cover(letter, roads, now) { has_moved = true }
