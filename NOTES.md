@@ -21,8 +21,9 @@
 ## Other rules
 - Every square can be crossed: a highway in 30 seconds, a road in 48, a field in 180, water in 600.
 - A call needs one engine. A tie between engines goes to the lower number.
-- Waiting calls go oldest first. One that no engine suits waits until there is one, holds no other
-  call up, and counts as distance if it's then slow.
+- Waiting calls go oldest first, and those of the same second in the order that the report lists
+  their kinds. One that no engine suits waits until there is one, holds no other call up, and counts
+  as distance if it's then slow.
 - An engine that's driving home or to standby is free. It starts from the last square it reached,
   with no turnout, or with what's left of one that it had begun.
 - A staffed crew, or any crew parked on standby, turns out in 60 seconds.
@@ -34,8 +35,12 @@
   on calls or lent. Its delay runs from the latest of those calls' alerts.
 - The engine that shifts is the quickest that's parked at home and may be lent, of whatever kind. It
   goes home once the station has a free engine of its own, or its own station can't spare it.
+- Under "if one stays", an engine that's driving home counts as the one that stays.
+- Stations that are owed an engine in the same second take turns, in the order of their letters.
 - After a call, an engine returns to its own station.
 - Moving a station or transferring a free engine takes no time. A drive that has begun keeps its
   route, whatever is drawn or moved.
-- An engine can't retire during a call, and a station can't close while it has engines.
+- An engine can't retire during a call, and a station can't close while it has engines. An engine
+  that's on standby at a station that closes is home at once.
+- Water shows its coverage like any other square, behind its waves.
 - The clock stops while a report or the help is open.

@@ -32,29 +32,60 @@ back, Tab twice for station B, and Enter. Go down to "Ask for cover" and press R
 Enter and `t`, and see how many of those calls the standby rule saves.
 
 ## What's proved
-- A call gets a free, suitable engine, and no other such engine has a shorter turnout plus drive.
-  Working out those times, and which engines suit which calls, is only tested.
+**Dispatch**
+- A call gets a free, suitable engine, and no other such engine has a shorter turnout plus drive. A
+  tie goes to the lower number.
+- The drives that are compared are those to that call, by the roads of today's map.
+- The time from a call to its engine's arrival is exactly its waiting, turnout and driving seconds,
+  and those are the seconds that its report is given.
 - An engine is only given a call while it's free. No other call, standby move, transfer or
   retirement takes it away, and it doesn't leave before the work is done.
-- The time from a call to its engine's arrival is exactly its waiting, turnout and driving seconds.
 - Whenever the clock has moved or the fleet has been changed, no call is waiting while a suitable
   engine is free. As many calls are queued as the reports count as unanswered.
+- A station's turnout is 60 seconds if it's staffed. Otherwise it's the day's from 06:00 to 18:00,
+  and the night's for the rest.
+
+**Standby**
+- An engine only shifts to a station that asks for cover, that calls have emptied and that has no
+  guest, once its delay has run from the latest of its engines' alerts.
+- That engine is parked at home, its station's rule lets it go, and no other such engine would get
+  there sooner.
+- Each time that the rules have been applied, no engine is on standby against its own station's rule
+  or at a station that doesn't need it, and no station is owed an engine while one could be spared.
+
+**Reports and the map**
 - A report's calls are exactly those on time, slow from overlap, slow from distance and still
-  waiting. A slow response counts as overlap just when its best case, with every engine at home, was
-  within 10 minutes. Working out that best case is only tested.
+  waiting. A slow response counts as overlap just when its best case was within 10 minutes.
+- A call is queued with its best case: the least turnout plus drive of any suitable engine from its
+  own station, as the plan and the map stand then.
+- A trial starts from today's map and plan, and from the county's own seed.
+- Given a square's response and best case, the band that it's put in is the one that the legend
+  says: within 7 minutes, within 10, a gap or too far.
 
 These hold for code that returns. Indexes, overflow and lookups of stations are checked at run time,
 and a key or a tick that fails such a check is undone.
 
 ## What's only tested
-- Drives are compared with a plain search, and dispatch with a second-by-second model, which also
-  covers the order of waiting calls.
-- The map's coverage is compared with the responses that calls then get.
-- The standby rules are checked by examples, and in a busy county under generated changes of plan.
-- The speed of the clock doesn't change what happens.
-- The rates of calls, the report's breakdowns, the screen and the keys have tests of their own.
-- test/run.stet types into the built program, and runs a year with every square marked as downtown.
-  That takes about 12 seconds, where a year of the sample takes half of one.
+The proofs stop at these:
+- **Routes.** That a drive is the quickest, takes as long either way, and passes each square at the
+  right second. Drives are compared with a plain search.
+- **An engine's state.** Where it is, which turnout applies on the road or on standby, and which
+  calls it suits.
+- **Timing.** That the county acts in the very second that a call comes, a job ends or a delay runs
+  out, at any speed of the clock.
+- **The queue.** That waiting calls go oldest first, and keep their best cases.
+- **Coverage.** That a square's times are those that a call there would get, and that each square
+  is drawn in its band's color.
+- **Trials.** That one gives the very report that year 1 would have, with `--seed` too.
+
+src/model.tests is a second-by-second model of the county. It's run beside the real one through
+dawn, dusk and the new year, with standby rules and changes of plan, and they have to agree on every
+engine's place, the responses and their verdicts, the reports' counts and the coverage. It borrows
+the real routes and invented calls. A smaller model, on one straight road, works out its own drives.
+
+The rates of calls, the report's breakdowns, the screen and the keys have tests of their own.
+test/run.stet types into the built program, and runs a year with every square marked as downtown.
+That takes about 12 seconds, where a year of the sample takes half of one.
 
 ## The code
 Start at src/county.stet, the event loop. src/dispatch.stet chooses engines, src/standby.stet shifts
