@@ -1,4 +1,3 @@
-import arrays
 import random
 import ./coverage { Coverage, Reach }
 import ./engine { Engine, EngineKind }
@@ -398,7 +397,8 @@ test "the county agrees with the model through a long shift" {
   set_time_limit(120s)
   seed = each(0..60)
   var rng = random.new(seed)
-  rules = arrays.map([0, 1, 2, 3], _ => random_rules(edit rng))
+  var rules = [random_rules(edit rng); 4]
+  for edit later in rules[1..] { later = random_rules(edit rng) }
   steps = List.filled_by(150, _ => random_step(edit rng))
   expect_agreement(seed, rules, Turn.all[seed % 3], steps)
 }
