@@ -8,12 +8,15 @@ import terminal
 import extra/term_ui as ui
 import ./app { App }
 import ./county { County }
+import ./engine { Engine }
 import ./fleet { Fleet }
 import ./sample
 import ./view/screen as view
 
-// Every engine is sent by the one function that's proved to use today's roads.
+// No engine is sent to a call or to standby except by the functions whose claims state the rules.
 claim never uses Fleet.dispatch except [County.assign_engines]
+claim never uses Engine.answer except [Fleet.dispatch]
+claim never uses Engine.head_for except [Fleet.shift]
 
 // Place fire stations in a running county, and watch the gaps in its coverage.
 data Options is cli.Cli {
