@@ -226,3 +226,16 @@ test "a station that lends its last engine can be covered in the same second" {
   expect fleet.posts_at(noon + 299) == "AABC"
   expect fleet.posts_at(noon + 300) == "BABA"
 }
+
+test "an engine that's still driving home isn't the one that stays" {
+  var fleet = two_stations()
+  fleet.change_station('B', Station { ..fleet.station('B'), cover_delay: 0 })
+
+  // A's ladder ends a call 20 minutes from home, just as B's engine leaves for one.
+  expect fleet.send(:block_fire, 25) == (2, 60, 1200)
+  (done, home) = (noon + 3060, noon + 4260)
+  expect fleet.send(:medical, 10, now: done) == (3, 300, 0)
+  expect fleet.posts_at(done) == "AAB"
+  expect fleet.posts_at(home - 1) == "AAB"
+  expect fleet.posts_at(home) == "BAB"
+}
