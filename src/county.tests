@@ -251,7 +251,11 @@ fn County.expect_rules(self, earlier: [Engine]) {
     expect free.count(other => other.post == engine.post) == 1
     expect @fleet.station(engine.post).cover_delay is not none
     lending = @fleet.station(engine.home).lending
-    has_one_left = free.any(other => other.home == engine.home and other.post == engine.home)
+    has_one_left = free.any(
+      other => other.home == engine.home
+        and other.post == engine.home
+        and @fleet.place_of(other, @now) == @fleet.station(engine.home).place
+    )
     expect lending is :keeps_none or (lending is :keeps_one and has_one_left)
   }
 }
@@ -358,6 +362,7 @@ fn expect_agreement(seed: Int, rules: [Rules; 4], turn: Turn, steps: [Step]) {
   var county = busy_county(seed, rules, turn.time - clock.hour)
   var plain = Model(county.map, county.fleet, seed, county.now)
   for step in steps + List.filled(6, Step.wait(40)) {
+    earlier = county.fleet.engines
     match step {
       :wait(length) => {
         county.advance_to(county.now + 30 * Int(length))
@@ -376,6 +381,7 @@ fn expect_agreement(seed: Int, rules: [Rules; 4], turn: Turn, steps: [Step]) {
       }
     }
 
+    county.expect_rules(earlier)
     county.expect_fleet_of(plain)
     county.expect_answers_of(plain)
     county.expect_reports_of(plain)

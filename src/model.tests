@@ -163,7 +163,7 @@ fn Model.is_owed_an_engine(self, letter: Char) -> Bool {
 fn Model.can_spare(self, truck: Truck) -> Bool {
   staying = @trucks.count(
     other => other.number != truck.number
-      and other.work is none
+      and other.trip is none
       and other.home == truck.home
       and other.post == truck.home
   )

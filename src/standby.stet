@@ -146,7 +146,7 @@ spec fn Fleet.can_spare(self, engine: Engine) -> Bool {
   lending == :keeps_none
     or (lending == :keeps_one and any other in @engines {
       other.number != engine.number
-        and other.is_free()
+        and other.duty is :parked
         and other.home == engine.home
         and other.post == engine.home
     })
