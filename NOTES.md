@@ -35,7 +35,8 @@
   on calls or lent. Its delay runs from the latest of those calls' alerts.
 - The engine that shifts is the quickest that's parked at home and may be lent, of whatever kind. It
   goes home once the station has a free engine of its own, or its own station can't spare it.
-- Under "if one stays", an engine that's driving home counts as the one that stays.
+- Under "if one stays", the one that stays is parked in the station. One that's driving home doesn't
+  count.
 - Stations that are owed an engine in the same second take turns, in the order of their letters.
 - After a call, an engine returns to its own station.
 - Moving a station or transferring a free engine takes no time. A drive that has begun keeps its

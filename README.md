@@ -27,7 +27,7 @@ responses the same way, into *overlap* and *distance*.
 | `t` | Run a trial: replay year 1's calls under today's plan, to compare plans fairly |
 | Esc, `?`, `q` | Back, help, quit |
 
-To start, press `t` to see how the plan does: 110 calls are slow from overlap. Press Enter to go
+To start, press `t` to see how the plan does: 112 calls are slow from overlap. Press Enter to go
 back, Tab twice for station B, and Enter. Go down to "Ask for cover" and press Right. Then press
 Enter and `t`, and see how many of those calls the standby rule saves.
 
@@ -49,7 +49,7 @@ Enter and `t`, and see how many of those calls the standby rule saves.
 - An engine only shifts to a station that asks for cover, that calls have emptied and that has no
   guest, once its delay has run from the latest of its engines' alerts.
 - That engine is parked at home, its station's rule lets it go, and no other such engine would get
-  there sooner.
+  there sooner. Under "if one stays", another of the station's own is parked there.
 - Each time that the rules have been applied, no engine is on standby against its own station's rule
   or at a station that doesn't need it, and no station is owed an engine while one could be spared.
 

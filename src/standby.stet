@@ -42,7 +42,9 @@ fn Fleet.may_lend(self, engine: Engine) -> Bool {
 
   match @station(engine.home).lending {
     :keeps_all => false
-    :keeps_one => @engines.any(other => other.number != engine.number and other.minds(engine.home))
+    :keeps_one => @engines.any(
+      other => other.number != engine.number and other.duty is :parked and other.minds(engine.home)
+    )
     :keeps_none => true
   }
 }
