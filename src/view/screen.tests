@@ -410,6 +410,13 @@ test "the sidebar shows each response as its waiting, turnout and drive, with it
   expect verdicts.size == 3 and has_waited
 }
 
+test "the sidebar shows the total of a long wait" {
+  var desk = Desk()
+  desk.state.county.advance_to(41 * clock.day + 21 * clock.hour + 30 * clock.minute)
+  shown = desk.press("")
+  expect shown.contains("#5 106:50+0:00+22:54") and shown.contains("=129:44")
+}
+
 test "the header counts this year's responses" {
   var desk = Desk()
   desk.state.county = small_county()
