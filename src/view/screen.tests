@@ -2,7 +2,7 @@ import extra/tui { Color, Frame }
 import ../calls { Call, CallKind }
 import ../county { County }
 import ../fleet { Fleet }
-import ../land { Land, Place }
+import ../land { Ground, Land, Place }
 import ../report { Report }
 import ../response { Response, Ticket }
 import ../sample
@@ -415,6 +415,32 @@ test "the sidebar shows the total of a long wait" {
   desk.state.county.advance_to(41 * clock.day + 21 * clock.hour + 30 * clock.minute)
   shown = desk.press("")
   expect shown.contains("#5 106:50+0:00+22:54") and shown.contains("=129:44")
+}
+
+// The map's three scales each leave the least room beside them at one of these sizes.
+test "nothing is cut off, however long calls wait and engines take" {
+  set_time_limit(120s)
+  size = each((80, 24), (106, 24), (132, 42))
+  wait = each(0, 10 * clock.day, 100 * clock.day, 3 * clock.year, 20 * clock.year)
+  (ground, turnout) = each((Ground.highway, 0), (:field, 5 * clock.minute), (:water, clock.hour))
+  var desk = Desk(size), drawn = Land(), built = Fleet()
+  for place in land.places { drawn.square(place).ground = ground }
+  drawn.square(Place(25, 17)).zone = :crash_spot
+  _ = built.open_station(Station {
+    place: Place(0, 0),
+    day_turnout: turnout,
+    night_turnout: turnout,
+  })
+
+  desk.state.county = County(drawn, built, 1)
+  desk.pass(wait)
+  desk.state.county.change_fleet((edit plan) => plan.add_engine(:pumper, 'A'))
+
+  for seconds in [0, 30 * clock.day] {
+    expect not desk.pass(seconds).contains("…")
+    expect not desk.press("v").contains("…")
+    desk.press(escape)
+  }
 }
 
 test "the header counts this year's responses" {
