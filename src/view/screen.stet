@@ -16,13 +16,14 @@ import ./theme { Band }
 
 // The header, the legend, two lines about the cursor's square and two of keys.
 const rows_around_map = 6
+const sidebar_gap = 1
 const notice_time = 4s
 const help_text: Str = embed "help.txt"
 
 // This runs again after every key or timer, so the state changes only inside handlers.
 pub fn show(edit state: App) {
   ui.with_size((columns, rows) => {
-    scale = map.scale_for(columns - sidebar.least_width, rows - rows_around_map)
+    scale = map.scale_for(columns - sidebar_gap - sidebar.least_width, rows - rows_around_map)
       else return ui.text("The county needs a terminal of at least 80 by 24. Ctrl-C quits.")
 
     header(state)
@@ -71,7 +72,7 @@ fn header(state: App) {
 
 fn county_view(state: App, scale: map.Scale) {
   cover = Coverage(state.county, state.shown_kind)
-  ui.row(height: :fixed(scale.rows()), gap: 1, () => {
+  ui.row(height: :fixed(scale.rows()), gap: sidebar_gap, () => {
     ui.canvas(
       width: :fixed(scale.columns()),
       (edit frame) => map.draw(edit frame, scale, state, cover),

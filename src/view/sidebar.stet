@@ -8,7 +8,7 @@ import ../engine { Engine }
 import ../response { Response }
 import ./theme
 
-pub const least_width = 28
+pub const least_width = 27
 
 fn activity(engine: Engine, now: Seconds) -> Text {
   match engine.duty {
@@ -22,15 +22,25 @@ fn activity(engine: Engine, now: Seconds) -> Text {
   }
 }
 
-fn show_response(number: Int, sent: Response) {
+// A response's parts and their total. What doesn't fit on one line goes on the next.
+fn sum_lines(number: Int, sent: Response) -> List<Text> {
+  var lines = List<Text>(), line = " #{number} {span_text(sent.waiting)}"
+  for (sign, span) in [('+', sent.turnout), ('+', sent.driving), ('=', sent.seconds())] {
+    term = "{sign}{span_text(span)}"
+    if line.size + term.size > least_width { lines.push(replace(edit line, "   ")) }
+    line.add(term)
+  }
+
+  lines + [line]
+}
+
+fn show_call(sent: Response) {
   (call, verdict) = (sent.ticket.call, sent.verdict())
   runs: List<Run> = [
     Run { text: "{clock.time_text(call.made)} {call.kind.title.pad_end(11)}" },
     Run { text: verdict.title, style: theme.verdict_style(verdict) },
   ]
   ui.styled_text(runs, wraps: false)
-  parts = [sent.waiting, sent.turnout, sent.driving].map(span => span_text(span)).join("+")
-  ui.label(" #{number} {parts}={span_text(sent.seconds())}", style: theme.muted)
 }
 
 pub fn show_engine(engine: Engine, now: Seconds) {
@@ -52,8 +62,12 @@ pub fn show(running: County, rows: Size) {
 
   ui.label("")
   ui.label("Calls: wait+turnout+drive", style: theme.heading)
-  rows_left = rows - running.fleet.engines.size - queued.size - 3
-  for at, (number, sent) in running.recent {
-    if at < rows_left / 2 { show_response(number, sent) }
+  var rows_left = rows - running.fleet.engines.size - queued.size - 3
+  for (number, sent) in running.recent {
+    lines = sum_lines(number, sent)
+    rows_left -= 1 + lines.size
+    if rows_left < 0 { break }
+    show_call(sent)
+    for line in lines { ui.label(line, style: theme.muted) }
   }
 }
