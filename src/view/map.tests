@@ -1,4 +1,4 @@
-import ../land { Square }
+import ../land { Ground, Square }
 
 const middle = Place(5, 5)
 
@@ -23,4 +23,22 @@ test "a gap on a street of homes shows on a terminal with no colors" {
   var map = Land()
   map.square(middle) = Square { ground: :road, zone: :homes }
   expect without_colors(map, smallest_scale, :gap) != without_colors(map, smallest_scale, :covered)
+}
+
+test "covered, a gap and too far all look different with no colors, whatever is on the square" {
+  var map = Land()
+  around = each(Ground.field, :road)
+  for place in land.places { map.square(place).ground = around }
+  zones: List<Zone?> = [none, :homes, :downtown, :farms, :woods, :crash_spot]
+  map.square(middle) = Square { ground: each(Ground.all), zone: each(zones) }
+  (one, other) = each(
+    (Band.well_covered, Band.gap),
+    (:well_covered, :too_far),
+    (:covered, :gap),
+    (:covered, :too_far),
+    (:gap, :too_far),
+  )
+  for scale in scales {
+    expect without_colors(map, scale, one) != without_colors(map, scale, other)
+  }
 }
