@@ -12,7 +12,8 @@ It needs a terminal of at least 80 by 24, and the map grows in a larger one. Not
 
 **Green** squares can be reached within 10 minutes now. **Red** ones are gaps: they could be, if
 every engine were at home. **Gray** ones are too far even then. The yearly report splits the slow
-responses the same way, into *overlap* and *distance*.
+responses the same way, into *overlap* and *distance*. Gaps are also underlined, and squares that are
+too far are dim, so they show on a terminal with no colors.
 
 | Key | What it does |
 |-|-|

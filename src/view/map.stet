@@ -80,7 +80,7 @@ fn draw_square(
 
   // Water can be marked for calls like any other square, so it shows its coverage too.
   (fill, colors) = if square.ground is :water {
-    ("~", Style { ..theme.water, background: band.style().background })
+    ("~", Style { ..band.style(), color: :numbered(75) })
   } else {
     (band.fill, band.style())
   }

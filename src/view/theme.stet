@@ -9,7 +9,6 @@ pub const heading = Style { bold: true }
 pub const muted = Style { dim: true }
 pub const key = Style { color: :cyan, bold: true }
 pub const warning = Style { color: :yellow, bold: true }
-pub const water = Style { color: :numbered(75), bold: true }
 pub const station = Style { color: :numbered(231), background: :numbered(27), bold: true }
 pub const alarm = Style { color: :numbered(231), background: :numbered(201), bold: true }
 pub const free_engine = Style { color: :numbered(16), background: :numbered(231), bold: true }
@@ -18,7 +17,7 @@ pub const busy_engine = Style { color: :numbered(16), background: :numbered(220)
 // Within this time, a square is well covered.
 const quick = 7 * clock.minute
 
-// How well a square is covered. `fill` tells the bands apart on a terminal with no colors.
+// How well a square is covered.
 pub table Band | background: u8 | fill_color: u8 | fill: Str | title: Str {
   well_covered | 28             | 28             | " "       | "within 7 min"
   covered      | 22             | 22             | " "       | "within 10"
@@ -50,8 +49,15 @@ test band_for {
   Reach { seconds: none, best_case: none } => :too_far
 }
 
+// Roads, marks and waves hide the fill, so the underline and the dimming are for a terminal with no
+// colors.
 pub fn Band.style(self) -> Style {
-  Style { color: :numbered(@fill_color), background: :numbered(@background) }
+  Style {
+    color: :numbered(@fill_color),
+    background: :numbered(@background),
+    underline: self is :gap,
+    dim: self is :too_far,
+  }
 }
 
 pub table verdict_style(verdict: Verdict) -> Style {
