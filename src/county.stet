@@ -38,7 +38,8 @@ pub fn County.new(map: Land, take fleet: Fleet, seed: Int) -> County {
 
 spec fn County.nobody_waits_needlessly(self) -> Bool {
   every kind in CallKind.all {
-    @waiting.queue(kind).is_empty() or not @fleet.can_answer(kind)
+    @waiting.queue(kind).is_empty()
+      or every engine in @fleet.engines { not engine.is_available(kind) }
   }
 }
 

@@ -110,17 +110,19 @@ pub fn Fleet.dispatch(edit self, ticket: Ticket, roads: Roads, now: Seconds) -> 
   spec to_call = roads.drives_to(ticket.call.place)
 
   // The engine was free and suitable, and no other such engine would have been quicker.
-  claim result.0 < before.engines.size and before.engines[result.0].can_take(ticket.call.kind)
+  claim result.0 < before.engines.size and before.engines[result.0].is_available(ticket.call.kind)
   claim every other in before.engines {
-    if other.can_take(ticket.call.kind) {
-      result.1.turnout + result.1.driving <= before.seconds_to_reach(other, to_call, now)
+    if other.is_available(ticket.call.kind) {
+      result.1.turnout + result.1.driving
+        <= before.turnout_of(other, now) + to_call.seconds_from(before.place_of(other, now))
     }
   }
 
   // A tie goes to the lower number.
   claim every other in before.engines {
-    if other.can_take(ticket.call.kind) and other.number < before.engines[result.0].number {
-      result.1.turnout + result.1.driving < before.seconds_to_reach(other, to_call, now)
+    if other.is_available(ticket.call.kind) and other.number < before.engines[result.0].number {
+      result.1.turnout + result.1.driving
+        < before.turnout_of(other, now) + to_call.seconds_from(before.place_of(other, now))
     }
   }
 

@@ -37,6 +37,11 @@ pub fn Engine.new(number: Int, kind: EngineKind, home: Char) -> Engine {
 pub fn Engine.is_free(self) -> Bool { @duty is not :on_call(_) }
 pub fn Engine.can_take(self, kind: CallKind) -> Bool { @is_free() and suits(@kind, kind) }
 
+// The same, as the claims state it: only a call or its kind keeps an engine from being sent.
+pub spec fn Engine.is_available(self, kind: CallKind) -> Bool {
+  @duty is not :on_call(_) and suits(@kind, kind)
+}
+
 pub fn Engine.is_on_standby(self) -> Bool { @is_free() and @post != @home }
 
 // Whether it's one of this station's own, and is free there or on its way back.
@@ -52,7 +57,7 @@ pub fn Engine.head_for(edit self, post: Char, take trip: Trip) {
 
 pub fn Engine.answer(edit self, call: Call, take trip: Trip, now: Seconds) {
   // An engine serves one call at a time.
-  proved require @can_take(call.kind)
+  proved require @is_available(call.kind)
 
   @post = @home
   @duty = :on_call(Job { call, alerted: now, ends: trip.arrives + call.work, trip })

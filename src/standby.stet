@@ -2,8 +2,8 @@
 part of fleet
 
 // When the station's rule asks for an engine to stand by there. It only asks while none of its own
-// engines is free and with it, and at least one of them is on a call. So one move can't set off a
-// chain of others.
+// engines is free and with it, and at least one of them is on a call. So lending alone never makes
+// a station ask.
 fn Fleet.cover_due(self, letter: Char) -> Seconds? {
   spec delay_set = @station(letter).cover_delay
   claim (result is not none) == (delay_set is not none and @is_emptied(letter))
@@ -103,7 +103,7 @@ pub fn Fleet.follow_standby_rules(edit self, roads: Roads, now: Seconds) {
   claim @lends_fairly()
 
   // No station is left owed an engine while there's one to spare.
-  claim every letter in @letters() { not @could_cover(letter, now) }
+  claim every letter, _ in @stations { not @could_cover(letter, now) }
 
   while @engines.find_where(engine => @should_go_home(engine)) is some(at) {
     @shift(at, @engines[at].home, roads, now)
