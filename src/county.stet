@@ -54,7 +54,9 @@ pub fn County.advance_to(edit self, until: Seconds) {
   require until >= @now
   claim @now == until and @nobody_waits_needlessly()
   claim keeps_calls(@fleet, old @fleet, until)
-  claim before Fleet.catch_up(_, by, _) { identical(by, old @roads) }
+
+  // Every call that's made is taken in.
+  claim after CallSource.next_by(_, _, _) returned made { County.act(call: made) called }
 
   loop {
     invariant keeps_calls(@fleet, old @fleet, until)
@@ -63,16 +65,26 @@ pub fn County.advance_to(edit self, until: Seconds) {
     call = @source.next_by(next_event, @map)
     @now = call?.made else next_event
     while @years.size <= @now / clock.year { @years.push(Report()) }
-
-    // An engine that comes free in the same second as a call is there to take it.
-    @fleet.catch_up(@roads, @now)
-    if call is some(made) { @receive(made) }
-    @assign_engines()
+    @act(call)
     if call is none and @now == until { return }
   }
 }
 
+// Does what's due in this second.
+fn County.act(edit self, call: Call?) {
+  claim @nobody_waits_needlessly() and keeps_calls(@fleet, old @fleet, old @now)
+  claim before Fleet.catch_up(_, by, now) { identical(by, old @roads) and now == old @now }
+  claim if call is some(made) { County.receive(call: made) called }
+
+  // An engine that comes free in the same second as a call is there to take it.
+  @fleet.catch_up(@roads, @now)
+  if call is some(made) { @receive(made) }
+  @assign_engines()
+}
+
 fn County.receive(edit self, call: Call) {
+  claim @waiting.count() == (old @waiting).count() + 1
+
   // Its cause will be judged by the plan and the roads as they stand now.
   claim before Backlog.add(_, ticket) {
     ticket.call == call and ticket.best_case == (old @fleet).best_case(call, old @roads)
@@ -85,6 +97,7 @@ fn County.receive(edit self, call: Call) {
 // Calls come first, and standby moves get the engines that are left.
 fn County.assign_engines(edit self) {
   claim @nobody_waits_needlessly() and keeps_calls(@fleet, old @fleet, old @now)
+  claim Fleet.follow_standby_rules called
 
   // Engines are sent now, by today's roads, and the report gets the response that was made.
   claim before Fleet.dispatch(_, _, by, now) { identical(by, old @roads) and now == old @now }

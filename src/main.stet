@@ -18,6 +18,10 @@ claim never uses Fleet.dispatch except [County.assign_engines]
 claim never uses Engine.answer except [Fleet.dispatch]
 claim never uses Engine.head_for except [Fleet.shift]
 
+// Nor does one leave a call, except by the county's own clock.
+claim never uses Fleet.catch_up except [County.act]
+claim never uses Engine.leave_scene except [Fleet.catch_up]
+
 // Place fire stations in a running county, and watch the gaps in its coverage.
 data Options is cli.Cli {
   seed: Int = 1,  // which calls are invented
