@@ -46,7 +46,9 @@ spec fn County.nobody_waits_needlessly(self) -> Bool {
 // Each engine whose call lasts beyond `until` is still on it.
 spec fn keeps_calls(later: Fleet, earlier: Fleet, until: Int) -> Bool {
   later.engines.size == earlier.engines.size and every at, engine in earlier.engines {
-    if engine.duty is :on_call(job) and until < job.ends { later.engines[at].duty == engine.duty }
+    if engine.duty is :on_call(job) and until < job.ends {
+      later.engines[at].number == engine.number and later.engines[at].duty == engine.duty
+    }
   }
 }
 
@@ -133,6 +135,14 @@ pub fn County.set_zone(edit self, place: Place, zone: Zone?) {
 // Makes one of the planner's changes. It takes effect at once, even while the clock is stopped.
 pub fn County.change_fleet<E>(edit self, change: fn(edit Fleet) fails E) {
   claim if succeeds { @nobody_waits_needlessly() }
+
+  // One that's refused changes nothing, and none takes an engine off its call.
+  claim if fails { identical(@fleet, old @fleet) }
+  claim every was in (old @fleet).engines {
+    if was.duty is :on_call(_) {
+      any engine in @fleet.engines { engine.number == was.number and engine.duty == was.duty }
+    }
+  }
 
   change(edit @fleet)
   @assign_engines()

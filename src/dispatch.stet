@@ -153,7 +153,7 @@ pub fn Fleet.dispatch(edit self, ticket: Ticket, roads: Roads, now: Seconds) -> 
 pub fn Fleet.catch_up(edit self, roads: Roads, now: Seconds) {
   claim @engines.size == old @engines.size
   claim every at, engine in old @engines {
-    if engine.duty is :on_call(job) and now < job.ends { @engines[at].duty == engine.duty }
+    if engine.duty is :on_call(job) and now < job.ends { @engines[at] == engine }
   }
 
   // None is kept on a call that's done.

@@ -175,7 +175,8 @@ spec fn Fleet.lends_fairly(self) -> Bool {
 // The same engines are on the same calls, and the rest are free.
 spec fn Fleet.has_calls_of(self, before: Fleet) -> Bool {
   @engines.size == before.engines.size and every at, engine in before.engines {
-    @engines[at].kind == engine.kind
+    @engines[at].number == engine.number
+      and @engines[at].kind == engine.kind
       and if engine.is_free() { @engines[at].is_free() } else { @engines[at].duty == engine.duty }
   }
 }
