@@ -84,6 +84,15 @@ test "a trial is the year 1 that today's plan would have had, whatever the seed"
   expect changed_late.trial() == changed_early.years[0]
 }
 
+test "a trial puts an engine that's on standby back at its own station" {
+  var county = sample.start(1)
+  while not county.fleet.engines.any(engine => engine.is_on_standby()) {
+    county.advance_to(county.now + clock.minute)
+  }
+
+  expect county.trial() == sample.start(1).trial()
+}
+
 test "coverage foretells the response that a call gets" (
   seed: Int,
   time: u16,

@@ -34,6 +34,14 @@ pub fn Fleet.new() -> Fleet { Fleet {} }
 
 // The same stations and engines, with every engine idle at home.
 pub fn Fleet.at_rest(self) -> Fleet {
+  claim identical(result.stations, @stations) and result.engines.size == @engines.size
+  claim every at, engine in @engines {
+    rested = result.engines[at]
+    (rested.number, rested.kind, rested.home) == (engine.number, engine.kind, engine.home)
+      and rested.post == engine.home
+      and rested.duty is :parked
+  }
+
   Fleet { ..self, engines: @engines.map(engine => Engine(engine.number, engine.kind, engine.home)) }
 }
 
