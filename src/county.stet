@@ -77,6 +77,7 @@ fn County.act(edit self, call: Call?) {
   claim @nobody_waits_needlessly() and keeps_calls(@fleet, old @fleet, old @now)
   claim before Fleet.catch_up(_, by, now) { identical(by, old @roads) and now == old @now }
   claim if call is some(made) { County.receive(call: made) called }
+  claim County.assign_engines called
 
   // An engine that comes free in the same second as a call is there to take it.
   @fleet.catch_up(@roads, @now)
@@ -134,7 +135,7 @@ pub fn County.set_zone(edit self, place: Place, zone: Zone?) {
 
 // Makes one of the planner's changes. It takes effect at once, even while the clock is stopped.
 pub fn County.change_fleet<E>(edit self, change: fn(edit Fleet) fails E) {
-  claim if succeeds { @nobody_waits_needlessly() }
+  claim if succeeds { @nobody_waits_needlessly() and County.assign_engines called }
 
   // One that's refused changes nothing, and none takes an engine off its call.
   claim if fails { identical(@fleet, old @fleet) }
