@@ -7,6 +7,15 @@
 - **How many is a handful?** Up to nine engines and nine stations, so that each has one key and one
   character on the map.
 - **Should a plan outlast the program?** The spec doesn't ask for files, so nothing is saved.
+- **Should the clock stop while a station is being moved?** It runs, and the station answers calls
+  from each square that it's carried over. Those count in the yearly report, even if Esc then puts
+  it back. Stopping the clock would make a move a pure preview.
+- **Should a guest wait until the station's own engine is back?** It leaves as soon as that engine
+  is free, and no other is asked for, though the drive home can take half an hour in the sample.
+- **Should standby go by the kind of engine?** It doesn't, so a station may lend its only pumper and
+  keep a ladder, which can't take a crash.
+- **Should a terminal that's too small pause the program?** It only hides the county. The clock
+  runs, and keys still act.
 
 ## Rules that always hold
 1. A call gets the free, suitable engine with the shortest turnout and drive.
@@ -40,8 +49,10 @@
 - Stations that are owed an engine in the same second take turns, in the order of their letters.
 - After a call, an engine returns to its own station.
 - Moving a station or transferring a free engine takes no time. A drive that has begun keeps its
-  route, whatever is drawn or moved.
+  route, whatever is drawn or moved. If its station has moved, the engine is there once that drive
+  ends.
 - An engine can't retire during a call, and a station can't close while it has engines. An engine
   that's on standby at a station that closes is home at once.
 - Water shows its coverage like any other square, behind its waves.
+- The two greens, for 7 minutes and for 10, look the same on a terminal with 16 colors or none.
 - The clock stops while a report or the help is open.

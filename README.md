@@ -12,8 +12,8 @@ It needs a terminal of at least 80 by 24, and the map grows in a larger one. Not
 
 **Green** squares can be reached within 10 minutes now. **Red** ones are gaps: they could be, if
 every engine were at home. **Gray** ones are too far even then. The yearly report splits the slow
-responses the same way, into *overlap* and *distance*. Gaps are also underlined, and squares that are
-too far are dim, so they show on a terminal with no colors.
+responses the same way, into *overlap* and *distance*. Gaps are also underlined, and squares that
+are too far are dim, so they show on a terminal with no colors.
 
 | Key | What it does |
 |-|-|
@@ -39,10 +39,13 @@ Enter and `t`, and see how many of those calls the standby rule saves.
 - The drives that are compared are those to that call, by the roads of today's map.
 - The time from a call to its engine's arrival is exactly its waiting, turnout and driving seconds,
   and those are the seconds that its report is given.
-- An engine is only given a call while it's free. No other call, standby move, transfer or
-  retirement takes it away, and it doesn't leave before the work is done.
+- An engine is only given a call while it's free. No other call, standby move or change to the
+  stations and engines takes it away, and it doesn't leave before the work is done.
 - Whenever the clock has moved or the fleet has been changed, no call is waiting while a suitable
-  engine is free. As many calls are queued as the reports count as unanswered.
+  engine is free.
+- Every call that's invented joins the queue, and as many are queued as the reports count as
+  unanswered.
+- A change that's refused leaves the stations and engines as they were.
 - A station's turnout is 60 seconds if it's staffed. Otherwise it's the day's from 06:00 to 18:00,
   and the night's for the rest.
 
@@ -51,15 +54,17 @@ Enter and `t`, and see how many of those calls the standby rule saves.
   guest, once its delay has run from the latest of its engines' alerts.
 - That engine is parked at home, its station's rule lets it go, and no other such engine would get
   there sooner. Under "if one stays", another of the station's own is parked there.
-- Each time that the rules have been applied, no engine is on standby against its own station's rule
-  or at a station that doesn't need it, and no station is owed an engine while one could be spared.
+- The rules are applied each time that the county acts, and after each change to the stations and
+  engines. Then no engine is on standby against its own station's rule or at a station that doesn't
+  need it, and no station is owed an engine while one could be spared.
 
 **Reports and the map**
 - A report's calls are exactly those on time, slow from overlap, slow from distance and still
   waiting. A slow response counts as overlap just when its best case was within 10 minutes.
 - A call is queued with its best case: the least turnout plus drive of any suitable engine from its
   own station, as the plan and the map stand then.
-- A trial starts from today's map and plan, and from the county's own seed.
+- A trial starts from today's map and plan, with every engine at its own station, and from the
+  county's own seed.
 - Given a square's response and best case, the band that it's put in is the one that the legend
   says: within 7 minutes, within 10, a gap or too far.
 
@@ -74,7 +79,8 @@ The proofs stop at these:
   calls it suits.
 - **Timing.** That the county acts in the very second that a call comes, a job ends or a delay runs
   out, at any speed of the clock.
-- **The queue.** That waiting calls go oldest first, and keep their best cases.
+- **The queue.** That waiting calls go oldest first, keep their best cases, and are counted in the
+  year in which they were made.
 - **Coverage.** That a square's times are those that a call there would get, and that each square
   is drawn in its band's color.
 - **Trials.** That one gives the very report that year 1 would have, with `--seed` too.
@@ -86,7 +92,7 @@ the real routes and invented calls. A smaller model, on one straight road, works
 
 The rates of calls, the report's breakdowns, the screen and the keys have tests of their own.
 test/run.stet types into the built program, and runs a year with every square marked as downtown.
-That takes about 12 seconds, where a year of the sample takes half of one.
+That takes about 8 seconds, where a year of the sample takes half of one.
 
 ## The code
 Start at src/county.stet, the event loop. src/dispatch.stet chooses engines, src/standby.stet shifts
