@@ -101,6 +101,7 @@ fn County.receive(edit self, call: Call) {
 fn County.assign_engines(edit self) {
   claim @nobody_waits_needlessly() and keeps_calls(@fleet, old @fleet, old @now)
   claim Fleet.follow_standby_rules called
+  claim @fleet.has_busy_engines_of(old @fleet)
 
   // Engines are sent now, by today's roads, and the report gets the response that was made.
   claim before Fleet.dispatch(_, _, by, now) { identical(by, old @roads) and now == old @now }
@@ -139,11 +140,7 @@ pub fn County.change_fleet<E>(edit self, change: fn(edit Fleet) fails E) {
 
   // One that's refused changes nothing, and none takes an engine off its call.
   claim if fails { identical(@fleet, old @fleet) }
-  claim every was in (old @fleet).engines {
-    if was.duty is :on_call(_) {
-      any engine in @fleet.engines { engine.number == was.number and engine.duty == was.duty }
-    }
-  }
+  claim @fleet.has_busy_engines_of(old @fleet)
 
   change(edit @fleet)
   @assign_engines()

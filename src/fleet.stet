@@ -45,6 +45,15 @@ pub fn Fleet.at_rest(self) -> Fleet {
   Fleet { ..self, engines: @engines.map(engine => Engine(engine.number, engine.kind, engine.home)) }
 }
 
+// Each engine that was on a call is still on it, wherever it now comes in the list.
+pub spec fn Fleet.has_busy_engines_of(self, before: Fleet) -> Bool {
+  every was in before.engines {
+    if was.duty is :on_call(_) {
+      any engine in @engines { engine.number == was.number and engine.duty == was.duty }
+    }
+  }
+}
+
 pub fn Fleet.letters(self) -> List<Char> { @stations.keys().sorted() }
 
 pub fn Fleet.station(self, letter: Char) -> Station {
@@ -87,6 +96,7 @@ pub fn Fleet.close_station(edit self, letter: Char) {
 
 pub fn Fleet.add_engine(edit self, kind: EngineKind, home: Char) {
   require @stations.has(home)
+  claim @has_busy_engines_of(old self)
 
   number = engine_numbers.first_where(each => @engines.all(engine => engine.number != each))
     else fail Refusal.too_many_engines
