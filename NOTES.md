@@ -1,19 +1,9 @@
 # Notes
 
 ## Open questions
-- **What is slow?** The spec gives no target. Here a response is slow if it takes over 10 minutes.
-- **What if distance and overlap both play a part?** It counts as distance, since it would have been
-  slow with every engine at home. A long volunteer turnout counts as distance too.
-- **How many is a handful?** Up to nine engines and nine stations, so that each has one key and one
-  character on the map.
-- **Should a plan outlast the program?** The spec doesn't ask for files, so nothing is saved.
 - **Should the clock stop while a station is being moved?** It runs, and the station answers calls
   from each square that it's carried over. Those count in the yearly report, even if Esc then puts
   it back. Stopping the clock would make a move a pure preview.
-- **Should a guest wait until the station's own engine is back?** It leaves as soon as that engine
-  is free, and no other is asked for, though the drive home can take half an hour in the sample.
-- **Should standby go by the kind of engine?** It doesn't, so a station may lend its only pumper and
-  keep a ladder, which can't take a crash.
 - **Should a terminal that's too small pause the program?** It only hides the county. The clock
   runs, and keys still act.
 
@@ -28,6 +18,9 @@
 7. A standby move never takes an engine that its station's rule says to keep.
 
 ## Other rules
+- A response is slow if it takes over 10 minutes. One that's both too far and overlapped counts as
+  distance. So does one that a long volunteer turnout makes slow.
+- There are nine engines and nine stations at most.
 - Every square can be crossed: a highway in 30 seconds, a road in 48, a field in 180, water in 600.
 - A call needs one engine. A tie between engines goes to the lower number.
 - Waiting calls go oldest first, and those of the same second in the order that the report lists
@@ -42,8 +35,10 @@
   plan as it stood when the call was made.
 - A station asks for cover only while at least one of its own engines is on a call, and the rest are
   on calls or lent. Its delay runs from the latest of those calls' alerts.
-- The engine that shifts is the quickest that's parked at home and may be lent, of whatever kind. It
-  goes home once the station has a free engine of its own, or its own station can't spare it.
+- The engine that shifts is the quickest that's parked at home and may be lent. Standby ignores the
+  kind of engine, so a station may lend its only pumper and keep a ladder.
+- A guest leaves as soon as the station has a free engine of its own, even one that's still driving
+  home, or as soon as its own station can't spare it.
 - Under "if one stays", the one that stays is parked in the station. One that's driving home doesn't
   count.
 - Stations that are owed an engine in the same second take turns, in the order of their letters.
