@@ -42,6 +42,16 @@ fn Desk.watch_for(edit self, text: Str) -> ignorable Text {
   panic("the screen never showed {text}")
 }
 
+// Lets time pass, a tick at a time, and returns the text on the screen.
+fn Desk.wait(edit self, time: Duration) -> ignorable Text {
+  for _ in 0..time.ms() / 50 {
+    @session.advance(50ms)
+    _ = @frame()
+  }
+
+  @press("")
+}
+
 test "roads join up, and the map grows with the terminal" {
   var small = Desk(), large = Desk((140, 44))
   expect small.press("").contains("╩×══╦══⌂╬")
@@ -191,6 +201,43 @@ test "a station can be carried past another, but not put down on it" {
   expect desk.press("s\r{left}s\rm{right}\r").contains("There's a station there already.")
   desk.press("{right}\r")
   expect desk.state.county.fleet.station('F').place == Place(14, 9) and desk.state.mode is :watching
+}
+
+test "year 1 counts only the site where a station ends up, as a trial does" {
+  set_time_limit(120s)
+  (key, counts) = each((escape, (2900, 112, 108)), ("\r", (1144, 97, 1879)))
+  var desk = Desk()
+  desk.press(" +++\tm{up.repeat(7)}{left.repeat(9)} ")
+  expect has_words(desk.wait(3s), "Year 1, day 1 00:00 night paused")
+  expect has_words(desk.press(key), "Year 1, day 1 00:00 night 2 days/s")
+  desk.press("yt")
+  for year in [desk.state.county.years[0], desk.state.trials[0]] {
+    expect (year.answered.on_time, year.answered.overlap, year.answered.distance) == counts
+  }
+}
+
+test "the clock stands still during a move, and doesn't make up the time" {
+  var desk = Desk()
+  desk.wait(100ms)
+  desk.press("\tm")
+  expect desk.wait(3s).contains("paused") and desk.state.county.now == 90
+  expect desk.press(each("\r", escape)).contains("15 min/s") and desk.state.county.now == 90
+  desk.wait(50ms)
+  expect desk.state.county.now == 135
+}
+
+test "a clock that was paused before a move stays paused" {
+  var desk = Desk()
+  desk.press(" \tm{right}{each("\r", escape)}")
+  expect desk.wait(1s).contains("paused") and desk.state.county.now == 0
+}
+
+test "Space, + and - during a move only set what the clock does afterwards" {
+  (key, pace) = each((" ", "paused"), ("+", "1 hour/s"), ("-", "5 min/s"))
+  var desk = Desk()
+  desk.press("\tm{key}")
+  expect desk.wait(1s).contains("paused") and desk.state.county.now == 0
+  expect desk.press("\r").contains(pace)
 }
 
 test "a turnout changes the coverage at once, and stops at zero" {
