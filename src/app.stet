@@ -76,6 +76,9 @@ fn Mode.hides_county(self) -> Bool { self is :reading(_) | :locating(_, _) | :he
 pub fn App.is_running(self) -> Bool { not @is_paused and not @mode.hides_county() }
 
 pub fn App.tick(edit self) {
+  // A station that's being carried is on a site that the planner hasn't chosen.
+  proved require @mode is not :carrying(_, _)
+
   year = @county.years.size
   @county.advance_to(@county.now + @speed.seconds / ticks_per_second)
   if @county.years.size > year {

@@ -16,6 +16,9 @@ fn is_typed(char: Char) -> Bool { ui.is_pressed(:char(char)) }
 fn is_digit_typed(digit: Int) -> Bool { is_typed(Char("0123456789"[digit])) }
 
 pub fn handle(edit state: App) {
+  // No key makes time pass while a station is being carried.
+  claim if (old state).mode is :carrying(_, _) { state.county.now == (old state).county.now }
+
   match state.mode {
     :watching => map_keys(edit state)
     :help => if is_typed('?') or ui.is_pressed(:enter) { state.back_out() }

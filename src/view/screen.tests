@@ -1,4 +1,4 @@
-import extra/tui { Color, Frame }
+import extra/tui { Color, Frame, Key }
 import ../calls { Call, CallKind }
 import ../county { County }
 import ../fleet { Fleet }
@@ -540,4 +540,76 @@ test "no run of keys panics" (choices: Choices, is_blank: Bool) {
     desk.session.advance(50ms)
     expect desk.press("").starts_with("Year")
   }
+}
+
+// Presses one of the keys that the screen listens for, and lets a tick's time pass.
+fn Desk.press_any(edit self, choice: u8, except: [Key] = []) {
+  events = @session.active_events().filter(event => not (event is :key(key, _) and except.has(key)))
+  @session.send_event(events[choice % events.size])
+  @press("")
+  @wait(50ms)
+}
+
+// The sample with far more calls than it can answer, and every station asking for cover. Some kinds
+// of call have no engine, so that they wait while others are free.
+fn busy_desk(seed: Int, minutes: u8) -> Desk {
+  var desk = Desk()
+  desk.state.county = sample.start(seed)
+  edit county = desk.state.county
+  for place in land.places[..200] { county.set_zone(place, :downtown) }
+  county.change_fleet((edit plan) => plan.retire_engine(2))
+  for letter in county.fleet.letters() {
+    asking = Station { ..county.fleet.station(letter), cover_delay: 0, lending: :keeps_none }
+    county.change_fleet((edit plan) => plan.change_station(letter, asking))
+  }
+
+  county.advance_to(5 * minutes * clock.minute)
+  desk
+}
+
+// The two are alike now, and still are a day later, which shows up what can't be read directly.
+fn expect_same(take one: County, take other: County) {
+  for seconds in [0, clock.day] {
+    if seconds > 0 {
+      one.advance_to(one.now + seconds)
+      other.advance_to(other.now + seconds)
+    }
+
+    expect one.now == other.now and one.map == other.map and one.fleet == other.fleet
+    expect one.waiting == other.waiting and one.recent == other.recent and one.years == other.years
+  }
+}
+
+type MoveEnding = put_down | put_back | help | quit
+
+test "wherever a station is carried, only the site where it's put down changes the county" (
+  seed: Int,
+  minutes: u8,
+  tabs: u8,
+  choices: Choices,
+  ending: MoveEnding,
+) {
+  set_time_limit(120s)
+  var desk = busy_desk(seed, minutes), expected = desk.state.county
+  desk.press("\t".repeat(1 + tabs % 4) + "m")
+  :carrying(letter, _) = desk.state.mode else panic("it was picked up")
+  desk.wait(50ms)
+  for choice in choices {
+    desk.press_any(choice, except: [:enter, :escape, :char('?'), :char('q')])
+  }
+
+  if ending is :put_down {
+    moved = Station { ..expected.fleet.station(letter), place: desk.state.cursor }
+    expected.change_fleet((edit plan) => plan.change_station(letter, moved)) catch _ { return }
+  }
+
+  desk.press(match ending {
+    :put_down => "\r"
+    :put_back => escape
+    :help => "?"
+    :quit => "q"
+  })
+
+  expect desk.state.mode is not :carrying(_, _)
+  expect_same(desk.state.county, expected)
 }
