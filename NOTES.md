@@ -1,9 +1,6 @@
 # Notes
 
 ## Open questions
-- **Should the clock stop while a station is being moved?** It runs, and the station answers calls
-  from each square that it's carried over. Those count in the yearly report, even if Esc then puts
-  it back. Stopping the clock would make a move a pure preview.
 - **Should a terminal that's too small pause the program?** It only hides the county. The clock
   runs, and keys still act.
 
@@ -16,6 +13,8 @@
    overlap for a call that no engine could have reached in time.
 6. The map shows a square as covered just when a call there now would be reached in time.
 7. A standby move never takes an engine that its station's rule says to keep.
+8. A move that's put back leaves the county exactly as it was, and no call is ever answered from a
+   site that a station was only carried over.
 
 ## Other rules
 - A response is slow if it takes over 10 minutes. One that's both too far and overlapped counts as
@@ -50,4 +49,7 @@
   that's on standby at a station that closes is home at once.
 - Water shows its coverage like any other square, behind its waves.
 - The two greens, for 7 minutes and for 10, look the same on a terminal with 16 colors or none.
-- The clock stops while a report or the help is open.
+- The clock stops, and the header says "paused", while a report or the help is open or a station is
+  being moved. Space, `+` and `-` then only set what it does afterwards. It goes on from the same
+  second, and doesn't make up the time.
+- Leaving a move by `?` or `q` puts the station back, as Esc does.

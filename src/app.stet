@@ -71,9 +71,11 @@ pub fn App.back_out(edit self) {
   (@mode, @notice) = (:watching, none)
 }
 
-fn Mode.hides_county(self) -> Bool { self is :reading(_) | :locating(_, _) | :help }
+fn Mode.stops_clock(self) -> Bool {
+  self is :carrying(_, _) | :reading(_) | :locating(_, _) | :help
+}
 
-pub fn App.is_running(self) -> Bool { not @is_paused and not @mode.hides_county() }
+pub fn App.is_running(self) -> Bool { not @is_paused and not @mode.stops_clock() }
 
 pub fn App.tick(edit self) {
   // A station that's being carried is on a site that the planner hasn't chosen.

@@ -22,7 +22,7 @@ claim never uses Engine.head_for except [Fleet.shift]
 claim never uses Fleet.catch_up except [County.act]
 claim never uses Engine.leave_scene except [Fleet.catch_up]
 
-// That clock only moves by a tick, or by skipping to the year's end. A trial has a clock of its own.
+// That clock only moves by a tick or a skip to the year's end. A trial has a clock of its own.
 claim never uses County.advance_to except [App.tick, App.finish_year, County.trial]
 
 // Place fire stations in a running county, and watch the gaps in its coverage.

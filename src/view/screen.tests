@@ -45,8 +45,8 @@ fn Desk.watch_for(edit self, text: Str) -> ignorable Text {
 // Lets time pass, a tick at a time, and returns the text on the screen.
 fn Desk.wait(edit self, time: Duration) -> ignorable Text {
   for _ in 0..time.ms() / 50 {
-    @session.advance(50ms)
     _ = @frame()
+    @session.advance(50ms)
   }
 
   @press("")
@@ -546,7 +546,6 @@ test "no run of keys panics" (choices: Choices, is_blank: Bool) {
 fn Desk.press_any(edit self, choice: u8, except: [Key] = []) {
   events = @session.active_events().filter(event => not (event is :key(key, _) and except.has(key)))
   @session.send_event(events[choice % events.size])
-  @press("")
   @wait(50ms)
 }
 
