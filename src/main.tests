@@ -28,6 +28,25 @@ test "Ctrl-C isn't a success" {
   expect main() == 130
 }
 
+test "only Ctrl-C quits while the terminal is too small" {
+  run_as_written()
+  Terminal.after(1s, 80, 23)
+  Signals.after(1s, :winch)
+  Stdin.after(2s, "qq")
+  Stdin.after(3s, "\x03")
+  expect main() == 130 and Terminal.mode is :normal
+}
+
+test "Ctrl-Z suspends the program, unless the terminal is too small" {
+  run_as_written()
+  (columns, times_taken_over) = each((80, 2), (79, 1))
+  Terminal.columns = columns
+  Stdin.after(1s, "\x1a")
+  Stdin.after(2s, "\x03")
+  expect main() == 130
+  expect Stdout.out.utf8_lossy().count("\x1b[?1049h") == times_taken_over
+}
+
 test "the terminal is put back after SIGTERM" {
   run_as_written()  // If the signal were lost, the program would rightly keep running.
   Signals.after(1s, :term)

@@ -63,6 +63,53 @@ test "a terminal that's too small says so" {
   expect desk.press("").contains("The county needs a terminal")
 }
 
+// Resizes the terminal, and returns the text on the screen.
+fn Desk.resize(edit self, size: (Int, Int)) -> ignorable Text {
+  @session.resize(size)
+  @press("")
+}
+
+test "keys don't act on a county that can't be seen" {
+  var desk = Desk()
+  shown = desk.press(" \t\r{down.repeat(6)}")
+  expect shown.contains("x retire")
+  desk.resize((79, 24))
+  desk.press("x qq")
+  desk.wait(3s)
+  expect desk.resize((80, 24)) == shown and not desk.session.has_quit()
+}
+
+test "a program that starts in too small a terminal waits for a larger one" {
+  var desk = Desk((79, 24))
+  desk.press("t")
+  desk.wait(3s)
+  shown = desk.resize((80, 24))
+  expect has_words(shown, "Year 1, day 1 00:00 night 15 min/s") and shown.contains("1 pumper A")
+  desk.wait(50ms)
+  expect desk.state.county.now == 45 and desk.state.trials.is_empty()
+}
+
+test "a move goes on once the terminal is large enough again" {
+  var desk = Desk()
+  desk.press("\tm{right}")
+  desk.resize((80, 23))
+  desk.press("{right}\r")
+  expect desk.resize((80, 24)).contains("Moving station A.")
+  expect desk.state.county.fleet.station('A').place == Place(10, 7)
+  desk.press(escape)
+  expect desk.state.county.fleet.station('A').place == Place(9, 7)
+}
+
+test "a notice waits while the terminal is too small" {
+  var desk = Desk()
+  shown = desk.press("x")
+  expect shown.contains("There's no station here.")
+  desk.resize((79, 24))
+  desk.wait(2 * notice_time)
+  expect desk.resize((80, 24)) == shown
+  expect not desk.wait(notice_time).contains("There's no station here.")
+}
+
 test "the cursor stops at the edge" {
   var desk = Desk()
   desk.press(up.repeat(12) + left.repeat(15))
