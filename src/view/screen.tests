@@ -659,3 +659,33 @@ test "wherever a station is carried, only the site where it's put down changes t
   expect desk.state.mode is not :carrying(_, _)
   expect_same(desk.state.county, expected)
 }
+
+type Shortfall = Int where 1 <= it <= 24
+
+test "whatever is open, and whatever is typed, too small a terminal changes nothing" (
+  before: Choices,
+  meanwhile: Choices,
+  shortfall: Shortfall,
+  is_narrow: Bool,
+) {
+  set_time_limit(120s)
+  var desk = Desk()
+  desk.state.county = small_county()
+  desk.press("\t")
+  for choice in before { desk.press_any(choice, except: [:char('q')]) }
+  (shown, was, events) = (desk.press(""), desk.state, desk.session.active_events())
+
+  // The first key comes before the screen has been drawn at its new size.
+  desk.session.resize(if is_narrow { (80 - shortfall, 50) } else { (200, 24 - shortfall) })
+  for choice in meanwhile {
+    desk.session.send_event(events[choice % events.size])
+    desk.wait(50ms)
+  }
+
+  desk.wait(1s)
+  expect desk.resize((80, 24)) == shown and not desk.session.has_quit()
+  now = desk.state
+  expect now.mode == was.mode and now.cursor == was.cursor and now.trials == was.trials
+  expect now.speed == was.speed and now.is_paused == was.is_paused
+  expect_same(now.county, was.county)
+}
