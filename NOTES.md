@@ -1,8 +1,7 @@
 # Notes
 
 ## Open questions
-- **Should a terminal that's too small pause the program?** It only hides the county. The clock
-  runs, and keys still act.
+None.
 
 ## Rules that always hold
 1. A call gets the free, suitable engine with the shortest turnout and drive.
@@ -15,6 +14,7 @@
 7. A standby move never takes an engine that its station's rule says to keep.
 8. A move that's put back leaves the county exactly as it was, and no call is ever answered from a
    site that a station was only carried over.
+9. While the terminal is too small, nothing in the county or the plan changes.
 
 ## Other rules
 - A response is slow if it takes over 10 minutes. One that's both too far and overlapped counts as
@@ -53,3 +53,6 @@
   being moved. Space, `+` and `-` then only set what it does afterwards. It goes on from the same
   second, and doesn't make up the time.
 - Leaving a move by `?` or `q` puts the station back, as Esc does.
+- While the terminal is too small, from the start or after a resize, the clock stands still and every
+  key but Ctrl-C is ignored, even Ctrl-Z. Ignored keys don't act later. Once it's large enough, the
+  same screen is open, with any notice that it had, and the clock runs or is paused as before.

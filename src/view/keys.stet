@@ -42,6 +42,11 @@ pub fn handle(edit state: App) {
   if is_typed('q') { state.open(:quitting) }
 }
 
+// This takes the keys that term_ui would handle by itself too, such as Ctrl-Z.
+pub fn ignore_all_but_ctrl_c() {
+  ui.intercept_keys(event => event is not :key(:char('c'), :ctrl))
+}
+
 fn cursor_keys(edit state: App) {
   for direction in Direction.all {
     if ui.is_pressed(arrow(direction)) { state.move_cursor(direction) }

@@ -22,21 +22,28 @@ const help_text: Str = embed "help.txt"
 
 // This runs again after every key or timer, so the state changes only inside handlers.
 pub fn show(edit state: App) {
-  ui.with_size((columns, rows) => {
-    scale = map.scale_for(columns - sidebar_gap - sidebar.least_width, rows - rows_around_map)
-      else return ui.text("The county needs a terminal of at least 80 by 24. Ctrl-C quits.")
+  ui.with_size((columns, rows) => show_in(edit state, columns, rows))
+}
 
-    header(state)
-    match state.mode {
-      :reading(sheet) => report_page.show(state, sheet)
-      :locating(sheet, verdict) => report_page.show_map(state, sheet, verdict, scale)
-      :help => for line in help_text.lines() { ui.label(line) }
-      else => county_view(state, scale)
-    }
+// Every key and timer is handled in here, where it's known whether the planner can see the county.
+fn show_in(edit state: App, columns: Size, rows: Size) {
+  claim if columns < 80 or rows < 24 { identical(state, old state) and ui.quit never called }
 
-    ui.spacer()
-    hints.show(state)
-  })
+  scale = map.scale_for(columns - sidebar_gap - sidebar.least_width, rows - rows_around_map) else {
+    ui.text("The county needs a terminal of at least 80 by 24. Ctrl-C quits.")
+    return keys.ignore_all_but_ctrl_c()
+  }
+
+  header(state)
+  match state.mode {
+    :reading(sheet) => report_page.show(state, sheet)
+    :locating(sheet, verdict) => report_page.show_map(state, sheet, verdict, scale)
+    :help => for line in help_text.lines() { ui.label(line) }
+    else => county_view(state, scale)
+  }
+
+  ui.spacer()
+  hints.show(state)
 
   keys.handle(edit state)
   if state.notice is some(notice) and ui.after(notice, notice_time) { state.notice = none }
