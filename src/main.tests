@@ -37,6 +37,19 @@ test "only Ctrl-C quits while the terminal is too small" {
   expect main() == 130 and Terminal.mode is :normal
 }
 
+// That's the order in which they come if the program was busy, as it is after y or t.
+test "a key is ignored even if it arrives before the news that the terminal has shrunk" {
+  run_as_written()
+
+  // With the clock paused, nothing is drawn between the resize and the q that would quit.
+  Stdin.after(0s, " q")
+  Terminal.after(1s, 79, 24)
+  Stdin.after(2s, "q")
+  Signals.after(3s, :winch)
+  Stdin.after(4s, "\x03")
+  expect main() == 130
+}
+
 test "Ctrl-Z suspends the program, unless the terminal is too small" {
   run_as_written()
   (columns, times_taken_over) = each((80, 2), (79, 1))
