@@ -40,7 +40,9 @@ const single_keys = ui.Options { uses_mouse: false, uses_alt: false }
 fn run_on_screen(edit app: App) -> ui.Ending {
   (ending, received) = terminal.full_screen(time_to_stop, screen => with ScreenIo = screen.io() {
     ui.run(edit app, single_keys, (edit draft, edit provider) => with ui.View = edit provider {
-      view.show(edit draft)
+      // ui.with_size would be out of date for keys that were typed while the program was busy.
+      (columns, rows) = screen.size()
+      view.show(edit draft, columns, rows)
     })
   })
 

@@ -21,12 +21,7 @@ const notice_time = 4s
 const help_text: Str = embed "help.txt"
 
 // This runs again after every key or timer, so the state changes only inside handlers.
-pub fn show(edit state: App) {
-  ui.with_size((columns, rows) => show_in(edit state, columns, rows))
-}
-
-// Every key and timer is handled in here, where it's known whether the planner can see the county.
-fn show_in(edit state: App, columns: Size, rows: Size) {
+pub fn show(edit state: App, columns: Int, rows: Int) {
   claim if columns < 80 or rows < 24 { identical(state, old state) and ui.quit never called }
 
   scale = map.scale_for(columns - sidebar_gap - sidebar.least_width, rows - rows_around_map) else {

@@ -15,14 +15,16 @@ const left = "\x1b[D"
 const escape = "\x1b"
 
 // The program with no terminal.
-type Desk { state: App, session: ui.Session }
+type Desk { state: App, session: ui.Session, size: (Int, Int) }
 
 fn Desk.new(size: (Int, Int) = (80, 24)) -> Desk {
-  Desk { state: App { county: sample.start(1) }, session: ui.Session.new(size) }
+  Desk { state: App { county: sample.start(1) }, session: ui.Session.new(size), size }
 }
 
 fn Desk.frame(edit self) -> Frame {
-  @session.render((edit provider) => with ui.View = edit provider { show(edit @state) })
+  @session.render((edit provider) => with ui.View = edit provider {
+    show(edit @state, @size.0, @size.1)
+  })
 }
 
 // Types the keys, and returns the text on the screen.
@@ -65,6 +67,7 @@ test "a terminal that's too small says so" {
 
 // Resizes the terminal, and returns the text on the screen.
 fn Desk.resize(edit self, size: (Int, Int)) -> ignorable Text {
+  @size = size
   @session.resize(size)
   @press("")
 }
@@ -412,7 +415,7 @@ test "a report's map shows one cause at a time, and never cuts a count short" {
   desk.state.trials = [made_up_report()]
   expect desk.press("v{down}o").lines()[1].starts_with("····++······")
   expect desk.press("d").lines()[1].starts_with("········30··")
-  desk.session.resize((140, 44))
+  desk.resize((140, 44))
   expect desk.press("o").lines()[1].starts_with("········ 101····")
 }
 
@@ -676,7 +679,8 @@ test "whatever is open, and whatever is typed, too small a terminal changes noth
   (shown, was, events) = (desk.press(""), desk.state, desk.session.active_events())
 
   // The first key comes before the screen has been drawn at its new size.
-  desk.session.resize(if is_narrow { (80 - shortfall, 50) } else { (200, 24 - shortfall) })
+  desk.size = if is_narrow { (80 - shortfall, 50) } else { (200, 24 - shortfall) }
+  desk.session.resize(desk.size)
   for choice in meanwhile {
     desk.session.send_event(events[choice % events.size])
     desk.wait(50ms)
