@@ -36,11 +36,16 @@ pub fn County.new(map: Land, take fleet: Fleet, seed: Int) -> County {
   County { map, roads: Roads(map.grounds()), fleet, seed, source: CallSource(seed) }
 }
 
-spec fn County.nobody_waits_needlessly(self) -> Bool {
+pub spec fn County.nobody_waits_needlessly(self) -> Bool {
   every kind in CallKind.all {
     @waiting.queue(kind).is_empty()
       or every engine in @fleet.engines { not engine.is_available(kind) }
   }
+}
+
+// No call has been made or answered since.
+pub spec fn County.has_responses_of(self, earlier: County) -> Bool {
+  identical(@years, earlier.years) and identical(@recent, earlier.recent)
 }
 
 // Each engine whose call lasts beyond `until` is still on it.
@@ -102,6 +107,7 @@ fn County.assign_engines(edit self) {
   claim @nobody_waits_needlessly() and keeps_calls(@fleet, old @fleet, old @now)
   claim Fleet.follow_standby_rules called
   claim @fleet.has_busy_engines_of(old @fleet)
+  claim if (old self).nobody_waits_needlessly() { @has_responses_of(old self) }
 
   // Engines are sent now, by today's roads, and the report gets the response that was made.
   claim before Fleet.dispatch(_, _, by, now) { identical(by, old @roads) and now == old @now }
@@ -114,6 +120,10 @@ fn County.assign_engines(edit self) {
   }
 
   while @waiting.take_oldest(CallKind.all.filter(kind => @fleet.can_answer(kind))) is some(ticket) {
+    invariant if (old self).nobody_waits_needlessly() {
+      @nobody_waits_needlessly() and @has_responses_of(old self)
+    }
+
     (chosen, sent) = @fleet.dispatch(ticket, @roads, @now)
     @years[ticket.call.made / clock.year].count_response(sent)
     @recent.push_front((@fleet.engines[chosen].number, sent))

@@ -53,6 +53,10 @@ pub fn App.pick_up_station(edit self) { @mode = :carrying(@station_here() else r
 // The station moves with the cursor, so the map shows what each site would cover. It stays behind
 // while the cursor is on another station.
 fn App.carry_station(edit self, letter: Char) -> ignorable Bool {
+  claim if (old @county).nobody_waits_needlessly() {
+    @county.nobody_waits_needlessly() and @county.has_responses_of(old @county)
+  }
+
   moved = Station { ..@county.fleet.station(letter), place: @cursor }
   @try_change((edit fleet) => fleet.change_station(letter, moved))
 }

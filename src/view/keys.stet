@@ -19,6 +19,11 @@ pub fn handle(edit state: App) {
   // No key makes time pass while a station is being carried.
   claim if (old state).mode is :carrying(_, _) { state.county.now == (old state).county.now }
 
+  // Nor does one get a call answered, unless that was due already, which no tick or change leaves.
+  claim if (old state).mode is :carrying(_, _) and (old state).county.nobody_waits_needlessly() {
+    state.county.nobody_waits_needlessly() and state.county.has_responses_of((old state).county)
+  }
+
   match state.mode {
     :watching => map_keys(edit state)
     :help => if is_typed('?') or ui.is_pressed(:enter) { state.back_out() }
