@@ -8,7 +8,8 @@ the nearest engines are already busy.
     tmp/main --seed 7     # the same county, with other calls
     tmp/main --blank      # open fields, to draw your own
 
-It needs a terminal of at least 80 by 24, and the map grows in a larger one. Nothing is saved.
+It needs a terminal of at least 80 by 24, and the map grows in a larger one. In a smaller one the
+clock stands still, and only Ctrl-C does anything. Nothing is saved.
 
 **Green** squares can be reached within 10 minutes now. **Red** ones are gaps: they could be, if
 every engine were at home. **Gray** ones are too far even then. The yearly report splits the slow
@@ -19,7 +20,7 @@ are too far are dim, so they show on a terminal with no colors.
 |-|-|
 | Arrows, Tab | Move the cursor, or jump to the next station |
 | `r`, `c` | Draw roads, or mark where calls arise. A digit picks what, and Enter lowers the pen |
-| `s`, `m`, `x` | Build, move or close a station |
+| `s`, `m`, `x` | Build, move or close a station. The clock stands still during a move |
 | Enter | Set a station's turnout times and standby rules, and add or retire its engines |
 | `1` to `9` | Transfer that engine to the station under the cursor |
 | `f` | Color the map for another kind of call |
@@ -68,6 +69,13 @@ Enter and `t`, and see how many of those calls the standby rule saves.
 - Given a square's response and best case, the band that it's put in is the one that the legend
   says: within 7 minutes, within 10, a gap or too far.
 
+**Moves and small terminals**
+- No time passes in the county while a station is being carried.
+- If no call was waiting for a free, suitable engine when a station was picked up, no key gets one
+  answered during the move.
+- When the view is given a size under 80 by 24, it changes nothing in the county, the plan or what's
+  open, and doesn't quit.
+
 These hold for code that returns. Indexes, overflow and lookups of stations are checked at run time,
 and a key or a tick that fails such a check is undone.
 
@@ -84,6 +92,10 @@ The proofs stop at these:
 - **Coverage.** That a square's times are those that a call there would get, and that each square
   is drawn in its band's color.
 - **Trials.** That one gives the very report that year 1 would have, with `--seed` too.
+- **Moves.** That one that's put back leaves the whole county as it was, and that the clock then
+  goes on as it was set.
+- **Small terminals.** That the view is given the terminal's real size, that Ctrl-C still quits, and
+  that ignored keys don't act later.
 
 src/model.tests is a second-by-second model of the county. It's run beside the real one through
 dawn, dusk and the new year, with standby rules and changes of plan, and they have to agree on every
