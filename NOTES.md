@@ -53,6 +53,6 @@ None.
   being moved. Space, `+` and `-` then only set what it does afterwards. It goes on from the same
   second, and doesn't make up the time.
 - Leaving a move by `?` or `q` puts the station back, as Esc does.
-- While the terminal is too small, from the start or after a resize, the clock stands still and every
-  key but Ctrl-C is ignored, even Ctrl-Z. Ignored keys don't act later. Once it's large enough, the
-  same screen is open, with any notice that it had, and the clock runs or is paused as before.
+- While the terminal is too small, from the start or after a resize, the clock stands still and
+  every key but Ctrl-C is ignored, even Ctrl-Z. Ignored keys don't act later. Once it's large
+  enough, the same screen is open, with any notice that it had, and the clock is as it was.

@@ -113,6 +113,7 @@ pub fn Fleet.follow_standby_rules(edit self, roads: Roads, now: Seconds) {
   letters = @letters()
   var has_moved = true
   while has_moved {
+    // A round in which nothing moved has left no station that could be covered.
     invariant has_moved or every done in letters { not @could_cover(done, now) }
 
     has_moved = false
