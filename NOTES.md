@@ -15,6 +15,10 @@ None.
 8. A move that's put back leaves the county exactly as it was, and no call is ever answered from a
    site that a station was only carried over.
 9. While the terminal is too small, nothing in the county or the plan changes.
+10. A plan comes back exactly. After going back to it or opening it, a trial gives the report that it
+    gave before.
+11. Going back happens whole or not at all.
+12. However a save fails or is interrupted, the file holds the whole old save or the whole new one.
 
 ## Other rules
 - A response is slow if it takes over 10 minutes. One that's both too far and overlapped counts as
@@ -49,10 +53,40 @@ None.
   that's on standby at a station that closes is home at once.
 - Water shows its coverage like any other square, behind its waves.
 - The two greens, for 7 minutes and for 10, look the same on a terminal with 16 colors or none.
-- The clock stops, and the header says "paused", while a report or the help is open or a station is
-  being moved. Space, `+` and `-` then only set what it does afterwards. It goes on from the same
-  second, and doesn't make up the time.
+- The clock stops, and the header says "paused", while a report, a trial's plan, the question about
+  going back or the help is open, or a station is being moved. Space, `+` and `-` then only set what
+  it does afterwards. It goes on from the same second, and doesn't make up the time.
 - Leaving a move by `?` or `q` puts the station back, as Esc does.
 - While the terminal is too small, from the start or after a resize, the clock stands still and
   every key but Ctrl-C is ignored, even Ctrl-Z. Ignored keys don't act later. Once it's large
   enough, the same screen is open, with any notice that it had, and the clock is as it was.
+
+### Plans and going back
+- A plan is the ground, the call marks, the stations with their letters and settings, and the
+  engines with their numbers, kinds and own stations. What the engines are doing is no part of it.
+- A staffed station keeps its volunteers' turnouts, though it shows 1:00. They're part of the plan,
+  so a difference in them gets a `*` too.
+- A trial's `o` and `d` maps show its own plan, and a year's show today's.
+- Going back is one change. Waiting calls are answered, and standby rules applied, only once all of
+  it is made. The clock, the yearly reports, the waiting calls and the trials stay.
+- A station with the same letter in both plans is the same station, and an engine with the same
+  number and kind is the same engine. They move, transfer, close and retire as they do by hand.
+- Going back is refused if it would retire an engine that's on a call, and names the lowest. That
+  comes before any question.
+- `b` asks first just when today's plan is no trial's, even if it's saved. Esc returns to the page
+  where it was asked, and `?` and `q` cancel it too.
+- Going back to today's own plan changes nothing in the county.
+- On a year's report, `p` and `b` only say that they need a trial.
+
+### Saving and opening
+- Only `w` writes a file. It acts where `t` does: on a report, and on the map while no pen, move or
+  station's panel is open.
+- Without `--file`, the first save that works takes the first unused name of `county-1.plan`,
+  `county-2.plan` and so on, and later saves keep it.
+- `q` warns just when the plan or the trials differ from those last saved, opened or started with.
+  A change that's been undone is no difference.
+- An opened county starts at year 1, day 1, 00:00, with every engine at home and the clock running.
+  Yearly reports aren't kept, and trials keep their numbers.
+- `--seed` or `--blank` with a file that exists is refused with status 2, whatever the file holds.
+- A file that's unreadable, cut short, damaged or not a possible county is refused by name, with
+  status 1, and left alone. A turnout or a delay of over 100 years counts as not possible.
