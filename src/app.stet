@@ -7,6 +7,7 @@ import ./county { County }
 import ./engine { EngineKind }
 import ./fleet { Fleet, Refusal }
 import ./land { Direction, Ground, Place, Zone }
+import ./plan { Plan }
 import ./report { Report }
 import ./response { Verdict }
 import ./station { Lending, Station }
@@ -41,7 +42,7 @@ pub data App {
   is_paused: Bool = false,
   shown_kind: CallKind = :medical,  // the kind of call whose coverage colors the map
   notice: Text? = none,
-  trials: List<Report> = [],
+  trials: List<Trial> = [],
 }
 
 // The option that's `steps` on from the current one, which stays if there's none that far on.

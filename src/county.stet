@@ -5,6 +5,7 @@ import ./calls { Call, CallKind, CallSource }
 import ./clock { Seconds }
 import ./fleet { Fleet }
 import ./land { Ground, Land, Place, Zone }
+import ./plan { Plan }
 import ./report { Report }
 import ./response { Response, Ticket }
 import ./roads { Roads }
@@ -35,6 +36,8 @@ pub fn County.new(map: Land, take fleet: Fleet, seed: Int) -> County {
 
   County { map, roads: Roads(map.grounds()), fleet, seed, source: CallSource(seed) }
 }
+
+pub fn County.plan(self) -> Plan { Plan(@map, @fleet) }
 
 pub spec fn County.nobody_waits_needlessly(self) -> Bool {
   every kind in CallKind.all {

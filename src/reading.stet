@@ -1,6 +1,8 @@
 // Reading the yearly reports, and trying a plan out.
 part of app
 
+pub data Trial { plan: Plan, report: Report }
+
 // One report, by its position among the county's years or the planner's trials.
 pub type Sheet = year(Size) | trial(Size)
 
@@ -12,7 +14,15 @@ pub fn App.sheets(self) -> List<Sheet> {
 pub fn App.report_on(self, sheet: Sheet) -> read Report {
   match sheet {
     :year(at) => @county.years[at]
-    :trial(at) => @trials[at]
+    :trial(at) => @trials[at].report
+  }
+}
+
+// The plan that a report's maps show. A year may have had many, so it gets today's.
+pub fn App.plan_on(self, sheet: Sheet) -> Plan {
+  match sheet {
+    :year(_) => @county.plan()
+    :trial(at) => @trials[at].plan
   }
 }
 
@@ -25,7 +35,7 @@ pub fn App.finish_year(edit self) {
 }
 
 pub fn App.run_trial(edit self) {
-  @trials.push(@county.trial())
+  @trials.push(Trial { plan: @county.plan(), report: @county.trial() })
   @mode = :reading(:trial(@trials.size - 1))
 }
 

@@ -5,6 +5,7 @@ import ../calls { CallKind }
 import ../county { County }
 import ../coverage { Coverage }
 import ../land { Direction, Land, Place, Zone }
+import ../plan { Plan }
 import ../report { Report }
 import ../response { Verdict }
 import ./theme { Band }
@@ -150,16 +151,10 @@ pub fn draw(edit frame: Frame, scale: Scale, state: App, cover: Coverage) {
 }
 
 // Writes on each square how many of a report's calls from there had this verdict.
-pub fn draw_counts(
-  edit frame: Frame,
-  scale: Scale,
-  running: County,
-  year: Report,
-  verdict: Verdict,
-) {
+pub fn draw_counts(edit frame: Frame, scale: Scale, shown: Plan, year: Report, verdict: Verdict) {
   for place in land.places {
-    draw_square(edit frame, scale, running.map, place, :too_far, has_cursor: false)
-    if running.fleet.letter_at(place) is some(letter) {
+    draw_square(edit frame, scale, shown.map, place, :too_far, has_cursor: false)
+    if shown.fleet.letter_at(place) is some(letter) {
       scale.put(edit frame, place, 0, "{letter}", theme.station)
     }
 

@@ -144,12 +144,13 @@ pub fn show_map(state: App, sheet: Sheet, verdict: Verdict, scale: map.Scale) {
   year = state.report_on(sheet)
   ui.canvas(
     height: :fixed(scale.rows()),
-    (edit frame) => map.draw_counts(edit frame, scale, state.county, year, verdict),
+    (edit frame) => map.draw_counts(edit frame, scale, state.plan_on(sheet), year, verdict),
   )
   total = year.answered.of(verdict).with_commas()
   ui.label(
     "{heading(verdict)} in {title(sheet)}: {total} in all",
     style: theme.verdict_style(verdict),
   )
-  ui.label("Each number counts one square's. The roads and stations are today's.")
+  whose = if sheet is :trial(_) { "the trial's" } else { "today's" }
+  ui.label("Each number counts one square's. The roads and stations are {whose}.")
 }

@@ -1,4 +1,5 @@
 import extra/tui { Color, Frame, Key }
+import ../app { Trial }
 import ../calls { Call, CallKind }
 import ../county { County }
 import ../fleet { Fleet }
@@ -261,7 +262,7 @@ test "year 1 counts only the site where a station ends up, as a trial does" {
   expect has_words(desk.wait(3s), "Year 1, day 1 00:00 night paused")
   expect has_words(desk.press(key), "Year 1, day 1 00:00 night 2 days/s")
   desk.press("yt")
-  for year in [desk.state.county.years[0], desk.state.trials[0]] {
+  for year in [desk.state.county.years[0], desk.state.trials[0].report] {
     expect (year.answered.on_time, year.answered.overlap, year.answered.distance) == counts
   }
 }
@@ -382,13 +383,20 @@ fn made_up_report() -> Report {
   year
 }
 
+// Adds trials of today's plan, without running them.
+fn Desk.add_trials(edit self, reports: [Report]) {
+  for report in reports {
+    @state.trials.push(Trial { plan: @state.county.plan(), report })
+  }
+}
+
 fn has_words(shown: Str, words: Str) -> Bool {
   shown.lines().any(line => " {line.words().list().join(" ")} ".contains(" {words} "))
 }
 
 test "every figure of a report is in its own row and column" {
   var desk = Desk()
-  desk.state.trials = [Report(), made_up_report()]
+  desk.add_trials([Report(), made_up_report()])
   shown = desk.press("v{down}{down}")
   row = each(
     "Report on trial 2, which replayed year 1 under your plan: 200 calls",
@@ -412,7 +420,7 @@ test "every figure of a report is in its own row and column" {
 test "a report's map shows one cause at a time, and never cuts a count short" {
   var desk = Desk()
   desk.state.county = sample.blank(1)
-  desk.state.trials = [made_up_report()]
+  desk.add_trials([made_up_report()])
   expect desk.press("v{down}o").lines()[1].starts_with("····++······")
   expect desk.press("d").lines()[1].starts_with("········30··")
   desk.resize((140, 44))
@@ -557,7 +565,8 @@ test "trials replay the same calls, and leave the running county alone" {
   before = desk.state.county.years
   expect desk.press("t").contains("Report on trial 2")
 
-  [unchanged, improved] = desk.state.trials else panic("there were two trials")
+  [unchanged, improved] =
+    desk.state.trials.map(trial => trial.report) else panic("there were two trials")
   expect unchanged.calls == before[0].calls and improved.calls == before[0].calls
   expect unchanged.still_waiting > 0 and improved.still_waiting == 0
   expect desk.state.county.now == clock.year and desk.state.county.years == before
@@ -692,4 +701,33 @@ test "whatever is open, and whatever is typed, too small a terminal changes noth
   expect now.mode == was.mode and now.cursor == was.cursor and now.trials == was.trials
   expect now.speed == was.speed and now.is_paused == was.is_paused
   expect_same(now.county, was.county)
+}
+
+// Trials' plans.
+
+// Pauses and runs a trial. Then moves A to the top left corner, draws road on the two squares to
+// its right, and builds E below the second of them.
+fn changed_since_trial() -> Desk {
+  var desk = Desk()
+  desk.press(" t\r\tm{up.repeat(7)}{left.repeat(9)}\r")
+  desk.press("{right}r\r{right}{escape}{down}s\r")
+  desk
+}
+
+fn map_rows(shown: Str) -> Text { shown.lines()[1..1 + land.rows].join("\n") }
+
+test "a trial's maps show its own plan, and a year's show today's" {
+  set_time_limit(120s)
+  key = each("o", "d")
+  var untouched = Desk(), desk = changed_since_trial()
+  desk.press("{down}c2\r{escape}")
+  todays = desk.press("v{key}")
+  expect todays.lines()[1].starts_with("A♣─♣─") and todays.lines()[2].starts_with("·♣·♣E")
+  expect todays.lines()[3].starts_with("·♣···■") and todays.contains("stations are today's.")
+
+  trials = desk.press("{escape}{down}{key}")
+  expect trials.lines()[1].starts_with(if key == "o" { "·♣·♣··" } else { " 5 2··" })
+  expect not map_rows(trials).contains("E")
+  expect map_rows(trials) == map_rows(untouched.press("t{key}"))
+  expect trials.contains("stations are the trial's.")
 }
