@@ -10,7 +10,7 @@ pub type Setting = crew | day_turnout | night_turnout | cover_delay | lending
 pub type Entry = setting(Setting) | engine(number: Int)
 
 pub fn App.entries(self, letter: Char) -> List<Entry> {
-  housed = @county.fleet.engines.filter(engine => engine.home == letter)
+  housed = @county.fleet.engines_of(letter)
   Setting.all.map(setting => Entry.setting(setting))
     + housed.map(engine => Entry.engine(engine.number))
 }

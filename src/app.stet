@@ -31,6 +31,7 @@ pub type Mode =
   | adjusting(station: Char, selected: Entry)
   | reading(Sheet)
   | locating(Sheet, Verdict)  // where a report's slow calls were
+  | reviewing(trial: Size)    // a trial's plan
   | help
   | quitting
 
@@ -73,7 +74,7 @@ pub fn App.back_out(edit self) {
 }
 
 fn Mode.stops_clock(self) -> Bool {
-  self is :carrying(_, _) | :reading(_) | :locating(_, _) | :help
+  self is :carrying(_, _) | :reading(_) | :locating(_, _) | :reviewing(_) | :help
 }
 
 pub fn App.is_running(self) -> Bool { not @is_paused and not @mode.stops_clock() }

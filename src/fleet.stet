@@ -60,6 +60,10 @@ pub fn Fleet.station(self, letter: Char) -> Station {
   @stations.get(letter) else panic("only open stations are named")
 }
 
+pub fn Fleet.engines_of(self, letter: Char) -> List<Engine> {
+  @engines.filter(engine => engine.home == letter)
+}
+
 pub fn Fleet.letter_at(self, place: Place) -> Char? {
   for letter, station in @stations {
     if station.place == place { return letter }

@@ -6,3 +6,21 @@ pub type Plan { pub readonly map: Land, pub readonly fleet: Fleet }
 
 // The engines are put at rest, so that two plans are equal whatever their engines were doing.
 pub fn Plan.new(map: Land, fleet: Fleet) -> Plan { Plan { map, fleet: fleet.at_rest() } }
+
+// Whether the other plan lacks this station, or gives it another site, settings or engines.
+pub fn Plan.differs_at(self, letter: Char, other: Plan) -> Bool {
+  @fleet.stations.get(letter) != other.fleet.stations.get(letter)
+    or @fleet.engines_of(letter) != other.fleet.engines_of(letter)
+}
+
+pub fn Plan.letters_not_in(self, other: Plan) -> List<Char> {
+  @fleet.letters().filter(letter => not other.fleet.stations.has(letter))
+}
+
+pub fn Plan.count_ground_differences(self, other: Plan) -> Size {
+  land.places.count(place => @map.square(place).ground != other.map.square(place).ground)
+}
+
+pub fn Plan.count_mark_differences(self, other: Plan) -> Size {
+  land.places.count(place => @map.square(place).zone != other.map.square(place).zone)
+}

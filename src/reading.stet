@@ -26,8 +26,11 @@ pub fn App.plan_on(self, sheet: Sheet) -> Plan {
   }
 }
 
+// A notice is about the page that it was given on, so it doesn't carry over.
+pub fn App.open_sheet(edit self, sheet: Sheet) { (@mode, @notice) = (:reading(sheet), none) }
+
 // Opens the last whole year's report, or the first year's so far.
-pub fn App.open_report(edit self) { @mode = :reading(:year(max(@county.years.size - 2, 0))) }
+pub fn App.open_report(edit self) { @open_sheet(:year(max(@county.years.size - 2, 0))) }
 
 pub fn App.finish_year(edit self) {
   @county.advance_to(@county.years.size * clock.year)
@@ -36,9 +39,18 @@ pub fn App.finish_year(edit self) {
 
 pub fn App.run_trial(edit self) {
   @trials.push(Trial { plan: @county.plan(), report: @county.trial() })
-  @mode = :reading(:trial(@trials.size - 1))
+  @open_sheet(:trial(@trials.size - 1))
 }
 
 pub fn App.turn_page(edit self, current: Sheet, steps: Int) {
-  @mode = :reading(stepped(@sheets(), current, steps))
+  @open_sheet(stepped(@sheets(), current, steps))
 }
+
+// If the report is a year's, this tells the planner so.
+fn App.trial_on(edit self, sheet: Sheet) -> Size? {
+  if sheet is :trial(at) { return at }
+  @notice = "That needs a trial's report. Press t to run a trial."
+  none
+}
+
+pub fn App.review_plan(edit self, sheet: Sheet) { @open(:reviewing(@trial_on(sheet) else return)) }

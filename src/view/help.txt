@@ -9,13 +9,13 @@ c       mark where calls arise          y       skip to the end of the year
 f       show another kind of call       v       read the yearly report
                                         t       trial: replay year 1 under
 STATIONS                                        today's plan, to compare plans
-Tab     go to the next one
-s       build one                       SYMBOLS
-m       move it                         A station   1 engine     ! call
-Enter   set its turnouts and standby    ⌂ homes     ■ downtown   ≡ farms
-        rules, add or retire engines    ♣ woods     × crash spot
-1-9     transfer that engine here       ─ road      ═ highway    ~ water
-x       close it
+Tab     go to the next one              p       on its report, see its plan
+s       build one
+m       move it                         SYMBOLS
+Enter   set its turnouts and standby    A station   1 engine     ! call
+        rules, add or retire engines    ⌂ homes     ■ downtown   ≡ farms
+1-9     transfer that engine here       ♣ woods     × crash spot
+x       close it                        ─ road      ═ highway    ~ water
 
 Every engine answers medical calls. Pumpers also take crashes and house fires,
 ladders take house and block fires, and brush engines crashes and wildfires.

@@ -59,8 +59,16 @@ pub fn show(state: App) {
       action = if selected is :engine(_) { "x retire" } else { "←→ change" }
       line("↑↓ choose, {action}, p/l/b add pumper/ladder/brush, Tab next, Esc done")
     }
-    :reading(_) =>
+    :reading(sheet) => {
+      if state.notice is some(notice) {
+        ui.label(notice, style: theme.warning)
+      } else if sheet is :trial(_) {
+        line("p see its plan")
+      }
+
       line("↑↓ other reports, o/d map of overlap/distance, y end year, t trial, Esc back")
+    }
+    :reviewing(_) => line("Esc back to the report")
     :locating(_, _) => line("o overlap, d distance, Esc back to the report")
     :help => line("Esc back")
     :quitting => {

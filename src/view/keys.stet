@@ -34,8 +34,9 @@ pub fn handle(edit state: App) {
     :reading(sheet) => report_keys(edit state, sheet)
     :locating(sheet, _) => {
       locating_keys(edit state, sheet)
-      if ui.is_pressed(:escape) or ui.is_pressed(:enter) { state.mode = :reading(sheet) }
+      if ui.is_pressed(:escape) or ui.is_pressed(:enter) { state.open_sheet(sheet) }
     }
+    :reviewing(trial) => plan_keys(edit state, trial)
   }
 
   if is_typed(' ') { state.is_paused = not state.is_paused }
@@ -124,6 +125,7 @@ fn report_keys(edit state: App, sheet: Sheet) {
   if ui.is_pressed(:down) or ui.is_pressed(:right) { state.turn_page(sheet, 1) }
   if is_typed('t') { state.run_trial() }
   if is_typed('y') { state.finish_year() }
+  if is_typed('p') { state.review_plan(sheet) }
   if is_typed('v') or ui.is_pressed(:enter) { state.back_out() }
   locating_keys(edit state, sheet)
 }
@@ -131,4 +133,8 @@ fn report_keys(edit state: App, sheet: Sheet) {
 fn locating_keys(edit state: App, sheet: Sheet) {
   if is_typed('o') { state.mode = :locating(sheet, :overlap) }
   if is_typed('d') { state.mode = :locating(sheet, :distance) }
+}
+
+fn plan_keys(edit state: App, trial: Size) {
+  if ui.is_pressed(:escape) or ui.is_pressed(:enter) { state.open_sheet(:trial(trial)) }
 }

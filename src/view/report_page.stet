@@ -119,7 +119,6 @@ pub fn show(state: App, sheet: Sheet) {
     :trial(_) => ", which replayed year 1 under your plan"
   }
 
-  ui.label("")
   ui.label(
     "Report on {title(sheet)}{remark}: {year.calls.with_commas()} calls",
     style: theme.heading,

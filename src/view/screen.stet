@@ -9,6 +9,7 @@ import ../response { Verdict }
 import ./hints
 import ./keys
 import ./map
+import ./plan_page
 import ./report_page
 import ./sidebar
 import ./station_panel
@@ -33,6 +34,7 @@ pub fn show(edit state: App, columns: Int, rows: Int) {
   match state.mode {
     :reading(sheet) => report_page.show(state, sheet)
     :locating(sheet, verdict) => report_page.show_map(state, sheet, verdict, scale)
+    :reviewing(trial) => plan_page.show(state, trial)
     :help => for line in help_text.lines() { ui.label(line) }
     else => county_view(state, scale)
   }

@@ -25,7 +25,7 @@ table meaning(setting: Setting) -> Str {
   :lending       => "Whether this station's idle engines may go and stand by at an empty one."
 }
 
-fn value(shown: Station, setting: Setting) -> Text {
+pub fn value(shown: Station, setting: Setting) -> Text {
   match setting {
     :crew => if shown.is_staffed { "staffed" } else { "volunteers" }
     :day_turnout | :night_turnout if shown.is_staffed => clock.span_text(staffed_turnout)
@@ -60,7 +60,7 @@ pub fn show(state: App, letter: Char, selected: Entry) {
   }
 
   ui.label("")
-  housed = state.county.fleet.engines.filter(engine => engine.home == letter)
+  housed = state.county.fleet.engines_of(letter)
   ui.label(if housed.is_empty() { "No engines yet" } else { "Its engines" }, style: theme.heading)
   for engine in housed {
     style = Style { reverse: selected == :engine(engine.number) }
