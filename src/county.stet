@@ -159,6 +159,16 @@ pub fn County.change_fleet<E>(edit self, change: fn(edit Fleet) fails E) {
   @assign_engines()
 }
 
+// Makes another plan today's, as one change: no engine is sent anywhere until all of it is made.
+pub fn County.go_back_to(edit self, wanted: Plan) {
+  if wanted == @plan() { return }
+
+  // This comes first, since it may be refused.
+  @fleet.restore(wanted.fleet)
+  (@map, @roads) = (wanted.map, Roads(wanted.map.grounds()))
+  @assign_engines()
+}
+
 // Runs today's plan through a first year of its own, and leaves this county alone. Each trial gets
 // the same calls from the same marks, so a difference between two comes from the plan.
 pub fn County.trial(self) -> Report {

@@ -1,6 +1,7 @@
 import random
 import ./coverage { Coverage, Reach }
 import ./engine { Engine, EngineKind }
+import ./fleet { BusyEngine }
 import ./model { Answer, Change, Model, Rules, Slot, duties }
 import ./report { Counts }
 import ./sample
@@ -321,7 +322,13 @@ table Turn | time: Seconds {
 }
 
 // Waits and work are whole multiples of 30 seconds, so that things often happen in the same second.
-type Step = wait(u8) | ring(CallKind, Place, work: u8) | change(Change) | look(CallKind, Place)
+type Step =
+  | wait(u8)
+  | ring(CallKind, Place, work: u8)
+  | change(Change)
+  | look(CallKind, Place)
+  | go_back(changes_ago: u8)
+
 type Steps = List<Step> where it.size <= 24
 
 fn tally(answers: [Answer]) -> Counts {
@@ -367,9 +374,16 @@ fn County.expect_reports_of(self, plain: Model) {
   }
 }
 
+// If it's refused, returns the engine that's named.
+fn County.try_going_back(edit self, wanted: Plan) -> Int? {
+  @go_back_to(wanted) catch busy { return busy.number }
+  none
+}
+
 fn expect_agreement(seed: Int, rules: [Rules; 4], turn: Turn, steps: [Step]) {
   var county = busy_county(seed, rules, turn.time - clock.hour)
   var plain = Model(county.map, county.fleet, seed, county.now)
+  var history: List<(Plan, Model)> = [(county.plan(), plain)]
   for step in steps + List.filled(6, Step.wait(40)) {
     earlier = county.fleet.engines
     match step {
@@ -382,7 +396,15 @@ fn expect_agreement(seed: Int, rules: [Rules; 4], turn: Turn, steps: [Step]) {
         county.ring(kind, place, call.work)
         plain.ring(call)
       }
-      :change(change) => expect county.try_change(change) == plain.try_change(change)
+      :change(change) => {
+        expect county.try_change(change) == plain.try_change(change)
+        history.insert(0, (county.plan(), plain))
+      }
+      :go_back(changes_ago) => {
+        (wanted, then) = history[changes_ago % history.size]
+        expect county.try_going_back(wanted) == plain.go_back_to(then)
+        expect county.map == plain.map
+      }
       :look(kind, place) => {
         reach = Coverage(county, kind).at(place)
         expect reach.seconds == plain.response(kind, place)
@@ -431,7 +453,7 @@ fn random_rules(edit rng: random.Rng) -> Rules {
 fn random_step(edit rng: random.Rng) -> Step {
   (slot, place) = (Slot(rng.below(5)), Place.at(rng.below(land.square_count)))
   kind = CallKind.all[rng.below(CallKind.all.size)]
-  match rng.below(32) {
+  match rng.below(34) {
     0 | 1 => :change(:set(slot, random_rules(edit rng)))
     2 => :change(:move(slot, place))
     3 => :change(:open(place))
@@ -442,6 +464,105 @@ fn random_step(edit rng: random.Rng) -> Step {
     9 => :change(:draw(place, Ground.all[rng.below(4)]))
     10..=12 => :ring(kind, place, u8(rng.below(40)))
     13..=15 => :look(kind, place)
+    16 | 17 => :go_back(u8(rng.below(256)))
     else => :wait(u8(rng.below(30)))
   }
+}
+
+// Going back to a plan.
+
+fn County.expect_same_as(self, other: County) {
+  expect @now == other.now and @map == other.map and @fleet == other.fleet
+  expect @waiting == other.waiting and @recent == other.recent and @years == other.years
+}
+
+test "going back happens whole or not at all, and to today's own plan changes nothing" (
+  seed: Int,
+  rules: [Rules; 4],
+  before: Changes,
+  since: Changes,
+  minutes: u8,
+) {
+  var county = busy_county(seed, rules)
+  for change in before { _ = county.try_change(change) }
+  wanted = county.plan()
+  for change in since { _ = county.try_change(change) }
+  county.set_zone(Place(0, 0), :homes)
+  county.advance_to(minutes * clock.minute)
+
+  was = county
+  county.go_back_to(county.plan())
+  county.expect_same_as(was)
+  if county.try_going_back(wanted) is none {
+    expect county.plan() == wanted and county.now == was.now
+    county.expect_rules(was.fleet.engines)
+  } else {
+    county.expect_same_as(was)
+  }
+}
+
+test "a trial gives the same report after going back" (seed: Int, changes: Changes) {
+  set_time_limit(120s)
+  var county = one_pumper(seed)
+  county.mark_a_village()
+  (wanted, report) = (county.plan(), county.trial())
+  county.advance_to(30 * clock.day)
+  for change in changes { _ = county.try_change(change) }
+  county.set_ground(Place(1, 0), :water)
+  county.set_zone(Place(2, 0), :downtown)
+  while county.try_going_back(wanted) is not none { county.advance_to(county.now + clock.hour) }
+  expect county.trial() == report
+}
+
+test "the refusal names the lowest engine on a call, even one that would only change its kind" {
+  var county = one_pumper()
+  county.change_fleet((edit built) => built.add_engine(:ladder, 'A'))
+  wanted = county.plan()
+  county.change_fleet((edit built) => built.retire_engine(2))
+  for _ in 0..2 {
+    county.change_fleet((edit built) => built.add_engine(:pumper, 'A'))
+  }
+
+  county.ring(:medical, Place(0, 0))
+  expect county.fleet.obstacle_to(wanted.fleet) is none
+
+  for _ in 0..2 { county.ring(:medical, Place(0, 0)) }
+  expect county.go_back_to(wanted) fails BusyEngine { number: 2 }
+}
+
+test "a waiting call is answered only once the whole plan is back" {
+  // Ladder 2 comes back first, but ladder 3 is the quicker once its station and its road are back.
+  var county = one_pumper()
+  county.change_fleet((edit built) => {
+    built.add_engine(:ladder, 'A')
+    built.add_engine(:ladder, built.open_station(Station { place: Place(7, 0), is_staffed: true }))
+  })
+
+  for column in 3..8 { county.set_ground(Place(column, 0), :highway) }
+  wanted = county.plan()
+  for column in 3..8 { county.set_ground(Place(column, 0), :field) }
+  county.change_fleet((edit built) => {
+    for number in [2, 3] { built.retire_engine(number) }
+    built.close_station('B')
+  })
+
+  county.ring(:block_fire, Place(3, 0))
+  county.go_back_to(wanted)
+  expect county.recent.map(((number, sent)) => (number, sent.driving)) == [(3, 4 * 30)]
+}
+
+test "a guest is home at once if going back closes the station, and otherwise stays" {
+  var county = sample.start(1), without_c = sample.start(1), with_a_road = sample.start(1)
+  without_c.change_fleet((edit built) => {
+    built.transfer_engine(4, 'D')
+    built.close_station('C')
+  })
+
+  with_a_road.set_ground(Place(0, 0), :road)
+  while county.fleet.engines[0].post != 'C' { county.advance_to(county.now + clock.minute) }
+  engines = county.fleet.engines
+  county.go_back_to(with_a_road.plan())
+  expect county.fleet.engines == engines
+  county.go_back_to(without_c.plan())
+  expect county.fleet.engines[0] == Engine(1, :pumper, 'A')
 }

@@ -1,5 +1,5 @@
 // The county's stations and engines, and the changes that the planner can make to them.
-part dispatch, standby
+part dispatch, restoring, standby
 
 import ./calls { Call, CallKind }
 import ./clock { Seconds }

@@ -309,3 +309,33 @@ pub fn Model.try_change(edit self, change: Change) -> Bool {
   @settle()
   is_made
 }
+
+fn is_same_engine(one: Truck, other: Truck) -> Bool {
+  one.number == other.number and one.kind == other.kind
+}
+
+// Goes back to the plan that the model had earlier. If it's refused, returns the engine to name.
+pub fn Model.go_back_to(edit self, earlier: Model) -> Int? {
+  retiring = @trucks.filter(truck => not earlier.trucks.any(was => is_same_engine(truck, was)))
+  busy = retiring.filter(truck => truck.work is not none).map(truck => truck.number)
+  if not busy.is_empty() { return busy.min() }
+
+  @trucks.retain(truck => not retiring.has(truck))
+  for was in earlier.trucks {
+    if @trucks.find_where(truck => is_same_engine(truck, was)) is some(at) {
+      if @trucks[at].home != was.home { @trucks[at].rehouse(was.home) }
+    } else {
+      @trucks.push(Truck { number: was.number, kind: was.kind, home: was.home, post: was.home })
+    }
+  }
+
+  @trucks.sort_by(truck => truck.number)
+  closing = @stations.keys().filter(letter => not earlier.stations.has(letter))
+  for edit truck in @trucks {
+    if closing.has(truck.post) { truck.rehouse(truck.home) }
+  }
+
+  (@stations, @map) = (earlier.stations, earlier.map)
+  @settle()
+  none
+}
