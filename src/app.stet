@@ -1,5 +1,5 @@
 // What the planner is doing. This module knows nothing about the screen or the keys.
-part adjusting, drawing, placing, reading
+part adjusting, drawing, going_back, placing, reading
 
 import ./calls { CallKind }
 import ./clock { Seconds }
@@ -30,8 +30,9 @@ pub type Mode =
   | carrying(station: Char, from: Place)
   | adjusting(station: Char, selected: Entry)
   | reading(Sheet)
-  | locating(Sheet, Verdict)  // where a report's slow calls were
-  | reviewing(trial: Size)    // a trial's plan
+  | locating(Sheet, Verdict)       // where a report's slow calls were
+  | reviewing(trial: Size)         // a trial's plan
+  | confirming(trial: Size, Page)  // whether to go back to it, and lose today's plan
   | help
   | quitting
 
@@ -74,7 +75,12 @@ pub fn App.back_out(edit self) {
 }
 
 fn Mode.stops_clock(self) -> Bool {
-  self is :carrying(_, _) | :reading(_) | :locating(_, _) | :reviewing(_) | :help
+  self is :carrying(_, _)
+    | :reading(_)
+    | :locating(_, _)
+    | :reviewing(_)
+    | :confirming(_, _)
+    | :help
 }
 
 pub fn App.is_running(self) -> Bool { not @is_paused and not @mode.stops_clock() }

@@ -63,12 +63,22 @@ pub fn show(state: App) {
       if state.notice is some(notice) {
         ui.label(notice, style: theme.warning)
       } else if sheet is :trial(_) {
-        line("p see its plan")
+        line("p see its plan, b go back to its plan")
       }
 
       line("↑↓ other reports, o/d map of overlap/distance, y end year, t trial, Esc back")
     }
-    :reviewing(_) => line("Esc back to the report")
+    :reviewing(_) => {
+      if state.notice is some(notice) { ui.label(notice, style: theme.warning) }
+      line("b go back to this plan, Esc back to the report")
+    }
+    :confirming(trial, _) => {
+      ui.label(
+        "Go back to trial {trial + 1}? Today's plan is no trial's, and would be lost.",
+        style: theme.warning,
+      )
+      line("b go back, Esc cancel")
+    }
     :locating(_, _) => line("o overlap, d distance, Esc back to the report")
     :help => line("Esc back")
     :quitting => {

@@ -37,6 +37,10 @@ pub fn handle(edit state: App) {
       if ui.is_pressed(:escape) or ui.is_pressed(:enter) { state.open_sheet(sheet) }
     }
     :reviewing(trial) => plan_keys(edit state, trial)
+    :confirming(trial, page) => {
+      if is_typed('b') { state.go_back(trial) }
+      if ui.is_pressed(:escape) { state.open(page.mode(trial)) }
+    }
   }
 
   if is_typed(' ') { state.is_paused = not state.is_paused }
@@ -126,6 +130,7 @@ fn report_keys(edit state: App, sheet: Sheet) {
   if is_typed('t') { state.run_trial() }
   if is_typed('y') { state.finish_year() }
   if is_typed('p') { state.review_plan(sheet) }
+  if is_typed('b') { state.ask_to_go_back(sheet, :report) }
   if is_typed('v') or ui.is_pressed(:enter) { state.back_out() }
   locating_keys(edit state, sheet)
 }
@@ -136,5 +141,6 @@ fn locating_keys(edit state: App, sheet: Sheet) {
 }
 
 fn plan_keys(edit state: App, trial: Size) {
+  if is_typed('b') { state.ask_to_go_back(:trial(trial), :plan) }
   if ui.is_pressed(:escape) or ui.is_pressed(:enter) { state.open_sheet(:trial(trial)) }
 }

@@ -34,7 +34,8 @@ pub fn show(edit state: App, columns: Int, rows: Int) {
   match state.mode {
     :reading(sheet) => report_page.show(state, sheet)
     :locating(sheet, verdict) => report_page.show_map(state, sheet, verdict, scale)
-    :reviewing(trial) => plan_page.show(state, trial)
+    :confirming(trial, :report) => report_page.show(state, :trial(trial))
+    :reviewing(trial) | :confirming(trial, :plan) => plan_page.show(state, trial)
     :help => for line in help_text.lines() { ui.label(line) }
     else => county_view(state, scale)
   }

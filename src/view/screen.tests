@@ -826,6 +826,10 @@ test "nine stations and nine engines fit the smallest screen" {
   expect has_words(shown, "I 26 18 volunteers 600:00 600:00 after 1440 min even the last ladder")
   for number in 1..=9 { expect shown.contains("ladder {number}") }
   expect shown.contains("and the marks on") and shown.contains("Esc back to the report")
+
+  asking = desk.press("b")
+  expect asking.lines()[..22] == shown.lines()[..22] and not asking.contains("…")
+  expect asking.contains("Go back to trial 1?") and asking.contains("Esc cancel")
 }
 
 test "a plan's stations come in order of letter, whenever they were built" {
@@ -843,12 +847,102 @@ test "the clock waits while a trial's plan is open" {
   expect desk.wait(1s).contains("paused") and desk.state.county.now == 0
 }
 
-test "a year's report has no plan to show" {
+test "on a year's report, p and b only say that they need a trial" {
   var desk = Desk()
   desk.add_trials([Report()])
   expect not desk.press("xv").contains("There's no station here.")
-  shown = desk.press("p")
+  desk.state.county.set_ground(Place(0, 0), :road)
+  shown = desk.press(each("p", "b"))
+  expect desk.state.county.map.square(Place(0, 0)).ground is :road
   expect shown.contains("That needs a trial's report.") and shown.contains("Report on year 1")
   expect not shown.contains("…") and shown.contains("Esc back")
   expect not desk.press(down).contains("needs a trial")
+}
+
+// Going back.
+
+fn figures(report: Report) -> (Int, Int, Int) {
+  (report.answered.on_time, report.answered.overlap, report.answered.distance)
+}
+
+test "b asks before today's plan is lost, and then brings the trial's back" {
+  set_time_limit(120s)
+  var desk = changed_since_trial()
+  changed = desk.state.county.plan()
+  page = desk.press("v{down}{each("", "p")}")
+  expect page.contains("b go back to")
+  asking = desk.press("b")
+  expect asking.contains("Go back to trial 1?") and asking.lines()[..22] == page.lines()[..22]
+  expect desk.press(escape) == page and desk.state.county.plan() == changed
+
+  expect desk.press("bb").contains("You're back at the plan of trial 1.")
+  expect desk.state.mode is :watching and desk.state.county.plan() == sample.start(1).plan()
+  expect desk.press("t").contains("Report on trial 2")
+  expect figures(desk.state.trials[1].report) == (2900, 112, 108)
+  expect desk.state.trials[1] == desk.state.trials[0]
+}
+
+test "the clock waits for the question, and leaving it any other way cancels it" {
+  var desk = Desk()
+  desk.add_trials([Report()])
+  desk.press("r\r{escape}v{down}{each("", "p")}b")
+  changed = desk.state.county.plan()
+  expect desk.wait(10s).contains("Go back to trial 1?") and desk.state.county.now == 0
+  desk.press("{each("?", "q")}{escape}b")
+  expect desk.state.mode is :watching and desk.state.county.plan() == changed
+}
+
+test "an engine on a call can be transferred by going back, but not retired" {
+  set_time_limit(120s)
+  var desk = Desk()
+  desk.press(" \t\t\t\r{down.repeat(5)}x\rt\r\t\rp\rt\r\t\t\t4t\r")
+  while desk.state.county.fleet.engines[3].is_free() { desk.pass(clock.minute) }
+  expect desk.press("").contains("02:23 medical")
+  was = desk.state.county
+
+  refused = desk.press("v{down}b")
+  expect refused.contains("retire engine 4,") and refused.contains("Report on trial 1")
+  expect not refused.contains("…") and desk.press("pb").contains("retire engine 4,")
+  expect_same(desk.state.county, was)
+
+  shown = desk.press("{escape}{down}b")
+  expect shown.contains("4 pumper D") and shown.contains("#4 0:00+4:00+0:48")
+  expect desk.state.county.fleet.engines[3].duty == was.fleet.engines[3].duty
+  :on_call(job) = was.fleet.engines[3].duty else panic("it's on the call")
+  expect desk.pass(job.ends - was.now).contains("4 pumper D returning")
+  :moving(trip) = desk.state.county.fleet.engines[3].duty else panic("it's driving home")
+  expect trip.place_at(trip.arrives) == Place(5, 14)
+}
+
+test "the refusal comes before the question" {
+  var desk = first_call()
+  desk.state.trials.push(Trial { plan: sample.blank(1).plan(), report: Report() })
+  shown = desk.press("v{down}{each("", "p")}b")
+  expect shown.contains("retire engine 1,") and not shown.contains("Go back to trial 1?")
+}
+
+test "going back keeps the clock and the reports, and answers the calls that were waiting" {
+  set_time_limit(120s)
+  var desk = Desk()
+  desk.press(" t\r\t\r{down.repeat(6)}x\ry")
+  before = desk.state.county.years[0]
+  expect figures(before) == (2568, 339, 108) and before.still_waiting == 105
+  oldest = desk.state.county.waiting.queue(:block_fire)[0].call
+
+  shown = desk.press("{down}{down}bb")
+  expect shown.contains("Year 2, day 1 00:00") and shown.contains("2 ladder A turning out")
+  expect desk.state.county.fleet.engines[1].duty is :on_call(job) and job.call == oldest
+  after = desk.state.county.years[0]
+  expect figures(after) == (2568, 339, 109) and after.still_waiting == 104
+  expect desk.state.trials.size == 1
+}
+
+test "going back to today's own plan asks nothing, and changes nothing" (seed: Int, minutes: u8) {
+  set_time_limit(120s)
+  var desk = busy_desk(seed, minutes)
+  was = desk.state.county
+  desk.add_trials([Report()])
+  desk.press("v{down}b")
+  expect desk.state.mode is :watching
+  expect_same(desk.state.county, was)
 }
