@@ -11,6 +11,7 @@ import ./plan { Plan }
 import ./report { Report }
 import ./response { Verdict }
 import ./station { Lending, Station }
+import ./work { Trial }
 
 pub const ticks_per_second = 20
 

@@ -32,6 +32,25 @@ pub type Fleet {
 
 pub fn Fleet.new() -> Fleet { Fleet {} }
 
+// Returns none unless the planner could have built these.
+pub fn Fleet.of(take stations: Map<Char, Station>, take engines: List<Engine>) -> Fleet? {
+  has_possible_stations = stations.all(
+    (letter, station) => station_letters.has(letter) and station.is_possible()
+  ) and Set.of(stations.map((_, station) => station.place)).size == stations.size
+  has_possible_engines = engines.all(
+    engine => engine_numbers.has(engine.number) and stations.has(engine.home)
+  ) and is_in_order(engines)
+  if has_possible_stations and has_possible_engines { Fleet { stations, engines } } else { none }
+}
+
+fn is_in_order(engines: [Engine]) -> Bool {
+  for later, engine in engines {
+    if engines[..later].any(earlier => earlier.number >= engine.number) { return false }
+  }
+
+  true
+}
+
 // The same stations and engines, with every engine idle at home.
 pub fn Fleet.at_rest(self) -> Fleet {
   claim identical(result.stations, @stations) and result.engines.size == @engines.size

@@ -1,4 +1,5 @@
 // The county's map: a grid of squares, each with a surface and perhaps a source of calls.
+import bytes { Bytes }
 
 // A square is half a mile across. At this size the whole county fits a terminal of 80 by 24.
 pub const columns = 26
@@ -37,6 +38,7 @@ pub table Zone | title: Str {
 
 pub data Square { ground: Ground = :field, zone: Zone? = none }
 pub type Land { squares: [Square; square_count] }
+pub Land is Bytes
 
 // Every place, in reading order.
 pub const places: List<Place> = List.filled_by(square_count, index => Place.at(index))

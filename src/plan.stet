@@ -1,6 +1,8 @@
 // All that the planner decides about a county, and none of what's going on in it.
+import ./engine { Engine, EngineKind }
 import ./fleet { Fleet }
 import ./land { Land }
+import ./station { Station }
 
 pub type Plan { pub readonly map: Land, pub readonly fleet: Fleet }
 
@@ -23,4 +25,25 @@ pub fn Plan.count_ground_differences(self, other: Plan) -> Size {
 
 pub fn Plan.count_mark_differences(self, other: Plan) -> Size {
   land.places.count(place => @map.square(place).zone != other.map.square(place).zone)
+}
+
+// A plan as it's saved.
+pub data SavedEngine { number: Int, kind: EngineKind, home: Char }
+pub data SavedPlan { map: Land, stations: Map<Char, Station>, engines: List<SavedEngine> }
+
+pub Plan is StandIn {
+  fn stand_in(self) -> SavedPlan {
+    engines = @fleet.engines.map(each => SavedEngine {
+      number: each.number,
+      kind: each.kind,
+      home: each.home,
+    })
+
+    SavedPlan { map: @map, stations: @fleet.stations, engines }
+  }
+
+  fn from_stand_in(take saved: SavedPlan) -> Plan? {
+    engines = saved.engines.map(each => Engine(each.number, each.kind, each.home))
+    Plan(saved.map, try Fleet.of(saved.stations, engines))
+  }
 }

@@ -1,8 +1,6 @@
 // Reading the yearly reports, and trying a plan out.
 part of app
 
-pub data Trial { plan: Plan, report: Report }
-
 // One report, by its position among the county's years or the planner's trials.
 pub type Sheet = year(Size) | trial(Size)
 

@@ -1,4 +1,5 @@
 // What a year's calls add up to.
+import bytes { Bytes }
 import ./calls { CallKind }
 import ./clock { Seconds }
 import ./land { Place }
@@ -20,6 +21,8 @@ pub type Report {
   // Each call is counted under just one heading.
   claim @calls == @still_waiting + @answered.on_time + @answered.overlap + @answered.distance
 
+pub Report is Bytes
+
 pub fn Counts.of(self, verdict: Verdict) -> edit Size {
   match verdict {
     :on_time => @on_time
@@ -34,6 +37,21 @@ pub fn Report.new() -> Report { Report {} }
 pub fn Report.of_kind(self, kind: CallKind) -> Counts { @by_kind[Int(kind)] }
 pub fn Report.at(self, place: Place) -> Counts { @by_square[place.index()] }
 pub fn Report.time_totals(self, verdict: Verdict) -> TimeTotals { @times[Int(verdict)] }
+
+// Whether one that was read from a file could be a year's. No map has a call in every second.
+pub fn Report.is_possible_year(self) -> Bool {
+  @calls <= clock.year
+    and @by_kind.size == CallKind.all.size
+    and @by_square.size == land.square_count
+    and @times.size == Verdict.all.size
+    and adds_up([@by_day, @by_night], @answered)
+    and adds_up(@by_kind, @answered)
+    and adds_up(@by_square, @answered)
+}
+
+fn adds_up(parts: [Counts], whole: Counts) -> Bool {
+  Verdict.all.all(verdict => parts.sum(part => i128(part.of(verdict))) == whole.of(verdict))
+}
 
 pub fn Report.count_call(edit self) {
   @calls += 1

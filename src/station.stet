@@ -23,6 +23,16 @@ pub data Station {
   lending: Lending = :keeps_one,
 }
 
+// The keys would take millions of presses to set a longer turnout or delay. One from a file could
+// be long enough to overflow the clock.
+const longest_setting = 100 * clock.year
+
+pub fn Station.is_possible(self) -> Bool {
+  @day_turnout <= longest_setting
+    and @night_turnout <= longest_setting
+    and (@cover_delay else 0) <= longest_setting
+}
+
 pub fn Station.turnout(self, now: Seconds) -> Seconds {
   spec is_day = 6 * 3600 <= now % 86_400 < 18 * 3600
   claim if @is_staffed { result == 60 }

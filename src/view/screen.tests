@@ -1,5 +1,4 @@
 import extra/tui { Color, Frame, Key }
-import ../app { Trial }
 import ../calls { Call, CallKind }
 import ../county { County }
 import ../fleet { Fleet }
@@ -8,6 +7,7 @@ import ../report { Report }
 import ../response { Response, Ticket }
 import ../sample
 import ../station { Station }
+import ../work { Trial }
 
 const up = "\x1b[A"
 const down = "\x1b[B"
