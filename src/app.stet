@@ -1,6 +1,7 @@
 // What the planner is doing. This module knows nothing about the screen or the keys.
-part adjusting, drawing, going_back, placing, reading
+part adjusting, drawing, going_back, placing, reading, saving
 
+import io
 import ./calls { CallKind }
 import ./clock { Seconds }
 import ./county { County }
@@ -11,7 +12,7 @@ import ./plan { Plan }
 import ./report { Report }
 import ./response { Verdict }
 import ./station { Lending, Station }
-import ./work { Trial }
+import ./work { Trial, Work }
 
 pub const ticks_per_second = 20
 
@@ -45,7 +46,14 @@ pub data App {
   is_paused: Bool = false,
   shown_kind: CallKind = :medical,  // the kind of call whose coverage colors the map
   notice: Text? = none,
-  trials: List<Trial> = [],
+  trials: List<Trial>,
+  file: Path? = none,   // where the work is saved, once that's known
+  saved: Frozen<Work>,  // as it was last saved, opened or started with
+}
+
+pub fn App.new(take county: County) -> App {
+  saved = Frozen.of(Work { seed: county.seed, plan: county.plan(), trials: [] })
+  App { county, trials: [], saved }
 }
 
 // The option that's `steps` on from the current one, which stays if there's none that far on.

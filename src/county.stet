@@ -23,7 +23,7 @@ pub type County {
   pub readonly years: List<Report> = [Report()],
   // The latest responses, newest first, each with its engine's number.
   pub readonly recent: Deque<(Int, Response)> = Deque(),
-  seed: Int,
+  pub readonly seed: Int,
   source: CallSource,
 }
   // No call is lost: as many are queued as have been made and not answered.

@@ -54,7 +54,7 @@ fn run_on_screen(edit app: App) -> ui.Ending {
 fn main() -> u8 {
   options = cli.read<Options>("covers") catch e { return cli.report(e) }
   county = if options.blank { sample.blank(options.seed) } else { sample.start(options.seed) }
-  var app = App { county }
+  var app = App(county)
   ending = run_on_screen(edit app) catch e {
     return io.report(1, "covers: can't use the terminal: {e}")
   }

@@ -7,16 +7,16 @@ Arrows  move the cursor                 Space   pause
 r       draw roads and water            + -     faster, slower
 c       mark where calls arise          y       skip to the end of the year
 f       show another kind of call       v       read the yearly report
-                                        t       trial: replay year 1 under
-STATIONS                                        today's plan, to compare plans
-Tab     go to the next one              p       on its report, see its plan
-s       build one                       b       there, go back to that plan
-m       move it
-Enter   set its turnouts and standby    SYMBOLS
-        rules, add or retire engines    A station   1 engine     ! call
-1-9     transfer that engine here       ⌂ homes     ■ downtown   ≡ farms
-x       close it                        ♣ woods     × crash spot
-                                        ─ road      ═ highway    ~ water
+w       save the plan and the trials    t       trial: replay year 1 under
+                                                today's plan, to compare plans
+STATIONS                                p       on its report, see its plan
+Tab     go to the next one              b       there, go back to that plan
+s       build one
+m       move it                         SYMBOLS
+Enter   set its turnouts and standby    A station   1 engine     ! call
+        rules, add or retire engines    ⌂ homes     ■ downtown   ≡ farms
+1-9     transfer that engine here       ♣ woods     × crash spot
+x       close it                        ─ road      ═ highway    ~ water
 
 Every engine answers medical calls. Pumpers also take crashes and house fires,
 ladders take house and block fires, and brush engines crashes and wildfires.

@@ -43,9 +43,9 @@ pub fn show(state: App) {
   match state.mode {
     :watching => {
       if state.county.fleet.letter_at(state.cursor) is none {
-        line("Arrows move, Tab next station, s build station, r draw roads, c mark calls")
+        line("Arrows move, Tab next station, s build one, r draw roads, c mark calls, w save")
       } else {
-        line("Enter settings, m move station, 1-9 bring engine here, x close, Tab next")
+        line("Enter settings, m move station, 1-9 bring engine here, x close, Tab next, w save")
       }
 
       line("Space pause, +/- speed, f kind, v report, y end year, t trial, ? help, q quit")
@@ -62,8 +62,14 @@ pub fn show(state: App) {
     :reading(sheet) => {
       if state.notice is some(notice) {
         ui.label(notice, style: theme.warning)
-      } else if sheet is :trial(_) {
-        line("p see its plan, b go back to its plan")
+      } else {
+        line(
+          if sheet is :trial(_) {
+            "w save, p see its plan, b go back to its plan"
+          } else {
+            "w save"
+          }
+        )
       }
 
       line("↑↓ other reports, o/d map of overlap/distance, y end year, t trial, Esc back")
@@ -82,7 +88,13 @@ pub fn show(state: App) {
     :locating(_, _) => line("o overlap, d distance, Esc back to the report")
     :help => line("Esc back")
     :quitting => {
-      ui.label("Quit? The plan isn't saved.", style: theme.warning)
+      question = if state.has_unsaved_work() {
+        "Quit? You have unsaved work. To keep it, press Esc and then w."
+      } else {
+        "Quit?"
+      }
+
+      ui.label(question, style: theme.warning)
       line("q quit, Esc stay")
     }
     :drawing(pen) => {

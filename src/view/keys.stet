@@ -78,6 +78,7 @@ fn map_keys(edit state: App) {
   if is_typed('v') { state.open_report() }
   if is_typed('t') { state.run_trial() }
   if is_typed('y') { state.finish_year() }
+  if is_typed('w') { state.save() }
   if ui.is_pressed(:enter) { state.open_settings() }
   transfer_keys(edit state)
 }
@@ -129,6 +130,7 @@ fn report_keys(edit state: App, sheet: Sheet) {
   if ui.is_pressed(:down) or ui.is_pressed(:right) { state.turn_page(sheet, 1) }
   if is_typed('t') { state.run_trial() }
   if is_typed('y') { state.finish_year() }
+  if is_typed('w') { state.save() }
   if is_typed('p') { state.review_plan(sheet) }
   if is_typed('b') { state.ask_to_go_back(sheet, :report) }
   if is_typed('v') or ui.is_pressed(:enter) { state.back_out() }

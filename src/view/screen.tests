@@ -1,3 +1,5 @@
+import io
+import system { FakeDisk }
 import extra/tui { Color, Frame, Key }
 import ../calls { Call, CallKind }
 import ../county { County }
@@ -7,7 +9,9 @@ import ../report { Report }
 import ../response { Response, Ticket }
 import ../sample
 import ../station { Station }
-import ../work { Trial }
+import ../work { Trial, Work }
+
+with Fs, Disk, FileInfo, FileControl = FakeDisk.new()
 
 const up = "\x1b[A"
 const down = "\x1b[B"
@@ -19,7 +23,7 @@ const escape = "\x1b"
 type Desk { state: App, session: ui.Session, size: (Int, Int) }
 
 fn Desk.new(size: (Int, Int) = (80, 24)) -> Desk {
-  Desk { state: App { county: sample.start(1) }, session: ui.Session.new(size), size }
+  Desk { state: App(sample.start(1)), session: ui.Session.new(size), size }
 }
 
 fn Desk.frame(edit self) -> Frame {
@@ -581,7 +585,8 @@ test "the help fits the smallest screen" {
 test "q asks before the plan is lost" {
   var desk = Desk()
   expect desk.press("").contains("q quit")
-  expect desk.press("q{escape}q").contains("The plan isn't saved.") and not desk.session.has_quit()
+  desk.press("r\r")
+  expect desk.press("q{escape}q").contains("You have unsaved work.") and not desk.session.has_quit()
   desk.press("q")
   expect desk.session.has_quit()
 }
@@ -945,4 +950,114 @@ test "going back to today's own plan asks nothing, and changes nothing" (seed: I
   desk.press("v{down}b")
   expect desk.state.mode is :watching
   expect_same(desk.state.county, was)
+}
+
+// Saving.
+
+// Presses q, and then stays.
+fn Desk.warns(edit self) -> Bool {
+  question = "{@press("q").lines()[22].trim()}"
+  @press(escape)
+  expect question == "Quit?" or question.starts_with("Quit? You have unsaved work.")
+  question != "Quit?"
+}
+
+test "q warns just when the plan or the trials differ" {
+  (keys, is_different) = each(
+    ("", false),
+    ("f+ {up}", false),
+    ("r\r", true),
+    ("r\r4", false),
+    ("c\r", true),
+    ("s", true),
+    ("s\rx", false),
+    ("\tm{up}", false),  // q puts it back.
+    ("\tm{up}\r", true),
+    ("\t\r{down.repeat(3)}{right}", true),
+    ("\t\r{down.repeat(3)}{right}{left}", false),
+    ("\t3", true),
+    ("\t3\t3", false),
+    ("\t\rp", true),
+    ("t", true),
+    ("y", false),
+  )
+  var desk = Desk()
+  desk.pass(3 * clock.hour)
+  desk.press(keys)
+  expect desk.warns() == is_different and Fs.files.is_empty()
+}
+
+test "q compares with what was last saved" {
+  var desk = Desk()
+  desk.add_trials([Report()])
+  desk.press("r\r{escape}w")
+  expect not desk.warns()
+  desk.press("v{down}bb")
+  expect desk.warns()
+  desk.press("r\r")
+  expect not desk.warns()
+}
+
+test "w saves from the map or a report, and names the file" {
+  var desk = Desk()
+  desk.state = App(sample.start(7))
+  desk.add_trials([made_up_report()])
+  desk.press("r\r{escape}")
+  expect desk.press(each("", "\t", "v", "v{down}")).contains("w save")
+  shown = desk.press("w")
+  expect shown.contains("Saved the plan and 1 trial in ./county-1.plan") and not shown.contains("…")
+  expect Work.decode(io.read("county-1.plan"))
+    == Work { seed: 7, plan: desk.state.county.plan(), trials: desk.state.trials }
+}
+
+test "the first save takes the first unused name, and later saves keep it" {
+  for name in ["county-1.plan", "county-2.plan/notes", "county-4.plan"] { Fs.files[name] = ['x'] }
+  var desk = Desk()
+  expect desk.press("w").contains("in ./county-3.plan")
+  io.remove("county-1.plan")
+  expect desk.press("r\r{escape}w").contains("in ./county-3.plan")
+  expect Fs.files.keys().sorted() == ["county-2.plan/notes", "county-3.plan", "county-4.plan"]
+  expect Work.decode(io.read("county-3.plan")).plan == desk.state.county.plan()
+  expect io.read("county-4.plan") == ['x']
+}
+
+test "a save that fails says why, and can be tried again" {
+  var desk = Desk()
+  if each(true, false) { desk.press("w") }
+  desk.add_trials([Report()])
+  (files, room) = (Fs.files, Fs.free_bytes)
+  Fs.free_bytes = 100
+  expect desk.press("{each("", "v")}w").contains("Can't save ./county-1.plan: the disk is full")
+  expect desk.warns() and Fs.files == files
+
+  Fs.free_bytes = room
+  expect desk.press("w").contains("1 trial in ./county-1.plan") and not desk.warns()
+}
+
+test "however a save fails or is cut off, the file has the whole old save or the whole new one" {
+  set_time_limit(120s)
+  var desk = Desk()
+  if each(true, false) { desk.press("w") }
+  old_save = Fs.files.get("county-1.plan").map(contents => Work.decode(contents))
+  desk.add_trials([made_up_report()])
+  new_save = Work { seed: 1, plan: desk.state.county.plan(), trials: desk.state.trials }
+
+  changes = each(0..12)
+  if each(true, false) { Fs.failing_changes = [changes] } else { Disk.power_loss_after = changes }
+  is_saved = desk.press("w").contains("Saved")
+  expect desk.warns() == not is_saved
+  Disk.restart(each(0..10))
+
+  found = Fs.files.get("county-1.plan").map(contents => Work.decode(contents))
+  expect found == new_save or (found == old_save and not is_saved)
+  if changes == 0 { expect not is_saved }
+  if changes == 11 { expect is_saved }
+}
+
+test "the help has the keys for plans" {
+  var desk = Desk()
+  shown = desk.press("?")
+  for words in ["w save the plan", "p on its report, see its plan", "b there, go back"] {
+    expect has_words(shown, words)
+  }
 }
