@@ -12,7 +12,7 @@ import ./plan { Plan }
 import ./report { Report }
 import ./response { Verdict }
 import ./station { Lending, Station }
-import ./work { Trial, Work }
+import ./work { Flaw, Trial, Work }
 
 pub const ticks_per_second = 20
 
@@ -51,9 +51,9 @@ pub data App {
   saved: Frozen<Work>,  // as it was last saved, opened or started with
 }
 
-pub fn App.new(take county: County) -> App {
-  saved = Frozen.of(Work { seed: county.seed, plan: county.plan(), trials: [] })
-  App { county, trials: [], saved }
+pub fn App.new(take county: County, take trials: List<Trial> = []) -> App {
+  saved = Frozen.of(Work { seed: county.seed, plan: county.plan(), trials })
+  App { county, trials, saved }
 }
 
 // The option that's `steps` on from the current one, which stays if there's none that far on.

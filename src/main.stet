@@ -6,7 +6,7 @@ import io
 import screen_io { ScreenIo }
 import terminal
 import extra/term_ui as ui
-import ./app { App }
+import ./app { App, Unopened }
 import ./county { County }
 import ./engine { Engine }
 import ./fleet { Fleet }
@@ -26,10 +26,15 @@ claim never uses Engine.leave_scene except [Fleet.catch_up]
 claim never uses County.advance_to except [App.tick, App.finish_year, County.trial]
 
 // Place fire stations in a running county, and watch the gaps in its coverage.
-data Options is cli.Cli {
-  seed: Int = 1,  // which calls are invented
-  blank: Bool,    // start with open fields, in place of the sample county
+data Options {
+  seed: Int?,       // which calls are invented (default: 1)
+  blank: Bool,      // start with open fields, in place of the sample county
+  file: cli.File?,  // the county to open if it's there, and where w saves
 }
+
+Options is cli.Cli { file as "--file NAME" }
+
+const default_seed = 1
 
 // How long the program has to finish after a signal such as SIGTERM.
 const time_to_stop = 5s
@@ -51,15 +56,34 @@ fn run_on_screen(edit app: App) -> ui.Ending {
   ending
 }
 
-fn main() -> u8 {
+fn starting_app(options: Options) -> App {
+  file = options.file?.path()
+  if file is some(path) and io.stat(path) is not none {
+    if options.seed is not none or options.blank {
+      fail cli.invalid("covers", "--seed and --blank start a new county, but {path} exists")
+    }
+
+    return App.from_file(path)
+  }
+
+  seed = options.seed else default_seed
+  App { ..App(if options.blank { sample.blank(seed) } else { sample.start(seed) }), file }
+}
+
+pub fn main() -> u8 {
   options = cli.read<Options>("covers") catch e { return cli.report(e) }
-  county = if options.blank { sample.blank(options.seed) } else { sample.start(options.seed) }
-  var app = App(county)
+  var app = starting_app(options) catch e {
+    return match e {
+      cli.Error(misuse) => cli.report(misuse)
+      io.Error(failure) => io.report(1, "covers: can't open {failure}")
+      Unopened(refusal) => io.report(1, "covers: can't open {refusal.file}: {refusal.flaw.message}")
+    }
+  }
+
   ending = run_on_screen(edit app) catch e {
     return io.report(1, "covers: can't use the terminal: {e}")
   }
 
-  // Save the user's work however it ended, but act on what they chose only after a quit.
   match ending {
     :quit => 0
     :interrupted => 130  // as a shell reports Ctrl-C

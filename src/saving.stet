@@ -1,11 +1,19 @@
-// Saving the plan and the trials.
+// Saving the plan and the trials, and opening them again.
 part of app
+
+pub data Unopened { file: Path, flaw: Flaw }
 
 fn App.work(self) -> Work {
   Work { seed: @county.seed, plan: @county.plan(), trials: @trials }
 }
 
 pub fn App.has_unsaved_work(self) -> Bool { @work() != @saved.value }
+
+// Starts at the beginning of year 1, with every engine at home.
+pub fn App.from_file(file: Path) -> App {
+  opened = Work.decode(io.read(file)) catch Flaw(flaw) { fail Unopened { file, flaw } }
+  App { ..App(County(opened.plan.map, opened.plan.fleet, opened.seed), opened.trials), file }
+}
 
 pub fn App.save(edit self) {
   current = @work()

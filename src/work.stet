@@ -13,7 +13,7 @@ pub data Trial { plan: Plan, report: Report }
 pub data Work { seed: Int, plan: Plan, trials: List<Trial> }
 pub Work is Bytes { is_saved = true }
 
-pub table Flaw | message: Str {
+pub table Flaw | message: LogLine {
   other_kind   | "it isn't a saved county"
   damaged      | "it's cut short or damaged"
   impossible   | "it doesn't hold a possible county"

@@ -1,0 +1,192 @@
+// Saving and opening, with the real main on a simulated machine.
+import extra/tui
+import server/scenarios {
+  HostProcess, becomes_true, main_host, read_file_bytes, run_command, start_command, write_file,
+}
+import ./main as covers
+import ./sample
+import ./work { Work }
+
+with scenarios
+
+const down = "\x1b[B"
+const right = "\x1b[C"
+const escape = "\x1b"
+
+fn on_a_machine(scene: fn()) { scenarios.run(covers.main, autostart: false, scene) }
+
+fn screen_of(program: HostProcess) -> Text {
+  var screen = tui.Pane.new(80, 24, 0)
+  _ = screen.push(program.terminal_output().bytes)
+  screen.frame(0).text()
+}
+
+// Types the keys, and returns the screen once it shows the text.
+fn press(program: HostProcess, keys: Str, text: Str) -> ignorable Text {
+  program.type_text(keys)
+  _ = becomes_true(1s, () => screen_of(program).contains(text))
+  expect screen_of(program).contains(text)
+  screen_of(program)
+}
+
+fn start_paused(arguments: Str) -> HostProcess {
+  program = start_command(arguments, has_terminal: true)
+  press(program, " ", "Year 1, day 1 00:00 night   paused")
+  program
+}
+
+// Quits, and returns whether that warned of unsaved work.
+fn quit(program: HostProcess) -> ignorable Bool {
+  has_warned = press(program, "q", "Quit?").contains("unsaved")
+  program.type_text("q")
+  expect program.wait_for_exit(1s) == 0
+  has_warned
+}
+
+// The counts of a report that are on time, slow from overlap and slow from distance.
+fn figures(shown: Str) -> Text {
+  shown.lines()[3..6].map(line => "{line[18..26].trim()}").join(" ")
+}
+
+// The open trial's report and its two maps.
+fn pages(program: HostProcess) -> List<Text> {
+  overlap = press(program, "o", "Slow from overlap in trial")
+  distance = press(program, "d", "Slow from distance in trial")
+  [overlap, distance, press(program, escape, "Report on trial")]
+}
+
+fn file_names() -> List<Text> { main_host().edit_disk(disk => disk.files.keys().sorted()) }
+
+test "the plan and the trials are there again after quitting" {
+  set_time_limit(120s)
+  on_a_machine(() => {
+    first = start_paused("--file a")
+    expect figures(press(first, "t", "Report on trial 1")) == "2,900 112 108"
+    press(first, "\r\t\t\r{down.repeat(3)}{right}", "Ask for cover at once")
+    expect figures(press(first, "\rt", "Report on trial 2")) == "2,905 107 108"
+    press(first, "\rv{down}", "Report on trial 1")
+    trial_1 = pages(first)
+    press(first, down, "Report on trial 2")
+    trial_2 = pages(first)
+    press(first, "q", "You have unsaved work.")
+    press(first, escape, "w save")
+    expect read_file_bytes("a") is none
+    press(first, "w", "Saved the plan and 2 trials in a")
+    expect not quit(first)
+
+    second = start_paused("--file a")
+    expect not press(second, "q", "Quit?").contains("unsaved")
+    press(second, escape, "w save")
+    press(second, "\t\t\r", "Ask for cover at once")
+    press(second, "\rv{down}", "Report on trial 1")
+    expect pages(second) == trial_1
+    press(second, down, "Report on trial 2")
+    expect pages(second) == trial_2
+    expect figures(press(second, "t", "Report on trial 3")) == "2,905 107 108"
+    expect figures(press(second, "y", "Report on year 1:")) == "2,905 107 108"
+
+    // Only w writes the file.
+    saved = read_file_bytes("a")
+    expect quit(second) and read_file_bytes("a") == saved and file_names() == ["a"]
+  })
+}
+
+test "a save with no --file takes an unused name, and keeps the seed" {
+  set_time_limit(120s)
+  on_a_machine(() => {
+    write_file("county-1.plan", "mine")
+    first = start_paused("--seed 3")
+    press(first, "ww", "county-2.plan")
+    quit(first)
+    expect file_names() == ["county-1.plan", "county-2.plan"]
+    expect read_file_bytes("county-1.plan") == "mine".bytes
+
+    second = start_paused("--file county-2.plan")
+    expect figures(press(second, "t", "Report on trial 1")) == "3,049 127 122"
+    press(second, "w", "1 trial in county-2.plan")
+    quit(second)
+    expect file_names() == ["county-1.plan", "county-2.plan"]
+
+    for option in ["--seed 3", "--seed 1", "--blank"] {
+      refused = run_command("--file county-2.plan {option}")
+      expect refused.exit_code == 2 and refused.stderr.contains("county-2.plan")
+    }
+  })
+}
+
+test "an opened county starts afresh, with every engine at home" {
+  set_time_limit(120s)
+  on_a_machine(() => {
+    first = start_command("--file a", has_terminal: true)
+    at_start = press(first, " ", "paused")
+    press(first, "y\r ", "Year 2")
+    expect becomes_true(60s, () => screen_of(first).contains(" at "))
+    press(first, " w", "Saved")
+    expect not quit(first)
+
+    second = start_paused("--file a")
+    expect screen_of(second) == at_start
+    expect not press(second, "v", "Report on year 1 so far: 0 calls").contains("year 2")
+  })
+}
+
+test "--seed and --blank start a file that isn't there yet" {
+  on_a_machine(() => {
+    press(start_paused("--file a --blank --seed 7"), "w", "Saved")
+    saved = Work.decode(read_file_bytes("a") else panic("it was saved"))
+    expect saved == Work { seed: 7, plan: sample.blank(7).plan(), trials: [] }
+  })
+}
+
+test "a file that can't be opened is refused by name, and left alone" {
+  set_time_limit(120s)
+  on_a_machine(() => {
+    first = start_paused("--file a")
+    press(first, "t\r\t\t\r{down.repeat(3)}{right}\rtw", "2 trials in a")
+    quit(first)
+    whole = read_file_bytes("a") else panic("it was saved")
+    for contents in [List<u8>(), copy "hello".bytes, copy whole[..whole.size / 2]] {
+      write_file("broken.plan", contents)
+      refused = run_command("--file broken.plan")
+      expect refused.exit_code == 1 and refused.stderr.contains("can't open")
+      expect refused.stderr.contains("broken.plan") and read_file_bytes("broken.plan") == contents
+    }
+
+    write_file("folder/a", whole)
+    write_file("private.plan", whole)
+    main_host().edit_disk(disk => disk.denied.push("private.plan"))
+    for name in ["folder", "private.plan"] {
+      refused = run_command("--file {name}")
+      expect refused.exit_code == 1 and refused.stderr.contains("can't open \"{name}\"")
+    }
+  })
+}
+
+test "a save into a missing folder says why, and loses nothing" {
+  set_time_limit(120s)
+  on_a_machine(() => {
+    program = start_paused("--file missing/a")
+    shown = press(program, "tw", "Can't save missing/a: no such file or folder")
+    expect shown.contains("Report on trial 1") and figures(shown) == "2,900 112 108"
+    expect quit(program) and file_names().is_empty()
+  })
+}
+
+test "a crash or a failing disk leaves the old save or the new one" {
+  set_time_limit(120s)
+  on_a_machine(() => {
+    program = start_paused("--file a")
+    press(program, "w", "Saved")
+    old_save = read_file_bytes("a")
+    press(program, "s\r", "station E")
+    simulate(() => {
+      program.type_text("w")
+      scenarios.wait(1s)
+    })
+
+    is_saved = screen_of(program).contains("Saved the plan")
+    scenarios.power_loss()
+    found = read_file_bytes("a") else panic("the file is still there")
+    expect Work.decode(found).plan.fleet.stations.has('E') or (found == old_save and not is_saved)
+  })
+}
