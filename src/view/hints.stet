@@ -1,4 +1,5 @@
 // The two lines at the bottom of the screen, which list the keys that matter now.
+import unicode
 import extra/term_ui as ui
 import extra/tui { Run, Style }
 import ../app { App, Paint, Pen }
@@ -39,7 +40,16 @@ fn palette_line(pen: Pen) {
   ui.styled_text(runs, wraps: false)
 }
 
-pub fn show(state: App) {
+// One that's too long for the row, as a file's path can make it, loses its middle. Its end has the
+// file's own name, and why a save failed.
+pub fn show_notice(notice: Str, columns: Size) {
+  if unicode.display_width(notice) <= columns { return ui.label(notice, style: theme.warning) }
+  start = unicode.truncate(notice, columns / 4, "")
+  end = unicode.truncate_start(notice, columns - columns / 4)
+  ui.label(start + end, style: theme.warning)
+}
+
+pub fn show(state: App, columns: Size) {
   match state.mode {
     :watching => {
       if state.county.fleet.letter_at(state.cursor) is none {
@@ -61,7 +71,7 @@ pub fn show(state: App) {
     }
     :reading(sheet) => {
       if state.notice is some(notice) {
-        ui.label(notice, style: theme.warning)
+        show_notice(notice, columns)
       } else {
         line(
           if sheet is :trial(_) {
@@ -75,7 +85,7 @@ pub fn show(state: App) {
       line("↑↓ other reports, o/d map of overlap/distance, y end year, t trial, Esc back")
     }
     :reviewing(_) => {
-      if state.notice is some(notice) { ui.label(notice, style: theme.warning) }
+      if state.notice is some(notice) { show_notice(notice, columns) }
       line("b go back to this plan, Esc back to the report")
     }
     :confirming(trial, _) => {

@@ -37,11 +37,11 @@ pub fn show(edit state: App, columns: Int, rows: Int) {
     :confirming(trial, :report) => report_page.show(state, :trial(trial))
     :reviewing(trial) | :confirming(trial, :plan) => plan_page.show(state, trial)
     :help => for line in help_text.lines() { ui.label(line) }
-    else => county_view(state, scale)
+    else => county_view(state, scale, columns)
   }
 
   ui.spacer()
-  hints.show(state)
+  hints.show(state, columns)
 
   keys.handle(edit state)
   if state.notice is some(notice) and ui.after(notice, notice_time) { state.notice = none }
@@ -75,7 +75,7 @@ fn header(state: App) {
   ui.styled_text(runs, wraps: false)
 }
 
-fn county_view(state: App, scale: map.Scale) {
+fn county_view(state: App, scale: map.Scale, columns: Size) {
   cover = Coverage(state.county, state.shown_kind)
   ui.row(height: :fixed(scale.rows()), gap: sidebar_gap, () => {
     ui.canvas(
@@ -94,7 +94,7 @@ fn county_view(state: App, scale: map.Scale) {
   legend(state)
   ui.label(reach_text(cover.at(state.cursor)))
   if state.notice is some(notice) {
-    ui.label(notice, style: theme.warning)
+    hints.show_notice(notice, columns)
   } else {
     ui.label(square_text(state))
   }

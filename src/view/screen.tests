@@ -1034,6 +1034,19 @@ test "a save that fails says why, and can be tried again" {
   expect desk.press("w").contains("1 trial in ./county-1.plan") and not desk.warns()
 }
 
+test "a long path doesn't hide the file's name, or why it wasn't saved" {
+  var desk = Desk()
+  folder = each("long", "県").repeat(40)
+  desk.state.file = "./{folder}/mine.plan"
+  (keys, row) = each(("", 21), ("v", 22))
+  refused = desk.press("{keys}w").lines()[row]
+  expect refused.starts_with("Can't save")
+    and refused.contains("/mine.plan: no such file or folder")
+  io.make_folders("./{folder}")
+  saved = desk.press("w").lines()[row]
+  expect saved.starts_with("Saved") and saved.trim().ends_with("/mine.plan")
+}
+
 test "however a save fails or is cut off, the file has the whole old save or the whole new one" {
   set_time_limit(120s)
   var desk = Desk()
