@@ -1,11 +1,14 @@
 // Types into the built program, PROGRAM, on a terminal of its own, and checks what it draws.
 //
-// It draws the busiest county there can be, and runs a year of it with all nine engines.
+// It draws the busiest county there can be, and runs a year of it with all nine engines. Then it
+// saves a trial of that county, and opens it again.
 import exec
+import io
 import net
 import settings
 import tasks
 import extra/tui
+import ../src/work { Work }
 
 const up = "\x1b[A"
 const down = "\x1b[B"
@@ -20,8 +23,9 @@ fn wait_for(terminal: net.Conn, edit screen: tui.Pane, text: Str) {
   }
 }
 
-fn main() {
-  program = settings.program("PROGRAM") else panic("PROGRAM isn't set")
+// Starts the program with the file busiest.plan, plays with it, and quits it.
+fn with_program<E>(play: fn(net.Conn, edit tui.Pane) fails E) {
+  program = settings.text("PROGRAM") else panic("PROGRAM isn't set")
   options = exec.Start {
     input: :terminal,
     output: :terminal,
@@ -30,9 +34,19 @@ fn main() {
     input_permit: exec.any_input(),
   }
 
-  :started(child) = exec.start(program, options) else panic("it didn't start")
+  :started(child) =
+    exec.start("{program} --file busiest.plan", options) else panic("it didn't start")
   terminal = Exec.stream(child, :input) else panic("it has no terminal")
   var screen = tui.Pane.new(80, 24, 0)
+  play(terminal, edit screen)
+  terminal.add("qq".bytes)
+
+  // Read to the end, since it can't end while the terminal's buffer is full.
+  while tasks.limit_waits(10s, () => terminal.next()) is not none {}
+  if not exec.wait_for_end(child) is :exited(0) { panic("it didn't end cleanly") }
+}
+
+fn run_and_save_the_busiest_county(terminal: net.Conn, edit screen: tui.Pane) {
   wait_for(terminal, edit screen, "1 pumper A")
 
   // Pause, build a station with four more engines, and go to the top left corner.
@@ -45,9 +59,33 @@ fn main() {
 
   // The last digits depend on how long the clock ran before the pause.
   wait_for(terminal, edit screen, "Report on year 1: 55,")
-  terminal.add("qq".bytes)
+  terminal.add("tw".bytes)
+  wait_for(terminal, edit screen, "Saved the plan and 1 trial in busiest.plan")
+}
 
-  // Read to the end, since it can't end while the terminal's buffer is full.
-  while tasks.limit_waits(10s, () => terminal.next()) is not none {}
-  if not exec.wait_for_end(child) is :exited(0) { panic("it didn't end cleanly") }
+// Copies of the one trial stand in for twenty, which would take minutes to run.
+fn open_twenty_trials() {
+  saved = Work.decode(io.read("busiest.plan"))
+  io.save("busiest.plan", Work { ..saved, trials: List.filled(20, saved.trials[0]) }.encode())
+
+  started = Clock.monotonic()
+  with_program((terminal, edit screen) => {
+    wait_for(terminal, edit screen, "9 brush  E")
+    took = Clock.monotonic() - started
+    if took > 1s { panic("twenty trials took {took} to open") }
+
+    terminal.add("v{down.repeat(20)}".bytes)
+    wait_for(
+      terminal,
+      edit screen,
+      "Report on trial 20, which replayed year 1 under your plan: 55,",
+    )
+    terminal.add("b".bytes)
+    wait_for(terminal, edit screen, "You're back at the plan of trial 20.")
+  })
+}
+
+fn main() {
+  with_program(run_and_save_the_busiest_county)
+  open_twenty_trials()
 }
