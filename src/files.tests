@@ -153,9 +153,10 @@ test "a file that can't be opened is refused by name, and left alone" {
     }
 
     write_file("folder/a", whole)
+    write_file("/dev/endless", whole)
     write_file("private.plan", whole)
     main_host().edit_disk(disk => disk.denied.push("private.plan"))
-    for name in ["folder", "private.plan"] {
+    for name in ["folder", "private.plan", "/dev/endless"] {
       refused = run_command("--file {name}")
       expect refused.exit_code == 1 and refused.stderr.contains("can't open \"{name}\"")
     }

@@ -11,8 +11,20 @@ pub fn App.has_unsaved_work(self) -> Bool { @work() != @saved.value }
 
 // Starts at the beginning of year 1, with every engine at home.
 pub fn App.from_file(file: Path) -> App {
-  opened = Work.decode(io.read(file)) catch Flaw(flaw) { fail Unopened { file, flaw } }
+  opened = read_work(file) catch Flaw(flaw) { fail Unopened { file, flaw } }
   App { ..App(County(opened.plan.map, opened.plan.fleet, opened.seed), opened.trials), file }
+}
+
+// A pipe, a device or a huge file of another kind is refused without reading it to its end.
+fn read_work(file: Path) -> Work {
+  source = io.open(file)
+  kind = source.stat().kind
+  if kind is not :file {
+    fail source.error(if kind is :folder { :is_folder } else { :not_file })
+  }
+
+  if source.read_exact(0, work.heading.size) != work.heading.bytes { fail Flaw.other_kind }
+  Work.decode(source.read_all())
 }
 
 pub fn App.save(edit self) {

@@ -4,7 +4,7 @@ import crc
 import ./plan { Plan }
 import ./report { Report }
 
-const heading = "Who Covers the Town\n"
+pub const heading = "Who Covers the Town\n"
 const checksum_size = 4
 
 // The report is saved too, since running a busy county's trial again would take seconds.
