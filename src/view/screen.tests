@@ -1034,6 +1034,15 @@ test "a save that fails says why, and can be tried again" {
   expect desk.press("w").contains("1 trial in ./county-1.plan") and not desk.warns()
 }
 
+test "a save that was typed while the program was busy still says how it went" {
+  var desk = Desk()
+  desk.state.file = "missing/a"
+  expect desk.press("{each("", "v")}w").contains("Can't save")
+  desk.session.advance(10s)  // This is the time that a trial took before the w was handled.
+  expect desk.wait(notice_time - 100ms).contains("Can't save")
+  expect not desk.wait(100ms).contains("Can't save")
+}
+
 test "a long path doesn't hide the file's name, or why it wasn't saved" {
   var desk = Desk()
   folder = each("long", "県").repeat(40)
