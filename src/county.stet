@@ -37,7 +37,15 @@ pub fn County.new(map: Land, take fleet: Fleet, seed: Int) -> County {
   County { map, roads: Roads(map.grounds()), fleet, seed, source: CallSource(seed) }
 }
 
-pub fn County.plan(self) -> Plan { Plan(@map, @fleet) }
+pub fn County.plan(self) -> Plan {
+  claim @has_plan(result)
+
+  Plan(@map, @fleet)
+}
+
+pub spec fn County.has_plan(self, wanted: Plan) -> Bool {
+  @map == wanted.map and @fleet.has_plan_of(wanted.fleet)
+}
 
 pub spec fn County.nobody_waits_needlessly(self) -> Bool {
   every kind in CallKind.all {
@@ -109,7 +117,7 @@ fn County.receive(edit self, call: Call) {
 fn County.assign_engines(edit self) {
   claim @nobody_waits_needlessly() and keeps_calls(@fleet, old @fleet, old @now)
   claim Fleet.follow_standby_rules called
-  claim @fleet.has_busy_engines_of(old @fleet)
+  claim @fleet.has_busy_engines_of(old @fleet) and @fleet.has_plan_of(old @fleet)
   claim if (old self).nobody_waits_needlessly() { @has_responses_of(old self) }
 
   // Engines are sent now, by today's roads, and the report gets the response that was made.
@@ -161,6 +169,18 @@ pub fn County.change_fleet<E>(edit self, change: fn(edit Fleet) fails E) {
 
 // Makes another plan today's, as one change: no engine is sent anywhere until all of it is made.
 pub fn County.go_back_to(edit self, wanted: Plan) {
+  // It's refused just when it would retire an engine that's on a call, and then nothing changes.
+  claim fails == (old @fleet).would_lose_a_call(wanted.fleet)
+  claim if fails { identical(self, old self) } else { @has_plan(wanted) }
+  claim if (old self).has_plan(wanted) { identical(self, old self) }
+  claim @now == old @now and @seed == old @seed and @fleet.has_busy_engines_of(old @fleet)
+
+  // Engines are sent only once the whole plan is back.
+  claim before County.assign_engines(changed) { changed.has_plan(wanted) }
+  claim if succeeds and not (old self).has_plan(wanted) {
+    @nobody_waits_needlessly() and County.assign_engines called
+  }
+
   if wanted == @plan() { return }
 
   // This comes first, since it may be refused.

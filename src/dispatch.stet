@@ -136,7 +136,8 @@ pub fn Fleet.dispatch(edit self, ticket: Ticket, roads: Roads, now: Seconds) -> 
     and job.trip.arrives - ticket.call.made == result.1.seconds()
     and job.ends == job.trip.arrives + ticket.call.work
 
-  // No other engine is disturbed.
+  // No other engine is disturbed, and nor is the plan.
+  claim @has_plan_of(before)
   claim every at in 0..@engines.size { at == result.0 or @engines[at] == before.engines[at] }
 
   drives = roads.drives_to(ticket.call.place)

@@ -13,17 +13,30 @@ pub fn Page.mode(self, trial: Size) -> Mode {
 
 // Asks first if today's plan would be lost, unless it's going to be refused anyway.
 pub fn App.ask_to_go_back(edit self, sheet: Sheet, page: Page) {
+  // A plan that no trial has kept is never lost without the question.
+  claim identical(@county, old @county) or any kept in @trials { (old @county).has_plan(kept.plan) }
+
   trial = @trial_on(sheet) else return
   today = @county.plan()
   is_refused = @county.fleet.obstacle_to(@trials[trial].plan.fleet) is not none
   if is_refused or @trials.any(each => each.plan == today) {
     @go_back(trial)
   } else {
-    @open(:confirming(trial, page))
+    (@mode, @notice) = (:confirming(trial, page), none)
   }
 }
 
 pub fn App.go_back(edit self, trial: Size) {
+  require trial < @trials.size
+
+  spec wanted = (old @trials)[trial].plan
+  claim identical(@trials, old @trials)
+  claim if (old @county).fleet.would_lose_a_call(wanted.fleet) {
+    identical(@county, old @county)
+  } else {
+    @county.has_plan(wanted) and @mode is :watching
+  }
+
   @county.go_back_to(@trials[trial].plan) catch busy {
     @notice =
       "Going back would retire engine {busy.number}, which is on a call. Try once it's free."

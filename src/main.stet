@@ -25,6 +25,10 @@ claim never uses Engine.leave_scene except [Fleet.catch_up]
 // That clock only moves by a tick or a skip to the year's end. A trial has a clock of its own.
 claim never uses County.advance_to except [App.tick, App.finish_year, County.trial]
 
+// A file is only written by a save, which replaces it whole or takes a name that's unused.
+claim never uses files except [files.read, io.save, io.save_new]
+claim never uses files except [files.read, App.save]
+
 // Place fire stations in a running county, and watch the gaps in its coverage.
 data Options {
   seed: Int?,       // which calls are invented (default: 1)

@@ -5,6 +5,7 @@ import ./land { Land }
 import ./station { Station }
 
 pub type Plan { pub readonly map: Land, pub readonly fleet: Fleet }
+  claim every engine in @fleet.engines { engine.post == engine.home and engine.duty is :parked }
 
 // The engines are put at rest, so that two plans are equal whatever their engines were doing.
 pub fn Plan.new(map: Land, fleet: Fleet) -> Plan { Plan { map, fleet: fleet.at_rest() } }

@@ -11,6 +11,16 @@ fn Fleet.same_engine(self, other: Engine) -> Engine? {
 
 // The lowest engine that's on a call, and isn't in the wanted fleet.
 pub fn Fleet.obstacle_to(self, wanted: Fleet) -> BusyEngine? {
+  claim (result is not none) == @would_lose_a_call(wanted)
+  claim if result is some(named) {
+    (any engine in @engines {
+      engine.number == named.number and wanted.would_recall(engine)
+    })
+      and every engine in @engines {
+        if wanted.would_recall(engine) { named.number <= engine.number }
+      }
+  }
+
   busy =
     try @engines.first_where(engine => not engine.is_free() and wanted.same_engine(engine) is none)
   BusyEngine { number: busy.number }
@@ -25,7 +35,35 @@ fn Fleet.carried_over(self, planned: Engine, stations: Map<Char, Station>) -> En
 }
 
 pub fn Fleet.restore(edit self, wanted: Fleet) {
+  claim fails == (old self).would_lose_a_call(wanted)
+  claim if fails { identical(self, old self) } else { @has_plan_of(wanted) }
+  claim @has_busy_engines_of(old self)
+
   if @obstacle_to(wanted) is some(busy) { fail busy }
   engines = wanted.engines.map(planned => @carried_over(planned, wanted.stations))
   self = Fleet { stations: wanted.stations, engines }
+}
+
+// The rules, as the claims state them.
+
+// The engine is on a call, and this fleet has none of its number and kind.
+spec fn Fleet.would_recall(self, engine: Engine) -> Bool {
+  engine.duty is :on_call(_) and every planned in @engines {
+    planned.number != engine.number or planned.kind != engine.kind
+  }
+}
+
+pub spec fn Fleet.would_lose_a_call(self, wanted: Fleet) -> Bool {
+  any engine in @engines { wanted.would_recall(engine) }
+}
+
+// The same stations, and the same engines in each, whatever those are doing.
+pub spec fn Fleet.has_plan_of(self, other: Fleet) -> Bool {
+  @stations == other.stations
+    and @engines.size == other.engines.size
+    and every at, engine in other.engines {
+      @engines[at].number == engine.number
+        and @engines[at].kind == engine.kind
+        and @engines[at].home == engine.home
+    }
 }

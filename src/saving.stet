@@ -28,6 +28,10 @@ fn read_work(file: Path) -> Work {
 }
 
 pub fn App.save(edit self) {
+  // The work only counts as saved once it has been written.
+  claim identical(@saved, old @saved) or io.save returned _ or io.save_new returned _
+  claim identical(@county, old @county) and identical(@trials, old @trials)
+
   current = @work()
   file = write(@file, current.encode()) catch e {
     @notice = "Can't save {e.unquoted()}"

@@ -80,7 +80,7 @@ fn Fleet.cover(edit self, letter: Char, roads: Roads, now: Seconds) -> Bool {
   spec before = old self
   claim result == before.could_cover(letter, now)
   claim if result { @has_guest(letter) } else { identical(self, before) }
-  claim @has_calls_of(before) and identical(@stations, before.stations)
+  claim @has_calls_of(before) and @has_plan_of(before) and identical(@stations, before.stations)
   claim if before.lends_fairly() { @lends_fairly() }
 
   if not @wants_cover(letter, now) { return false }
@@ -97,7 +97,7 @@ fn Fleet.cover(edit self, letter: Char, roads: Roads, now: Seconds) -> Bool {
 }
 
 pub fn Fleet.follow_standby_rules(edit self, roads: Roads, now: Seconds) {
-  claim @has_calls_of(old self)
+  claim @has_calls_of(old self) and @has_plan_of(old self)
 
   // No engine is left away from a station that should keep it, or at one that doesn't need it.
   claim @lends_fairly()

@@ -24,6 +24,8 @@ pub fn handle(edit state: App) {
     state.county.nobody_waits_needlessly() and state.county.has_responses_of((old state).county)
   }
 
+  claim before App.save(_) { is_typed('w') returned true }
+
   match state.mode {
     :watching => map_keys(edit state)
     :help => if is_typed('?') or ui.is_pressed(:enter) { state.back_out() }
