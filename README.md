@@ -7,9 +7,15 @@ the nearest engines are already busy.
     tmp/main              # a town, three villages and five engines
     tmp/main --seed 7     # the same county, with other calls
     tmp/main --blank      # open fields, to draw your own
+    tmp/main --file mine  # open that file if it's there, and save to it
 
 It needs a terminal of at least 80 by 24, and the map grows in a larger one. In a smaller one the
-clock stands still, and only Ctrl-C does anything. Nothing is saved.
+clock stands still, and only Ctrl-C does anything.
+
+Only `w` saves. It keeps the seed, today's plan and every trial, in the file that `--file` names, or
+else in the first unused one of `county-1.plan`, `county-2.plan` and so on. An opened county starts
+again at year 1, without its yearly reports. `--seed` and `--blank` are refused with a file that
+exists.
 
 **Green** squares can be reached within 10 minutes now. **Red** ones are gaps: they could be, if
 every engine were at home. **Gray** ones are too far even then. The yearly report splits the slow
@@ -27,11 +33,14 @@ are too far are dim, so they show on a terminal with no colors.
 | Space, `+`, `-` | Pause, speed up, slow down |
 | `v`, `y` | Read the report, or skip to the year's end. There, `o` and `d` map the slow calls |
 | `t` | Run a trial: replay year 1's calls under today's plan, to compare plans fairly |
-| Esc, `?`, `q` | Back, help, quit |
+| `p`, `b` | On a trial's report, see its plan and what differs today, or go back to that plan |
+| `w` | Save, from the map or a report |
+| Esc, `?`, `q` | Back, help, quit. `q` warns of unsaved work |
 
 To start, press `t` to see how the plan does: 112 calls are slow from overlap. Press Enter to go
 back, Tab twice for station B, and Enter. Go down to "Ask for cover" and press Right. Then press
-Enter and `t`, and see how many of those calls the standby rule saves.
+Enter and `t`, and see how many of those calls the standby rule saves. Press Up for trial 1, `p`
+to see its plan, and `b` to go back to it.
 
 ## What's proved
 **Dispatch**
@@ -69,6 +78,22 @@ Enter and `t`, and see how many of those calls the standby rule saves.
 - Given a square's response and best case, the band that it's put in is the one that the legend
   says: within 7 minutes, within 10, a gap or too far.
 
+**Going back**
+- It's refused just when it would retire an engine that's on a call. Then nothing in the county
+  changes. The engine that's found in the way is the lowest. That the message names it is tested.
+- Otherwise the ground, the marks, the stations, and the engines' numbers, kinds and own stations
+  are exactly the trial's. The clock and the trials stay, and so does every engine that's on a call.
+- Calls are answered and standby rules applied only once the whole plan is back. If the plan
+  changed, no call is then waiting while a suitable engine is free.
+- Going back to today's own plan changes nothing in the county.
+- The first `b` only changes the county if today's plan is some trial's.
+
+**Saving**
+- Only the save writes files, and only by the standard library's two calls that write a file whole.
+  The keys only call it for `w`.
+- A save changes nothing in the county or the trials, and the work doesn't count as saved unless
+  the write succeeded.
+
 **Moves and small terminals**
 - No time passes in the county while a station is being carried.
 - If no call was waiting for a free, suitable engine when a station was picked up, no key gets one
@@ -92,21 +117,30 @@ The proofs stop at these:
 - **Coverage.** That a square's times are those that a call there would get, and that each square
   is drawn in its band's color.
 - **Trials.** That one gives the very report that year 1 would have, with `--seed` too.
+- **Plans.** That a trial gives the same report after going back or opening, where free engines are
+  after going back, and what a plan's page shows.
+- **Files.** That what's saved comes back exactly, that a file that's damaged or impossible is
+  refused, which name is taken, and when `q` warns. That the file holds the old save or the new one
+  is tested on a simulated disk, with failures, kills and power cuts. It rests on the disk's rename,
+  which a power cut can break on FAT or exFAT.
 - **Moves.** That one that's put back leaves the whole county as it was, and that the clock then
   goes on as it was set.
 - **Small terminals.** That the view is given the terminal's real size, that Ctrl-C still quits, and
   that ignored keys don't act later.
 
 src/model.tests is a second-by-second model of the county. It's run beside the real one through
-dawn, dusk and the new year, with standby rules and changes of plan, and they have to agree on every
-engine's place, the responses and their verdicts, the reports' counts and the coverage. It borrows
-the real routes and invented calls. A smaller model, on one straight road, works out its own drives.
+dawn, dusk and the new year, with standby rules, changes of plan and going back, and they have to
+agree on every engine's place, the responses and their verdicts, the reports' counts and the
+coverage. It borrows the real routes and invented calls. A smaller model, on one straight road,
+works out its own drives.
 
 The rates of calls, the report's breakdowns, the screen and the keys have tests of their own.
 test/run.stet types into the built program, and runs a year with every square marked as downtown.
-That takes about 8 seconds, where a year of the sample takes half of one.
+That takes about 8 seconds, where a year of the sample takes half of one. It then saves a trial of
+that county, and checks that a file with twenty copies of it opens within a second.
 
 ## The code
 Start at src/county.stet, the event loop. src/dispatch.stet chooses engines, src/standby.stet shifts
-them, and src/response.stet says why a response was slow. src/app.stet and its parts have the
-planner's actions, and src/view/ has the screen and the keys.
+them, and src/response.stet says why a response was slow. src/restoring.stet goes back to another
+plan's engines, and src/work.stet lays out the file, whose types are recorded in saved/.
+src/app.stet and its parts have the planner's actions, and src/view/ has the screen and the keys.
