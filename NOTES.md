@@ -15,8 +15,8 @@ None.
 8. A move that's put back leaves the county exactly as it was, and no call is ever answered from a
    site that a station was only carried over.
 9. While the terminal is too small, nothing in the county or the plan changes.
-10. A plan comes back exactly. After going back to it or opening it, a trial gives the report that it
-    gave before.
+10. A plan comes back exactly. After going back to it or opening it, a trial gives the report that
+    it gave before.
 11. Going back happens whole or not at all.
 12. However a save fails or is interrupted, the file holds the whole old save or the whole new one.
 
