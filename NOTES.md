@@ -1,7 +1,9 @@
 # Notes
 
 ## Open questions
-None.
+Should going back to a trial leave today's target alone? The ticket for the target doesn't say. Rule
+10 only holds if the target comes back with the plan, so it's part of the plan: `b` restores it, `w`
+saves it, and `q` and `b` count it as a difference.
 
 ## Rules that always hold
 1. A call gets the free, suitable engine with the shortest turnout and drive.
@@ -19,10 +21,13 @@ None.
     it gave before.
 11. Going back happens whole or not at all.
 12. However a save fails or is interrupted, the file holds the whole old save or the whole new one.
+13. The target never changes which engine goes, or how long it takes.
+14. The map and the reports judge by the same target.
+15. A verdict that's been given never changes.
 
 ## Other rules
-- A response is slow if it takes over 10 minutes. One that's both too far and overlapped counts as
-  distance. So does one that a long volunteer turnout makes slow.
+- A response is slow if it takes longer than the target. One that's both too far and overlapped
+  counts as distance. So does one that a long volunteer turnout makes slow.
 - There are nine engines and nine stations at most.
 - Every square can be crossed: a highway in 30 seconds, a road in 48, a field in 180, water in 600.
 - A call needs one engine. A tie between engines goes to the lower number.
@@ -34,8 +39,8 @@ None.
 - A staffed crew, or any crew parked on standby, turns out in 60 seconds.
 - A response that's slow because an engine was on standby elsewhere, or still driving home, counts
   as overlap, since another call put it there.
-- A response is counted when its engine is sent, in the year of its call. Its cause is judged by the
-  plan as it stood when the call was made.
+- A response is counted when its engine is sent, in the year of its call. It's judged by the
+  target and the rest of the plan as they stood when the call was made.
 - A station asks for cover only while at least one of its own engines is on a call, and the rest are
   on calls or lent. Its delay runs from the latest of those calls' alerts.
 - The engine that shifts is the quickest that's parked at home and may be lent. Standby ignores the
@@ -52,7 +57,7 @@ None.
 - An engine can't retire during a call, and a station can't close while it has engines. An engine
   that's on standby at a station that closes is home at once.
 - Water shows its coverage like any other square, behind its waves.
-- The two greens, for 7 minutes and for 10, look the same on a terminal with 16 colors or none.
+- The two greens look the same on a terminal with 16 colors or none.
 - The clock stops, and the header says "paused", while a report, a trial's plan, the question about
   going back or the help is open, or a station is being moved. Space, `+` and `-` then only set what
   it does afterwards. It goes on from the same second, and doesn't make up the time.
@@ -61,9 +66,19 @@ None.
   every key but Ctrl-C is ignored, even Ctrl-Z. Ignored keys don't act later. Once it's large
   enough, the same screen is open, with any notice that it had, and the clock is as it was.
 
+### The target
+- It's a whole number of minutes from 4 to 20, and a new county starts at 10. `[` and `]` act only
+  on the map, while no pen, move or station's panel is open.
+- The brighter green is for squares within the target less 3 minutes.
+- A trial runs under today's target, and its report and its row in the list name that for good. A
+  year's report says "On time", and its row in the list has no target.
+- A trial's plan page gives its target if today's is different.
+- A file that was saved before the target could be set opens with 10 minutes, for its trials too.
+
 ### Plans and going back
-- A plan is the ground, the call marks, the stations with their letters and settings, and the
-  engines with their numbers, kinds and own stations. What the engines are doing is no part of it.
+- A plan is the ground, the call marks, the stations with their letters and settings, the engines
+  with their numbers, kinds and own stations, and the target. What the engines are doing is no part
+  of it.
 - A staffed station keeps its volunteers' turnouts, though it shows 1:00. They're part of the plan,
   so a difference in them gets a `*` too.
 - A trial's `o` and `d` maps show its own plan, and a year's show today's.
