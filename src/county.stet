@@ -7,7 +7,7 @@ import ./fleet { Fleet }
 import ./land { Ground, Land, Place, Zone }
 import ./plan { Plan }
 import ./report { Report }
-import ./response { Response, Ticket }
+import ./response { Response, Target, Ticket }
 import ./roads { Roads }
 
 // Enough to fill a tall screen.
@@ -18,6 +18,7 @@ pub type County {
   pub readonly map: Land,
   pub readonly roads: Roads,
   pub readonly fleet: Fleet,
+  pub readonly target: Target,
   pub readonly waiting: Backlog = Backlog(),
   // A call belongs to the year in which it was made, whenever it's answered.
   pub readonly years: List<Report> = [Report()],
@@ -31,10 +32,16 @@ pub type County {
   // The roads are always those of today's map.
   claim identical(@roads, Roads(@map.grounds()))
 
-pub fn County.new(map: Land, take fleet: Fleet, seed: Int) -> County {
+pub fn County.new(
+  map: Land,
+  take fleet: Fleet,
+  seed: Int,
+  target: Target = response.default_target,
+) -> County {
   claim result.seed == seed and identical(result.source, CallSource(seed))
+  claim result.target == target
 
-  County { map, roads: Roads(map.grounds()), fleet, seed, source: CallSource(seed) }
+  County { map, roads: Roads(map.grounds()), fleet, target, seed, source: CallSource(seed) }
 }
 
 pub fn County.plan(self) -> Plan {
@@ -104,12 +111,14 @@ fn County.act(edit self, call: Call?) {
 fn County.receive(edit self, call: Call) {
   claim @waiting.count() == (old @waiting).count() + 1
 
-  // Its cause will be judged by the plan and the roads as they stand now.
+  // It will be judged by the plan, the roads and the target as they stand now.
   claim before Backlog.add(_, ticket) {
-    ticket.call == call and ticket.best_case == (old @fleet).best_case(call, old @roads)
+    ticket.call == call
+      and ticket.best_case == (old @fleet).best_case(call, old @roads)
+      and ticket.target == old @target
   }
 
-  @waiting.add(Ticket { call, best_case: @fleet.best_case(call, @roads) })
+  @waiting.add(Ticket { call, best_case: @fleet.best_case(call, @roads), target: @target })
   @years[call.made / clock.year].count_call()
 }
 
@@ -155,6 +164,13 @@ pub fn County.set_zone(edit self, place: Place, zone: Zone?) {
   prove identical(@map.grounds(), grounds)
 }
 
+pub fn County.set_target(edit self, target: Target) {
+  // No engine is disturbed, no verdict is changed, and the calls that are waiting keep their own.
+  claim identical(self, County { ..old self, target })
+
+  @target = target
+}
+
 // Makes one of the planner's changes. It takes effect at once, even while the clock is stopped.
 pub fn County.change_fleet<E>(edit self, change: fn(edit Fleet) fails E) {
   claim if succeeds { @nobody_waits_needlessly() and County.assign_engines called }
@@ -192,11 +208,11 @@ pub fn County.go_back_to(edit self, wanted: Plan) {
 // Runs today's plan through a first year of its own, and leaves this county alone. Each trial gets
 // the same calls from the same marks, so a difference between two comes from the plan.
 pub fn County.trial(self) -> Report {
-  claim before County.new(map, plan, seed) {
-    map == @map and identical(plan, @fleet.at_rest()) and seed == @seed
+  claim before County.new(map, plan, seed, target) {
+    map == @map and identical(plan, @fleet.at_rest()) and seed == @seed and target == @target
   }
 
-  var twin = County(@map, @fleet.at_rest(), @seed)
+  var twin = County(@map, @fleet.at_rest(), @seed, @target)
   twin.advance_to(clock.year)
   twin.years[0]
 }

@@ -99,9 +99,11 @@ test "coverage foretells the response that a call gets" (
   time: u16,
   kind: CallKind,
   place: Place,
+  target: Target,
 ) {
   var county = sample.start(seed)
   county.advance_to(time)
+  county.set_target(target)
 
   // These use up every engine.
   for _ in 0..6 {
@@ -112,6 +114,7 @@ test "coverage foretells the response that a call gets" (
     } else {
       sent = county.recent[0].1
       expect foretold == Reach { seconds: sent.seconds(), best_case: sent.ticket.best_case }
+      expect foretold.verdict(target) == sent.verdict()
     }
 
     county.advance_to(county.now + 400)
@@ -327,6 +330,7 @@ type Step =
   | ring(CallKind, Place, work: u8)
   | change(Change)
   | look(CallKind, Place)
+  | aim(Target)
   | go_back(changes_ago: u8)
 
 type Steps = List<Step> where it.size <= 24
@@ -405,6 +409,10 @@ fn expect_agreement(seed: Int, rules: [Rules; 4], turn: Turn, steps: [Step]) {
         expect county.try_going_back(wanted) == plain.go_back_to(then)
         expect county.map == plain.map
       }
+      :aim(target) => {
+        county.set_target(target)
+        plain.target = target
+      }
       :look(kind, place) => {
         reach = Coverage(county, kind).at(place)
         expect reach.seconds == plain.response(kind, place)
@@ -453,7 +461,7 @@ fn random_rules(edit rng: random.Rng) -> Rules {
 fn random_step(edit rng: random.Rng) -> Step {
   (slot, place) = (Slot(rng.below(5)), Place.at(rng.below(land.square_count)))
   kind = CallKind.all[rng.below(CallKind.all.size)]
-  match rng.below(34) {
+  match rng.below(36) {
     0 | 1 => :change(:set(slot, random_rules(edit rng)))
     2 => :change(:move(slot, place))
     3 => :change(:open(place))
@@ -465,6 +473,7 @@ fn random_step(edit rng: random.Rng) -> Step {
     10..=12 => :ring(kind, place, u8(rng.below(40)))
     13..=15 => :look(kind, place)
     16 | 17 => :go_back(u8(rng.below(256)))
+    18 | 19 => :aim(4 + rng.below(17))
     else => :wait(u8(rng.below(30)))
   }
 }
@@ -565,4 +574,41 @@ test "a guest is home at once if going back closes the station, and otherwise st
   expect county.fleet.engines == engines
   county.go_back_to(without_c.plan())
   expect county.fleet.engines[0] == Engine(1, :pumper, 'A')
+}
+
+// The target.
+
+test "a call is judged by the target as it stood when the call was made" {
+  (before, after, verdicts) =
+    each((20, 4, [response.Verdict.on_time, :on_time]), (4, 20, [:overlap, :on_time]))
+  var county = one_pumper()
+  county.set_target(before)
+  for _ in 0..2 { county.ring(:medical, Place(0, 0)) }
+  county.set_target(after)
+  county.advance_to(clock.hour)
+  expect county.recent.map(((_, sent)) => sent.seconds()) == [720, 60]
+  expect county.recent.map(((_, sent)) => sent.verdict()) == verdicts
+}
+
+type Targets = List<Target> where it.size <= 16
+
+// Each response, without what it's judged by.
+fn County.responses(self) -> List<(Int, Call, Seconds, Seconds, Seconds)> {
+  @recent.map(
+    ((number, sent)) => (number, sent.ticket.call, sent.waiting, sent.turnout, sent.driving)
+  )
+}
+
+test "the target never changes which engine goes, or how long it takes" (
+  seed: Int,
+  rules: [Rules; 4],
+  targets: Targets,
+) {
+  var steady = busy_county(seed, rules), changing = busy_county(seed, rules)
+  for target in targets {
+    changing.set_target(target)
+    changing.advance_to(changing.now + clock.hour)
+    steady.advance_to(changing.now)
+    expect changing.fleet == steady.fleet and changing.responses() == steady.responses()
+  }
 }

@@ -4,7 +4,7 @@ import ./clock { Seconds }
 import ./county { County }
 import ./engine { suits }
 import ./land { Place }
-import ./response { Verdict }
+import ./response { Target, Verdict }
 import ./roads { Drives }
 
 // `seconds` is for the engines as they are, and `best_case` for all of them idle at home. Each is
@@ -14,7 +14,9 @@ pub data Reach { seconds: Seconds?, best_case: Seconds? }
 data Start { turnout: Seconds, drives: Drives }
 pub type Coverage { free: List<Start>, at_home: List<Start> }
 
-pub fn Reach.verdict(self) -> Verdict { response.judge(@seconds, @best_case) }
+pub fn Reach.verdict(self, target: Target) -> Verdict {
+  response.judge(@seconds, @best_case, target)
+}
 
 pub fn Coverage.new(running: County, kind: CallKind) -> Coverage {
   (fleet, now) = (running.fleet, running.now)

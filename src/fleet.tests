@@ -29,7 +29,7 @@ fn Fleet.send(edit self, kind: CallKind, column: Column, now: Seconds = noon) ->
   Int,
 ) {
   call = Call { kind, place: Place(column, 0), made: now, work: 1800 }
-  (at, sent) = @dispatch(Ticket { call, best_case: none }, main_street(), now)
+  (at, sent) = @dispatch(Ticket { call, best_case: none, target: 10 }, main_street(), now)
   (@engines[at].number, sent.turnout, sent.driving)
 }
 

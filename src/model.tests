@@ -21,7 +21,7 @@ pub data Truck {
   work: Work? = none,
 }
 
-pub data Pending { call: Call, best_case: Int? }
+pub data Pending { call: Call, best_case: Int?, target: Int }
 
 pub data Answer {
   call: Call,
@@ -38,6 +38,7 @@ pub data Model {
   source: CallSource,
   stations: Map<Char, Station>,
   trucks: List<Truck>,
+  target: Int = 10,  // in minutes
   pending: List<Pending> = [],
   answers: List<Answer> = [],
 }
@@ -114,9 +115,9 @@ fn Model.answer(edit self, pending: Pending) -> Bool {
   call = pending.call
   at = @engine_for(call.kind, call.place) else return false
   trip = @trip_to(@trucks[at], call.place)
-  verdict: Verdict = if trip.arrives - call.made <= 600 {
+  verdict: Verdict = if trip.arrives - call.made <= 60 * pending.target {
     :on_time
-  } else if pending.best_case is some(best) and best <= 600 {
+  } else if pending.best_case is some(best) and best <= 60 * pending.target {
     :overlap
   } else {
     :distance
@@ -202,7 +203,7 @@ fn Model.settle(edit self) {
 }
 
 pub fn Model.ring(edit self, call: Call) {
-  @pending.push(Pending { call, best_case: @best_case(call.kind, call.place) })
+  @pending.push(Pending { call, best_case: @best_case(call.kind, call.place), target: @target })
   @pending.sort_by(each => (each.call.made, Int(each.call.kind)))
   @settle()
 }

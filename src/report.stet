@@ -61,8 +61,8 @@ pub fn Report.count_call(edit self) {
 pub fn Report.count_response(edit self, sent: Response) {
   require @still_waiting > 0
 
-  spec is_slow = sent.waiting + sent.turnout + sent.driving > 600
-  spec was_in_reach = sent.ticket.best_case is some(best) and best <= 600
+  spec is_slow = sent.waiting + sent.turnout + sent.driving > 60 * sent.ticket.target
+  spec was_in_reach = sent.ticket.best_case is some(best) and best <= 60 * sent.ticket.target
   claim @calls == old @calls and @still_waiting == old @still_waiting - 1
   claim @answered.overlap == old @answered.overlap + if is_slow and was_in_reach { 1 } else { 0 }
   claim @answered.distance

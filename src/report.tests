@@ -5,7 +5,7 @@ test "responses are split by cause, kind, time of day and square" {
   near = Call { kind: :medical, place: Place(1, 2), made: 12 * clock.hour, work: 0 }
   far = Call { kind: :crash, place: Place(2, 1), made: 0, work: 0 }
   prompt = Response {
-    ticket: Ticket { call: near, best_case: 160 },
+    ticket: Ticket { call: near, best_case: 160, target: 10 },
     waiting: 0,
     turnout: 60,
     driving: 100,
@@ -18,7 +18,7 @@ test "responses are split by cause, kind, time of day and square" {
   year.count_response(Response { ..prompt, waiting: 441 })
   year.count_response(Response {
     ..prompt,
-    ticket: Ticket { call: far, best_case: 760 },
+    ticket: Ticket { call: far, best_case: 760, target: 10 },
     driving: 700,
   })
 

@@ -2,8 +2,9 @@
 import ./calls { Call }
 import ./clock { Seconds }
 
-// A response that takes longer than this is slow.
-pub const target = 10 * clock.minute
+// A response that takes longer than this many minutes is slow.
+pub type Target = Int where 4 <= it <= 20
+pub const default_target: Target = 10
 
 pub table Verdict | title: Str {
   on_time         | "on time"
@@ -11,25 +12,28 @@ pub table Verdict | title: Str {
   distance        | "distance"
 }
 
-// `best_case` is the response that the call would have had with every engine at its own station, as
-// the plan stood when the call was made. It's none if the county had no suitable engine.
-pub data Ticket { call: Call, best_case: Seconds? }
+// A call, and what it's judged by, as that stood when it was made. `best_case` is the response that
+// it would have had with every engine at its own station, or none if no engine suited it.
+pub data Ticket { call: Call, best_case: Seconds?, target: Target }
 
 pub data Response { ticket: Ticket, waiting: Seconds, turnout: Seconds, driving: Seconds }
 
 // `seconds` is none if no engine can come.
-pub fn judge(seconds: Seconds?, best_case: Seconds?) -> Verdict {
-  claim (result is :on_time) == (seconds is some(taken) and taken <= 600)
+pub fn judge(seconds: Seconds?, best_case: Seconds?, target: Target) -> Verdict {
+  claim (result is :on_time) == (seconds is some(taken) and taken <= 60 * target)
 
   // Overlap is blamed just when the same engines, all idle at home, would have been in time.
   claim if result is not :on_time {
-    (result is :overlap) == (best_case is some(best) and best <= 600)
+    (result is :overlap) == (best_case is some(best) and best <= 60 * target)
   }
 
-  if is_in_time(seconds) { :on_time } else if is_in_time(best_case) { :overlap } else { :distance }
+  if is_within(seconds, target) { return :on_time }
+  if is_within(best_case, target) { :overlap } else { :distance }
 }
 
-fn is_in_time(seconds: Seconds?) -> Bool { seconds is some(taken) and taken <= target }
+pub fn is_within(seconds: Seconds?, minutes: Int) -> Bool {
+  seconds is some(taken) and taken <= minutes * clock.minute
+}
 
 pub fn Response.seconds(self) -> Seconds {
   claim result == @waiting + @turnout + @driving
@@ -37,13 +41,18 @@ pub fn Response.seconds(self) -> Seconds {
   @waiting + @turnout + @driving
 }
 
-pub fn Response.verdict(self) -> Verdict { judge(@seconds(), @ticket.best_case) }
+pub fn Response.verdict(self) -> Verdict { judge(@seconds(), @ticket.best_case, @ticket.target) }
 
 test judge {
-  600, 600   => :on_time
-  601, 600   => :overlap
-  900, 601   => :distance  // Both played a part.
-  300, 900   => :on_time   // An engine happened to be passing.
-  none, 300  => :overlap
-  none, none => :distance
+  600, 600, 10   => :on_time
+  601, 600, 10   => :overlap
+  900, 601, 10   => :distance  // Both played a part.
+  300, 900, 10   => :on_time   // An engine happened to be passing.
+  none, 300, 10  => :overlap
+  none, none, 10 => :distance
+  240, 240, 4    => :on_time
+  241, 240, 4    => :overlap
+  241, 241, 4    => :distance
+  1200, 1200, 20 => :on_time
+  1201, 1200, 20 => :overlap
 }

@@ -139,8 +139,11 @@ fn markers(running: County) -> List<Marker> {
 }
 
 pub fn draw(edit frame: Frame, scale: Scale, state: App, cover: Coverage) {
+  // The map judges by the target that a call would be given now.
+  claim before theme.band_for(_, target) { target == state.county.target }
+
   for place in land.places {
-    band = theme.band_for(cover.at(place))
+    band = theme.band_for(cover.at(place), state.county.target)
     draw_square(edit frame, scale, state.county.map, place, band, place == state.cursor)
   }
 

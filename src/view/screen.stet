@@ -127,7 +127,7 @@ fn legend(state: App) {
     runs.extend([
       Run { text: " " },
       Run { text: band.fill.repeat(2), style: band.style() },
-      Run { text: " {band.title} " },
+      Run { text: " {band.title(state.county.target)} " },
     ])
   }
 

@@ -6,7 +6,7 @@ import ../county { County }
 import ../fleet { Fleet }
 import ../land { Ground, Land, Place }
 import ../report { Report }
-import ../response { Response, Ticket }
+import ../response { Response, Target, Ticket }
 import ../sample
 import ../station { Station }
 import ../work { Trial, Work }
@@ -164,23 +164,26 @@ fn legend_color(frame: Frame, title: Str) -> Color {
   backgrounds(frame.runs()[row])[lead.char_count() - 1]
 }
 
-fn legend_title(reach: Reach) -> Str {
-  if reach.seconds is some(seconds) and seconds <= 7 * 60 { return "within 7 min" }
-  if reach.seconds is some(seconds) and seconds <= 10 * 60 { return "within 10" }
-  if reach.best_case is some(best) and best <= 10 * 60 { "gap: engines out" } else { "too far" }
+fn legend_title(reach: Reach, target: Int) -> Text {
+  quick = target - 3
+  if reach.seconds is some(seconds) and seconds <= quick * 60 { return "within {quick} min" }
+  if reach.seconds is some(seconds) and seconds <= target * 60 { return "within {target}" }
+  if reach.best_case is some(best) and best <= target * 60 { "gap: engines out" } else { "too far" }
 }
 
 test "each square has the legend's color for a call there now" (
   seed: Int,
   minutes: u16,
   kind: CallKind,
+  target: Target,
 ) {
   var desk = Desk()
   desk.state.county = sample.start(seed)
   desk.state.county.advance_to(minutes * clock.minute)
   desk.state.shown_kind = kind
+  desk.state.county.set_target(target)
   frame = desk.frame()
-  titles = ["within 7 min", "within 10", "gap: engines out", "too far"]
+  titles: List<Text> = ["within {target - 3} min", "within {target}", "gap: engines out", "too far"]
   colors = Map.of(titles, title => ("{title}", legend_color(frame, title)))
   expect Set.of(colors.values().map(color => "{color}")).size == 4
 
@@ -191,7 +194,7 @@ test "each square has the legend's color for a call there now" (
     if place == desk.state.cursor { continue }
     for cell in cells[1 + place.row][2 * place.column..2 * place.column + 2] {
       if markers.any(marker => marker.background == cell) { continue }
-      expect (place, colors.get(legend_title(cover.at(place)))) == (place, cell)
+      expect (place, colors.get(legend_title(cover.at(place), target))) == (place, cell)
     }
   }
 }
@@ -367,7 +370,7 @@ test "a report's slow calls can be found on the map" {
 // Counts calls that each had the same waiting, turnout and drive.
 fn Report.count_alike(edit self, count: Size, call: Call, parts: (Int, Int, Int)) {
   (waiting, turnout, driving) = parts
-  ticket = Ticket { call, best_case: turnout + driving }
+  ticket = Ticket { call, best_case: turnout + driving, target: 10 }
   for _ in 0..count {
     @count_call()
     @count_response(Response { ticket, waiting, turnout, driving })
