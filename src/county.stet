@@ -47,11 +47,11 @@ pub fn County.new(
 pub fn County.plan(self) -> Plan {
   claim @has_plan(result)
 
-  Plan(@map, @fleet)
+  Plan(@map, @fleet, @target)
 }
 
 pub spec fn County.has_plan(self, wanted: Plan) -> Bool {
-  @map == wanted.map and @fleet.has_plan_of(wanted.fleet)
+  @map == wanted.map and @fleet.has_plan_of(wanted.fleet) and @target == wanted.target
 }
 
 pub spec fn County.nobody_waits_needlessly(self) -> Bool {
@@ -202,6 +202,7 @@ pub fn County.go_back_to(edit self, wanted: Plan) {
   // This comes first, since it may be refused.
   @fleet.restore(wanted.fleet)
   (@map, @roads) = (wanted.map, Roads(wanted.map.grounds()))
+  @target = wanted.target
   @assign_engines()
 }
 

@@ -219,13 +219,14 @@ fn Fleet.apply(edit self, change: Change) {
     :add(slot, kind) => @add_engine(kind, letters.get(slot) else return)
     :transfer(slot, engine) => @transfer_engine(engine + 1, letters.get(slot) else return)
     :retire(engine) => @retire_engine(engine + 1)
-    :draw(_, _) => {}
+    :draw(_, _) | :aim(_) => {}
   }
 }
 
 // Returns false if the change is refused.
 fn County.try_change(edit self, change: Change) -> Bool {
   if change is :draw(place, ground) { @set_ground(place, ground) }
+  if change is :aim(target) { @set_target(target) }
   @change_fleet((edit built) => built.apply(change)) catch _ { return false }
   true
 }
@@ -330,7 +331,6 @@ type Step =
   | ring(CallKind, Place, work: u8)
   | change(Change)
   | look(CallKind, Place)
-  | aim(Target)
   | go_back(changes_ago: u8)
 
 type Steps = List<Step> where it.size <= 24
@@ -407,11 +407,7 @@ fn expect_agreement(seed: Int, rules: [Rules; 4], turn: Turn, steps: [Step]) {
       :go_back(changes_ago) => {
         (wanted, then) = history[changes_ago % history.size]
         expect county.try_going_back(wanted) == plain.go_back_to(then)
-        expect county.map == plain.map
-      }
-      :aim(target) => {
-        county.set_target(target)
-        plain.target = target
+        expect county.map == plain.map and county.target == plain.target
       }
       :look(kind, place) => {
         reach = Coverage(county, kind).at(place)
@@ -473,7 +469,7 @@ fn random_step(edit rng: random.Rng) -> Step {
     10..=12 => :ring(kind, place, u8(rng.below(40)))
     13..=15 => :look(kind, place)
     16 | 17 => :go_back(u8(rng.below(256)))
-    18 | 19 => :aim(4 + rng.below(17))
+    18 | 19 => :change(:aim(4 + rng.below(17)))
     else => :wait(u8(rng.below(30)))
   }
 }
@@ -483,6 +479,7 @@ fn random_step(edit rng: random.Rng) -> Step {
 fn County.expect_same_as(self, other: County) {
   expect @now == other.now and @map == other.map and @fleet == other.fleet
   expect @waiting == other.waiting and @recent == other.recent and @years == other.years
+  expect @target == other.target
 }
 
 test "going back happens whole or not at all, and to today's own plan changes nothing" (
@@ -518,6 +515,7 @@ test "a trial gives the same report after going back" (seed: Int, changes: Chang
   county.advance_to(30 * clock.day)
   for change in changes { _ = county.try_change(change) }
   county.set_ground(Place(1, 0), :water)
+  county.set_target(4)
   county.set_zone(Place(2, 0), :downtown)
   while county.try_going_back(wanted) is not none { county.advance_to(county.now + clock.hour) }
   expect county.trial() == report
@@ -603,10 +601,12 @@ test "the target never changes which engine goes, or how long it takes" (
   seed: Int,
   rules: [Rules; 4],
   targets: Targets,
+  by_going_back: Bool,
 ) {
   var steady = busy_county(seed, rules), changing = busy_county(seed, rules)
   for target in targets {
     changing.set_target(target)
+    if by_going_back { changing.go_back_to(steady.plan()) }
     changing.advance_to(changing.now + clock.hour)
     steady.advance_to(changing.now)
     expect changing.fleet == steady.fleet and changing.responses() == steady.responses()

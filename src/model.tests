@@ -5,7 +5,7 @@ import ./clock { Seconds }
 import ./engine { EngineKind }
 import ./fleet { Fleet }
 import ./land { Ground, Land, Place }
-import ./response { Verdict }
+import ./response { Target, Verdict }
 import ./roads { Roads, Trip }
 import ./station { Lending, Station }
 
@@ -239,6 +239,7 @@ pub type Change =
   | transfer(Slot, engine: Slot)
   | retire(engine: Slot)
   | draw(Place, Ground)
+  | aim(Target)
 
 pub fn Rules.station_at(self, place: Place) -> Station {
   Station {
@@ -300,6 +301,7 @@ fn Model.apply(edit self, change: Change) -> Bool {
       @trucks.remove(at)
     }
     :draw(place, ground) => @map.square(place).ground = ground
+    :aim(target) => @target = target
   }
 
   true
@@ -336,7 +338,7 @@ pub fn Model.go_back_to(edit self, earlier: Model) -> Int? {
     if closing.has(truck.post) { truck.rehouse(truck.home) }
   }
 
-  (@stations, @map) = (earlier.stations, earlier.map)
+  (@stations, @map, @target) = (earlier.stations, earlier.map, earlier.target)
   @settle()
   none
 }

@@ -2,13 +2,16 @@
 import ./engine { Engine, EngineKind }
 import ./fleet { Fleet }
 import ./land { Land }
+import ./response { Target }
 import ./station { Station }
 
-pub type Plan { pub readonly map: Land, pub readonly fleet: Fleet }
+pub type Plan { pub readonly map: Land, pub readonly fleet: Fleet, pub readonly target: Target }
   claim every engine in @fleet.engines { engine.post == engine.home and engine.duty is :parked }
 
 // The engines are put at rest, so that two plans are equal whatever their engines were doing.
-pub fn Plan.new(map: Land, fleet: Fleet) -> Plan { Plan { map, fleet: fleet.at_rest() } }
+pub fn Plan.new(map: Land, fleet: Fleet, target: Target) -> Plan {
+  Plan { map, fleet: fleet.at_rest(), target }
+}
 
 // Whether the other plan lacks this station, or gives it another site, settings or engines.
 pub fn Plan.differs_at(self, letter: Char, other: Plan) -> Bool {
@@ -30,7 +33,13 @@ pub fn Plan.count_mark_differences(self, other: Plan) -> Size {
 
 // A plan as it's saved.
 pub data SavedEngine { number: Int, kind: EngineKind, home: Char }
-pub data SavedPlan { map: Land, stations: Map<Char, Station>, engines: List<SavedEngine> }
+
+pub data SavedPlan {
+  map: Land,
+  stations: Map<Char, Station>,
+  engines: List<SavedEngine>,
+  target: Target = 10,  // Older files have none, and were all judged by 10 minutes.
+}
 
 pub Plan is StandIn {
   fn stand_in(self) -> SavedPlan {
@@ -40,11 +49,11 @@ pub Plan is StandIn {
       home: each.home,
     })
 
-    SavedPlan { map: @map, stations: @fleet.stations, engines }
+    SavedPlan { map: @map, stations: @fleet.stations, engines, target: @target }
   }
 
   fn from_stand_in(take saved: SavedPlan) -> Plan? {
     engines = saved.engines.map(each => Engine(each.number, each.kind, each.home))
-    Plan(saved.map, try Fleet.of(saved.stations, engines))
+    Plan(saved.map, try Fleet.of(saved.stations, engines), saved.target)
   }
 }

@@ -12,7 +12,8 @@ pub fn App.has_unsaved_work(self) -> Bool { @work() != @saved.value }
 // Starts at the beginning of year 1, with every engine at home.
 pub fn App.from_file(file: Path) -> App {
   opened = read_work(file) catch Flaw(flaw) { fail Unopened { file, flaw } }
-  App { ..App(County(opened.plan.map, opened.plan.fleet, opened.seed), opened.trials), file }
+  county = County(opened.plan.map, opened.plan.fleet, opened.seed, opened.plan.target)
+  App { ..App(county, opened.trials), file }
 }
 
 // A pipe, a device or a huge file of another kind is refused without reading it to its end.

@@ -5,6 +5,7 @@ import ./fleet { Fleet }
 import ./land { Land, Place, Square }
 import ./model { Rules }
 import ./report { Counts, TimeTotals }
+import ./response { Target }
 import ./sample
 import ./station { Station }
 
@@ -24,6 +25,7 @@ data Drawing {
   stations: List<(Place, Rules)>,
   engines: List<(EngineKind, u8)>,
   closed: List<u8>,
+  target: Target,
 }
 
 // Makes each of the changes that isn't refused, and leaves gaps in the letters and the numbers.
@@ -46,7 +48,7 @@ fn Drawing.county(self, seed: Int) -> County {
     }
   }
 
-  County(map, built, seed)
+  County(map, built, seed, @target)
 }
 
 test "whatever is saved comes back exactly, and gives the same report" (
@@ -62,9 +64,20 @@ test "whatever is saved comes back exactly, and gives the same report" (
   opened = Work.decode(saved.encode())
   expect opened == saved
 
-  var again = County(opened.trials[0].plan.map, opened.trials[0].plan.fleet, opened.seed)
+  kept = opened.trials[0].plan
+  var again = County(kept.map, kept.fleet, opened.seed, kept.target)
   again.advance_to(10 * clock.day)
   expect again.years[0] == county.years[0]
+}
+
+// The program wrote this before the target could be set. It has a trial of the sample, and a plan
+// in which station B asks for cover.
+const before_targets: [u8] = embed "before_targets.plan"
+
+test "an older file opens with a target of 10, and its trial gives the same report" {
+  opened = Work.decode(before_targets)
+  expect opened.plan.target == 10 and opened.plan.fleet.station('B').cover_delay == 0
+  expect opened.trials == [Trial { plan: sample.start(1).plan(), report: sample.start(1).trial() }]
 }
 
 test "a file of another kind is refused" { expect Work.decode(each("", "hello")) fails :other_kind }
@@ -89,7 +102,13 @@ test "a file with any byte changed is refused" {
 
 data LooseEngine { number: Int, kind: EngineKind = :pumper, home: Char }
 data LooseLand { squares: List<Square> }
-data LoosePlan { map: LooseLand, stations: Map<Char, Station>, engines: List<LooseEngine> }
+
+data LoosePlan {
+  map: LooseLand,
+  stations: Map<Char, Station>,
+  engines: List<LooseEngine>,
+  target: Int = 10,
+}
 
 data LooseReport {
   calls: Int,
@@ -115,7 +134,7 @@ test "a plan that the planner couldn't have made is refused" {
   var loose = loose_sample()
   edit made = if each(true, false) { loose.plan } else { loose.trials[0].plan }
   corner = Station { place: Place(0, 0) }
-  match each(0..11) {
+  match each(0..13) {
     0 => made.stations['J'] = corner
     1 => made.stations['E'] = Station { place: Place(9, 7) }
     2 => made.stations['E'] = Station { ..corner, day_turnout: Int.max_value() }
@@ -126,6 +145,8 @@ test "a plan that the planner couldn't have made is refused" {
     7 => made.engines.push(LooseEngine { number: 10, home: 'A' })
     8 => made.engines[0].number = 0
     9 => made.engines.reverse()
+    10 => made.target = 3
+    11 => made.target = 21
     else => made.map.squares.truncate(land.square_count - 1)
   }
 
