@@ -10,7 +10,7 @@ import ./fleet { Fleet, Refusal }
 import ./land { Direction, Ground, Place, Zone }
 import ./plan { Plan }
 import ./report { Report }
-import ./response { Verdict }
+import ./response { Target, Verdict }
 import ./station { Lending, Station }
 import ./work { Flaw, Trial, Work }
 

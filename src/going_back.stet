@@ -37,11 +37,13 @@ pub fn App.go_back(edit self, trial: Size) {
     @county.has_plan(wanted) and @mode is :watching
   }
 
+  has_other_target = @trials[trial].plan.target != @county.target
   @county.go_back_to(@trials[trial].plan) catch busy {
     @notice =
       "Going back would retire engine {busy.number}, which is on a call. Try once it's free."
     return
   }
 
-  (@mode, @notice) = (:watching, "You're back at the plan of trial {trial + 1}.")
+  remark = if has_other_target { " Its target came back too." } else { "" }
+  (@mode, @notice) = (:watching, "You're back at the plan of trial {trial + 1}.{remark}")
 }

@@ -24,6 +24,14 @@ pub fn App.plan_on(self, sheet: Sheet) -> Plan {
   }
 }
 
+// A year has none, since it may have had several.
+pub fn App.target_on(self, sheet: Sheet) -> Target? {
+  match sheet {
+    :year(_) => none
+    :trial(at) => @trials[at].plan.target
+  }
+}
+
 // A notice is about the page that it was given on, so it doesn't carry over.
 pub fn App.open_sheet(edit self, sheet: Sheet) { (@mode, @notice) = (:reading(sheet), none) }
 

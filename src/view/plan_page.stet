@@ -37,7 +37,14 @@ pub fn show(state: App, trial: Size) {
   for letter in tried.fleet.letters() { show_station(tried, letter, today) }
 
   added = today.letters_not_in(tried).map(letter => "{letter}")
-  ui.label("Only in today's plan: {if added.is_empty() { "none" } else { added.join(", ") }}.")
+  var remarks = "Only in today's plan: {if added.is_empty() { "none" } else { added.join(", ") }}."
+
+  // A full plan leaves no row for this. It only wraps if today's plan has many more stations.
+  if tried.target != today.target {
+    remarks.add(" The trial's target is {tried.target} min, and today's is {today.target}.")
+  }
+
+  ui.text(remarks)
   squares = tried.count_ground_differences(today).with_noun("square", "squares")
   marks = tried.count_mark_differences(today)
   ui.label("The ground differs from today's on {squares}, and the marks on {marks}.")

@@ -5,17 +5,19 @@ import ../app { App, Sheet }
 import ../calls { CallKind }
 import ../clock
 import ../report { Counts, Report }
-import ../response { Verdict }
+import ../response { Target, Verdict }
 import ./map
 import ./theme
 
 const bar_width = 20
 const compared_count = 8
 
-table heading(verdict: Verdict) -> Str {
-  :on_time  => "Within 10 minutes"
-  :overlap  => "Slow from overlap"
-  :distance => "Slow from distance"
+fn heading(verdict: Verdict, target: Target?) -> Text {
+  match verdict {
+    :on_time => if target is some(minutes) { "Within {minutes} minutes" } else { "On time" }
+    :overlap => "Slow from overlap"
+    :distance => "Slow from distance"
+  }
 }
 
 const causes = [
@@ -46,7 +48,7 @@ fn average_text(total: Size, count: Size) -> Text {
   if average < 10 * clock.hour { clock.span_text(average) } else { "{average / clock.hour} h" }
 }
 
-fn cause_table(year: Report) {
+fn cause_table(year: Report, target: Target?) {
   ui.label(
     table_row("", 18, ["Calls", "Share", "Wait", "Turnout", "Drive"], 8) + "  (average times)",
     style: theme.muted,
@@ -61,7 +63,7 @@ fn cause_table(year: Report) {
 
     bar = if verdict is :on_time or slow == 0 { 0 } else { (count * bar_width).ceil_div(slow) }
     ui.label(
-      "{table_row(heading(verdict), 18, cells, 8)}  {"■".repeat(bar)}",
+      "{table_row(heading(verdict, target), 18, cells, 8)}  {"■".repeat(bar)}",
       style: theme.verdict_style(verdict),
     )
   }
@@ -98,7 +100,10 @@ fn title(sheet: Sheet) -> Text {
 
 // The open report and those around it, side by side.
 fn comparison(state: App, open: Sheet) {
-  ui.label(table_row("", 9, ["On time", "Overlap", "Distance"], 9), style: theme.muted)
+  ui.label(
+    table_row("Target".pad_start(12), 12, ["On time", "Overlap", "Distance"], 9),
+    style: theme.muted,
+  )
   sheets = state.sheets()
   position = sheets.find(open) else panic("the open report exists")
   for sheet in sheets.first_items(max(position + 2, compared_count)).last_items(compared_count) {
@@ -108,7 +113,9 @@ fn comparison(state: App, open: Sheet) {
       year.answered.overlap.with_commas(),
       year.answered.distance.with_commas(),
     ]
-    ui.label(table_row(title(sheet), 9, cells, 9), style: Style { reverse: sheet == open })
+    target = if state.target_on(sheet) is some(minutes) { "{minutes}" } else { "" }
+    label = table_row(title(sheet), 9, [target], 3)
+    ui.label(table_row(label, 12, cells, 9), style: Style { reverse: sheet == open })
   }
 }
 
@@ -123,9 +130,9 @@ pub fn show(state: App, sheet: Sheet) {
     "Report on {title(sheet)}{remark}: {year.calls.with_commas()} calls",
     style: theme.heading,
   )
-  cause_table(year)
+  cause_table(year, state.target_on(sheet))
   ui.label("")
-  ui.row(gap: 5, () => {
+  ui.row(gap: 3, () => {
     ui.column(() => breakdown(year))
     ui.column(() => comparison(state, sheet))
   })
@@ -147,7 +154,7 @@ pub fn show_map(state: App, sheet: Sheet, verdict: Verdict, scale: map.Scale) {
   )
   total = year.answered.of(verdict).with_commas()
   ui.label(
-    "{heading(verdict)} in {title(sheet)}: {total} in all",
+    "{heading(verdict, state.target_on(sheet))} in {title(sheet)}: {total} in all",
     style: theme.verdict_style(verdict),
   )
   whose = if sheet is :trial(_) { "the trial's" } else { "today's" }

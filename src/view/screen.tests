@@ -349,7 +349,7 @@ test "the yearly report shows each cause with its own count and times" {
   year = desk.state.county.years[0]
   expect desk.state.county.now == clock.year
     and shown.contains("Report on year 1: {year.calls} calls")
-  expect row_of(shown, "Within 10 minutes")[0] == "{year.answered.on_time}"
+  expect row_of(shown, "On time")[0] == "{year.answered.on_time}"
   expect row_of(shown, "Slow from overlap")[0] == "{year.at(Place(1, 0)).overlap}"
   expect row_of(shown, "Slow from distance")[0] == "{year.at(Place(10, 0)).total()}"
   expect row_of(shown, "Slow from distance")[3..5] == ["1:00", "30:00"]
@@ -412,14 +412,15 @@ test "every figure of a report is in its own row and column" {
     "Slow from overlap 101 50.5% 11 h 1:00 2:10 {"■".repeat(16)}",
     "Slow from distance 30 15.0% 0:05 4:00 11:40 {"■".repeat(5)}",
     "Still waiting 9 4.5%",
-    "Answered Overlap Distance On time Overlap Distance",
+    "Answered Overlap Distance Target On time Overlap Distance",
     "medical 131 101 0",
     "crash 60 0 30",
     "wildfire 0 0 0",
     "by day 131 101 0",
     "by night 60 0 30",
-    "trial 1 - 0 0",
-    "trial 2 30.0% 101 30",
+    "year 1 - 0 0",
+    "trial 1 10 - 0 0",
+    "trial 2 10 30.0% 101 30",
   )
   expect has_words(shown, row)
 }
@@ -827,6 +828,7 @@ fn full_county(is_spread: Bool) -> County {
 test "nine stations and nine engines fit the smallest screen" {
   var desk = Desk()
   desk.state.county = full_county(each(true, false))
+  desk.state.county.set_target(each(10, 20))
   desk.add_trials([Report()])
   desk.state.county = sample.start(1)
   shown = desk.press("v{down}p")
@@ -1085,4 +1087,59 @@ test "the help has the keys for plans" {
   for words in ["w save the plan", "p on its report, see its plan", "b there, go back"] {
     expect has_words(shown, words)
   }
+}
+
+// The target.
+
+test "each trial's report names its own target, and so does the list" {
+  var desk = Desk()
+  for target in [4, 20] {
+    desk.state.county.set_target(target)
+    desk.add_trials([made_up_report()])
+  }
+
+  desk.state.county.set_target(12)
+  for (keys, first_row) in [
+    ("v", "On time  "),
+    (down, "Within 4 minutes"),
+    (down, "Within 20 minutes"),
+  ] {
+    shown = desk.press(keys)
+    expect shown.lines()[3].starts_with(first_row) and not shown.contains("…")
+    expect has_words(shown, "trial 1 4 30.0% 101 30")
+      and has_words(shown, "trial 2 20 30.0% 101 30")
+  }
+}
+
+test "the list of reports fits with hundreds of trials" {
+  var desk = Desk()
+  desk.add_trials(List.filled(200, made_up_report()))
+  desk.state.open_sheet(:trial(199))
+  shown = desk.press("")
+  expect has_words(shown, "trial 200 10 30.0% 101 30") and not shown.contains("…")
+}
+
+test "a plan's page gives its target if today's is different" {
+  var desk = Desk()
+  desk.state.county = each(sample.start(1), sample.blank(1))
+  desk.add_trials([Report()])
+  desk.state.county = full_county(is_spread: true)
+  expect not desk.press("v{down}p").contains("target")
+  desk.state.county.set_target(14)
+  shown = desk.press("").words().list().join(" ")
+  expect shown.contains("H, I. The trial's target is 10 min, and today's is 14. The ground")
+}
+
+test "going back brings the trial's target, and so the same report" {
+  set_time_limit(120s)
+  var desk = Desk()
+  desk.state.county.set_target(8)
+  desk.press(" t")
+  desk.state.county.set_target(14)
+  expect desk.press("b").contains("Go back to trial 1?") and desk.state.county.target == 14
+  shown = desk.press("b")
+  expect shown.contains("Its target came back too.") and has_words(shown, "within 5 min within 8")
+  desk.press("t")
+  expect desk.state.trials[1] == desk.state.trials[0]
+  expect not desk.press("b").contains("came back too")
 }
