@@ -107,6 +107,11 @@ pub fn App.tick(edit self) {
 
 pub fn App.change_speed(edit self, steps: Int) { @speed = stepped(Speed.all, @speed, steps) }
 
+// It stays put at either end of its range.
+pub fn App.change_target(edit self, minutes: Int) {
+  @county.set_target(Target.of(@county.target + minutes) else return)
+}
+
 pub fn App.show_next_kind(edit self) {
   @shown_kind = CallKind.all[(Int(@shown_kind) + 1) % CallKind.all.size]
 }

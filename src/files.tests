@@ -91,6 +91,20 @@ test "the plan and the trials are there again after quitting" {
   })
 }
 
+test "today's target and each trial's are there again after quitting" {
+  set_time_limit(120s)
+  on_a_machine(() => {
+    first = start_paused("--file a")
+    press(first, "[[t\r]]]]]]w", "Saved the plan and 1 trial in a")
+    expect not quit(first)
+
+    second = start_paused("--file a")
+    expect screen_of(second).contains("within 14")
+    expect figures(press(second, "v{down}", "Within 8 minutes")) == "2,777 125 218"
+    expect figures(press(second, "t", "Within 14 minutes")) == "3,028 18 74"
+  })
+}
+
 test "a save with no --file takes an unused name, and keeps the seed" {
   set_time_limit(120s)
   on_a_machine(() => {

@@ -1,18 +1,18 @@
 Each call gets the free, suitable engine with the shortest turnout and drive.
-Green squares can be reached in 10 minutes now. Red ones could be, if every
-engine were at home. Gray ones are too far even then.
+Green squares can be reached within the target time now. Red ones could be, if
+every engine were at home. Gray ones are too far even then.
 
 THE MAP                                 THE CLOCK
 Arrows  move the cursor                 Space   pause
 r       draw roads and water            + -     faster, slower
 c       mark where calls arise          y       skip to the end of the year
 f       show another kind of call       v       read the yearly report
-w       save the plan and the trials    t       trial: replay year 1 under
-                                                today's plan, to compare plans
-STATIONS                                p       on its report, see its plan
-Tab     go to the next one              b       there, go back to that plan
-s       build one
-m       move it                         SYMBOLS
+[ ]     lower, raise the target         t       trial: replay year 1 under
+w       save the plan and the trials            today's plan, to compare plans
+                                        p       on its report, see its plan
+STATIONS                                b       there, go back to that plan
+Tab     go to the next one
+s m     build one, move it              SYMBOLS
 Enter   set its turnouts and standby    A station   1 engine     ! call
         rules, add or retire engines    ⌂ homes     ■ downtown   ≡ farms
 1-9     transfer that engine here       ♣ woods     × crash spot

@@ -25,6 +25,7 @@ pub fn handle(edit state: App) {
   }
 
   claim before App.save(_) { is_typed('w') returned true }
+  claim before App.change_target(_, _) { (old state).mode is :watching }
 
   match state.mode {
     :watching => map_keys(edit state)
@@ -77,6 +78,8 @@ fn map_keys(edit state: App) {
   if is_typed('s') { state.build_station() }
   if is_typed('m') { state.pick_up_station() }
   if is_typed('x') { state.close_station() }
+  if is_typed('[') { state.change_target(-1) }
+  if is_typed(']') { state.change_target(1) }
   if is_typed('v') { state.open_report() }
   if is_typed('t') { state.run_trial() }
   if is_typed('y') { state.finish_year() }
