@@ -53,9 +53,9 @@ fn run_and_save_the_busiest_county(terminal: net.Conn, edit screen: tui.Pane) {
   terminal.add(" splbb\r{up.repeat(9)}{left.repeat(13)}".bytes)
   wait_for(terminal, edit screen, "9 brush  E ready")
 
-  // Mark every square as downtown, and end the year.
+  // Mark every square as downtown, raise the target to 14, and end the year.
   two_rows = "{right.repeat(25)}{down}{left.repeat(25)}{down}"
-  terminal.add("c2\r{two_rows.repeat(9)}??y".bytes)
+  terminal.add("c2\r{two_rows.repeat(9)}??]]]]y".bytes)
 
   // The last digits depend on how long the clock ran before the pause.
   wait_for(terminal, edit screen, "Report on year 1: 55,")
@@ -80,6 +80,7 @@ fn open_twenty_trials() {
       edit screen,
       "Report on trial 20, which replayed year 1 under your plan: 55,",
     )
+    wait_for(terminal, edit screen, "Within 14 minutes")
     terminal.add("b".bytes)
     wait_for(terminal, edit screen, "You're back at the plan of trial 20.")
   })
