@@ -17,10 +17,15 @@ else in the first unused one of `county-1.plan`, `county-2.plan` and so on. An o
 again at year 1, without its yearly reports. `--seed` and `--blank` are refused with a file that
 exists.
 
-**Green** squares can be reached within 10 minutes now. **Red** ones are gaps: they could be, if
-every engine were at home. **Gray** ones are too far even then. The yearly report splits the slow
-responses the same way, into *overlap* and *distance*. Gaps are also underlined, and squares that
-are too far are dim, so they show on a terminal with no colors.
+**Green** squares can be reached within the target now, and the brighter ones with 3 minutes to
+spare. **Red** ones are gaps: they could be, if every engine were at home. **Gray** ones are too far
+even then. The yearly report splits the slow responses the same way, into *overlap* and *distance*.
+Gaps are also underlined, and squares that are too far are dim, so they show on a terminal with no
+colors.
+
+The target starts at 10 minutes, and runs from 4 to 20. A call is judged by the target as it stood
+when the call was made. The target is part of the plan, so it's saved, and going back to a trial
+brings that trial's target back.
 
 | Key | What it does |
 |-|-|
@@ -30,6 +35,7 @@ are too far are dim, so they show on a terminal with no colors.
 | Enter | Set a station's turnout times and standby rules, and add or retire its engines |
 | `1` to `9` | Transfer that engine to the station under the cursor |
 | `f` | Color the map for another kind of call |
+| `[`, `]` | On the map, lower or raise the target by a minute |
 | Space, `+`, `-` | Pause, speed up, slow down |
 | `v`, `y` | Read the report, or skip to the year's end. There, `o` and `d` map the slow calls |
 | `t` | Run a trial: replay year 1's calls under today's plan, to compare plans fairly |
@@ -41,6 +47,9 @@ To start, press `t` to see how the plan does: 112 calls are slow from overlap. P
 back, Tab twice for station B, and Enter. Go down to "Ask for cover" and press Right. Then press
 Enter and `t`, and see how many of those calls the standby rule saves. Press Up for trial 1, `p`
 to see its plan, and `b` to go back to it.
+
+A terminal sends an arrow as Esc, `[` and a letter. So if you type Esc and then `[` while a trial is
+still running, they're lost, with the next key or two. Leave the report by Enter to type ahead.
 
 ## What's proved
 **Dispatch**
@@ -70,19 +79,22 @@ to see its plan, and `b` to go back to it.
 
 **Reports and the map**
 - A report's calls are exactly those on time, slow from overlap, slow from distance and still
-  waiting. A slow response counts as overlap just when its best case was within 10 minutes.
-- A call is queued with its best case: the least turnout plus drive of any suitable engine from its
-  own station, as the plan and the map stand then.
-- A trial starts from today's map and plan, with every engine at its own station, and from the
-  county's own seed.
-- Given a square's response and best case, the band that it's put in is the one that the legend
-  says: within 7 minutes, within 10, a gap or too far.
+  waiting. A slow response counts as overlap just when its best case was within its call's target.
+- A call is queued with the target that stands then, and with its best case: the least turnout plus
+  drive of any suitable engine from its own station, as the plan and the map stand then.
+- A trial starts from today's map, plan and target, with every engine at its own station, and from
+  the county's own seed.
+- Given a square's response and best case, it's put in the right band for today's target: within
+  that less 3 minutes, within it, a gap or too far.
+- Setting the target changes nothing else in the county: no engine, no report, and no call that's
+  waiting or answered.
 
 **Going back**
 - It's refused just when it would retire an engine that's on a call. Then nothing in the county
   changes. The engine that's found in the way is the lowest. That the message names it is tested.
-- Otherwise the ground, the marks, the stations, and the engines' numbers, kinds and own stations
-  are exactly the trial's. The clock and the trials stay, and so does every engine that's on a call.
+- Otherwise the ground, the marks, the target, the stations, and the engines' numbers, kinds and own
+  stations are exactly the trial's. The clock and the trials stay, and so does every engine that's
+  on a call.
 - Calls are answered and standby rules applied only once the whole plan is back. If the plan
   changed, no call is then waiting while a suitable engine is free.
 - Going back to today's own plan changes nothing in the county.
@@ -112,27 +124,29 @@ The proofs stop at these:
   calls it suits.
 - **Timing.** That the county acts in the very second that a call comes, a job ends or a delay runs
   out, at any speed of the clock.
-- **The queue.** That waiting calls go oldest first, keep their best cases, and are counted in the
-  year in which they were made.
+- **The queue.** That waiting calls go oldest first, keep their best cases and targets, and are
+  counted in the year in which they were made.
 - **Coverage.** That a square's times are those that a call there would get, and that each square
   is drawn in its band's color.
+- **The target.** That a county sends the same engines at the same times whatever its target, what
+  `[` and `]` do, and the figures that the legend, the reports and their list give for it.
 - **Trials.** That one gives the very report that year 1 would have, with `--seed` too.
 - **Plans.** That a trial gives the same report after going back or opening, where free engines are
   after going back, and what a plan's page shows.
-- **Files.** That what's saved comes back exactly, that a file that's damaged or impossible is
-  refused, which name is taken, and when `q` warns. That the file holds the old save or the new one
-  is tested on a simulated disk, with failures, kills and power cuts. It rests on the disk's rename,
-  which a power cut can break on FAT or exFAT.
+- **Files.** That what's saved comes back exactly, that an older file opens with a target of 10,
+  that a file that's damaged or impossible is refused, which name is taken, and when `q` warns. That
+  the file holds the old save or the new one is tested on a simulated disk, with failures, kills and
+  power cuts. It rests on the disk's rename, which a power cut can break on FAT or exFAT.
 - **Moves.** That one that's put back leaves the whole county as it was, and that the clock then
   goes on as it was set.
 - **Small terminals.** That the view is given the terminal's real size, that Ctrl-C still quits, and
   that ignored keys don't act later.
 
 src/model.tests is a second-by-second model of the county. It's run beside the real one through
-dawn, dusk and the new year, with standby rules, changes of plan and going back, and they have to
-agree on every engine's place, the responses and their verdicts, the reports' counts and the
-coverage. It borrows the real routes and invented calls. A smaller model, on one straight road,
-works out its own drives.
+dawn, dusk and the new year, with standby rules, changes of plan and target, and going back, and
+they have to agree on every engine's place, the responses and their verdicts, the reports' counts
+and the coverage. It borrows the real routes and invented calls. A smaller model, on one straight
+road, works out its own drives.
 
 The rates of calls, the report's breakdowns, the screen and the keys have tests of their own.
 test/run.stet types into the built program, and runs a year with every square marked as downtown.
