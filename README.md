@@ -69,42 +69,47 @@ still running, they're lost, with the next key or two. Leave the report by Enter
   and the night's for the rest.
 
 **Standby**
-- An engine only shifts to a station that asks for cover, that calls have emptied and that has no
-  guest, once its delay has run from the latest of its engines' alerts.
+- An engine only shifts to a station that asks for cover, that calls have emptied and that no other
+  engine is covering. The station's delay must have run since its engines were last called out.
 - That engine is parked at home, its station's rule lets it go, and no other such engine would get
   there sooner. Under "if one stays", another of the station's own is parked there.
-- The rules are applied each time that the county acts, and after each change to the stations and
-  engines. Then no engine is on standby against its own station's rule or at a station that doesn't
-  need it, and no station is owed an engine while one could be spared.
+- Applying the rules leaves no engine on standby against its own station's rule, or at a station
+  that doesn't need it. Nor is a station left owed an engine while one could be spared.
+- The rules are applied at every event, and at each change to the stations and engines. That this
+  comes after engines are sent to calls, and so takes those calls into account, is only tested.
 
 **Reports and the map**
+- When a call is made, it's given the target of that moment, and its *best case*: the shortest
+  turnout plus drive of any suitable engine, if every engine were at its own station.
 - A report's calls are exactly those on time, slow from overlap, slow from distance and still
   waiting. A slow response counts as overlap just when its best case was within its call's target.
-- A call is queued with the target that stands then, and with its best case: the least turnout plus
-  drive of any suitable engine from its own station, as the plan and the map stand then.
-- A trial starts from today's map, plan and target, with every engine at its own station, and from
-  the county's own seed.
-- Given a square's response and best case, it's put in the right band for today's target: within
-  that less 3 minutes, within it, a gap or too far.
+- A trial is handed today's plan and target and the county's seed, with every engine at its own
+  station. That it then runs that plan, and keeps it with its report, is only tested.
+- Given a square's response time and best case, the map rates it correctly for today's target: in
+  time with 3 minutes to spare, in time, a gap or too far.
 - Setting the target changes nothing else in the county: no engine, no report, and no call that's
   waiting or answered.
 
 **Going back**
 - It's refused just when it would retire an engine that's on a call. Then nothing in the county
-  changes. The engine that's found in the way is the lowest. That the message names it is tested.
+  changes. That the message names the lowest such engine is only tested.
 - Otherwise the ground, the marks, the target, the stations, and the engines' numbers, kinds and own
-  stations are exactly the trial's. The clock and the trials stay, and so does every engine that's
-  on a call.
+  stations are exactly those kept with the trial. The clock and the trials stay as they were, and
+  every engine that's on a call stays on it.
 - Calls are answered and standby rules applied only once the whole plan is back. If the plan
   changed, no call is then waiting while a suitable engine is free.
 - Going back to today's own plan changes nothing in the county.
-- The first `b` only changes the county if today's plan is some trial's.
+- The check before going back changes nothing in the county unless some trial has kept today's
+  plan. That `b` goes through that check, and asks you first, is only tested.
 
 **Saving**
-- Only the save writes files, and only by the standard library's two calls that write a file whole.
-  The keys only call it for `w`.
+- Only a save writes a file, and it uses the standard library's calls that write a file whole. No
+  key but `w` starts a save.
 - A save changes nothing in the county or the trials, and the work doesn't count as saved unless
   the write succeeded.
+
+A save doesn't check whether the file has changed since it was opened or last saved. So if two
+windows use one file, the later save replaces the other's plan and trials, with no warning.
 
 **Moves and small terminals**
 - No time passes in the county while a station is being carried.
@@ -127,7 +132,7 @@ The proofs stop at these:
 - **The queue.** That waiting calls go oldest first, keep their best cases and targets, and are
   counted in the year in which they were made.
 - **Coverage.** That a square's times are those that a call there would get, and that each square
-  is drawn in its band's color.
+  is drawn in the color for its rating.
 - **The target.** That a county sends the same engines at the same times whatever its target, what
   `[` and `]` do, and the figures that the legend, the reports and their list give for it.
 - **Trials.** That one gives the very report that year 1 would have, with `--seed` too.
