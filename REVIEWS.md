@@ -40,3 +40,40 @@ verdict.
   no wildfires, because all 101 go unanswered. The report counts them as "Still waiting", and the
   share on time falls from 92.9% to 90.8%, but the list has no column for them, and no map has them.
 - **Ctrl-C quits at once,** with no warning of unsaved work.
+
+## 2027-01-08, a second look
+**I found no new bug.** The code hasn't changed, so the two above are still open.
+
+I read the code, and typed into the built program, leaving out what the review above had tried.
+- 24 runs of random edits with the clock running and the terminal resized, on the sample and the
+  blank county, with seeds that included the least and the greatest. Each saved four trials,
+  reopened the file, went back to each trial and ran it again. All 96 reports and their `o` and `d`
+  maps came back the same, and nothing panicked.
+- The standby gaps that NOTES.md names, and README.md's first steps.
+- Ctrl-Z during a move, a resize while suspended, a closed terminal, signals during a long trial, a
+  paste, function keys, Esc typed ahead of other keys, the larger maps, and 16 colors or none.
+- Odd arguments, a folder that's renamed, removed or replaced while open, and a file of 1,200 trials.
+
+### For the owner to decide
+The figures are for the sample county with seed 1, whose trial has 112 calls slow from overlap.
+- **Engine numbers can matter more than the rule that's being tried.** At station A, retire both
+  engines, and add the ladder first and then the pumper. The county has the same engines in the same
+  places, but overlap falls to 95. README.md's standby rule at B only brings it to 107. A tie goes to
+  the lower number, so medical calls and standby take A's only pumper and leave its ladder, which
+  can't go to a crash. Only the documents mention ties, and no key renumbers an engine.
+- **"Ask for cover" can do nothing, with no hint of why.** Set it to "at once" at A, and the trial
+  is unchanged, since each other station has one engine and lends only "if one stays". With B
+  lending "even the last", overlap is 84. And a station that's built with no engines, as a standby
+  post, accepts the setting but never asks, though SPEC.md has engines "shift to an empty station".
+- **Calls that no engine suits end up as distance, and spoil the next year.** Retire ladder 2, press
+  `y`, add a ladder at A, and press `y` again. Year 1's distance goes from 108 to 213, because all
+  105 block fires now count there, and the advice is to move a station or draw a road. The new
+  ladder then goes to those fires, which are up to a year old, and year 2 has 148 calls slow from
+  overlap where it would have had 134.
+- **A file that can't be written is only found out at `w`.** `--file plans/mine` starts without a
+  word when there's no such folder. `w` then says why it failed, but can't save anywhere else, so
+  the work can only be kept by mending that path from outside. `wqq`, typed quickly, exits with
+  status 0, no file and no message left on the terminal.
+- **Ctrl-C waits for every trial that was typed ahead.** In a county that's all downtown, 15 presses
+  of `t`, which is a held key for about half a second, left Ctrl-C waiting for 58 seconds. No key
+  removes an unwanted trial.
