@@ -1,9 +1,7 @@
 # Notes
 
 ## Open questions
-Should going back to a trial leave today's target alone? The ticket for the target doesn't say. Rule
-10 only holds if the target comes back with the plan, so it's part of the plan: `b` restores it, `w`
-saves it, and `q` and `b` count it as a difference.
+None.
 
 ## Rules that always hold
 1. A call gets the free, suitable engine with the shortest turnout and drive.
@@ -24,6 +22,10 @@ saves it, and `q` and `b` count it as a difference.
 13. The target never changes which engine goes, or how long it takes.
 14. The map and the reports judge by the same target.
 15. A verdict that's been given never changes.
+16. A save never replaces anything but what this window last opened or saved in that file.
+17. Each row of the list of reports accounts for all of its calls: on time, overlap, distance or
+    waiting.
+18. Files that older versions saved still open, and their plans give the same figures.
 
 ## Other rules
 - A response is slow if it takes longer than the target. One that's both too far and overlapped
@@ -50,6 +52,11 @@ saves it, and `q` and `b` count it as a difference.
 - Under "if one stays", the one that stays is parked in the station. One that's driving home doesn't
   count.
 - Stations that are owed an engine in the same second take turns, in the order of their letters.
+- While "Ask for cover" is selected and isn't "never", a warning takes the place of its explanation
+  if the station has no engines, or else if no other station could lend. One could if it lends "even
+  the last" and has an engine, or "if one stays" and has two. What they're doing now doesn't matter.
+- A trial's report names each kind of call that no engine in its plan suits, even one that never
+  arose. A year's report names none, since it may have had many plans.
 - After a call, an engine returns to its own station.
 - Moving a station or transferring a free engine takes no time. A drive that has begun keeps its
   route, whatever is drawn or moved. If its station has moved, the engine is there once that drive
