@@ -1,7 +1,8 @@
 // Saving and opening, with the real main on a simulated machine.
 import extra/tui
 import server/scenarios {
-  HostProcess, becomes_true, main_host, read_file_bytes, run_command, start_command, write_file,
+  HostProcess, becomes_true, main_host, read_file_bytes, remove_file, run_command, start_command,
+  write_file,
 }
 import ./main as covers
 import ./sample
@@ -174,6 +175,49 @@ test "a file that can't be opened is refused by name, and left alone" {
       refused = run_command("--file {name}")
       expect refused.exit_code == 1 and refused.stderr.contains("can't open \"{name}\"")
     }
+  })
+}
+
+fn work_in(name: Str) -> Work {
+  Work.decode(read_file_bytes(name) else panic("{name} was saved"))
+}
+
+test "a save leaves another window's trials alone, and takes a name of its own" {
+  set_time_limit(120s)
+  on_a_machine(() => {
+    first = start_paused("--file mine")
+    press(first, "tw", "Saved the plan and 1 trial in mine")
+    second = start_paused("--file mine")
+    press(second, "tttw", "Saved the plan and 4 trials in mine")
+    seconds_save = read_file_bytes("mine")
+
+    shown = press(first, "w", "Saved the plan and 1 trial in ./county-1.plan")
+    expect shown.contains("mine has changed") and not shown.contains("…")
+    expect work_in("county-1.plan").trials.size == 1 and read_file_bytes("mine") == seconds_save
+
+    expect not press(first, "tw", "2 trials in ./county-1.plan").contains("has changed")
+    expect work_in("county-1.plan").trials.size == 2 and not quit(first)
+
+    press(second, "tw", "Saved the plan and 5 trials in mine")
+    expect work_in("mine").trials.size == 5 and file_names() == ["county-1.plan", "mine"]
+  })
+}
+
+test "a save leaves a file that took its name alone, and writes a deleted one again" {
+  on_a_machine(() => {
+    program = start_paused("--file mine")
+    write_file("mine", "my notes")
+    write_file("county-1.plan", "other")
+    shown = press(program, "w", "Saved the plan and 0 trials in ./county-2.plan")
+    expect shown.contains("mine has changed") and shown.contains("q quit")
+    saved = work_in("county-2.plan")
+
+    remove_file("county-2.plan")
+    expect not press(program, "vw", "0 trials in ./county-2.plan").contains("has changed")
+    expect becomes_true(1s, () => file_names() == ["county-1.plan", "county-2.plan", "mine"])
+    expect work_in("county-2.plan") == saved
+    expect read_file_bytes("mine") == "my notes".bytes
+    expect read_file_bytes("county-1.plan") == "other".bytes
   })
 }
 
