@@ -221,6 +221,26 @@ test "a save leaves a file that took its name alone, and writes a deleted one ag
   })
 }
 
+test "two windows that save at the same moment both keep their work" {
+  set_time_limit(120s)
+  on_a_machine(() => {
+    if each(true, false) {
+      write_file("mine", Work { seed: 1, plan: sample.start(1).plan(), trials: [] }.encode())
+    }
+
+    windows = [start_paused("--file mine"), start_paused("--file mine")]
+    press(windows[0], "s\r", "station E")
+    press(windows[1], "s\r{down}s\r", "station F")
+    simulate(only: [:slow], () => {
+      for window in windows { window.type_text("w") }
+      scenarios.wait(1s)
+    })
+
+    expect becomes_true(60s, () => file_names() == ["county-1.plan", "mine"])
+    expect file_names().map(name => work_in(name).plan.fleet.stations.size).sorted() == [5, 6]
+  })
+}
+
 test "a save into a missing folder says why, and loses nothing" {
   set_time_limit(120s)
   on_a_machine(() => {
