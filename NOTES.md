@@ -105,6 +105,9 @@ None.
   station's panel is open.
 - Without `--file`, the first save that works takes the first unused name of `county-1.plan`,
   `county-2.plan` and so on, and later saves keep it.
+- A file has changed if its bytes have, whatever its dates. An empty one that took the name counts.
+- A save that passes its file over has a notice of two lines. The extra one takes the place of the
+  square's response time on the map, and of the keys on a report.
 - `q` warns just when the plan or the trials differ from those last saved, opened or started with.
   A change that's been undone is no difference.
 - An opened county starts at year 1, day 1, 00:00, with every engine at home and the clock running.

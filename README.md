@@ -17,6 +17,12 @@ else in the first unused one of `county-1.plan`, `county-2.plan` and so on. An o
 again at year 1, without its yearly reports. `--seed` and `--blank` are refused with a file that
 exists.
 
+If the file holds anything but what this window last opened or saved there, `w` leaves it alone. It
+saves under the first unused of those names, in the current folder, and says why and where. Later
+saves keep that name. A file that's merely been deleted is written again. Two windows on one machine
+take turns, even in the same instant. But what another program, or a window on another machine,
+writes in the instant between the comparison and the save can still be lost.
+
 **Green** squares can be reached within the target now, and the brighter ones with 3 minutes to
 spare. **Red** ones are gaps: they could be, if every engine were at home. **Gray** ones are too far
 even then. The yearly report splits the slow responses the same way, into *overlap* and *distance*.
@@ -107,9 +113,6 @@ still running, they're lost, with the next key or two. Leave the report by Enter
   key but `w` starts a save.
 - A save changes nothing in the county or the trials, and the work doesn't count as saved unless
   the write succeeded.
-
-A save doesn't check whether the file has changed since it was opened or last saved. So if two
-windows use one file, the later save replaces the other's plan and trials, with no warning.
 
 **Moves and small terminals**
 - No time passes in the county while a station is being carried.

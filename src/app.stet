@@ -1,6 +1,7 @@
 // What the planner is doing. This module knows nothing about the screen or the keys.
 part adjusting, drawing, going_back, placing, reading, saving
 
+import file_changes { Snapshot }
 import io
 import ./calls { CallKind }
 import ./clock { Seconds }
@@ -45,10 +46,10 @@ pub data App {
   speed: Speed = :normal,
   is_paused: Bool = false,
   shown_kind: CallKind = :medical,  // the kind of call whose coverage colors the map
-  notice: Text? = none,
+  notice: Text? = none,             // one line, or two
   trials: List<Trial>,
-  file: Path? = none,   // where the work is saved, once that's known
-  saved: Frozen<Work>,  // as it was last saved, opened or started with
+  file: SaveFile? = none,  // where the work is saved, once that's known
+  saved: Frozen<Work>,     // as it was last saved, opened or started with
 }
 
 pub fn App.new(take county: County, take trials: List<Trial> = []) -> App {

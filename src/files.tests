@@ -213,8 +213,9 @@ test "a save leaves a file that took its name alone, and writes a deleted one ag
     saved = work_in("county-2.plan")
 
     remove_file("county-2.plan")
-    expect not press(program, "vw", "0 trials in ./county-2.plan").contains("has changed")
-    expect becomes_true(1s, () => file_names() == ["county-1.plan", "county-2.plan", "mine"])
+    press(program, "v", "Report on year 1")
+    expect not press(program, "w", "0 trials in ./county-2.plan").contains("has changed")
+    expect file_names() == ["county-1.plan", "county-2.plan", "mine"]
     expect work_in("county-2.plan") == saved
     expect read_file_bytes("mine") == "my notes".bytes
     expect read_file_bytes("county-1.plan") == "other".bytes

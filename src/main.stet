@@ -2,11 +2,12 @@
 //
 // Runs the county on the terminal until the planner quits.
 import cli
+import file_changes { Snapshot }
 import io
 import screen_io { ScreenIo }
 import terminal
 import extra/term_ui as ui
-import ./app { App, Unopened }
+import ./app { App, SaveFile, Unopened }
 import ./county { County }
 import ./engine { Engine }
 import ./fleet { Fleet }
@@ -25,8 +26,8 @@ claim never uses Engine.leave_scene except [Fleet.catch_up]
 // That clock only moves by a tick or a skip to the year's end. A trial has a clock of its own.
 claim never uses County.advance_to except [App.tick, App.finish_year, County.trial]
 
-// A file is only written by a save, which replaces it whole or takes a name that's unused.
-claim never uses files except [files.read, io.save, io.save_new]
+// A file is only written by a save, which compares and replaces it, or takes a name that's unused.
+claim never uses files except [files.read, Snapshot.replace_if_unchanged, io.save_new]
 claim never uses files except [files.read, App.save]
 
 // Place fire stations in a running county, and watch the gaps in its coverage.
@@ -71,7 +72,8 @@ fn starting_app(options: Options) -> App {
   }
 
   seed = options.seed else default_seed
-  App { ..App(if options.blank { sample.blank(seed) } else { sample.start(seed) }), file }
+  county = if options.blank { sample.blank(seed) } else { sample.start(seed) }
+  App { ..App(county), file: file.map(path => SaveFile { path }) }
 }
 
 pub fn main() -> u8 {

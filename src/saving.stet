@@ -3,6 +3,13 @@ part of app
 
 pub data Unopened { file: Path, flaw: Flaw }
 
+// A file, with the bytes that this window last opened or saved there. They aren't always the saved
+// work's encoding, since an older version may have written them.
+pub data SaveFile { path: Path, known: Frozen<List<u8>>? = none }
+
+// Less the umask, as for any other program's files.
+const new_file_mode = 0o666
+
 fn App.work(self) -> Work {
   Work { seed: @county.seed, plan: @county.plan(), trials: @trials }
 }
@@ -11,13 +18,13 @@ pub fn App.has_unsaved_work(self) -> Bool { @work() != @saved.value }
 
 // Starts at the beginning of year 1, with every engine at home.
 pub fn App.from_file(file: Path) -> App {
-  opened = read_work(file) catch Flaw(flaw) { fail Unopened { file, flaw } }
+  (opened, contents) = read_work(file) catch Flaw(flaw) { fail Unopened { file, flaw } }
   county = County(opened.plan.map, opened.plan.fleet, opened.seed, opened.plan.target)
-  App { ..App(county, opened.trials), file }
+  App { ..App(county, opened.trials), file: SaveFile { path: file, known: Frozen.of(contents) } }
 }
 
 // A pipe, a device or a huge file of another kind is refused without reading it to its end.
-fn read_work(file: Path) -> Work {
+fn read_work(file: Path) -> (Work, List<u8>) {
   source = io.open(file)
   kind = source.stat().kind
   if kind is not :file {
@@ -25,29 +32,40 @@ fn read_work(file: Path) -> Work {
   }
 
   if source.read_exact(0, work.heading.size) != work.heading.bytes { fail Flaw.other_kind }
-  Work.decode(source.read_all())
+  contents = source.read_all()
+  (Work.decode(contents), contents)
 }
 
 pub fn App.save(edit self) {
   // The work only counts as saved once it has been written.
-  claim identical(@saved, old @saved) or io.save returned _ or io.save_new returned _
+  claim identical(@saved, old @saved)
+    or Snapshot.replace_if_unchanged returned _
+    or io.save_new returned _
   claim identical(@county, old @county) and identical(@trials, old @trials)
 
   current = @work()
-  file = write(@file, current.encode()) catch e {
-    @notice = "Can't save {e.unquoted()}"
+  contents = current.encode()
+  var detour = ""
+  path = write(@file, contents, edit detour) catch e {
+    @notice = "{detour}Can't save {e.unquoted()}"
     return
   }
 
-  (@file, @saved) = (file, Frozen.of(current))
-  @notice = "Saved the plan and {@trials.size.with_noun("trial", "trials")} in {file.display()}"
+  (@file, @saved) = (SaveFile { path, known: Frozen.of(contents) }, Frozen.of(current))
+  trials = @trials.size.with_noun("trial", "trials")
+  @notice = "{detour}Saved the plan and {trials} in {path.display()}"
 }
 
-// Writes to the file, or if there's none yet, under the first unused name. Returns where it wrote.
-fn write(file: Path?, contents: [u8]) -> Path {
-  if file is some(known) {
-    io.save(known, contents)
-    return known
+// Writes to the file, or else under the first unused name, and returns where it wrote. If it passes
+// the file over, `detour` gets a line that says why.
+fn write(file: SaveFile?, contents: [u8], edit detour: Text) -> Path {
+  if file is some(own) {
+    {
+      own.replace(contents)
+      return own.path
+    } catch io.Error { reason: :changed, .. } {
+      detour = "{own.path.display()} has changed, so it was left alone.\n"
+    }
   }
 
   var number = 1
@@ -60,4 +78,11 @@ fn write(file: Path?, contents: [u8]) -> Path {
 
     return unused
   }
+}
+
+// Fails with `changed` unless the file is missing, or still holds what's known of it. Windows take
+// turns at this, so another can't save between the comparison and the write.
+fn SaveFile.replace(self, contents: [u8]) {
+  expected = if io.stat(@path) is none { none } else { @known?.value }
+  Snapshot { bytes: expected }.replace_if_unchanged(@path, contents, new_file_mode)
 }

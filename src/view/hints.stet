@@ -42,12 +42,21 @@ fn palette_line(pen: Pen) {
 
 // One that's too long for the row, as a file's path can make it, loses its middle. Its end has the
 // file's own name, and why a save failed.
-pub fn show_notice(notice: Str, columns: Size) {
-  if unicode.display_width(notice) <= columns { return ui.label(notice, style: theme.warning) }
-  start = unicode.truncate(notice, columns / 4, "")
-  end = unicode.truncate_start(notice, columns - columns / 4)
+fn notice_line(text: Str, columns: Size) {
+  if unicode.display_width(text) <= columns { return ui.label(text, style: theme.warning) }
+  start = unicode.truncate(text, columns / 4, "")
+  end = unicode.truncate_start(text, columns - columns / 4)
   ui.label(start + end, style: theme.warning)
 }
+
+pub fn show_notice(notice: Str, columns: Size) {
+  (first, rest) = notice.cut('\n')
+  notice_line(first, columns)
+  if rest is some(second) { notice_line(second, columns) }
+}
+
+// The screen has no row to spare, so a notice's second line takes the place of another.
+pub fn has_long_notice(state: App) -> Bool { state.notice is some(notice) and notice.has('\n') }
 
 pub fn show(state: App, columns: Size) {
   match state.mode {
@@ -82,7 +91,9 @@ pub fn show(state: App, columns: Size) {
         )
       }
 
-      line("↑↓ other reports, o/d map of overlap/distance, y end year, t trial, Esc back")
+      if not has_long_notice(state) {
+        line("↑↓ other reports, o/d map of overlap/distance, y end year, t trial, Esc back")
+      }
     }
     :reviewing(_) => {
       if state.notice is some(notice) { show_notice(notice, columns) }

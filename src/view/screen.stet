@@ -113,7 +113,7 @@ fn county_view(state: App, scale: map.Scale, columns: Size) {
   })
 
   legend(state)
-  ui.label(reach_text(cover.at(state.cursor)))
+  if not hints.has_long_notice(state) { ui.label(reach_text(cover.at(state.cursor))) }
   if state.notice is some(notice) {
     hints.show_notice(notice, columns)
   } else {

@@ -1,6 +1,7 @@
 import io
 import system { FakeDisk }
 import extra/tui { Color, Frame, Key }
+import ../app { SaveFile }
 import ../calls { Call, CallKind }
 import ../county { County }
 import ../fleet { Fleet }
@@ -1043,7 +1044,7 @@ test "a save that fails says why, and can be tried again" {
 
 test "a save that was typed while the program was busy still says how it went" {
   var desk = Desk()
-  desk.state.file = "missing/a"
+  desk.state.file = SaveFile { path: "missing/a" }
   expect desk.press("{each("", "v")}w").contains("Can't save")
   desk.session.advance(10s)  // This is the time that a trial took before the w was handled.
   expect desk.wait(notice_time - 100ms).contains("Can't save")
@@ -1053,7 +1054,7 @@ test "a save that was typed while the program was busy still says how it went" {
 test "a long path doesn't hide the file's name, or why it wasn't saved" {
   var desk = Desk()
   folder = each("long", "県").repeat(40)
-  desk.state.file = "./{folder}/mine.plan"
+  desk.state.file = SaveFile { path: "./{folder}/mine.plan" }
   (keys, row) = each(("", 21), ("v", 22))
   refused = desk.press("{keys}w").lines()[row]
   expect refused.starts_with("Can't save")
@@ -1116,7 +1117,7 @@ fn Window.start(edit self, name: Str) {
   if Fs.files.has(name) {
     @desk.state = App.from_file("./{name}") catch _ { return }
   } else {
-    @desk.state = App { ..App(sample.start(1)), file: "./{name}" }
+    @desk.state = App { ..App(sample.start(1)), file: SaveFile { path: "./{name}" } }
   }
 
   (@name, @known) = (name, Fs.files.get(name))
@@ -1134,6 +1135,17 @@ fn Window.save(edit self) {
   files[name] = io.read("./{name}")
   expect Fs.files == files and Work.decode(files[name]).plan == @desk.state.county.plan()
   (@name, @known) = (name, files[name])
+}
+
+// Saving it again gives other bytes, since they now include the target.
+const older_file: [u8] = embed "../before_targets.plan"
+
+test "a file that an older version saved doesn't count as changed" {
+  io.save("mine", older_file)
+  var window = Window { desk: Desk() }
+  window.start("mine")
+  expect window.desk.press("w").contains("Saved the plan and 1 trial in ./mine")
+  expect Fs.files.keys() == ["mine"] and io.read("mine") != older_file
 }
 
 test "whatever happens to the files, a save replaces only what its window opened or saved" (
