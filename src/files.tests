@@ -1,4 +1,5 @@
 // Saving and opening, with the real main on a simulated machine.
+import io
 import extra/tui
 import server/scenarios {
   HostProcess, becomes_true, main_host, read_file_bytes, remove_file, run_command, start_command,
@@ -242,11 +243,45 @@ test "two windows that save at the same moment both keep their work" {
   })
 }
 
-test "a save into a missing folder says why, and loses nothing" {
+test "a --file whose folder doesn't exist is refused by name" {
+  on_a_machine(() => {
+    write_file("notes", "my notes")
+    name = each("plans/mine", "plans/old/mine", "/plans/mine", "plans/", "notes/mine")
+    refused = run_command("--file {name}{each("", " --blank")}")
+    expect refused.exit_code == 1 and refused.stderr.contains("can't save \"{name}\"")
+    expect file_names() == ["notes"] and not main_host().edit_disk(disk => disk.is_folder("plans"))
+  })
+}
+
+// Starts on plans/mine and runs a trial, and then the folder is removed.
+fn start_and_lose_the_folder() -> HostProcess {
+  main_host().run_function(() => io.make_folders("plans"))
+  program = start_paused("--file plans/mine")
+  press(program, "t", "Report on trial 1")
+  main_host().run_function(() => io.remove("plans"))
+  program
+}
+
+test "a save into a folder that's gone says why, and takes an unused name" {
   set_time_limit(120s)
   on_a_machine(() => {
-    program = start_paused("--file missing/a")
-    shown = press(program, "tw", "Can't save missing/a: no such file or folder")
+    first = start_and_lose_the_folder()
+    shown = press(first, "w", "Saved the plan and 1 trial in ./county-1.plan")
+    expect shown.contains("Can't save plans/mine: no such file or folder")
+    expect not shown.contains("…") and not quit(first) and file_names() == ["county-1.plan"]
+
+    second = start_paused("--file county-1.plan")
+    expect figures(press(second, "v{down}", "Report on trial 1")) == "2,900 112 108"
+  })
+}
+
+test "a save that can't go anywhere says why, and loses nothing" {
+  set_time_limit(120s)
+  on_a_machine(() => {
+    program = start_and_lose_the_folder()
+    main_host().edit_disk(disk => disk.denied.push("county-1.plan"))
+    shown = press(program, "w", "Can't save ./county-1.plan: access is denied")
+    expect shown.contains("Can't save plans/mine: no such file or folder")
     expect shown.contains("Report on trial 1") and figures(shown) == "2,900 112 108"
     expect quit(program) and file_names().is_empty()
   })
