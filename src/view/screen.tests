@@ -1,3 +1,4 @@
+import file_details
 import io
 import system { FakeDisk }
 import extra/tui { Color, Frame, Key }
@@ -1165,6 +1166,59 @@ test "whatever happens to the files, a save replaces only what its window opened
 
     window.save()
   }
+}
+
+// Why plans/mine can't be written.
+type Obstacle = no_folder | file_for_folder | folder_for_file | pipe | read_only | denied | bad_disk
+
+fn obstruct(obstacle: Obstacle) {
+  match obstacle {
+    :no_folder => io.remove_tree("plans")
+    :file_for_folder => {
+      io.remove_tree("plans")
+      io.save("plans", "my notes")
+    }
+    :folder_for_file => {
+      io.remove("plans/mine")
+      io.make_folders("plans/mine")
+    }
+    :pipe => {
+      io.remove("plans/mine")
+      file_details.make_pipe("plans/mine", 0o666)
+    }
+    :read_only => file_details.chmod("plans", 0o555)
+    :denied => Fs.denied.push("plans/mine")
+    :bad_disk => Fs.failing_changes = [0]
+  }
+}
+
+test "whatever keeps a file from being written, the work is saved elsewhere if it can be" {
+  var desk = Desk()
+  io.make_folders("plans")
+  desk.state.file = SaveFile { path: "plans/mine" }
+  if each(true, false) { desk.press("w") }
+  desk.add_trials([Report()])
+  obstruct(each(Obstacle.all))
+  can_go_elsewhere = each(true, false)
+  if not can_go_elsewhere { Fs.denied.push("county-1.plan") }
+
+  var files = copy Fs.files
+  (keys, row) = each(("", 20), ("v", 22))
+  lines = desk.press("{keys}w").lines()
+  expect lines[row].starts_with("Can't save plans/mine: ") and not lines.join("").contains("…")
+  if can_go_elsewhere {
+    expect lines[row + 1].trim() == "Saved the plan and 1 trial in ./county-1.plan"
+    files["county-1.plan"] = io.read("county-1.plan")
+    expect Work.decode(files["county-1.plan"]).trials == desk.state.trials
+  } else {
+    expect lines[row + 1].trim() == "Can't save ./county-1.plan: access is denied"
+  }
+
+  expect Fs.files == files and desk.warns() == not can_go_elsewhere
+
+  // The name only changes with a save that works.
+  expect desk.state.file?.path.display()
+    == if can_go_elsewhere { "./county-1.plan" } else { "plans/mine" }
 }
 
 test "the help has the keys for plans" {
