@@ -112,6 +112,8 @@ None.
   A change that's been undone is no difference.
 - An opened county starts at year 1, day 1, 00:00, with every engine at home and the clock running.
   Yearly reports aren't kept, and trials keep their numbers.
+- A `--file` whose folder is missing, or is a file, is refused at the start. One whose folder is
+  there but can't be written isn't, since `w` can save elsewhere.
 - `--seed` or `--blank` with a file that exists is refused with status 2, whatever the file holds.
 - A file that's unreadable, cut short, damaged or not a possible county is refused by name, with
   status 1, and left alone. A turnout or a delay of over 100 years counts as not possible.

@@ -15,13 +15,17 @@ clock stands still, and only Ctrl-C does anything.
 Only `w` saves. It keeps the seed, today's plan and every trial, in the file that `--file` names, or
 else in the first unused one of `county-1.plan`, `county-2.plan` and so on. An opened county starts
 again at year 1, without its yearly reports. `--seed` and `--blank` are refused with a file that
-exists.
+exists, and so is a `--file` whose folder doesn't.
 
-If the file holds anything but what this window last opened or saved there, `w` leaves it alone. It
-saves under the first unused of those names, in the current folder, and says why and where. Later
-saves keep that name. A file that's merely been deleted is written again. Two windows on one machine
-take turns, even in the same instant. But what another program, or a window on another machine,
-writes in the instant between the comparison and the save can still be lost.
+If the file holds anything but what this window last opened or saved there, `w` leaves it alone.
+Then, or if the file can't be written, it saves under the first unused of those names, in the
+current folder, and says why and where. Later saves keep that name. If that fails too, it says why
+and keeps the name that it had, and the work stays unsaved. A file that's merely been deleted is
+written again.
+
+Two windows on one machine take turns, even if they save in the same instant. But what another
+program, or a window on another machine, writes in the instant between the comparison and the save
+can still be lost.
 
 **Green** squares can be reached within the target now, and the brighter ones with 3 minutes to
 spare. **Red** ones are gaps: they could be, if every engine were at home. **Gray** ones are too far

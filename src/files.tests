@@ -299,9 +299,13 @@ test "a crash or a failing disk leaves the old save or the new one" {
       scenarios.wait(1s)
     })
 
-    is_saved = screen_of(program).contains("Saved the plan")
+    is_saved = screen_of(program).contains("Saved the plan and 0 trials in a")
+    has_moved = screen_of(program).contains("Saved the plan and 0 trials in ./county-1.plan")
     scenarios.power_loss()
     found = read_file_bytes("a") else panic("the file is still there")
     expect Work.decode(found).plan.fleet.stations.has('E') or (found == old_save and not is_saved)
+    if has_moved or read_file_bytes("county-1.plan") is not none {
+      expect work_in("county-1.plan").plan.fleet.stations.has('E')
+    }
   })
 }

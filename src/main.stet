@@ -6,6 +6,7 @@ import file_changes { Snapshot }
 import io
 import screen_io { ScreenIo }
 import terminal
+import unix { FileInfo }
 import extra/term_ui as ui
 import ./app { App, SaveFile, Unopened }
 import ./county { County }
@@ -61,6 +62,19 @@ fn run_on_screen(edit app: App) -> ui.Ending {
   ending
 }
 
+data NoFolder { cause: io.Error }
+
+// Refuses a new file whose folder doesn't exist. Any other trouble is left for a save, which can go
+// elsewhere.
+fn check_folder_of(file: Path) {
+  if file.display().ends_with("/") { fail NoFolder { cause: io.error(file, :missing) } }
+
+  // The limits allow the file and not its folder, so io.stat would be denied.
+  if FileInfo.open_parent(file, :read) is :failed(reason) and reason is :missing | :not_folder {
+    fail NoFolder { cause: io.error(file, reason) }
+  }
+}
+
 fn starting_app(options: Options) -> App {
   file = options.file?.path()
   if file is some(path) and io.stat(path) is not none {
@@ -71,6 +85,7 @@ fn starting_app(options: Options) -> App {
     return App.from_file(path)
   }
 
+  if file is some(path) { check_folder_of(path) }
   seed = options.seed else default_seed
   county = if options.blank { sample.blank(seed) } else { sample.start(seed) }
   App { ..App(county), file: file.map(path => SaveFile { path }) }
@@ -82,6 +97,7 @@ pub fn main() -> u8 {
     return match e {
       cli.Error(misuse) => cli.report(misuse)
       io.Error(failure) => io.report(1, "covers: can't open {failure}")
+      NoFolder(refusal) => io.report(1, "covers: can't save {refusal.cause}")
       Unopened(refusal) => io.report(1, "covers: can't open {refusal.file}: {refusal.flaw.message}")
     }
   }

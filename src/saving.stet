@@ -63,8 +63,12 @@ fn write(file: SaveFile?, contents: [u8], edit detour: Text) -> Path {
     {
       own.replace(contents)
       return own.path
-    } catch io.Error { reason: :changed, .. } {
-      detour = "{own.path.display()} has changed, so it was left alone.\n"
+    } catch e {
+      detour = if e.reason is :changed {
+        "{own.path.display()} has changed, so it was left alone.\n"
+      } else {
+        "Can't save {e.unquoted()}\n"
+      }
     }
   }
 

@@ -1056,13 +1056,20 @@ test "a long path doesn't hide the file's name, or why it wasn't saved" {
   var desk = Desk()
   folder = each("long", "県").repeat(40)
   desk.state.file = SaveFile { path: "./{folder}/mine.plan" }
-  (keys, row) = each(("", 21), ("v", 22))
-  refused = desk.press("{keys}w").lines()[row]
+  (keys, first_row, only_row) = each(("", 20, 21), ("v", 22, 22))
+  Fs.denied.push("county-1.plan")
+  refused = desk.press("{keys}w").lines()[first_row]
   expect refused.starts_with("Can't save")
     and refused.contains("/mine.plan: no such file or folder")
   io.make_folders("./{folder}")
-  saved = desk.press("w").lines()[row]
+  saved = desk.press("w").lines()[only_row]
   expect saved.starts_with("Saved") and saved.trim().ends_with("/mine.plan")
+
+  io.save("./{folder}/mine.plan", "my notes")
+  Fs.denied.clear()
+  lines = desk.press("w").lines()
+  expect lines[first_row].contains("/mine.plan has changed")
+  expect lines[first_row + 1].trim() == "Saved the plan and 0 trials in ./county-1.plan"
 }
 
 test "however a save fails or is cut off, the file has the whole old save or the whole new one" {
@@ -1075,12 +1082,16 @@ test "however a save fails or is cut off, the file has the whole old save or the
 
   changes = each(0..12)
   if each(true, false) { Fs.failing_changes = [changes] } else { Disk.power_loss_after = changes }
-  is_saved = desk.press("w").contains("Saved")
-  expect desk.warns() == not is_saved
+  shown = desk.press("w")
+  is_saved = shown.contains("Saved the plan and 1 trial in ./county-1.plan")
+  has_moved = shown.contains("Saved the plan and 1 trial in ./county-2.plan")
+  expect desk.warns() == not (is_saved or has_moved)
   Disk.restart(each(0..10))
 
   found = Fs.files.get("county-1.plan").map(contents => Work.decode(contents))
   expect found == new_save or (found == old_save and not is_saved)
+  elsewhere = Fs.files.get("county-2.plan").map(contents => Work.decode(contents))
+  expect elsewhere == if has_moved { new_save } else { none }
   if changes == 0 { expect not is_saved }
   if changes == 11 { expect is_saved }
 }
