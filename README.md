@@ -113,10 +113,13 @@ still running, they're lost, with the next key or two. Leave the report by Enter
   plan. That `b` goes through that check, and asks you first, is only tested.
 
 **Saving**
-- Only a save writes a file, and it uses the standard library's calls that write a file whole. No
-  key but `w` starts a save.
-- A save changes nothing in the county or the trials, and the work doesn't count as saved unless
-  the write succeeded.
+- Only a save writes a file. No key but `w` starts a save.
+- A save asks the standard library only to write under a name that's unused, or to replace the
+  window's own file if that's missing or has the bytes that the window remembers. After a save, those
+  are the bytes that it wrote. That it remembers a file that it opened is only tested.
+- A save doesn't give up without trying to write under an unused name.
+- A save changes nothing in the county or the trials. Unless a write succeeded, the work doesn't
+  count as saved, and the window keeps the name that it had.
 
 **Moves and small terminals**
 - No time passes in the county while a station is being carried.
@@ -146,9 +149,11 @@ The proofs stop at these:
 - **Plans.** That a trial gives the same report after going back or opening, where free engines are
   after going back, and what a plan's page shows.
 - **Files.** That what's saved comes back exactly, that an older file opens with a target of 10,
-  that a file that's damaged or impossible is refused, which name is taken, and when `q` warns. That
-  the file holds the old save or the new one is tested on a simulated disk, with failures, kills and
-  power cuts. It rests on the disk's rename, which a power cut can break on FAT or exFAT.
+  that a file that's damaged or impossible or has no folder is refused, which name is taken, what a
+  save says, and when `q` warns. That a changed file is left alone is tested with two windows, by
+  turns and at once. That the file holds the old save or the new one is tested on a simulated disk,
+  with failures, kills and power cuts. It rests on the disk's rename, which a power cut can break on
+  FAT or exFAT.
 - **Moves.** That one that's put back leaves the whole county as it was, and that the clock then
   goes on as it was set.
 - **Small terminals.** That the view is given the terminal's real size, that Ctrl-C still quits, and

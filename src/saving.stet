@@ -36,11 +36,27 @@ fn read_work(file: Path) -> (Work, List<u8>) {
   (Work.decode(contents), contents)
 }
 
+spec fn SaveFile.holds(self, path: Path, contents: [u8]) -> Bool {
+  @path == path and @known is some(known) and known.value == contents
+}
+
 pub fn App.save(edit self) {
-  // The work only counts as saved once it has been written.
-  claim identical(@saved, old @saved)
-    or Snapshot.replace_if_unchanged returned _
-    or io.save_new returned _
+  // The only file that it replaces is its own, and only if that's missing or as it was last seen.
+  claim before Snapshot.replace_if_unchanged(expected, replaced, _, _) {
+    (old @file) is some(own)
+      and replaced == own.path
+      and (expected.bytes is none or expected.bytes == own.known?.value)
+  }
+
+  // The work only counts as saved once it has been written. Until then the name stays too.
+  claim (identical(@saved, old @saved) and identical(@file, old @file))
+    or (@file is some(own)
+      and (any Snapshot.replace_if_unchanged(_, to, written, _) returned _ {
+        own.holds(to, written)
+      } or any io.save_new(to, written, _) returned _ { own.holds(to, written) }))
+
+  // It doesn't give up without trying an unused name.
+  claim Snapshot.replace_if_unchanged returned _ or io.save_new called
   claim identical(@county, old @county) and identical(@trials, old @trials)
 
   current = @work()
