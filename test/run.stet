@@ -1,7 +1,8 @@
 // Types into the built program, PROGRAM, on a terminal of its own, and checks what it draws.
 //
 // It draws the busiest county there can be, and runs a year of it with all nine engines. Then it
-// saves a trial of that county, and opens it again.
+// saves a trial of that county, and opens it again. Last, it takes the file's folder away, since
+// only the built program is held to the limits in package.stet.
 import exec
 import io
 import net
@@ -23,7 +24,7 @@ fn wait_for(terminal: net.Conn, edit screen: tui.Pane, text: Str) {
   }
 }
 
-// Starts the program with the file busiest.plan, plays with it, and quits it.
+// Starts the program with the file plans/mine, plays with it, and quits it.
 fn with_program<E>(play: fn(net.Conn, edit tui.Pane) fails E) {
   program = settings.text("PROGRAM") else panic("PROGRAM isn't set")
   options = exec.Start {
@@ -34,8 +35,7 @@ fn with_program<E>(play: fn(net.Conn, edit tui.Pane) fails E) {
     input_permit: exec.any_input(),
   }
 
-  :started(child) =
-    exec.start("{program} --file busiest.plan", options) else panic("it didn't start")
+  :started(child) = exec.start("{program} --file plans/mine", options) else panic("it didn't start")
   terminal = Exec.stream(child, :input) else panic("it has no terminal")
   var screen = tui.Pane.new(80, 24, 0)
   play(terminal, edit screen)
@@ -60,13 +60,13 @@ fn run_and_save_the_busiest_county(terminal: net.Conn, edit screen: tui.Pane) {
   // The last digits depend on how long the clock ran before the pause.
   wait_for(terminal, edit screen, "Report on year 1: 55,")
   terminal.add("tw".bytes)
-  wait_for(terminal, edit screen, "Saved the plan and 1 trial in busiest.plan")
+  wait_for(terminal, edit screen, "Saved the plan and 1 trial in plans/mine")
 }
 
 // Copies of the one trial stand in for twenty, which would take minutes to run.
 fn open_twenty_trials() {
-  saved = Work.decode(io.read("busiest.plan"))
-  io.save("busiest.plan", Work { ..saved, trials: List.filled(20, saved.trials[0]) }.encode())
+  saved = Work.decode(io.read("plans/mine"))
+  io.save("plans/mine", Work { ..saved, trials: List.filled(20, saved.trials[0]) }.encode())
 
   started = Clock.monotonic()
   with_program((terminal, edit screen) => {
@@ -83,10 +83,37 @@ fn open_twenty_trials() {
     wait_for(terminal, edit screen, "Within 14 minutes")
     terminal.add("b".bytes)
     wait_for(terminal, edit screen, "You're back at the plan of trial 20.")
+
+    io.save("plans/mine", saved.encode())
+    terminal.add("w".bytes)
+    wait_for(terminal, edit screen, "plans/mine has changed")
+    wait_for(terminal, edit screen, "Saved the plan and 20 trials in ./county-1.plan")
+    if Work.decode(io.read("plans/mine")) != saved { panic("the changed file was replaced") }
   })
 }
 
+fn save_without_the_folder() {
+  with_program((terminal, edit screen) => {
+    wait_for(terminal, edit screen, "9 brush  E")
+    io.remove_tree("plans")
+    terminal.add("w".bytes)
+    wait_for(terminal, edit screen, "Can't save plans/mine: no such file or folder")
+    wait_for(terminal, edit screen, "Saved the plan and 1 trial in ./county-2.plan")
+  })
+}
+
+fn start_without_the_folder() {
+  program = settings.text("PROGRAM") else panic("PROGRAM isn't set")
+  refused = exec.run("{program} --file plans/mine")
+  if refused.status is not :exited(1) or not refused.error.contains("can't save \"plans/mine\"") {
+    panic("it wasn't refused for its missing folder")
+  }
+}
+
 fn main() {
+  io.make_folders("plans")
   with_program(run_and_save_the_busiest_county)
   open_twenty_trials()
+  save_without_the_folder()
+  start_without_the_folder()
 }
