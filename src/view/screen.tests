@@ -1389,3 +1389,46 @@ test "the hints and the help have the keys for the target, and nothing is cut of
   shown = desk.press(keys)
   expect has_words(shown, words) and not shown.contains("…") and not has_words(shown, "10")
 }
+
+// Calls that go unanswered.
+
+// The program wrote this before the list had a column for waiting calls. It has a trial of the
+// sample, and one without brush engine 5.
+const before_waiting: [u8] = embed "../before_waiting.plan"
+
+test "retiring an engine doesn't seem to cure distance" {
+  set_time_limit(120s)
+  var desk = Desk()
+  if each(true, false) {
+    io.save("mine", before_waiting)
+    desk.state = App.from_file("mine")
+    desk.press(" ")
+  } else {
+    desk.press(" t\r\t\t\t\t\r{down.repeat(5)}x\rt\r")
+  }
+
+  desk.state.cursor = desk.state.county.fleet.station('D').place
+  for keys in ["", "\rb\r"] {
+    first = desk.press("{keys}v{down}")
+    expect has_words(first, "trial 1 10 92.9% 112 108 0")
+    expect has_words(first, "trial 2 10 90.8% 131 54 101")
+    for key in ["o", "d"] { expect not desk.press(key).contains("waiting") }
+
+    desk.press("\r{down}")
+    for key in ["o", "d"] {
+      expect desk.press(key).contains("leaves out 101 waiting calls.")
+    }
+
+    desk.press("\r\r")
+  }
+
+  expect desk.press("").contains("5 brush  D")
+}
+
+test "a year's waiting calls are in its row until they're answered" {
+  set_time_limit(120s)
+  var desk = Desk()
+  expect has_words(desk.press(" \t\r{down.repeat(6)}x\ry"), "year 1 82.3% 339 108 105")
+  shown = desk.press("\r\rl\ry")
+  expect has_words(shown, "year 1 82.3% 339 213 0") and has_words(shown, "year 2 91.7% 148 114 0")
+}
