@@ -1432,3 +1432,64 @@ test "a year's waiting calls are in its row until they're answered" {
   shown = desk.press("\r\rl\ry")
   expect has_words(shown, "year 1 82.3% 339 213 0") and has_words(shown, "year 2 91.7% 148 114 0")
 }
+
+fn number_in(word: Str) -> Int {
+  word.replace(",", "").to_int() else panic("{word} is a number")
+}
+
+// The number that follows the words, if they're on the screen.
+fn number_after(shown: Str, words: Str) -> Int? {
+  number_in(try (try shown.cut_text(words).1).words().first())
+}
+
+test "the list and the maps account for every call, whichever engines there are" (
+  seed: Int,
+  retired: [Bool; 5],
+  days: u8,
+  is_trial: Bool,
+) {
+  set_time_limit(120s)
+  var desk = Desk()
+  desk.state.county = sample.start(seed)
+  for at, is_retired in retired {
+    if is_retired {
+      desk.state.county.change_fleet((edit plan) => plan.retire_engine(at + 1))
+    }
+  }
+
+  desk.pass((7 + days % 50) * clock.day)
+  desk.add_trials([desk.state.county.years[0]])
+  shown = desk.press(if is_trial { "v{down}" } else { "v" })
+  calls = number_after(shown.lines()[1], ": ") else panic("the title gives the calls")
+  row = shown.lines()[9 + if is_trial { 1 } else { 0 }].words().list()
+  [on_time, overlap, distance, waiting] = row.last_items(4) else panic("it has four figures")
+  expect on_time.ends_with("%") and number_in(waiting) == desk.state.county.waiting.count()
+  rest = calls - number_in(overlap) - number_in(distance) - number_in(waiting)
+  expect on_time.trim_suffix("%").replace(".", "").to_int() == rest * 1000 / calls
+
+  for (key, slow) in [("o", overlap), ("d", distance)] {
+    mapped = desk.press(key)
+    expect number_after(mapped, " 1: ") == number_in(slow)
+    expect number_after(mapped, "leaves out ")
+      == if waiting == "0" { none } else { number_in(waiting) }
+  }
+}
+
+// No county has more than about 56,000 calls in a year.
+test "the list of reports fits with the largest figures, and with over a thousand trials" {
+  set_time_limit(120s)
+  call = Call { kind: :house_fire, place: Place(0, 0), made: 0, work: 0 }
+  var all_on_time = Report(), all_slow = Report()
+  all_on_time.count_alike(60_000, call, (0, 60, 60))
+  all_slow.count_alike(20_000, call, (600, 60, 60))
+  all_slow.count_alike(21_000, call, (0, 60, 600))
+  for _ in 0..22_000 { all_slow.count_call() }
+
+  var desk = Desk()
+  last = each(2, 100, 1200)
+  desk.add_trials(List.filled(last - 2, Report()) + [all_on_time, all_slow])
+  desk.state.open_sheet(:trial(last - each(1, 2)))
+  shown = desk.press("")
+  expect has_words(shown, "trial {last - 1} 10 100.0% 0 0 0") and not shown.contains("…")
+  expect has_words(shown, "trial {last} 10 0.0% 20,000 21,000 22,000")
+}
