@@ -33,6 +33,9 @@ even then. The yearly report splits the slow responses the same way, into *overl
 Gaps are also underlined, and squares that are too far are dim, so they show on a terminal with no
 colors.
 
+A call that's still waiting has no verdict yet. The list of reports has a column for those, and the
+`o` and `d` maps say how many they leave out.
+
 The target starts at 10 minutes, and runs from 4 to 20. A call is judged by the target as it stood
 when the call was made. The target is part of the plan, so it's saved, and going back to a trial
 brings that trial's target back.

@@ -12,6 +12,12 @@ import ./theme
 const bar_width = 20
 const compared_count = 8
 
+// Where each table's columns end. The last two tables stand side by side, and just fit in 80.
+const cause_columns = [26, 34, 42, 50, 58]
+const breakdown_columns = [17, 25, 34]
+const comparison_columns = [11, 19, 27, 36, 44]
+const table_gap = 2
+
 fn heading(verdict: Verdict, target: Target?) -> Text {
   match verdict {
     :on_time => if target is some(minutes) { "Within {minutes} minutes" } else { "On time" }
@@ -38,8 +44,11 @@ fn share(count: Int, whole: Int) -> Text {
   "{tenths / 10}.{tenths % 10}%"
 }
 
-fn table_row(label: Str, label_width: Size, cells: [Text], cell_width: Size) -> Text {
-  label.pad_end(label_width) + cells.map(cell => " {cell}".pad_start(cell_width)).join("")
+// A cell that's too wide for its column takes what the next one can spare.
+fn table_row(label: Str, cells: [Text], columns: [Int]) -> Text {
+  var row: Text = label
+  for at, cell in cells { row.add(" {cell}".pad_start(max(columns[at] - row.size, 0))) }
+  row
 }
 
 fn average_text(total: Size, count: Size) -> Text {
@@ -50,7 +59,8 @@ fn average_text(total: Size, count: Size) -> Text {
 
 fn cause_table(year: Report, target: Target?) {
   ui.label(
-    table_row("", 18, ["Calls", "Share", "Wait", "Turnout", "Drive"], 8) + "  (average times)",
+    table_row("", ["Calls", "Share", "Wait", "Turnout", "Drive"], cause_columns)
+      + "  (average times)",
     style: theme.muted,
   )
   slow = year.answered.overlap + year.answered.distance
@@ -63,7 +73,7 @@ fn cause_table(year: Report, target: Target?) {
 
     bar = if verdict is :on_time or slow == 0 { 0 } else { (count * bar_width).ceil_div(slow) }
     ui.label(
-      "{table_row(heading(verdict, target), 18, cells, 8)}  {"■".repeat(bar)}",
+      "{table_row(heading(verdict, target), cells, cause_columns)}  {"■".repeat(bar)}",
       style: theme.verdict_style(verdict),
     )
   }
@@ -71,20 +81,22 @@ fn cause_table(year: Report, target: Target?) {
   ui.label(
     table_row(
       "Still waiting",
-      18,
       [year.still_waiting.with_commas(), share(year.still_waiting, year.calls)],
-      8,
+      cause_columns,
     )
   )
 }
 
 fn counts_row(label: Str, counts: Counts) {
   cells = [counts.total(), counts.overlap, counts.distance].map(count => count.with_commas())
-  ui.label(table_row(label, 10, cells, 9))
+  ui.label(table_row(label, cells, breakdown_columns))
 }
 
 fn breakdown(year: Report) {
-  ui.label(table_row("", 10, ["Answered", "Overlap", "Distance"], 9), style: theme.muted)
+  ui.label(
+    table_row("", ["Answered", "Overlap", "Distance"], breakdown_columns),
+    style: theme.muted,
+  )
   for kind in CallKind.all { counts_row(kind.title, year.of_kind(kind)) }
   ui.label("")
   counts_row("by day", year.by_day)
@@ -101,21 +113,23 @@ fn title(sheet: Sheet) -> Text {
 // The open report and those around it, side by side.
 fn comparison(state: App, open: Sheet) {
   ui.label(
-    table_row("Target".pad_start(12), 12, ["On time", "Overlap", "Distance"], 9),
+    table_row("", ["Target", "On time", "Overlap", "Distance", "Waiting"], comparison_columns),
     style: theme.muted,
   )
   sheets = state.sheets()
   position = sheets.find(open) else panic("the open report exists")
   for sheet in sheets.first_items(max(position + 2, compared_count)).last_items(compared_count) {
     year = state.report_on(sheet)
-    cells = [
+    cells: List<Text> = [
+      if state.target_on(sheet) is some(minutes) { "{minutes}" } else { "" },
       share(year.answered.on_time, year.calls),
       year.answered.overlap.with_commas(),
       year.answered.distance.with_commas(),
+      year.still_waiting.with_commas(),
     ]
-    target = if state.target_on(sheet) is some(minutes) { "{minutes}" } else { "" }
-    label = table_row(title(sheet), 9, [target], 3)
-    ui.label(table_row(label, 12, cells, 9), style: Style { reverse: sheet == open })
+    ui.label(table_row(title(sheet), cells, comparison_columns), style: Style {
+      reverse: sheet == open,
+    })
   }
 }
 
@@ -132,7 +146,7 @@ pub fn show(state: App, sheet: Sheet) {
   )
   cause_table(year, state.target_on(sheet))
   ui.label("")
-  ui.row(gap: 3, () => {
+  ui.row(gap: table_gap, () => {
     ui.column(() => breakdown(year))
     ui.column(() => comparison(state, sheet))
   })
@@ -159,4 +173,8 @@ pub fn show_map(state: App, sheet: Sheet, verdict: Verdict, scale: map.Scale) {
   )
   whose = if sheet is :trial(_) { "the trial's" } else { "today's" }
   ui.label("Each number counts one square's. The roads and stations are {whose}.")
+  if year.still_waiting > 0 {
+    left_out = year.still_waiting.with_noun("waiting call")
+    ui.label("This map leaves out {left_out}.", style: theme.warning)
+  }
 }

@@ -414,15 +414,15 @@ test "every figure of a report is in its own row and column" {
     "Slow from overlap 101 50.5% 11 h 1:00 2:10 {"■".repeat(16)}",
     "Slow from distance 30 15.0% 0:05 4:00 11:40 {"■".repeat(5)}",
     "Still waiting 9 4.5%",
-    "Answered Overlap Distance Target On time Overlap Distance",
+    "Answered Overlap Distance Target On time Overlap Distance Waiting",
     "medical 131 101 0",
     "crash 60 0 30",
     "wildfire 0 0 0",
     "by day 131 101 0",
     "by night 60 0 30",
-    "year 1 - 0 0",
-    "trial 1 10 - 0 0",
-    "trial 2 10 30.0% 101 30",
+    "year 1 - 0 0 0",
+    "trial 1 10 - 0 0 0",
+    "trial 2 10 30.0% 101 30 9",
   )
   expect has_words(shown, row)
 }
