@@ -34,7 +34,8 @@ Gaps are also underlined, and squares that are too far are dim, so they show on 
 colors.
 
 A call that's still waiting has no verdict yet. The list of reports has a column for those, and the
-`o` and `d` maps say how many they leave out.
+`o` and `d` maps say how many they leave out. A trial's report also names each kind of call that no
+engine in its plan suits.
 
 The target starts at 10 minutes, and runs from 4 to 20. A call is judged by the target as it stood
 when the call was made. The target is part of the plan, so it's saved, and going back to a trial

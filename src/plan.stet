@@ -1,5 +1,6 @@
 // All that the planner decides about a county, and none of what's going on in it.
-import ./engine { Engine, EngineKind }
+import ./calls { CallKind }
+import ./engine { Engine, EngineKind, suits }
 import ./fleet { Fleet }
 import ./land { Land }
 import ./response { Target }
@@ -29,6 +30,13 @@ pub fn Plan.count_ground_differences(self, other: Plan) -> Size {
 
 pub fn Plan.count_mark_differences(self, other: Plan) -> Size {
   land.places.count(place => @map.square(place).zone != other.map.square(place).zone)
+}
+
+pub fn Plan.unsuited_kinds(self) -> List<CallKind> {
+  // They're just those that would wait even with every engine idle.
+  claim every kind in CallKind.all { result.has(kind) == not @fleet.can_answer(kind) }
+
+  CallKind.all.filter(kind => not @fleet.engines.any(engine => suits(engine.kind, kind)))
 }
 
 // A plan as it's saved.

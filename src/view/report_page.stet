@@ -4,6 +4,7 @@ import extra/tui { Style }
 import ../app { App, Sheet }
 import ../calls { CallKind }
 import ../clock
+import ../plan { Plan }
 import ../report { Counts, Report }
 import ../response { Target, Verdict }
 import ./map
@@ -33,7 +34,7 @@ const causes = [
   ),
   (
     Verdict.distance,
-    "It would have been slow even with every engine at home. Try moving a station, drawing a road or shortening a turnout.",
+    "Slow even with every engine at home. Try moving a station, drawing a road, shortening a turnout or adding an engine of the right kind.",
   ),
 ]
 
@@ -85,6 +86,24 @@ fn cause_table(year: Report, target: Target?) {
       cause_columns,
     )
   )
+}
+
+table plural(kind: CallKind) -> Str {
+  :medical    => "medical calls"
+  :crash      => "crashes"
+  :house_fire => "house fires"
+  :block_fire => "block fires"
+  :wildfire   => "wildfires"
+}
+
+// It's empty if every kind has an engine. With all five kinds, it just fits in 80 columns.
+fn unsuited_text(tried: Plan) -> Text {
+  kinds = tried.unsuited_kinds().map(kind => plural(kind))
+  match kinds {
+    [] => ""
+    [only] => "No engine suits {only}."
+    [.., last] => "No engine suits {kinds[..kinds.size - 1].join(", ")} or {last}."
+  }
 }
 
 fn counts_row(label: Str, counts: Counts) {
@@ -145,7 +164,8 @@ pub fn show(state: App, sheet: Sheet) {
     style: theme.heading,
   )
   cause_table(year, state.target_on(sheet))
-  ui.label("")
+  unsuited = if sheet is :trial(at) { unsuited_text(state.trials[at].plan) } else { "" }
+  ui.label(unsuited, style: theme.warning)
   ui.row(gap: table_gap, () => {
     ui.column(() => breakdown(year))
     ui.column(() => comparison(state, sheet))

@@ -1412,9 +1412,10 @@ test "retiring an engine doesn't seem to cure distance" {
     first = desk.press("{keys}v{down}")
     expect has_words(first, "trial 1 10 92.9% 112 108 0")
     expect has_words(first, "trial 2 10 90.8% 131 54 101")
+    expect not first.contains("No engine suits")
     for key in ["o", "d"] { expect not desk.press(key).contains("waiting") }
 
-    desk.press("\r{down}")
+    expect has_words(desk.press("\r{down}"), "No engine suits wildfires.")
     for key in ["o", "d"] {
       expect desk.press(key).contains("leaves out 101 waiting calls.")
     }
@@ -1423,6 +1424,35 @@ test "retiring an engine doesn't seem to cure distance" {
   }
 
   expect desk.press("").contains("5 brush  D")
+}
+
+test "a trial's report names each kind of call that no engine of its plan suits" {
+  (retired, kinds) = each(
+    ("", ""),
+    ("134", ""),
+    ("2", "block fires"),
+    ("25", "block fires or wildfires"),
+    ("1345", "crashes or wildfires"),
+    ("1234", "house fires or block fires"),
+    ("12345", "medical calls, crashes, house fires, block fires or wildfires"),
+  )
+  var desk = Desk()
+  for digit in retired.bytes {
+    desk.state.county.change_fleet((edit plan) => plan.retire_engine(digit - '0'))
+  }
+
+  desk.add_trials([Report()])
+  expect not desk.press("v").contains("No engine suits")
+  desk.state.county = each(sample.start(1), sample.blank(1))
+  expect desk.press(down).lines()[7].trim()
+    == if kinds == "" { "" } else { "No engine suits {kinds}." }
+}
+
+test "the advice for distance has adding an engine, and the report still fits" {
+  var desk = Desk()
+  lines = desk.press("v").lines()
+  expect lines[21].trim().ends_with("or adding an engine of the right kind.")
+  expect lines[22].contains("w save") and lines[23].contains("Esc back")
 }
 
 test "a year's waiting calls are in its row until they're answered" {
