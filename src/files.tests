@@ -6,6 +6,7 @@ import server/scenarios {
   write_file,
 }
 import ./main as covers
+import ./report { Counts }
 import ./sample
 import ./work { Work }
 
@@ -104,6 +105,39 @@ test "today's target and each trial's are there again after quitting" {
     expect screen_of(second).contains("within 14")
     expect figures(press(second, "v{down}", "Within 8 minutes")) == "2,777 125 218"
     expect figures(press(second, "t", "Within 14 minutes")) == "3,028 18 74"
+  })
+}
+
+test "keys that are typed behind Esc during a trial all act" {
+  set_time_limit(120s)
+  on_a_machine(() => {
+    program = start_paused("")
+    gap = each(0ms, 120ms)
+    for key in ["t", escape, "<", "<", "w", "t"] {
+      program.type_text(key)
+      if gap > 0ms { scenarios.wait(gap) }
+    }
+
+    shown = press(program, "", "Report on trial 2")
+    expect shown.contains("Within 8 minutes") and figures(shown) == "2,777 125 218"
+    saved = work_in("county-1.plan")
+    [only] = saved.trials else panic("one trial was saved")
+    expect saved.plan.target == 8
+    expect only.report.answered == Counts { on_time: 2900, overlap: 112, distance: 108 }
+  })
+}
+
+test "a split arrow, [ and ] leave the target alone" {
+  set_time_limit(120s)
+  on_a_machine(() => {
+    program = start_paused("")
+    for keys in [escape, "[A", "[", "[", "]"] {
+      program.type_text(keys)
+      scenarios.wait(100ms)
+      expect screen_of(program).contains("within 10")
+    }
+
+    expect figures(press(program, ">>>>t", "Within 14 minutes")) == "3,028 18 74"
   })
 }
 
