@@ -1523,3 +1523,50 @@ test "the list of reports fits with the largest figures, and with over a thousan
   expect has_words(shown, "trial {last - 1} 10 100.0% 0 0 0") and not shown.contains("…")
   expect has_words(shown, "trial {last} 10 0.0% 20,000 21,000 22,000")
 }
+
+// Keys and escape sequences.
+
+// Opens each of the screens in turn, with a trial whose plan isn't today's.
+fn any_screen() -> Desk {
+  var desk = Desk()
+  desk.state.county = small_county()
+  desk.add_trials([Report()])
+  desk.state.county.set_ground(Place(0, 1), :road)
+  desk.press(
+    each("", "\t", "r", "c", "\tm", "\t\r", "v", "vo", "v{down}", "v{down}p", "v{down}b", "?", "q")
+  )
+  desk
+}
+
+fn Desk.twin(self) -> Desk {
+  var other = Desk()
+  other.state = @state
+  other
+}
+
+fn Desk.expect_same_as(edit self, edit other: Desk) {
+  expect @press("") == other.press("") and @state.county.plan() == other.state.county.plan()
+  expect @state.mode == other.state.mode and @state.cursor == other.state.cursor
+}
+
+test "no key is lost for coming straight after Esc" {
+  set_time_limit(120s)
+  var desk = any_screen(), escaped = desk.twin()
+  escaped.press(escape)
+  for event in escaped.session.active_events() {
+    :key(:char(key), _) = event else continue
+    var at_once = desk.twin(), apart = desk.twin()
+    at_once.press("{escape}{key}f")
+    io.remove("county-1.plan")
+    for keys in [escape, "{key}", "f"] { apart.press(keys) }
+    at_once.expect_same_as(edit apart)
+  }
+}
+
+test "an arrow that's split does no more than Esc" {
+  var split = any_screen(), escaped = split.twin()
+  split.press(escape)
+  escaped.press(escape)
+  split.press(each("[", "O") + each("A", "B", "C", "D"))
+  split.expect_same_as(edit escaped)
+}
