@@ -74,7 +74,7 @@ None.
   enough, the same screen is open, with any notice that it had, and the clock is as it was.
 
 ### The target
-- It's a whole number of minutes from 4 to 20, and a new county starts at 10. `[` and `]` act only
+- It's a whole number of minutes from 4 to 20, and a new county starts at 10. `<` and `>` act only
   on the map, while no pen, move or station's panel is open.
 - The brighter green is for squares within the target less 3 minutes.
 - A trial runs under today's target, and its report and its row in the list name that for good. A

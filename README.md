@@ -49,7 +49,7 @@ brings that trial's target back.
 | Enter | Set a station's turnout times and standby rules, and add or retire its engines |
 | `1` to `9` | Transfer that engine to the station under the cursor |
 | `f` | Color the map for another kind of call |
-| `[`, `]` | On the map, lower or raise the target by a minute |
+| `<`, `>` | On the map, lower or raise the target by a minute |
 | Space, `+`, `-` | Pause, speed up, slow down |
 | `v`, `y` | Read the report, or skip to the year's end. There, `o` and `d` map the slow calls |
 | `t` | Run a trial: replay year 1's calls under today's plan, to compare plans fairly |
@@ -62,8 +62,10 @@ back, Tab twice for station B, and Enter. Go down to "Ask for cover" and press R
 Enter and `t`, and see how many of those calls the standby rule saves. Press Up for trial 1, `p`
 to see its plan, and `b` to go back to it.
 
-A terminal sends an arrow as Esc, `[` and a letter. So if you type Esc and then `[` while a trial is
-still running, they're lost, with the next key or two. Leave the report by Enter to type ahead.
+`[` and `]` do nothing, since a terminal sends an arrow as Esc, `[` and a letter. On a slow
+connection an arrow can be split, and then it acts as Esc: it may close a report or a panel, or put
+back a station that you're moving. Other keys that are sent that way, such as Delete or Ctrl and an
+arrow, have digits in them, which then act too.
 
 ## What's proved
 **Dispatch**
@@ -148,7 +150,7 @@ The proofs stop at these:
 - **Coverage.** That a square's times are those that a call there would get, and that each square
   is drawn in the color for its rating.
 - **The target.** That a county sends the same engines at the same times whatever its target, what
-  `[` and `]` do, and the figures that the legend, the reports and their list give for it.
+  `<` and `>` do, and the figures that the legend, the reports and their list give for it.
 - **Trials.** That one gives the very report that year 1 would have, with `--seed` too.
 - **Plans.** That a trial gives the same report after going back or opening, where free engines are
   after going back, and what a plan's page shows.

@@ -98,7 +98,7 @@ test "today's target and each trial's are there again after quitting" {
   set_time_limit(120s)
   on_a_machine(() => {
     first = start_paused("--file a")
-    press(first, "[[t\r]]]]]]w", "Saved the plan and 1 trial in a")
+    press(first, "<<t\r>>>>>>w", "Saved the plan and 1 trial in a")
     expect not quit(first)
 
     second = start_paused("--file a")

@@ -55,7 +55,7 @@ fn run_and_save_the_busiest_county(terminal: net.Conn, edit screen: tui.Pane) {
 
   // Mark every square as downtown, raise the target to 14, and end the year.
   two_rows = "{right.repeat(25)}{down}{left.repeat(25)}{down}"
-  terminal.add("c2\r{two_rows.repeat(9)}??]]]]y".bytes)
+  terminal.add("c2\r{two_rows.repeat(9)}??>>>>y".bytes)
 
   // The last digits depend on how long the clock ran before the pause.
   wait_for(terminal, edit screen, "Report on year 1: 55,")

@@ -7,7 +7,7 @@ Arrows  move the cursor                 Space   pause
 r       draw roads and water            + -     faster, slower
 c       mark where calls arise          y       skip to the end of the year
 f       show another kind of call       v       read the yearly report
-[ ]     lower, raise the target         t       trial: replay year 1 under
+< >     lower, raise the target         t       trial: replay year 1 under
 w       save the plan and the trials            today's plan, to compare plans
                                         p       on its report, see its plan
 STATIONS                                b       there, go back to that plan

@@ -62,9 +62,9 @@ pub fn show(state: App, columns: Size) {
   match state.mode {
     :watching => {
       if state.county.fleet.letter_at(state.cursor) is none {
-        line("Arrows move, Tab next station, s build, r roads, c calls, [/] target, w save")
+        line("Arrows move, Tab next station, s build, r roads, c calls, </> target, w save")
       } else {
-        line("Enter settings, m move, 1-9 bring engine, x close, Tab next, [/] target, w save")
+        line("Enter settings, m move, 1-9 bring engine, x close, Tab next, </> target, w save")
       }
 
       line("Space pause, +/- speed, f kind, v report, y end year, t trial, ? help, q quit")

@@ -1,4 +1,4 @@
-// What each key does.
+// What each key does. A terminal sends an arrow as Esc, [ or O, and a capital, so those do nothing.
 import extra/term_ui as ui
 import extra/tui { Key }
 import ../app { App, Entry, Pen, Sheet }
@@ -78,8 +78,8 @@ fn map_keys(edit state: App) {
   if is_typed('s') { state.build_station() }
   if is_typed('m') { state.pick_up_station() }
   if is_typed('x') { state.close_station() }
-  if is_typed('[') { state.change_target(-1) }
-  if is_typed(']') { state.change_target(1) }
+  if is_typed('<') { state.change_target(-1) }
+  if is_typed('>') { state.change_target(1) }
   if is_typed('v') { state.open_report() }
   if is_typed('t') { state.run_trial() }
   if is_typed('y') { state.finish_year() }

@@ -985,8 +985,10 @@ test "q warns just when the plan or the trials differ" {
     ("\t3", true),
     ("\t3\t3", false),
     ("\t\rp", true),
-    ("]", true),
-    ("][", false),
+    (">", true),
+    ("><", false),
+    ("[", false),
+    ("]", false),
     ("t", true),
     ("y", false),
   )
@@ -1301,10 +1303,10 @@ fn summary(shown: Str) -> Text {
   "{rows[0][..18].trim()}: {rows.map(row => "{row[18..26].trim()}").join(" ")}"
 }
 
-test "[ lowers the target for the legend, a trial and the year" {
+test "< lowers the target for the legend, a trial and the year" {
   set_time_limit(120s)
   var desk = Desk()
-  expect has_words(desk.press(" [["), "within 5 min within 8")
+  expect has_words(desk.press(" <<"), "within 5 min within 8")
   expect summary(desk.press("t")) == "Within 8 minutes: 2,777 125 218"
   expect summary(desk.press("y")) == "On time: 2,777 125 218"
 }
@@ -1314,7 +1316,7 @@ test "a trial keeps its target, its figures and its maps when the target changes
   var desk = Desk()
   desk.press(" t")
   maps = [desk.press("o"), desk.press("d")]
-  desk.press("\r\r]]]]")
+  desk.press("\r\r>>>>")
   expect summary(desk.press("t")) == "Within 14 minutes: 3,028 18 74"
   shown = desk.press(up)
   expect summary(shown) == "Within 10 minutes: 2,900 112 108"
@@ -1325,9 +1327,9 @@ test "a trial keeps its target, its figures and its maps when the target changes
 test "the target stays put at 4 and at 20" {
   set_time_limit(120s)
   var desk = Desk()
-  expect has_words(desk.press(" " + "[".repeat(10)), "within 1 min within 4")
+  expect has_words(desk.press(" " + "<".repeat(10)), "within 1 min within 4")
   expect summary(desk.press("t")) == "Within 4 minutes: 1,636 74 1,410"
-  expect has_words(desk.press("\r" + "]".repeat(20)), "within 17 min within 20")
+  expect has_words(desk.press("\r" + ">".repeat(20)), "within 17 min within 20")
   expect summary(desk.press("t")) == "Within 20 minutes: 3,067 8 45"
 }
 
@@ -1335,7 +1337,7 @@ test "a square recolors at once while paused, and keeps its time" {
   var desk = Desk()
   desk.press(" ")
   square = Place(15, 4)
-  for (keys, color) in [("]", 28), ("[", 22), ("[[", 22), ("[", 235)] {
+  for (keys, color) in [(">", 28), ("<", 22), ("<<", 22), ("<", 235)] {
     desk.state.cursor = Place(0, 0)
     desk.session.send_keys(keys, uses_alt: false)
     cells = backgrounds(desk.frame().runs()[1 + square.row])
@@ -1348,9 +1350,9 @@ test "a square recolors at once while paused, and keeps its time" {
 test "a verdict stays when the target changes" {
   set_time_limit(120s)
   var desk = Desk()
-  desk.press(" [[[[[[")
+  desk.press(" <<<<<<")
   expect desk.pass(3 * clock.hour).contains("#4 0:00+4:00+0:48")
-  for shown in [desk.press(""), desk.press("]]]]]]")] {
+  for shown in [desk.press(""), desk.press(">>>>>>")] {
     expect has_words(shown, "0 on time 0 overlap 1 distance")
     expect has_words(shown, "02:23 medical distance")
   }
@@ -1360,32 +1362,32 @@ test "a verdict stays when the target changes" {
 
 test "a call that's waiting keeps the target that it was made under" {
   var desk = Desk()
-  desk.press(" " + "]".repeat(10))
+  desk.press(" " + ">".repeat(10))
   for number in 1..=5 {
     desk.state.county.change_fleet((edit plan) => plan.retire_engine(number))
   }
 
   expect desk.pass(2 * clock.hour + 34 * clock.minute).contains("1 waiting: medical")
-  shown = desk.press("[".repeat(16) + "\t\t\t\rp\r")
+  shown = desk.press("<".repeat(16) + "\t\t\t\rp\r")
   expect desk.state.county.target == 4 and shown.contains("1 pumper C turning out")
   expect has_words(shown, "1 on time 0 overlap 0 distance")
   expect has_words(shown, "02:23 medical on time")
 }
 
-test "[ and ] do nothing anywhere but on the map" {
+test "< and > do nothing anywhere but on the map" {
   var desk = Desk()
   desk.add_trials([Report()])
   desk.state.county.set_ground(Place(0, 0), :road)
   opening = each("r", "c", "\tm", "\t\r", "v", "vo", "v{down}", "v{down}p", "v{down}b", "?", "q")
   shown = desk.press(opening)
-  expect desk.press(each("[", "]")) == shown and desk.state.county.target == 10
+  expect desk.press(each("<", ">", "[", "]")) == shown and desk.state.county.target == 10
 }
 
 test "the hints and the help have the keys for the target, and nothing is cut off or says 10" {
   var desk = Desk()
-  desk.press("ff" + each("[", "]").repeat(10))
+  desk.press("ff" + each("<", ">").repeat(10))
   (keys, words) =
-    each(("", "[/] target"), ("\t", "[/] target"), ("?", "[ ] lower, raise the target"))
+    each(("", "</> target"), ("\t", "</> target"), ("?", "< > lower, raise the target"))
   shown = desk.press(keys)
   expect has_words(shown, words) and not shown.contains("…") and not has_words(shown, "10")
 }
