@@ -62,6 +62,9 @@ back, Tab twice for station B, and Enter. Go down to "Ask for cover" and press R
 Enter and `t`, and see how many of those calls the standby rule saves. Press Up for trial 1, `p`
 to see its plan, and `b` to go back to it.
 
+While "Ask for cover" is selected and isn't "never", the screen warns you if the station has no
+engines of its own, and so never asks, or if no other station could lend one.
+
 `[` and `]` do nothing, since a terminal sends an arrow as Esc, `[` and a letter. On a slow
 connection an arrow can be split, and then it acts as Esc: it may close a report or a panel, or put
 back a station that you're moving. Other keys that are sent that way, such as Delete or Ctrl and an
@@ -91,6 +94,8 @@ arrow, have digits in them, which then act too.
   there sooner. Under "if one stays", another of the station's own is parked there.
 - Applying the rules leaves no engine on standby against its own station's rule, or at a station
   that doesn't need it. Nor is a station left owed an engine while one could be spared.
+- A station that's judged to ask in vain is never empty while an engine could be spared. That the
+  screen then warns you, and that no such station is missed, is only tested.
 - The rules are applied at every event, and at each change to the stations and engines. That this
   comes after engines are sent to calls, and so takes those calls into account, is only tested.
 

@@ -125,6 +125,30 @@ pub fn Fleet.follow_standby_rules(edit self, roads: Roads, now: Seconds) {
   }
 }
 
+// Why a station that's set to ask for cover will never get any.
+pub type Futility = no_engines | no_lender
+
+// This goes by the plan alone, and not by what the engines are doing.
+pub fn Fleet.futility_of_asking(self, letter: Char) -> Futility? {
+  // A station that's said to ask in vain is never empty while there's an engine to spare.
+  claim if result is not none and @is_emptied(letter) {
+    every engine in @engines { not @is_spare(engine) }
+  }
+
+  if @station(letter).cover_delay is none { return none }
+  if not @engines.any(engine => engine.home == letter) { return :no_engines }
+  has_lender = @engines.any(engine => engine.home != letter and @could_ever_lend(engine))
+  if has_lender { none } else { :no_lender }
+}
+
+fn Fleet.could_ever_lend(self, engine: Engine) -> Bool {
+  match @station(engine.home).lending {
+    :keeps_all => false
+    :keeps_one => @engines.any(other => other.number != engine.number and other.home == engine.home)
+    :keeps_none => true
+  }
+}
+
 // The rules, as the claims state them.
 
 // Its own engines are all on calls or lent, and at least one is on a call.

@@ -73,8 +73,8 @@ pub fn show(state: App, columns: Size) {
       ui.label("Moving station {letter}. The map shows what it would cover from here.")
       line("Arrows move it, Enter put it down, Esc put it back")
     }
-    :adjusting(_, selected) => {
-      ui.label(station_panel.explanation(state, selected))
+    :adjusting(letter, selected) => {
+      station_panel.explain(state, letter, selected)
       action = if selected is :engine(_) { "x retire" } else { "←→ change" }
       line("↑↓ choose, {action}, p/l/b add pumper/ladder/brush, Tab next, Esc done")
     }

@@ -10,7 +10,7 @@ import ../land { Ground, Land, Place }
 import ../report { Report }
 import ../response { Response, Target, Ticket }
 import ../sample
-import ../station { Station }
+import ../station { Lending, Station }
 import ../work { Trial, Work }
 
 with Fs, Disk, FileInfo, FileControl = FakeDisk.new()
@@ -1571,4 +1571,71 @@ test "an arrow that's split does no more than Esc" {
   escaped.press(escape)
   split.press(each("[", "O") + each("A", "B", "C", "D"))
   split.expect_same_as(edit escaped)
+}
+
+// Asking for cover in vain.
+
+const no_engines = "This station has no engines of its own"
+const no_lender = "No other station could lend"
+
+// The warning about cover that's on the screen, or nothing.
+fn cover_warning(shown: Str) -> Text {
+  expect not shown.contains("…")
+  [no_engines, no_lender].filter(warning => shown.contains(warning)).join(" and ")
+}
+
+test "Ask for cover warns when it would do nothing" {
+  set_time_limit(120s)
+  to_cover = "\r{down.repeat(3)}"
+  var desk = Desk()
+  at_c = desk.press(" \t\t\t{to_cover}")
+  expect at_c.contains("Ask for cover after 10 min") and cover_warning(at_c) == ""
+
+  expect cover_warning(desk.press("\r\t\t{to_cover}")) == ""
+  expect cover_warning(desk.press(right)) == no_lender
+  expect cover_warning(desk.press(down)) == "" and cover_warning(desk.press(up)) == no_lender
+  expect summary(desk.press("\rt")) == "Within 10 minutes: 2,900 112 108"
+
+  desk.press("\r\t{to_cover}{down}{right}")
+  at_a = desk.press("\r\t\t\t{to_cover}")
+  expect at_a.contains("Ask for cover at once") and cover_warning(at_a) == ""
+  expect summary(desk.press("\rt")) == "Within 10 minutes: 2,928 84 108"
+
+  expect cover_warning(desk.press("\r{up}s{down.repeat(3)}")) == ""
+  expect cover_warning(desk.press(right)) == no_engines
+  expect cover_warning(desk.press("p")) == ""
+}
+
+type Housed = Int where 0 <= it <= 3
+
+test "the warning goes by each station's engines and rule, whatever the engines are doing" (
+  stations: [(Housed, Lending); 3],
+  asks: Bool,
+  minutes: u8,
+) {
+  var desk = Desk(), drawn = Land(), built = Fleet()
+  for place in land.places[..100] { drawn.square(place).zone = :downtown }
+  for at, (housed, lending) in stations {
+    cover_delay: Size? = if asks { 0 } else { none }
+    letter = built.open_station(Station { place: Place(10 * at, 0), lending, cover_delay })
+    for _ in 0..housed { built.add_engine(:pumper, letter) }
+  }
+
+  desk.state.county = County(drawn, built, 1)
+  desk.pass(minutes * clock.minute)
+  has_lender = stations[1..].any(
+    ((housed, lending)) => (lending is :keeps_none and housed >= 1)
+      or (lending is :keeps_one and housed >= 2)
+  )
+  expected = if not asks {
+    ""
+  } else if stations[0].0 == 0 {
+    no_engines
+  } else if has_lender {
+    ""
+  } else {
+    no_lender
+  }
+
+  expect cover_warning(desk.press("\t\r{down.repeat(3)}")) == expected
 }

@@ -5,6 +5,7 @@ import ../app { App, Entry, Setting }
 import ../calls { CallKind }
 import ../clock
 import ../engine { suits }
+import ../fleet { Futility }
 import ../station { Station, staffed_turnout }
 import ./sidebar
 import ./theme
@@ -40,7 +41,22 @@ pub fn value(shown: Station, setting: Setting) -> Text {
   }
 }
 
-pub fn explanation(state: App, entry: Entry) -> Text {
+table warning(futility: Futility) -> Str {
+  :no_engines => "This station has no engines of its own, so it never asks for cover."
+  :no_lender  => "No other station could lend an engine, so asking for cover does nothing."
+}
+
+// A warning takes the explanation's place, since the screen has no row to spare.
+pub fn explain(state: App, letter: Char, selected: Entry) {
+  if selected is :setting(:cover_delay)
+      and state.county.fleet.futility_of_asking(letter) is some(futility) {
+    ui.label(warning(futility), style: theme.warning)
+  } else {
+    ui.label(explanation(state, selected))
+  }
+}
+
+fn explanation(state: App, entry: Entry) -> Text {
   match entry {
     :setting(setting) => meaning(setting)
     :engine(number) => {
