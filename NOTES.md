@@ -1,7 +1,9 @@
 # Notes
 
 ## Open questions
-None.
+Should the program say again, at `q` or as it exits, that a save took another name? Today only the
+save's notice says so. That lasts four seconds, and a key that opens another page clears it. So
+after a quick `wqq` the work is safe in `county-1.plan`, but the planner may look for it in `mine`.
 
 ## Rules that always hold
 1. A call gets the free, suitable engine with the shortest turnout and drive.

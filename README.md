@@ -106,6 +106,8 @@ arrow, have digits in them, which then act too.
   waiting. A slow response counts as overlap just when its best case was within its call's target.
 - A trial is handed today's plan and target and the county's seed, with every engine at its own
   station. That it then runs that plan, and keeps it with its report, is only tested.
+- The kinds of call that are found to have no engine in a plan are just those that it couldn't
+  answer with every engine idle. That a trial's report names them is only tested.
 - Given a square's response time and best case, the map rates it correctly for today's target: in
   time with 3 minutes to spare, in time, a gap or too far.
 - Setting the target changes nothing else in the county: no engine, no report, and no call that's
@@ -126,9 +128,10 @@ arrow, have digits in them, which then act too.
 **Saving**
 - Only a save writes a file. No key but `w` starts a save.
 - A save asks the standard library only to write under a name that's unused, or to replace the
-  window's own file if that's missing or has the bytes that the window remembers. After a save, those
-  are the bytes that it wrote. That it remembers a file that it opened is only tested.
-- A save doesn't give up without trying to write under an unused name.
+  window's own file if that's missing or has the bytes that the window remembers. After a save,
+  those are the bytes that it wrote. That it remembers a file that it opened is only tested.
+- A save that doesn't replace its own file tries to make a new one. That it goes on until a name is
+  unused is only tested.
 - A save changes nothing in the county or the trials. Unless a write succeeded, the work doesn't
   count as saved, and the window keeps the name that it had.
 
@@ -154,6 +157,8 @@ The proofs stop at these:
   counted in the year in which they were made.
 - **Coverage.** That a square's times are those that a call there would get, and that each square
   is drawn in the color for its rating.
+- **Waiting calls.** That each row of the list accounts for all of its calls, and that the maps say
+  how many they leave out.
 - **The target.** That a county sends the same engines at the same times whatever its target, what
   `<` and `>` do, and the figures that the legend, the reports and their list give for it.
 - **Trials.** That one gives the very report that year 1 would have, with `--seed` too.
@@ -167,6 +172,7 @@ The proofs stop at these:
   FAT or exFAT.
 - **Moves.** That one that's put back leaves the whole county as it was, and that the clock then
   goes on as it was set.
+- **Keys.** That none is lost straight after Esc, and that a split arrow does no more than Esc.
 - **Small terminals.** That the view is given the terminal's real size, that Ctrl-C still quits, and
   that ignored keys don't act later.
 
@@ -179,7 +185,8 @@ road, works out its own drives.
 The rates of calls, the report's breakdowns, the screen and the keys have tests of their own.
 test/run.stet types into the built program, and runs a year with every square marked as downtown.
 That takes about 8 seconds, where a year of the sample takes half of one. It then saves a trial of
-that county, and checks that a file with twenty copies of it opens within a second.
+that county, and checks that a file with twenty copies of it opens within a second. Last, it
+changes that file and removes its folder, and checks where the saves go.
 
 ## The code
 Start at src/county.stet, the event loop. src/dispatch.stet chooses engines, src/standby.stet shifts

@@ -55,7 +55,7 @@ pub fn App.save(edit self) {
         own.holds(to, written)
       } or any io.save_new(to, written, _) returned _ { own.holds(to, written) }))
 
-  // It doesn't give up without trying an unused name.
+  // It doesn't give up without trying to make a new file.
   claim Snapshot.replace_if_unchanged returned _ or io.save_new called
   claim identical(@county, old @county) and identical(@trials, old @trials)
 
