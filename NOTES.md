@@ -1,10 +1,5 @@
 # Notes
 
-## Open questions
-Should the program say again, at `q` or as it exits, that a save took another name? Today only the
-save's notice says so. That lasts four seconds, and a key that opens another page clears it. So
-after a quick `wqq` the work is safe in `county-1.plan`, but the planner may look for it in `mine`.
-
 ## Rules that always hold
 1. A call gets the free, suitable engine with the shortest turnout and drive.
 2. An engine serves one call at a time, and nothing takes it off that call before the work is done.
@@ -16,7 +11,10 @@ after a quick `wqq` the work is safe in `county-1.plan`, but the planner may loo
 7. A standby move never takes an engine that its station's rule says to keep.
 8. A move that's put back leaves the county exactly as it was, and no call is ever answered from a
    site that a station was only carried over.
-9. While the terminal is too small, nothing in the county or the plan changes.
+9. While the terminal is too small, from the start or after a resize, nothing in the county or the
+   plan changes. The clock stands still, and every key but Ctrl-C is ignored, even Ctrl-Z. Ignored
+   keys don't act later. Once it's large enough, the same screen is open, with any notice that it
+   had, and the clock is as it was.
 10. A plan comes back exactly. After going back to it or opening it, a trial gives the report that
     it gave before.
 11. Going back happens whole or not at all.
@@ -71,9 +69,6 @@ after a quick `wqq` the work is safe in `county-1.plan`, but the planner may loo
   going back or the help is open, or a station is being moved. Space, `+` and `-` then only set what
   it does afterwards. It goes on from the same second, and doesn't make up the time.
 - Leaving a move by `?` or `q` puts the station back, as Esc does.
-- While the terminal is too small, from the start or after a resize, the clock stands still and
-  every key but Ctrl-C is ignored, even Ctrl-Z. Ignored keys don't act later. Once it's large
-  enough, the same screen is open, with any notice that it had, and the clock is as it was.
 
 ### The target
 - It's a whole number of minutes from 4 to 20, and a new county starts at 10. `<` and `>` act only

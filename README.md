@@ -21,7 +21,8 @@ If the file holds anything but what this window last opened or saved there, `w` 
 Then, or if the file can't be written, it saves under the first unused of those names, in the
 current folder, and says why and where. Later saves keep that name. If that fails too, it says why
 and keeps the name that it had, and the work stays unsaved. A file that's merely been deleted is
-written again.
+written again. Only a save's own notice says that it took another name. `q` and the exit say nothing
+more.
 
 Two windows on one machine take turns, even if they save in the same instant. But what another
 program, or a window on another machine, writes in the instant between the comparison and the save
