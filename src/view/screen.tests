@@ -1,65 +1,23 @@
 import file_details
 import io
 import system { FakeDisk }
-import extra/tui { Color, Frame, Key }
+import extra/tui { Color, Frame }
 import ../app { SaveFile }
 import ../calls { Call, CallKind }
 import ../county { County }
 import ../fleet { Fleet }
 import ../land { Ground, Land, Place }
-import ../report { Report }
-import ../response { Response, Target, Ticket }
+import ../report { Report, count_alike, made_up_report }
+import ../response { Response, Target }
 import ../sample
 import ../station { Lending, Station }
+import ../testing/counties { small_county }
+import ../testing/desk { Choices, Desk, busy_desk, changed_since_trial, first_call }
+import ../testing/key
+import ../testing/shown { has_words, summary }
 import ../work { Trial, Work }
 
 with Fs, Disk, FileInfo, FileControl = FakeDisk.new()
-
-const up = "\x1b[A"
-const down = "\x1b[B"
-const right = "\x1b[C"
-const left = "\x1b[D"
-const escape = "\x1b"
-
-// The program with no terminal.
-type Desk { state: App, session: ui.Session, size: (Int, Int) }
-
-fn Desk.new(size: (Int, Int) = (80, 24)) -> Desk {
-  Desk { state: App(sample.start(1)), session: ui.Session.new(size), size }
-}
-
-fn Desk.frame(edit self) -> Frame {
-  @session.render((edit provider) => with ui.View = edit provider {
-    show(edit @state, @size.0, @size.1)
-  })
-}
-
-// Types the keys, and returns the text on the screen.
-fn Desk.press(edit self, typed: Str) -> ignorable Text {
-  @session.send_keys(typed, uses_alt: false)
-  @frame().text()
-}
-
-// Lets time pass, a tick at a time, until the screen shows the text.
-fn Desk.watch_for(edit self, text: Str) -> ignorable Text {
-  for _ in 0..1000 {
-    shown = @press("")
-    if shown.contains(text) { return shown }
-    @session.advance(50ms)
-  }
-
-  panic("the screen never showed {text}")
-}
-
-// Lets time pass, a tick at a time, and returns the text on the screen.
-fn Desk.wait(edit self, time: Duration) -> ignorable Text {
-  for _ in 0..time.ms() / 50 {
-    _ = @frame()
-    @session.advance(50ms)
-  }
-
-  @press("")
-}
 
 test "roads join up, and the map grows with the terminal" {
   var small = Desk(), large = Desk((140, 44))
@@ -72,16 +30,9 @@ test "a terminal that's too small says so" {
   expect desk.press("").contains("The county needs a terminal")
 }
 
-// Resizes the terminal, and returns the text on the screen.
-fn Desk.resize(edit self, size: (Int, Int)) -> ignorable Text {
-  @size = size
-  @session.resize(size)
-  @press("")
-}
-
 test "keys don't act on a county that can't be seen" {
   var desk = Desk()
-  shown = desk.press(" \t\r{down.repeat(6)}")
+  shown = desk.press(" \t\r{key.down.repeat(6)}")
   expect shown.contains("x retire")
   desk.resize((79, 24))
   desk.press("x qq")
@@ -101,12 +52,12 @@ test "a program that starts in too small a terminal waits for a larger one" {
 
 test "a move goes on once the terminal is large enough again" {
   var desk = Desk()
-  desk.press("\tm{right}")
+  desk.press("\tm{key.right}")
   desk.resize((80, 23))
-  desk.press("{right}\r")
+  desk.press("{key.right}\r")
   expect desk.resize((80, 24)).contains("Moving station A.")
   expect desk.state.county.fleet.station('A').place == Place(10, 7)
-  desk.press(escape)
+  desk.press(key.escape)
   expect desk.state.county.fleet.station('A').place == Place(9, 7)
 }
 
@@ -122,7 +73,7 @@ test "a notice waits while the terminal is too small" {
 
 test "the cursor stops at the edge" {
   var desk = Desk()
-  desk.press(up.repeat(12) + left.repeat(15))
+  desk.press(key.up.repeat(12) + key.left.repeat(15))
   expect desk.state.cursor == Place(0, 0)
 }
 
@@ -228,7 +179,7 @@ test "the pen draws only while it's down, and a new road shortens the response" 
   var desk = Desk()
   expect desk.press("").contains("Response here: 5:24 now")
   expect desk.press("r\r").contains("Response here: 4:18 now")
-  desk.press("{down}2{down}\r{down}{escape}{right}")
+  desk.press("{key.down}2{key.down}\r{key.down}{key.escape}{key.right}")
   grounds = List.filled_by(4, at => desk.state.county.map.square(Place(13, 9 + at)).ground)
   expect grounds == [:road, :highway, :highway, :field] and desk.state.mode is :watching
 }
@@ -251,25 +202,25 @@ test "a station can be built, given an engine, emptied and closed" {
 
 test "a station's coverage moves with it, and Escape puts it back" {
   var desk = Desk()
-  expect desk.press("\tm{up}{up}").contains("Response here: 1:00 now")
-  desk.press("\rm{left}{escape}")
+  expect desk.press("\tm{key.up}{key.up}").contains("Response here: 1:00 now")
+  desk.press("\rm{key.left}{key.escape}")
   expect desk.state.county.fleet.station('A').place == Place(9, 5)
 }
 
 test "a station can be carried past another, but not put down on it" {
   var desk = Desk()
-  expect desk.press("s\r{left}s\rm{right}\r").contains("There's a station there already.")
-  desk.press("{right}\r")
+  expect desk.press("s\r{key.left}s\rm{key.right}\r").contains("There's a station there already.")
+  desk.press("{key.right}\r")
   expect desk.state.county.fleet.station('F').place == Place(14, 9) and desk.state.mode is :watching
 }
 
 test "year 1 counts only the site where a station ends up, as a trial does" {
   set_time_limit(120s)
-  (key, counts) = each((escape, (2900, 112, 108)), ("\r", (1144, 97, 1879)))
+  (typed, counts) = each((key.escape, (2900, 112, 108)), ("\r", (1144, 97, 1879)))
   var desk = Desk()
-  desk.press(" +++\tm{up.repeat(7)}{left.repeat(9)} ")
+  desk.press(" +++\tm{key.up.repeat(7)}{key.left.repeat(9)} ")
   expect has_words(desk.wait(3s), "Year 1, day 1 00:00 night paused")
-  expect has_words(desk.press(key), "Year 1, day 1 00:00 night 2 days/s")
+  expect has_words(desk.press(typed), "Year 1, day 1 00:00 night 2 days/s")
   desk.press("yt")
   for year in [desk.state.county.years[0], desk.state.trials[0].report] {
     expect (year.answered.on_time, year.answered.overlap, year.answered.distance) == counts
@@ -281,40 +232,41 @@ test "the clock stands still during a move, and doesn't make up the time" {
   desk.wait(100ms)
   desk.press("\tm")
   expect desk.wait(3s).contains("paused") and desk.state.county.now == 90
-  expect desk.press(each("\r", escape)).contains("15 min/s") and desk.state.county.now == 90
+  expect desk.press(each("\r", key.escape)).contains("15 min/s") and desk.state.county.now == 90
   desk.wait(50ms)
   expect desk.state.county.now == 135
 }
 
 test "a clock that was paused before a move stays paused" {
   var desk = Desk()
-  desk.press(" \tm{right}{each("\r", escape)}")
+  desk.press(" \tm{key.right}{each("\r", key.escape)}")
   expect desk.wait(1s).contains("paused") and desk.state.county.now == 0
 }
 
 test "Space, + and - during a move only set what the clock does afterwards" {
-  (key, pace) = each((" ", "paused"), ("+", "1 hour/s"), ("-", "5 min/s"))
+  (typed, pace) = each((" ", "paused"), ("+", "1 hour/s"), ("-", "5 min/s"))
   var desk = Desk()
-  desk.press("\tm{key}")
+  desk.press("\tm{typed}")
   expect desk.wait(1s).contains("paused") and desk.state.county.now == 0
   expect desk.press("\r").contains(pace)
 }
 
 test "a turnout changes the coverage at once, and stops at zero" {
   var desk = Desk()
-  expect desk.press("\t\t\r{down}{right}{down}{left}").contains("Response here: 3:30 now")
+  expect desk.press("\t\t\r{key.down}{key.right}{key.down}{key.left}")
+    .contains("Response here: 3:30 now")
   expect desk.press("").contains("Day turnout   5:30")
-  expect desk.press(left.repeat(8)).contains("Night turnout 0:00")
-  expect desk.press("{up}{up}{right}").contains("Response here: 1:00 now")
-  expect desk.press("{down}{right}").contains("A staffed crew's turnout is fixed.")
+  expect desk.press(key.left.repeat(8)).contains("Night turnout 0:00")
+  expect desk.press("{key.up}{key.up}{key.right}").contains("Response here: 1:00 now")
+  expect desk.press("{key.down}{key.right}").contains("A staffed crew's turnout is fixed.")
 }
 
 test "a station's standby rules can be set" {
   var desk = Desk()
-  expect desk.press("\t\r{down}{down}{down}{left}").contains("Ask for cover never")
-  expect desk.press(right).contains("Ask for cover at once")
-  expect desk.press(right).contains("Ask for cover after 5 min")
-  expect desk.press("{down}{right}").contains("Lend engines  even the last")
+  expect desk.press("\t\r{key.down}{key.down}{key.down}{key.left}").contains("Ask for cover never")
+  expect desk.press(key.right).contains("Ask for cover at once")
+  expect desk.press(key.right).contains("Ask for cover after 5 min")
+  expect desk.press("{key.down}{key.right}").contains("Lend engines  even the last")
   town = desk.state.county.fleet.station('A')
   expect town.cover_delay == 300 and town.lending is :keeps_none
 }
@@ -322,7 +274,7 @@ test "a station's standby rules can be set" {
 test "engines can be added and retired" {
   var desk = Desk()
   expect desk.press("s").contains("No engines yet")
-  expect desk.press("plb{down.repeat(6)}").contains("medical, house fire, block fire.")
+  expect desk.press("plb{key.down.repeat(6)}").contains("medical, house fire, block fire.")
   shown = desk.press("x")
   expect shown.contains("6 pumper E")
     and shown.contains("8 brush  E")
@@ -333,15 +285,6 @@ test "engines can be added and retired" {
 fn row_of(shown: Str, label: Str) -> List<Text> {
   line = shown.lines().first_where(each => each.starts_with(label)) else panic("no row for {label}")
   line.trim_prefix(label).words().map(word => "{word}")
-}
-
-// One downtown square that's next to a staffed ladder, and one farm that's far from it.
-fn small_county() -> County {
-  var drawn = Land(), built = Fleet()
-  drawn.square(Place(1, 0)).zone = :downtown
-  drawn.square(Place(10, 0)).zone = :farms
-  built.add_engine(:ladder, built.open_station(Station { place: Place(0, 0), is_staffed: true }))
-  County(drawn, built, 1)
 }
 
 test "the yearly report shows each cause with its own count and times" {
@@ -356,7 +299,7 @@ test "the yearly report shows each cause with its own count and times" {
   expect row_of(shown, "Slow from distance")[0] == "{year.at(Place(10, 0)).total()}"
   expect row_of(shown, "Slow from distance")[3..5] == ["1:00", "30:00"]
   expect row_of(shown, "Still waiting")[0] == "{desk.state.county.waiting.count()}"
-  expect desk.press("{down}{down}").contains("Report on year 2 so far: 0 calls")
+  expect desk.press("{key.down}{key.down}").contains("Report on year 2 so far: 0 calls")
 }
 
 test "a report's slow calls can be found on the map" {
@@ -366,47 +309,13 @@ test "a report's slow calls can be found on the map" {
   count = desk.state.county.years[0].answered.distance
   expect top_row.starts_with("A··■" + "·".repeat(16) + "{count}".pad_start(2))
   expect desk.press("o").contains("Slow from overlap in year 1")
-  expect desk.press(escape).contains("Report on year 1")
-}
-
-// Counts calls that each had the same waiting, turnout and drive.
-fn Report.count_alike(edit self, count: Size, call: Call, parts: (Int, Int, Int)) {
-  (waiting, turnout, driving) = parts
-  ticket = Ticket { call, best_case: turnout + driving, target: 10 }
-  for _ in 0..count {
-    @count_call()
-    @count_response(Response { ticket, waiting, turnout, driving })
-  }
-}
-
-// Of 200 calls, 60 are on time, 101 slow from overlap, 30 slow from distance and 9 still waiting.
-fn made_up_report() -> Report {
-  by_day = Call { kind: :medical, place: Place(2, 0), made: 12 * clock.hour, work: 0 }
-  by_night = Call { kind: :crash, place: Place(4, 0), made: 0, work: 0 }
-  var year = Report()
-  year.count_alike(30, by_day, (0, 60, 100))
-  year.count_alike(30, by_night, (20, 120, 200))
-  year.count_alike(101, by_day, (11 * clock.hour, 60, 130))
-  year.count_alike(30, by_night, (5, 240, 700))
-  for _ in 0..9 { year.count_call() }
-  year
-}
-
-// Adds trials of today's plan, without running them.
-fn Desk.add_trials(edit self, reports: [Report]) {
-  for report in reports {
-    @state.trials.push(Trial { plan: @state.county.plan(), report })
-  }
-}
-
-fn has_words(shown: Str, words: Str) -> Bool {
-  shown.lines().any(line => " {line.words().list().join(" ")} ".contains(" {words} "))
+  expect desk.press(key.escape).contains("Report on year 1")
 }
 
 test "every figure of a report is in its own row and column" {
   var desk = Desk()
   desk.add_trials([Report(), made_up_report()])
-  shown = desk.press("v{down}{down}")
+  shown = desk.press("v{key.down}{key.down}")
   row = each(
     "Report on trial 2, which replayed year 1 under your plan: 200 calls",
     "Calls Share Wait Turnout Drive",
@@ -431,7 +340,7 @@ test "a report's map shows one cause at a time, and never cuts a count short" {
   var desk = Desk()
   desk.state.county = sample.blank(1)
   desk.add_trials([made_up_report()])
-  expect desk.press("v{down}o").lines()[1].starts_with("····++······")
+  expect desk.press("v{key.down}o").lines()[1].starts_with("····++······")
   expect desk.press("d").lines()[1].starts_with("········30··")
   desk.resize((140, 44))
   expect desk.press("o").lines()[1].starts_with("········ 101····")
@@ -458,24 +367,6 @@ test "the end of a year is announced" {
   desk.state.county = small_county()
   desk.state.county.advance_to(clock.year - 100)
   expect desk.watch_for("Year 2, day 1").contains("Year 1 is over.")
-}
-
-// One staffed pumper in the corner, two fields from a downtown square. Its first call is just in.
-fn first_call() -> Desk {
-  var desk = Desk(), drawn = Land(), built = Fleet()
-  drawn.square(Place(2, 0)).zone = :downtown
-  built.add_engine(:pumper, built.open_station(Station { place: Place(0, 0), is_staffed: true }))
-  desk.state.county = County(drawn, built, 1)
-  desk.state.is_paused = true
-  desk.state.cursor = Place(1, 0)
-  edit county = desk.state.county
-  while county.recent.is_empty() { county.advance_to(county.now + 1) }
-  desk
-}
-
-fn Desk.pass(edit self, seconds: Size) -> ignorable Text {
-  @state.county.advance_to(@state.county.now + seconds)
-  @press("")
 }
 
 test "the screen follows an engine to its call" {
@@ -554,7 +445,7 @@ test "nothing is cut off, however long calls wait and engines take" {
   for seconds in [0, 30 * clock.day] {
     expect not desk.pass(seconds).contains("…")
     expect not desk.press("v").contains("…")
-    desk.press(escape)
+    desk.press(key.escape)
   }
 }
 
@@ -592,12 +483,11 @@ test "q asks before the plan is lost" {
   var desk = Desk()
   expect desk.press("").contains("q quit")
   desk.press("r\r")
-  expect desk.press("q{escape}q").contains("You have unsaved work.") and not desk.session.has_quit()
+  expect desk.press("q{key.escape}q").contains("You have unsaved work.")
+    and not desk.session.has_quit()
   desk.press("q")
   expect desk.session.has_quit()
 }
-
-type Choices = List<u8> where it.size <= 40
 
 test "no run of keys panics" (choices: Choices, is_blank: Bool) {
   set_time_limit(120s)
@@ -610,30 +500,6 @@ test "no run of keys panics" (choices: Choices, is_blank: Bool) {
     desk.session.advance(50ms)
     expect desk.press("").starts_with("Year")
   }
-}
-
-// Presses one of the keys that the screen listens for, and lets a tick's time pass.
-fn Desk.press_any(edit self, choice: u8, except: [Key] = []) {
-  events = @session.active_events().filter(event => not (event is :key(key, _) and except.has(key)))
-  @session.send_event(events[choice % events.size])
-  @wait(50ms)
-}
-
-// The sample with far more calls than it can answer, and every station asking for cover. Some kinds
-// of call have no engine, so that they wait while others are free.
-fn busy_desk(seed: Int, minutes: u8) -> Desk {
-  var desk = Desk()
-  desk.state.county = sample.start(seed)
-  edit county = desk.state.county
-  for place in land.places[..200] { county.set_zone(place, :downtown) }
-  county.change_fleet((edit plan) => plan.retire_engine(2))
-  for letter in county.fleet.letters() {
-    asking = Station { ..county.fleet.station(letter), cover_delay: 0, lending: :keeps_none }
-    county.change_fleet((edit plan) => plan.change_station(letter, asking))
-  }
-
-  county.advance_to(5 * minutes * clock.minute)
-  desk
 }
 
 // The two are alike now, and still are a day later, which shows up what can't be read directly.
@@ -674,7 +540,7 @@ test "wherever a station is carried, only the site where it's put down changes t
 
   desk.press(match ending {
     :put_down => "\r"
-    :put_back => escape
+    :put_back => key.escape
     :help => "?"
     :quit => "q"
   })
@@ -716,30 +582,21 @@ test "whatever is open, and whatever is typed, too small a terminal changes noth
 
 // Trials' plans.
 
-// Pauses and runs a trial. Then moves A to the top left corner, draws road on the two squares to
-// its right, and builds E below the second of them.
-fn changed_since_trial() -> Desk {
-  var desk = Desk()
-  desk.press(" t\r\tm{up.repeat(7)}{left.repeat(9)}\r")
-  desk.press("{right}r\r{right}{escape}{down}s\r")
-  desk
-}
-
 fn map_rows(shown: Str) -> Text { shown.lines()[1..1 + land.rows].join("\n") }
 
 test "a trial's maps show its own plan, and a year's show today's" {
   set_time_limit(120s)
-  key = each("o", "d")
+  typed = each("o", "d")
   var untouched = Desk(), desk = changed_since_trial()
-  desk.press("{down}c2\r{escape}")
-  todays = desk.press("v{key}")
+  desk.press("{key.down}c2\r{key.escape}")
+  todays = desk.press("v{typed}")
   expect todays.lines()[1].starts_with("A♣─♣─") and todays.lines()[2].starts_with("·♣·♣E")
   expect todays.lines()[3].starts_with("·♣···■") and todays.contains("stations are today's.")
 
-  trials = desk.press("{escape}{down}{key}")
-  expect trials.lines()[1].starts_with(if key == "o" { "·♣·♣··" } else { " 5 2··" })
+  trials = desk.press("{key.escape}{key.down}{typed}")
+  expect trials.lines()[1].starts_with(if typed == "o" { "·♣·♣··" } else { " 5 2··" })
   expect not map_rows(trials).contains("E")
-  expect map_rows(trials) == map_rows(untouched.press("t{key}"))
+  expect map_rows(trials) == map_rows(untouched.press("t{typed}"))
   expect trials.contains("stations are the trial's.")
 }
 
@@ -750,7 +607,7 @@ fn starred(shown: Str) -> Text {
 
 test "p lists a trial's stations, and what differs today" {
   var desk = changed_since_trial()
-  expect desk.press("v{down}").contains("p see its plan")
+  expect desk.press("v{key.down}").contains("p see its plan")
   shown = desk.press("p")
   expect shown.lines()[1..10].map(line => "{line.trim_end()}") == [
     "Plan of trial 1. A star marks a station that's different today, or gone.",
@@ -764,30 +621,31 @@ test "p lists a trial's stations, and what differs today" {
     "The ground differs from today's on 2 squares, and the marks on 0.",
   ]
   expect shown.count("*") == 1
-  expect desk.press(escape).contains("Report on trial 1")
+  expect desk.press(key.escape).contains("Report on trial 1")
 }
 
 test "a star marks just the stations that differ" {
   at_b = "\t\t\r"
   (keys, letters) = each(
     ("", ""),
-    ("\t\tm{up}\r", "B"),
-    ("{at_b}{right}", "B"),
-    ("{at_b}{down}{right}", "B"),
-    ("{at_b}{down}{down}{right}", "B"),
-    ("{at_b}{down.repeat(3)}{right}", "B"),
-    ("{at_b}{down.repeat(4)}{right}", "B"),
-    ("{at_b}{down.repeat(4)}{right}{left}", ""),
+    ("\t\tm{key.up}\r", "B"),
+    ("{at_b}{key.right}", "B"),
+    ("{at_b}{key.down}{key.right}", "B"),
+    ("{at_b}{key.down}{key.down}{key.right}", "B"),
+    ("{at_b}{key.down.repeat(3)}{key.right}", "B"),
+    ("{at_b}{key.down.repeat(4)}{key.right}", "B"),
+    ("{at_b}{key.down.repeat(4)}{key.right}{key.left}", ""),
     ("{at_b}p", "B"),
-    ("{at_b}{down.repeat(5)}xl", "B"),  // Engine 3 is a ladder now.
-    ("{at_b}{down.repeat(5)}xp", ""),
+    ("{at_b}{key.down.repeat(5)}xl", "B"),  // Engine 3 is a ladder now.
+    ("{at_b}{key.down.repeat(5)}xp", ""),
     ("{at_b}2", "AB"),
     ("\t3\tx", "AB"),
-    ("\t\r{right}{down}{right}{up}{right}", "A"),  // It's staffed again, with other turnouts.
+    // It's staffed again, with other turnouts.
+    ("\t\r{key.right}{key.down}{key.right}{key.up}{key.right}", "A"),
   )
   var desk = Desk()
   desk.add_trials([Report()])
-  shown = desk.press("{keys}{escape}v{down}p")
+  shown = desk.press("{keys}{key.escape}v{key.down}p")
   expect starred(shown) == letters and shown.contains("Only in today's plan: none.")
 }
 
@@ -795,14 +653,14 @@ test "what the engines are doing is no difference" {
   var desk = busy_desk(1, 100)
   desk.add_trials([Report()])
   desk.pass(clock.hour)
-  expect starred(desk.press("v{down}p")) == ""
+  expect starred(desk.press("v{key.down}p")) == ""
 }
 
 test "the ground and the marks are counted apart" {
   var desk = Desk()
   desk.add_trials([Report()])
-  desk.press("r\r{escape}c\r{down}{down}{escape}")
-  expect desk.press("v{down}p").contains("from today's on 1 square, and the marks on 3.")
+  desk.press("r\r{key.escape}c\r{key.down}{key.down}{key.escape}")
+  expect desk.press("v{key.down}p").contains("from today's on 1 square, and the marks on 3.")
 }
 
 // Nine stations with long settings. The engines are all in the last, or else one in each.
@@ -833,7 +691,7 @@ test "nine stations and nine engines fit the smallest screen" {
   desk.state.county.set_target(each(10, 20))
   desk.add_trials([Report()])
   desk.state.county = sample.start(1)
-  shown = desk.press("v{down}p")
+  shown = desk.press("v{key.down}p")
   expect starred(shown) == "ABCDEFGHI" and not shown.contains("…")
   expect has_words(shown, "I 26 18 volunteers 600:00 600:00 after 1440 min even the last ladder")
   for number in 1..=9 { expect shown.contains("ladder {number}") }
@@ -846,16 +704,16 @@ test "nine stations and nine engines fit the smallest screen" {
 
 test "a plan's stations come in order of letter, whenever they were built" {
   var desk = Desk()
-  desk.press("\t\t12\t\t\tx{up}s\r")
+  desk.press("\t\t12\t\t\tx{key.up}s\r")
   desk.add_trials([Report()])
-  rows = desk.press("v{down}p").lines()[3..9]
+  rows = desk.press("v{key.down}p").lines()[3..9]
   expect rows.map(row => "{row[2..3]}").join("") == "AB  CD" and rows[0].trim().ends_with("none")
 }
 
 test "the clock waits while a trial's plan is open" {
   var desk = Desk()
   desk.add_trials([Report()])
-  desk.press("v{down}p")
+  desk.press("v{key.down}p")
   expect desk.wait(1s).contains("paused") and desk.state.county.now == 0
 }
 
@@ -868,7 +726,7 @@ test "on a year's report, p and b only say that they need a trial" {
   expect desk.state.county.map.square(Place(0, 0)).ground is :road
   expect shown.contains("That needs a trial's report.") and shown.contains("Report on year 1")
   expect not shown.contains("…") and shown.contains("Esc back")
-  expect not desk.press(down).contains("needs a trial")
+  expect not desk.press(key.down).contains("needs a trial")
 }
 
 // Going back.
@@ -881,11 +739,11 @@ test "b asks before today's plan is lost, and then brings the trial's back" {
   set_time_limit(120s)
   var desk = changed_since_trial()
   changed = desk.state.county.plan()
-  page = desk.press("v{down}{each("", "p")}")
+  page = desk.press("v{key.down}{each("", "p")}")
   expect page.contains("b go back to")
   asking = desk.press("b")
   expect asking.contains("Go back to trial 1?") and asking.lines()[..22] == page.lines()[..22]
-  expect desk.press(escape) == page and desk.state.county.plan() == changed
+  expect desk.press(key.escape) == page and desk.state.county.plan() == changed
 
   expect desk.press("bb").contains("You're back at the plan of trial 1.")
   expect desk.state.mode is :watching and desk.state.county.plan() == sample.start(1).plan()
@@ -897,27 +755,27 @@ test "b asks before today's plan is lost, and then brings the trial's back" {
 test "the clock waits for the question, and leaving it any other way cancels it" {
   var desk = Desk()
   desk.add_trials([Report()])
-  desk.press("r\r{escape}v{down}{each("", "p")}b")
+  desk.press("r\r{key.escape}v{key.down}{each("", "p")}b")
   changed = desk.state.county.plan()
   expect desk.wait(10s).contains("Go back to trial 1?") and desk.state.county.now == 0
-  desk.press("{each("?", "q")}{escape}b")
+  desk.press("{each("?", "q")}{key.escape}b")
   expect desk.state.mode is :watching and desk.state.county.plan() == changed
 }
 
 test "an engine on a call can be transferred by going back, but not retired" {
   set_time_limit(120s)
   var desk = Desk()
-  desk.press(" \t\t\t\r{down.repeat(5)}x\rt\r\t\rp\rt\r\t\t\t4t\r")
+  desk.press(" \t\t\t\r{key.down.repeat(5)}x\rt\r\t\rp\rt\r\t\t\t4t\r")
   while desk.state.county.fleet.engines[3].is_free() { desk.pass(clock.minute) }
   expect desk.press("").contains("02:23 medical")
   was = desk.state.county
 
-  refused = desk.press("v{down}b")
+  refused = desk.press("v{key.down}b")
   expect refused.contains("retire engine 4,") and refused.contains("Report on trial 1")
   expect not refused.contains("…") and desk.press("pb").contains("retire engine 4,")
   expect_same(desk.state.county, was)
 
-  shown = desk.press("{escape}{down}b")
+  shown = desk.press("{key.escape}{key.down}b")
   expect shown.contains("4 pumper D") and shown.contains("#4 0:00+4:00+0:48")
   expect desk.state.county.fleet.engines[3].duty == was.fleet.engines[3].duty
   :on_call(job) = was.fleet.engines[3].duty else panic("it's on the call")
@@ -929,19 +787,19 @@ test "an engine on a call can be transferred by going back, but not retired" {
 test "the refusal comes before the question" {
   var desk = first_call()
   desk.state.trials.push(Trial { plan: sample.blank(1).plan(), report: Report() })
-  shown = desk.press("v{down}{each("", "p")}b")
+  shown = desk.press("v{key.down}{each("", "p")}b")
   expect shown.contains("retire engine 1,") and not shown.contains("Go back to trial 1?")
 }
 
 test "going back keeps the clock and the reports, and answers the calls that were waiting" {
   set_time_limit(120s)
   var desk = Desk()
-  desk.press(" t\r\t\r{down.repeat(6)}x\ry")
+  desk.press(" t\r\t\r{key.down.repeat(6)}x\ry")
   before = desk.state.county.years[0]
   expect figures(before) == (2568, 339, 108) and before.still_waiting == 105
   oldest = desk.state.county.waiting.queue(:block_fire)[0].call
 
-  shown = desk.press("{down}{down}bb")
+  shown = desk.press("{key.down}{key.down}bb")
   expect shown.contains("Year 2, day 1 00:00") and shown.contains("2 ladder A turning out")
   expect desk.state.county.fleet.engines[1].duty is :on_call(job) and job.call == oldest
   after = desk.state.county.years[0]
@@ -954,7 +812,7 @@ test "going back to today's own plan asks nothing, and changes nothing" (seed: I
   var desk = busy_desk(seed, minutes)
   was = desk.state.county
   desk.add_trials([Report()])
-  desk.press("v{down}b")
+  desk.press("v{key.down}b")
   expect desk.state.mode is :watching
   expect_same(desk.state.county, was)
 }
@@ -964,7 +822,7 @@ test "going back to today's own plan asks nothing, and changes nothing" (seed: I
 // Presses q, and then stays.
 fn Desk.warns(edit self) -> Bool {
   question = "{@press("q").lines()[22].trim()}"
-  @press(escape)
+  @press(key.escape)
   expect question == "Quit?" or question.starts_with("Quit? You have unsaved work.")
   question != "Quit?"
 }
@@ -972,16 +830,16 @@ fn Desk.warns(edit self) -> Bool {
 test "q warns just when the plan or the trials differ" {
   (keys, is_different) = each(
     ("", false),
-    ("f+ {up}", false),
+    ("f+ {key.up}", false),
     ("r\r", true),
     ("r\r4", false),
     ("c\r", true),
     ("s", true),
     ("s\rx", false),
-    ("\tm{up}", false),  // q puts it back.
-    ("\tm{up}\r", true),
-    ("\t\r{down.repeat(3)}{right}", true),
-    ("\t\r{down.repeat(3)}{right}{left}", false),
+    ("\tm{key.up}", false),  // q puts it back.
+    ("\tm{key.up}\r", true),
+    ("\t\r{key.down.repeat(3)}{key.right}", true),
+    ("\t\r{key.down.repeat(3)}{key.right}{key.left}", false),
     ("\t3", true),
     ("\t3\t3", false),
     ("\t\rp", true),
@@ -1001,9 +859,9 @@ test "q warns just when the plan or the trials differ" {
 test "q compares with what was last saved" {
   var desk = Desk()
   desk.add_trials([Report()])
-  desk.press("r\r{escape}w")
+  desk.press("r\r{key.escape}w")
   expect not desk.warns()
-  desk.press("v{down}bb")
+  desk.press("v{key.down}bb")
   expect desk.warns()
   desk.press("r\r")
   expect not desk.warns()
@@ -1013,8 +871,8 @@ test "w saves from the map or a report, and names the file" {
   var desk = Desk()
   desk.state = App(sample.start(7))
   desk.add_trials([made_up_report()])
-  desk.press("r\r{escape}")
-  expect desk.press(each("", "\t", "v", "v{down}")).contains("w save")
+  desk.press("r\r{key.escape}")
+  expect desk.press(each("", "\t", "v", "v{key.down}")).contains("w save")
   shown = desk.press("w")
   expect shown.contains("Saved the plan and 1 trial in ./county-1.plan") and not shown.contains("…")
   expect Work.decode(io.read("county-1.plan"))
@@ -1026,7 +884,7 @@ test "the first save takes the first unused name, and later saves keep it" {
   var desk = Desk()
   expect desk.press("w").contains("in ./county-3.plan")
   io.remove("county-1.plan")
-  expect desk.press("r\r{escape}w").contains("in ./county-3.plan")
+  expect desk.press("r\r{key.escape}w").contains("in ./county-3.plan")
   expect Fs.files.keys().sorted() == ["county-2.plan/notes", "county-3.plan", "county-4.plan"]
   expect Work.decode(io.read("county-3.plan")).plan == desk.state.county.plan()
   expect io.read("county-4.plan") == ['x']
@@ -1254,8 +1112,8 @@ test "each trial's report names its own target, and so does the list" {
   desk.state.county.set_target(12)
   for (keys, first_row) in [
     ("v", "On time  "),
-    (down, "Within 4 minutes"),
-    (down, "Within 20 minutes"),
+    (key.down, "Within 4 minutes"),
+    (key.down, "Within 20 minutes"),
   ] {
     shown = desk.press(keys)
     expect shown.lines()[3].starts_with(first_row) and not shown.contains("…")
@@ -1277,7 +1135,7 @@ test "a plan's page gives its target if today's is different" {
   desk.state.county = each(sample.start(1), sample.blank(1))
   desk.add_trials([Report()])
   desk.state.county = full_county(is_spread: true)
-  expect not desk.press("v{down}p").contains("target")
+  expect not desk.press("v{key.down}p").contains("target")
   desk.state.county.set_target(14)
   shown = desk.press("").words().list().join(" ")
   expect shown.contains("H, I. The trial's target is 10 min, and today's is 14. The ground")
@@ -1297,12 +1155,6 @@ test "going back brings the trial's target, and so the same report" {
   expect not desk.press("b").contains("came back too")
 }
 
-// A report's first row, and its counts that are on time, slow from overlap and slow from distance.
-fn summary(shown: Str) -> Text {
-  rows = shown.lines()[3..6]
-  "{rows[0][..18].trim()}: {rows.map(row => "{row[18..26].trim()}").join(" ")}"
-}
-
 test "< lowers the target for the legend, a trial and the year" {
   set_time_limit(120s)
   var desk = Desk()
@@ -1318,7 +1170,7 @@ test "a trial keeps its target, its figures and its maps when the target changes
   maps = [desk.press("o"), desk.press("d")]
   desk.press("\r\r>>>>")
   expect summary(desk.press("t")) == "Within 14 minutes: 3,028 18 74"
-  shown = desk.press(up)
+  shown = desk.press(key.up)
   expect summary(shown) == "Within 10 minutes: 2,900 112 108"
   expect has_words(shown, "trial 1 10 92.9% 112 108") and has_words(shown, "trial 2 14 97.0% 18 74")
   expect [desk.press("o"), desk.press("d")] == maps
@@ -1378,7 +1230,19 @@ test "< and > do nothing anywhere but on the map" {
   var desk = Desk()
   desk.add_trials([Report()])
   desk.state.county.set_ground(Place(0, 0), :road)
-  opening = each("r", "c", "\tm", "\t\r", "v", "vo", "v{down}", "v{down}p", "v{down}b", "?", "q")
+  opening = each(
+    "r",
+    "c",
+    "\tm",
+    "\t\r",
+    "v",
+    "vo",
+    "v{key.down}",
+    "v{key.down}p",
+    "v{key.down}b",
+    "?",
+    "q",
+  )
   shown = desk.press(opening)
   expect desk.press(each("<", ">", "[", "]")) == shown and desk.state.county.target == 10
 }
@@ -1406,20 +1270,20 @@ test "retiring an engine doesn't seem to cure distance" {
     desk.state = App.from_file("mine")
     desk.press(" ")
   } else {
-    desk.press(" t\r\t\t\t\t\r{down.repeat(5)}x\rt\r")
+    desk.press(" t\r\t\t\t\t\r{key.down.repeat(5)}x\rt\r")
   }
 
   desk.state.cursor = desk.state.county.fleet.station('D').place
   for keys in ["", "\rb\r"] {
-    first = desk.press("{keys}v{down}")
+    first = desk.press("{keys}v{key.down}")
     expect has_words(first, "trial 1 10 92.9% 112 108 0")
     expect has_words(first, "trial 2 10 90.8% 131 54 101")
     expect not first.contains("No engine suits")
-    for key in ["o", "d"] { expect not desk.press(key).contains("waiting") }
+    for typed in ["o", "d"] { expect not desk.press(typed).contains("waiting") }
 
-    expect has_words(desk.press("\r{down}"), "No engine suits wildfires.")
-    for key in ["o", "d"] {
-      expect desk.press(key).contains("leaves out 101 waiting calls.")
+    expect has_words(desk.press("\r{key.down}"), "No engine suits wildfires.")
+    for typed in ["o", "d"] {
+      expect desk.press(typed).contains("leaves out 101 waiting calls.")
     }
 
     desk.press("\r\r")
@@ -1446,7 +1310,7 @@ test "a trial's report names each kind of call that no engine of its plan suits"
   desk.add_trials([Report()])
   expect not desk.press("v").contains("No engine suits")
   desk.state.county = each(sample.start(1), sample.blank(1))
-  expect desk.press(down).lines()[7].trim()
+  expect desk.press(key.down).lines()[7].trim()
     == if kinds == "" { "" } else { "No engine suits {kinds}." }
 }
 
@@ -1460,7 +1324,7 @@ test "the advice for distance has adding an engine, and the report still fits" {
 test "a year's waiting calls are in its row until they're answered" {
   set_time_limit(120s)
   var desk = Desk()
-  expect has_words(desk.press(" \t\r{down.repeat(6)}x\ry"), "year 1 82.3% 339 108 105")
+  expect has_words(desk.press(" \t\r{key.down.repeat(6)}x\ry"), "year 1 82.3% 339 108 105")
   shown = desk.press("\r\rl\ry")
   expect has_words(shown, "year 1 82.3% 339 213 0") and has_words(shown, "year 2 91.7% 148 114 0")
 }
@@ -1491,7 +1355,7 @@ test "the list and the maps account for every call, whichever engines there are"
 
   desk.pass((7 + days % 50) * clock.day)
   desk.add_trials([desk.state.county.years[0]])
-  shown = desk.press(if is_trial { "v{down}" } else { "v" })
+  shown = desk.press(if is_trial { "v{key.down}" } else { "v" })
   calls = number_after(shown.lines()[1], ": ") else panic("the title gives the calls")
   row = shown.lines()[9 + if is_trial { 1 } else { 0 }].words().list()
   [on_time, overlap, distance, waiting] = row.last_items(4) else panic("it has four figures")
@@ -1499,8 +1363,8 @@ test "the list and the maps account for every call, whichever engines there are"
   rest = calls - number_in(overlap) - number_in(distance) - number_in(waiting)
   expect on_time.trim_suffix("%").replace(".", "").to_int() == rest * 1000 / calls
 
-  for (key, slow) in [("o", overlap), ("d", distance)] {
-    mapped = desk.press(key)
+  for (typed, slow) in [("o", overlap), ("d", distance)] {
+    mapped = desk.press(typed)
     expect number_after(mapped, " 1: ") == number_in(slow)
     expect number_after(mapped, "leaves out ")
       == if waiting == "0" { none } else { number_in(waiting) }
@@ -1512,9 +1376,9 @@ test "the list of reports fits with the largest figures, and with over a thousan
   set_time_limit(120s)
   call = Call { kind: :house_fire, place: Place(0, 0), made: 0, work: 0 }
   var all_on_time = Report(), all_slow = Report()
-  all_on_time.count_alike(60_000, call, (0, 60, 60))
-  all_slow.count_alike(20_000, call, (600, 60, 60))
-  all_slow.count_alike(21_000, call, (0, 60, 600))
+  count_alike(edit all_on_time, 60_000, call, (0, 60, 60))
+  count_alike(edit all_slow, 20_000, call, (600, 60, 60))
+  count_alike(edit all_slow, 21_000, call, (0, 60, 600))
   for _ in 0..22_000 { all_slow.count_call() }
 
   var desk = Desk()
@@ -1535,7 +1399,21 @@ fn any_screen() -> Desk {
   desk.add_trials([Report()])
   desk.state.county.set_ground(Place(0, 1), :road)
   desk.press(
-    each("", "\t", "r", "c", "\tm", "\t\r", "v", "vo", "v{down}", "v{down}p", "v{down}b", "?", "q")
+    each(
+      "",
+      "\t",
+      "r",
+      "c",
+      "\tm",
+      "\t\r",
+      "v",
+      "vo",
+      "v{key.down}",
+      "v{key.down}p",
+      "v{key.down}b",
+      "?",
+      "q",
+    )
   )
   desk
 }
@@ -1554,21 +1432,21 @@ fn Desk.expect_same_as(edit self, edit other: Desk) {
 test "no key is lost for coming straight after Esc" {
   set_time_limit(120s)
   var desk = any_screen(), escaped = desk.twin()
-  escaped.press(escape)
+  escaped.press(key.escape)
   for event in escaped.session.active_events() {
-    :key(:char(key), _) = event else continue
+    :key(:char(typed), _) = event else continue
     var at_once = desk.twin(), apart = desk.twin()
-    at_once.press("{escape}{key}f")
+    at_once.press("{key.escape}{typed}f")
     io.remove("county-1.plan")
-    for keys in [escape, "{key}", "f"] { apart.press(keys) }
+    for keys in [key.escape, "{typed}", "f"] { apart.press(keys) }
     at_once.expect_same_as(edit apart)
   }
 }
 
 test "an arrow that's split does no more than Esc" {
   var split = any_screen(), escaped = split.twin()
-  split.press(escape)
-  escaped.press(escape)
+  split.press(key.escape)
+  escaped.press(key.escape)
   split.press(each("[", "O") + each("A", "B", "C", "D"))
   split.expect_same_as(edit escaped)
 }
@@ -1586,23 +1464,24 @@ fn cover_warning(shown: Str) -> Text {
 
 test "Ask for cover warns when it would do nothing" {
   set_time_limit(120s)
-  to_cover = "\r{down.repeat(3)}"
+  to_cover = "\r{key.down.repeat(3)}"
   var desk = Desk()
   at_c = desk.press(" \t\t\t{to_cover}")
   expect at_c.contains("Ask for cover after 10 min") and cover_warning(at_c) == ""
 
   expect cover_warning(desk.press("\r\t\t{to_cover}")) == ""
-  expect cover_warning(desk.press(right)) == no_lender
-  expect cover_warning(desk.press(down)) == "" and cover_warning(desk.press(up)) == no_lender
+  expect cover_warning(desk.press(key.right)) == no_lender
+  expect cover_warning(desk.press(key.down)) == ""
+    and cover_warning(desk.press(key.up)) == no_lender
   expect summary(desk.press("\rt")) == "Within 10 minutes: 2,900 112 108"
 
-  desk.press("\r\t{to_cover}{down}{right}")
+  desk.press("\r\t{to_cover}{key.down}{key.right}")
   at_a = desk.press("\r\t\t\t{to_cover}")
   expect at_a.contains("Ask for cover at once") and cover_warning(at_a) == ""
   expect summary(desk.press("\rt")) == "Within 10 minutes: 2,928 84 108"
 
-  expect cover_warning(desk.press("\r{up}s{down.repeat(3)}")) == ""
-  expect cover_warning(desk.press(right)) == no_engines
+  expect cover_warning(desk.press("\r{key.up}s{key.down.repeat(3)}")) == ""
+  expect cover_warning(desk.press(key.right)) == no_engines
   expect cover_warning(desk.press("p")) == ""
 }
 
@@ -1637,5 +1516,5 @@ test "the warning goes by each station's engines and rule, whatever the engines 
     no_lender
   }
 
-  expect cover_warning(desk.press("\t\r{down.repeat(3)}")) == expected
+  expect cover_warning(desk.press("\t\r{key.down.repeat(3)}")) == expected
 }
