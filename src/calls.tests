@@ -1,6 +1,6 @@
 import ./sample
 
-fn calls_by(until: Seconds, map: Land, seed: Int = 1) -> List<Call> {
+pub fn calls_by(until: Seconds, map: Land, seed: Int = 1) -> List<Call> {
   var source = CallSource(seed), made = List<Call>()
   while source.next_by(until, map) is some(call) { made.push(call) }
   made

@@ -6,6 +6,7 @@ import ./model { Answer, Change, Model, Rules, Slot, duties }
 import ./report { Counts }
 import ./sample
 import ./station { Lending, Station }
+import ./testing/counties { expect_same_county }
 
 fn County.ring(edit self, kind: CallKind, place: Place, work: Seconds = 600) {
   @receive(Call { kind, place, made: @now, work })
@@ -476,12 +477,6 @@ fn random_step(edit rng: random.Rng) -> Step {
 
 // Going back to a plan.
 
-fn County.expect_same_as(self, other: County) {
-  expect @now == other.now and @map == other.map and @fleet == other.fleet
-  expect @waiting == other.waiting and @recent == other.recent and @years == other.years
-  expect @target == other.target
-}
-
 test "going back happens whole or not at all, and to today's own plan changes nothing" (
   seed: Int,
   rules: [Rules; 4],
@@ -498,12 +493,12 @@ test "going back happens whole or not at all, and to today's own plan changes no
 
   was = county
   county.go_back_to(county.plan())
-  county.expect_same_as(was)
+  expect_same_county(county, was)
   if county.try_going_back(wanted) is none {
     expect county.plan() == wanted and county.now == was.now
     county.expect_rules(was.fleet.engines)
   } else {
-    county.expect_same_as(was)
+    expect_same_county(county, was)
   }
 }
 

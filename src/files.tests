@@ -8,13 +8,11 @@ import server/scenarios {
 import ./main as covers
 import ./report { Counts }
 import ./sample
+import ./testing/key
+import ./testing/shown { summary }
 import ./work { Work }
 
 with scenarios
-
-const down = "\x1b[B"
-const right = "\x1b[C"
-const escape = "\x1b"
 
 fn on_a_machine(scene: fn()) { scenarios.run(covers.main, autostart: false, scene) }
 
@@ -46,47 +44,46 @@ fn quit(program: HostProcess) -> ignorable Bool {
   has_warned
 }
 
-// The counts of a report that are on time, slow from overlap and slow from distance.
-fn figures(shown: Str) -> Text {
-  shown.lines()[3..6].map(line => "{line[18..26].trim()}").join(" ")
-}
-
 // The open trial's report and its two maps.
 fn pages(program: HostProcess) -> List<Text> {
   overlap = press(program, "o", "Slow from overlap in trial")
   distance = press(program, "d", "Slow from distance in trial")
-  [overlap, distance, press(program, escape, "Report on trial")]
+  [overlap, distance, press(program, key.escape, "Report on trial")]
 }
 
 fn file_names() -> List<Text> { main_host().edit_disk(disk => disk.files.keys().sorted()) }
+
+fn work_in(name: Str) -> Work {
+  Work.decode(read_file_bytes(name) else panic("{name} was saved"))
+}
 
 test "the plan and the trials are there again after quitting" {
   set_time_limit(120s)
   on_a_machine(() => {
     first = start_paused("--file a")
-    expect figures(press(first, "t", "Report on trial 1")) == "2,900 112 108"
-    press(first, "\r\t\t\r{down.repeat(3)}{right}", "Ask for cover at once")
-    expect figures(press(first, "\rt", "Report on trial 2")) == "2,905 107 108"
-    press(first, "\rv{down}", "Report on trial 1")
+    expect summary(press(first, "t", "Report on trial 1")) == "Within 10 minutes: 2,900 112 108"
+    press(first, "\r\t\t\r{key.down.repeat(3)}{key.right}", "Ask for cover at once")
+    expect summary(press(first, "\rt", "Report on trial 2")) == "Within 10 minutes: 2,905 107 108"
+    press(first, "\rv{key.down}", "Report on trial 1")
     trial_1 = pages(first)
-    press(first, down, "Report on trial 2")
+    press(first, key.down, "Report on trial 2")
     trial_2 = pages(first)
     press(first, "q", "You have unsaved work.")
-    press(first, escape, "w save")
+    press(first, key.escape, "w save")
     expect read_file_bytes("a") is none
     press(first, "w", "Saved the plan and 2 trials in a")
     expect not quit(first)
 
     second = start_paused("--file a")
     expect not press(second, "q", "Quit?").contains("unsaved")
-    press(second, escape, "w save")
+    press(second, key.escape, "w save")
     press(second, "\t\t\r", "Ask for cover at once")
-    press(second, "\rv{down}", "Report on trial 1")
+    press(second, "\rv{key.down}", "Report on trial 1")
     expect pages(second) == trial_1
-    press(second, down, "Report on trial 2")
+    press(second, key.down, "Report on trial 2")
     expect pages(second) == trial_2
-    expect figures(press(second, "t", "Report on trial 3")) == "2,905 107 108"
-    expect figures(press(second, "y", "Report on year 1:")) == "2,905 107 108"
+    expect summary(press(second, "t", "Report on trial 3")) == "Within 10 minutes: 2,905 107 108"
+    expect summary(press(second, "y", "Report on year 1:")) == "On time: 2,905 107 108"
 
     // Only w writes the file.
     saved = read_file_bytes("a")
@@ -103,8 +100,9 @@ test "today's target and each trial's are there again after quitting" {
 
     second = start_paused("--file a")
     expect screen_of(second).contains("within 14")
-    expect figures(press(second, "v{down}", "Within 8 minutes")) == "2,777 125 218"
-    expect figures(press(second, "t", "Within 14 minutes")) == "3,028 18 74"
+    expect summary(press(second, "v{key.down}", "Within 8 minutes"))
+      == "Within 8 minutes: 2,777 125 218"
+    expect summary(press(second, "t", "Within 14 minutes")) == "Within 14 minutes: 3,028 18 74"
   })
 }
 
@@ -113,13 +111,13 @@ test "keys that are typed behind Esc during a trial all act" {
   on_a_machine(() => {
     program = start_paused("")
     gap = each(0ms, 120ms)
-    for key in ["t", escape, "<", "<", "w", "t"] {
-      program.type_text(key)
+    for typed in ["t", key.escape, "<", "<", "w", "t"] {
+      program.type_text(typed)
       if gap > 0ms { scenarios.wait(gap) }
     }
 
     shown = press(program, "", "Report on trial 2")
-    expect shown.contains("Within 8 minutes") and figures(shown) == "2,777 125 218"
+    expect summary(shown) == "Within 8 minutes: 2,777 125 218"
     saved = work_in("county-1.plan")
     [only] = saved.trials else panic("one trial was saved")
     expect saved.plan.target == 8
@@ -131,13 +129,13 @@ test "a split arrow, [ and ] leave the target alone" {
   set_time_limit(120s)
   on_a_machine(() => {
     program = start_paused("")
-    for keys in [escape, "[A", "[", "[", "]"] {
+    for keys in [key.escape, "[A", "[", "[", "]"] {
       program.type_text(keys)
       scenarios.wait(100ms)
       expect screen_of(program).contains("within 10")
     }
 
-    expect figures(press(program, ">>>>t", "Within 14 minutes")) == "3,028 18 74"
+    expect summary(press(program, ">>>>t", "Within 14 minutes")) == "Within 14 minutes: 3,028 18 74"
   })
 }
 
@@ -152,7 +150,7 @@ test "a save with no --file takes an unused name, and keeps the seed" {
     expect read_file_bytes("county-1.plan") == "mine".bytes
 
     second = start_paused("--file county-2.plan")
-    expect figures(press(second, "t", "Report on trial 1")) == "3,049 127 122"
+    expect summary(press(second, "t", "Report on trial 1")) == "Within 10 minutes: 3,049 127 122"
     press(second, "w", "1 trial in county-2.plan")
     quit(second)
     expect file_names() == ["county-1.plan", "county-2.plan"]
@@ -183,8 +181,7 @@ test "an opened county starts afresh, with every engine at home" {
 test "--seed and --blank start a file that isn't there yet" {
   on_a_machine(() => {
     press(start_paused("--file a --blank --seed 7"), "w", "Saved")
-    saved = Work.decode(read_file_bytes("a") else panic("it was saved"))
-    expect saved == Work { seed: 7, plan: sample.blank(7).plan(), trials: [] }
+    expect work_in("a") == Work { seed: 7, plan: sample.blank(7).plan(), trials: [] }
   })
 }
 
@@ -192,7 +189,7 @@ test "a file that can't be opened is refused by name, and left alone" {
   set_time_limit(120s)
   on_a_machine(() => {
     first = start_paused("--file a")
-    press(first, "t\r\t\t\r{down.repeat(3)}{right}\rtw", "2 trials in a")
+    press(first, "t\r\t\t\r{key.down.repeat(3)}{key.right}\rtw", "2 trials in a")
     quit(first)
     whole = read_file_bytes("a") else panic("it was saved")
     for contents in [List<u8>(), copy "hello".bytes, copy whole[..whole.size / 2]] {
@@ -211,10 +208,6 @@ test "a file that can't be opened is refused by name, and left alone" {
       expect refused.exit_code == 1 and refused.stderr.contains("can't open \"{name}\"")
     }
   })
-}
-
-fn work_in(name: Str) -> Work {
-  Work.decode(read_file_bytes(name) else panic("{name} was saved"))
 }
 
 test "a save leaves another window's trials alone, and takes a name of its own" {
@@ -266,7 +259,7 @@ test "two windows that save at the same moment both keep their work" {
 
     windows = [start_paused("--file mine"), start_paused("--file mine")]
     press(windows[0], "s\r", "station E")
-    press(windows[1], "s\r{down}s\r", "station F")
+    press(windows[1], "s\r{key.down}s\r", "station F")
     simulate(only: [:slow], () => {
       for window in windows { window.type_text("w") }
       scenarios.wait(1s)
@@ -305,7 +298,8 @@ test "a save into a folder that's gone says why, and takes an unused name" {
     expect not shown.contains("…") and not quit(first) and file_names() == ["county-1.plan"]
 
     second = start_paused("--file county-1.plan")
-    expect figures(press(second, "v{down}", "Report on trial 1")) == "2,900 112 108"
+    expect summary(press(second, "v{key.down}", "Report on trial 1"))
+      == "Within 10 minutes: 2,900 112 108"
   })
 }
 
@@ -316,7 +310,8 @@ test "a save that can't go anywhere says why, and loses nothing" {
     main_host().edit_disk(disk => disk.denied.push("county-1.plan"))
     shown = press(program, "w", "Can't save ./county-1.plan: access is denied")
     expect shown.contains("Can't save plans/mine: no such file or folder")
-    expect shown.contains("Report on trial 1") and figures(shown) == "2,900 112 108"
+    expect shown.contains("Report on trial 1")
+      and summary(shown) == "Within 10 minutes: 2,900 112 108"
     expect quit(program) and file_names().is_empty()
   })
 }

@@ -3,7 +3,7 @@ import sockets { FakeSignals }
 import system { FakeEnv, FakeLog, FakeStdin, FakeStdout }
 import unix { FakeTerminal }
 import extra/tui
-import ./calls { CallSource }
+import ./calls { calls_by }
 import ./clock
 import ./land { Land, Place }
 
@@ -82,12 +82,6 @@ test "--blank starts with no engines" {
   expect Stdout.out.contains("suitable")
 }
 
-fn calls_in_year_one(seed: Int, map: Land) -> Int {
-  var source = CallSource(seed), count = 0
-  while source.next_by(clock.year, map) is not none { count += 1 }
-  count
-}
-
 // Whether the text was ever on the screen.
 fn has_shown(text: Str) -> Bool {
   var screen = tui.Pane.new(80, 24, 0)
@@ -106,8 +100,8 @@ test "--seed chooses the calls of year 1 and of its trials" {
   Env.arguments = if is_blank { ["--seed", "7", "--blank"] } else { ["--seed", "7"] }
   var map = if is_blank { Land() } else { sample.map() }
   map.square(Place(13, 9)).zone = :downtown
-  count = calls_in_year_one(7, map)
-  expect count != calls_in_year_one(1, map)
+  count = calls_by(clock.year, map, 7).size
+  expect count != calls_by(clock.year, map, 1).size
 
   // Pause, mark the square under the cursor as downtown, and leave the pen by way of the help.
   Stdin.after(0s, " c2\r??y")

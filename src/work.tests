@@ -72,7 +72,7 @@ test "whatever is saved comes back exactly, and gives the same report" (
 
 // The program wrote this before the target could be set. It has a trial of the sample, and a plan
 // in which station B asks for cover.
-const before_targets: [u8] = embed "before_targets.plan"
+pub const before_targets: [u8] = embed "before_targets.plan"
 
 test "an older file opens with a target of 10, and its trial gives the same report" {
   opened = Work.decode(before_targets)

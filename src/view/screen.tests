@@ -7,15 +7,15 @@ import ../calls { Call, CallKind }
 import ../county { County }
 import ../fleet { Fleet }
 import ../land { Ground, Land, Place }
-import ../report { Report, count_alike, made_up_report }
+import ../report { Counts, Report, count_alike, made_up_report }
 import ../response { Response, Target }
 import ../sample
 import ../station { Lending, Station }
-import ../testing/counties { small_county }
+import ../testing/counties { expect_same_county, small_county }
 import ../testing/desk { Choices, Desk, busy_desk, changed_since_trial, first_call }
 import ../testing/key
 import ../testing/shown { has_words, summary }
-import ../work { Trial, Work }
+import ../work { Trial, Work, before_targets }
 
 with Fs, Disk, FileInfo, FileControl = FakeDisk.new()
 
@@ -502,19 +502,6 @@ test "no run of keys panics" (choices: Choices, is_blank: Bool) {
   }
 }
 
-// The two are alike now, and still are a day later, which shows up what can't be read directly.
-fn expect_same(take one: County, take other: County) {
-  for seconds in [0, clock.day] {
-    if seconds > 0 {
-      one.advance_to(one.now + seconds)
-      other.advance_to(other.now + seconds)
-    }
-
-    expect one.now == other.now and one.map == other.map and one.fleet == other.fleet
-    expect one.waiting == other.waiting and one.recent == other.recent and one.years == other.years
-  }
-}
-
 type MoveEnding = put_down | put_back | help | quit
 
 test "wherever a station is carried, only the site where it's put down changes the county" (
@@ -546,7 +533,7 @@ test "wherever a station is carried, only the site where it's put down changes t
   })
 
   expect desk.state.mode is not :carrying(_, _)
-  expect_same(desk.state.county, expected)
+  expect_same_county(desk.state.county, expected)
 }
 
 type Shortfall = Int where 1 <= it <= 24
@@ -577,7 +564,7 @@ test "whatever is open, and whatever is typed, too small a terminal changes noth
   now = desk.state
   expect now.mode == was.mode and now.cursor == was.cursor and now.trials == was.trials
   expect now.speed == was.speed and now.is_paused == was.is_paused
-  expect_same(now.county, was.county)
+  expect_same_county(now.county, was.county)
 }
 
 // Trials' plans.
@@ -731,10 +718,6 @@ test "on a year's report, p and b only say that they need a trial" {
 
 // Going back.
 
-fn figures(report: Report) -> (Int, Int, Int) {
-  (report.answered.on_time, report.answered.overlap, report.answered.distance)
-}
-
 test "b asks before today's plan is lost, and then brings the trial's back" {
   set_time_limit(120s)
   var desk = changed_since_trial()
@@ -748,7 +731,8 @@ test "b asks before today's plan is lost, and then brings the trial's back" {
   expect desk.press("bb").contains("You're back at the plan of trial 1.")
   expect desk.state.mode is :watching and desk.state.county.plan() == sample.start(1).plan()
   expect desk.press("t").contains("Report on trial 2")
-  expect figures(desk.state.trials[1].report) == (2900, 112, 108)
+  expect desk.state.trials[1].report.answered
+    == Counts { on_time: 2900, overlap: 112, distance: 108 }
   expect desk.state.trials[1] == desk.state.trials[0]
 }
 
@@ -773,7 +757,7 @@ test "an engine on a call can be transferred by going back, but not retired" {
   refused = desk.press("v{key.down}b")
   expect refused.contains("retire engine 4,") and refused.contains("Report on trial 1")
   expect not refused.contains("…") and desk.press("pb").contains("retire engine 4,")
-  expect_same(desk.state.county, was)
+  expect_same_county(desk.state.county, was)
 
   shown = desk.press("{key.escape}{key.down}b")
   expect shown.contains("4 pumper D") and shown.contains("#4 0:00+4:00+0:48")
@@ -796,14 +780,16 @@ test "going back keeps the clock and the reports, and answers the calls that wer
   var desk = Desk()
   desk.press(" t\r\t\r{key.down.repeat(6)}x\ry")
   before = desk.state.county.years[0]
-  expect figures(before) == (2568, 339, 108) and before.still_waiting == 105
+  expect before.answered == Counts { on_time: 2568, overlap: 339, distance: 108 }
+  expect before.still_waiting == 105
   oldest = desk.state.county.waiting.queue(:block_fire)[0].call
 
   shown = desk.press("{key.down}{key.down}bb")
   expect shown.contains("Year 2, day 1 00:00") and shown.contains("2 ladder A turning out")
   expect desk.state.county.fleet.engines[1].duty is :on_call(job) and job.call == oldest
   after = desk.state.county.years[0]
-  expect figures(after) == (2568, 339, 109) and after.still_waiting == 104
+  expect after.answered == Counts { on_time: 2568, overlap: 339, distance: 109 }
+  expect after.still_waiting == 104
   expect desk.state.trials.size == 1
 }
 
@@ -814,7 +800,7 @@ test "going back to today's own plan asks nothing, and changes nothing" (seed: I
   desk.add_trials([Report()])
   desk.press("v{key.down}b")
   expect desk.state.mode is :watching
-  expect_same(desk.state.county, was)
+  expect_same_county(desk.state.county, was)
 }
 
 // Saving.
@@ -1010,14 +996,12 @@ fn Window.save(edit self) {
 }
 
 // Saving it again gives other bytes, since they now include the target.
-const older_file: [u8] = embed "../before_targets.plan"
-
 test "a file that an older version saved doesn't count as changed" {
-  io.save("mine", older_file)
+  io.save("mine", before_targets)
   var window = Window { desk: Desk() }
   window.start("mine")
   expect window.desk.press("w").contains("Saved the plan and 1 trial in ./mine")
-  expect Fs.files.keys() == ["mine"] and io.read("mine") != older_file
+  expect Fs.files.keys() == ["mine"] and io.read("mine") != before_targets
 }
 
 test "whatever happens to the files, a save replaces only what its window opened or saved" (
