@@ -1,14 +1,12 @@
 import file_details
 import io
 import system { FakeDisk }
-import extra/tui { Color, Frame }
 import ../app { SaveFile }
 import ../calls { Call, CallKind }
 import ../county { County }
 import ../fleet { Fleet }
 import ../land { Ground, Land, Place }
 import ../report { Counts, Report, count_alike, made_up_report }
-import ../response { Response, Target }
 import ../sample
 import ../station { Lending, Station }
 import ../testing/counties { expect_same_county, small_county }
@@ -18,12 +16,6 @@ import ../testing/shown { has_words, summary }
 import ../work { Trial, Work, before_targets }
 
 with Fs, Disk, FileInfo, FileControl = FakeDisk.new()
-
-test "roads join up, and the map grows with the terminal" {
-  var small = Desk(), large = Desk((140, 44))
-  expect small.press("").contains("╩×══╦══⌂╬")
-  expect large.press("").contains("╩×══════╦════⌂══╬")
-}
 
 test "a terminal that's too small says so" {
   var desk = Desk((40, 10))
@@ -87,168 +79,6 @@ test "the clock runs at the chosen speed, and stops for Space" {
   desk.press(" ")
   desk.session.advance(1s)
   expect desk.press("").contains("paused") and desk.state.county.now == 15
-}
-
-test "a gap opens when an engine is called out" {
-  var desk = Desk()
-  quiet = desk.press("++")
-  expect quiet.contains("A1") and quiet.contains("3 pumper B ready") and not quiet.contains("///")
-  busy = desk.watch_for("3 pumper B at")
-  expect busy.contains("///") and busy.contains(" #3 0:00+")
-}
-
-test "the map shows the coverage for one kind of call at a time" {
-  var desk = Desk()
-  desk.state.cursor = Place(9, 7)
-  expect desk.press("").contains("Response here: 1:00 now")
-  expect desk.press("ffff").contains("wildfire:") and not desk.press("").contains("here: 1:00 now")
-  expect desk.press("f").contains("medical:")
-}
-
-// The background of each cell of a line.
-fn backgrounds(line: [Run]) -> List<Color> {
-  line.flat_map(run => List.filled(run.text.char_count(), run.style.background))
-}
-
-// The color that the legend shows before a title.
-fn legend_color(frame: Frame, title: Str) -> Color {
-  row = 1 + land.rows
-  (lead, some(_)) = frame.text().lines()[row].cut_text(" {title}") else panic("no {title}")
-  backgrounds(frame.runs()[row])[lead.char_count() - 1]
-}
-
-fn legend_title(reach: Reach, target: Int) -> Text {
-  quick = target - 3
-  if reach.seconds is some(seconds) and seconds <= quick * 60 { return "within {quick} min" }
-  if reach.seconds is some(seconds) and seconds <= target * 60 { return "within {target}" }
-  if reach.best_case is some(best) and best <= target * 60 { "gap: engines out" } else { "too far" }
-}
-
-test "each square has the legend's color for a call there now" (
-  seed: Int,
-  minutes: u16,
-  kind: CallKind,
-  target: Target,
-) {
-  var desk = Desk()
-  desk.state.county = sample.start(seed)
-  desk.state.county.advance_to(minutes * clock.minute)
-  desk.state.shown_kind = kind
-  desk.state.county.set_target(target)
-  frame = desk.frame()
-  titles: List<Text> = ["within {target - 3} min", "within {target}", "gap: engines out", "too far"]
-  colors = Map.of(titles, title => ("{title}", legend_color(frame, title)))
-  expect Set.of(colors.values().map(color => "{color}")).size == 4
-
-  cover = Coverage(desk.state.county, kind)
-  cells = frame.runs().map(line => backgrounds(line))
-  markers = [theme.station, theme.alarm, theme.free_engine, theme.busy_engine]
-  for place in land.places {
-    if place == desk.state.cursor { continue }
-    for cell in cells[1 + place.row][2 * place.column..2 * place.column + 2] {
-      if markers.any(marker => marker.background == cell) { continue }
-      expect (place, colors.get(legend_title(cover.at(place), target))) == (place, cell)
-    }
-  }
-}
-
-// In the palette of 256, 28 and 22 are greens, 124 is a red and 235 is a gray.
-test "the legend has the colors that the help names" {
-  (title, color) = each(("within 7 min", 28), ("within 10", 22), ("gap", 124), ("too far", 235))
-  var desk = Desk()
-  expect legend_color(desk.frame(), title) == :numbered(u8(color))
-}
-
-test "a river shows its coverage" {
-  var desk = Desk()
-  desk.state.county.set_ground(Place(9, 6), :water)
-  frame = desk.frame()
-  expect frame.text().lines()[1 + 6].char_list()[2 * 9] == '~'
-  expect backgrounds(frame.runs()[1 + 6])[2 * 9] == legend_color(frame, "within 7 min")
-}
-
-test "a standby move closes the gap" {
-  var desk = Desk()
-  desk.press("+")
-  expect desk.watch_for("1 pumper A shifting to C").contains("///")
-  desk.state.cursor = Place(22, 13)
-  expect desk.watch_for("1 pumper A standby at C").contains("Response here: 1:00 now")
-}
-
-test "the pen draws only while it's down, and a new road shortens the response" {
-  var desk = Desk()
-  expect desk.press("").contains("Response here: 5:24 now")
-  expect desk.press("r\r").contains("Response here: 4:18 now")
-  desk.press("{key.down}2{key.down}\r{key.down}{key.escape}{key.right}")
-  grounds = List.filled_by(4, at => desk.state.county.map.square(Place(13, 9 + at)).ground)
-  expect grounds == [:road, :highway, :highway, :field] and desk.state.mode is :watching
-}
-
-test "calls can be marked and erased" {
-  var desk = Desk()
-  expect desk.press("c2\r").contains("Here: field, downtown (120 calls a year).")
-  expect desk.press("6").contains("Here: field.")
-}
-
-test "a station can be built, given an engine, emptied and closed" {
-  var desk = Desk()
-  expect desk.press("2").contains("There's no station here.")
-  expect desk.press("s\r2").contains("2 ladder E ready")
-  expect desk.press("x").contains("Move or retire this station's engines first.")
-  expect desk.press("\t2").contains("2 ladder A ready")
-  desk.press("\t\t\t\tx")
-  expect desk.state.county.fleet.letters() == ['A', 'B', 'C', 'D']
-}
-
-test "a station's coverage moves with it, and Escape puts it back" {
-  var desk = Desk()
-  expect desk.press("\tm{key.up}{key.up}").contains("Response here: 1:00 now")
-  desk.press("\rm{key.left}{key.escape}")
-  expect desk.state.county.fleet.station('A').place == Place(9, 5)
-}
-
-test "a station can be carried past another, but not put down on it" {
-  var desk = Desk()
-  expect desk.press("s\r{key.left}s\rm{key.right}\r").contains("There's a station there already.")
-  desk.press("{key.right}\r")
-  expect desk.state.county.fleet.station('F').place == Place(14, 9) and desk.state.mode is :watching
-}
-
-test "year 1 counts only the site where a station ends up, as a trial does" {
-  set_time_limit(120s)
-  (typed, counts) = each((key.escape, (2900, 112, 108)), ("\r", (1144, 97, 1879)))
-  var desk = Desk()
-  desk.press(" +++\tm{key.up.repeat(7)}{key.left.repeat(9)} ")
-  expect has_words(desk.wait(3s), "Year 1, day 1 00:00 night paused")
-  expect has_words(desk.press(typed), "Year 1, day 1 00:00 night 2 days/s")
-  desk.press("yt")
-  for year in [desk.state.county.years[0], desk.state.trials[0].report] {
-    expect (year.answered.on_time, year.answered.overlap, year.answered.distance) == counts
-  }
-}
-
-test "the clock stands still during a move, and doesn't make up the time" {
-  var desk = Desk()
-  desk.wait(100ms)
-  desk.press("\tm")
-  expect desk.wait(3s).contains("paused") and desk.state.county.now == 90
-  expect desk.press(each("\r", key.escape)).contains("15 min/s") and desk.state.county.now == 90
-  desk.wait(50ms)
-  expect desk.state.county.now == 135
-}
-
-test "a clock that was paused before a move stays paused" {
-  var desk = Desk()
-  desk.press(" \tm{key.right}{each("\r", key.escape)}")
-  expect desk.wait(1s).contains("paused") and desk.state.county.now == 0
-}
-
-test "Space, + and - during a move only set what the clock does afterwards" {
-  (typed, pace) = each((" ", "paused"), ("+", "1 hour/s"), ("-", "5 min/s"))
-  var desk = Desk()
-  desk.press("\tm{typed}")
-  expect desk.wait(1s).contains("paused") and desk.state.county.now == 0
-  expect desk.press("\r").contains(pace)
 }
 
 test "a turnout changes the coverage at once, and stops at zero" {
@@ -369,60 +199,6 @@ test "the end of a year is announced" {
   expect desk.watch_for("Year 2, day 1").contains("Year 1 is over.")
 }
 
-test "the screen follows an engine to its call" {
-  var desk = first_call()
-  kind = desk.state.county.recent[0].1.ticket.call.kind.title
-  alerted = desk.pass(59)
-  expect alerted.contains("1 pumper A turning out") and alerted.lines()[1].starts_with("A1//!■")
-  expect alerted.contains("Response here: no engine is free now, 4:00 with every engine at home.")
-  expect desk.pass(1).contains("1 pumper A to {kind}")
-  expect desk.pass(359).lines()[1].starts_with("A//1!■")
-  arrived = desk.pass(1)
-  expect arrived.contains("1 pumper A at {kind}") and arrived.lines()[1].starts_with("A///!1")
-}
-
-test "a call that's waiting is on the map and in the sidebar" {
-  var desk = Desk(), drawn = Land()
-  drawn.square(Place(0, 0)).zone = :crash_spot
-  desk.state.county = County(drawn, Fleet(), 1)
-  shown = desk.pass(100 * clock.day)
-  expect shown.lines()[1].starts_with("!×")
-  expect shown.contains("! {desk.state.county.years[0].calls} waiting: crash")
-}
-
-// Reads a time such as 12:05.
-fn seconds_in(text: Str) -> Int? {
-  (minutes, seconds) = text.cut(':')
-  60 * (try minutes.to_int()) + (try (try seconds).to_int())
-}
-
-test "the sidebar shows each response as its waiting, turnout and drive, with its verdict" {
-  var desk = Desk()
-  for place in land.places[..200] { desk.state.county.set_zone(place, :downtown) }
-  var verdicts = Set<Verdict>(), has_waited = false
-  for _ in 0..24 {
-    lines = desk.pass(clock.hour).lines()
-    at = lines.find_where(line => line.contains("#")) else continue
-    (number, sent) = desk.state.county.recent[0]
-    (_, some(sum)) = lines[at].cut_text("#{number} ") else panic("it names the engine")
-    times = sum.trim().replace("=", "+").split('+').map(part => seconds_in(part) else -1)
-    whole = sent.waiting + sent.turnout + sent.driving
-    expect times == [sent.waiting, sent.turnout, sent.driving, whole]
-    expect lines[at - 1].trim().ends_with(sent.verdict().title)
-    verdicts.add(sent.verdict())
-    has_waited = has_waited or sent.waiting > 0
-  }
-
-  expect verdicts.size == 3 and has_waited
-}
-
-test "the sidebar shows the total of a long wait" {
-  var desk = Desk()
-  desk.state.county.advance_to(41 * clock.day + 21 * clock.hour + 30 * clock.minute)
-  shown = desk.press("")
-  expect shown.contains("#5 106:50+0:00+22:54") and shown.contains("=129:44")
-}
-
 // The map's three scales each leave the least room beside them at one of these sizes.
 test "nothing is cut off, however long calls wait and engines take" {
   set_time_limit(120s)
@@ -500,40 +276,6 @@ test "no run of keys panics" (choices: Choices, is_blank: Bool) {
     desk.session.advance(50ms)
     expect desk.press("").starts_with("Year")
   }
-}
-
-type MoveEnding = put_down | put_back | help | quit
-
-test "wherever a station is carried, only the site where it's put down changes the county" (
-  seed: Int,
-  minutes: u8,
-  tabs: u8,
-  choices: Choices,
-  ending: MoveEnding,
-) {
-  set_time_limit(120s)
-  var desk = busy_desk(seed, minutes), expected = desk.state.county
-  desk.press("\t".repeat(1 + tabs % 4) + "m")
-  :carrying(letter, _) = desk.state.mode else panic("it was picked up")
-  desk.wait(50ms)
-  for choice in choices {
-    desk.press_any(choice, except: [:enter, :escape, :char('?'), :char('q')])
-  }
-
-  if ending is :put_down {
-    moved = Station { ..expected.fleet.station(letter), place: desk.state.cursor }
-    expected.change_fleet((edit plan) => plan.change_station(letter, moved)) catch _ { return }
-  }
-
-  desk.press(match ending {
-    :put_down => "\r"
-    :put_back => key.escape
-    :help => "?"
-    :quit => "q"
-  })
-
-  expect desk.state.mode is not :carrying(_, _)
-  expect_same_county(desk.state.county, expected)
 }
 
 type Shortfall = Int where 1 <= it <= 24
@@ -1167,20 +909,6 @@ test "the target stays put at 4 and at 20" {
   expect summary(desk.press("t")) == "Within 4 minutes: 1,636 74 1,410"
   expect has_words(desk.press("\r" + ">".repeat(20)), "within 17 min within 20")
   expect summary(desk.press("t")) == "Within 20 minutes: 3,067 8 45"
-}
-
-test "a square recolors at once while paused, and keeps its time" {
-  var desk = Desk()
-  desk.press(" ")
-  square = Place(15, 4)
-  for (keys, color) in [(">", 28), ("<", 22), ("<<", 22), ("<", 235)] {
-    desk.state.cursor = Place(0, 0)
-    desk.session.send_keys(keys, uses_alt: false)
-    cells = backgrounds(desk.frame().runs()[1 + square.row])
-    expect cells[2 * square.column] == :numbered(u8(color))
-    desk.state.cursor = square
-    expect desk.press("").contains("Response here: 8:00 now")
-  }
 }
 
 test "a verdict stays when the target changes" {

@@ -1,0 +1,20 @@
+// Drawing roads and marking calls with the pen.
+import ../land { Place }
+import ../response { Response }
+import ../testing/desk { Desk }
+import ../testing/key
+
+test "the pen draws only while it's down, and a new road shortens the response" {
+  var desk = Desk()
+  expect desk.press("").contains("Response here: 5:24 now")
+  expect desk.press("r\r").contains("Response here: 4:18 now")
+  desk.press("{key.down}2{key.down}\r{key.down}{key.escape}{key.right}")
+  grounds = List.filled_by(4, at => desk.state.county.map.square(Place(13, 9 + at)).ground)
+  expect grounds == [:road, :highway, :highway, :field] and desk.state.mode is :watching
+}
+
+test "calls can be marked and erased" {
+  var desk = Desk()
+  expect desk.press("c2\r").contains("Here: field, downtown (120 calls a year).")
+  expect desk.press("6").contains("Here: field.")
+}
