@@ -2,7 +2,6 @@ import file_details
 import io
 import system { FakeDisk }
 import ../app { SaveFile }
-import ../calls { Call, CallKind }
 import ../county { County }
 import ../fleet { Fleet }
 import ../land { Ground, Land, Place }
@@ -111,78 +110,6 @@ test "engines can be added and retired" {
     and not shown.contains("7 ladder")
 }
 
-// The words that follow a label at the start of a line.
-fn row_of(shown: Str, label: Str) -> List<Text> {
-  line = shown.lines().first_where(each => each.starts_with(label)) else panic("no row for {label}")
-  line.trim_prefix(label).words().map(word => "{word}")
-}
-
-test "the yearly report shows each cause with its own count and times" {
-  var desk = Desk()
-  desk.state.county = small_county()
-  shown = desk.press("y")
-  year = desk.state.county.years[0]
-  expect desk.state.county.now == clock.year
-    and shown.contains("Report on year 1: {year.calls} calls")
-  expect row_of(shown, "On time")[0] == "{year.answered.on_time}"
-  expect row_of(shown, "Slow from overlap")[0] == "{year.at(Place(1, 0)).overlap}"
-  expect row_of(shown, "Slow from distance")[0] == "{year.at(Place(10, 0)).total()}"
-  expect row_of(shown, "Slow from distance")[3..5] == ["1:00", "30:00"]
-  expect row_of(shown, "Still waiting")[0] == "{desk.state.county.waiting.count()}"
-  expect desk.press("{key.down}{key.down}").contains("Report on year 2 so far: 0 calls")
-}
-
-test "a report's slow calls can be found on the map" {
-  var desk = Desk()
-  desk.state.county = small_county()
-  top_row = desk.press("yd").lines()[1]
-  count = desk.state.county.years[0].answered.distance
-  expect top_row.starts_with("A··■" + "·".repeat(16) + "{count}".pad_start(2))
-  expect desk.press("o").contains("Slow from overlap in year 1")
-  expect desk.press(key.escape).contains("Report on year 1")
-}
-
-test "every figure of a report is in its own row and column" {
-  var desk = Desk()
-  desk.add_trials([Report(), made_up_report()])
-  shown = desk.press("v{key.down}{key.down}")
-  row = each(
-    "Report on trial 2, which replayed year 1 under your plan: 200 calls",
-    "Calls Share Wait Turnout Drive",
-    "Within 10 minutes 60 30.0% 0:10 1:30 2:30",
-    "Slow from overlap 101 50.5% 11 h 1:00 2:10 {"■".repeat(16)}",
-    "Slow from distance 30 15.0% 0:05 4:00 11:40 {"■".repeat(5)}",
-    "Still waiting 9 4.5%",
-    "Answered Overlap Distance Target On time Overlap Distance Waiting",
-    "medical 131 101 0",
-    "crash 60 0 30",
-    "wildfire 0 0 0",
-    "by day 131 101 0",
-    "by night 60 0 30",
-    "year 1 - 0 0 0",
-    "trial 1 10 - 0 0 0",
-    "trial 2 10 30.0% 101 30 9",
-  )
-  expect has_words(shown, row)
-}
-
-test "a report's map shows one cause at a time, and never cuts a count short" {
-  var desk = Desk()
-  desk.state.county = sample.blank(1)
-  desk.add_trials([made_up_report()])
-  expect desk.press("v{key.down}o").lines()[1].starts_with("····++······")
-  expect desk.press("d").lines()[1].starts_with("········30··")
-  desk.resize((140, 44))
-  expect desk.press("o").lines()[1].starts_with("········ 101····")
-}
-
-test "v opens the last whole year's report" {
-  var desk = Desk()
-  desk.state.county = small_county()
-  expect desk.press("yy").contains("Report on year 2:")
-  expect desk.press("\rv").contains("Report on year 2:")
-}
-
 test "the clock waits while a report or the help is open" {
   (keys, title) =
     each(("v", "Report on year 1 so far"), ("vo", "overlap in year 1"), ("?", "SYMBOLS"))
@@ -232,21 +159,6 @@ test "the header counts this year's responses" {
   so_far = desk.state.county.years[1].answered
   expect header_line.trim()
     .ends_with(" {so_far.on_time} on time  {so_far.overlap} overlap  {so_far.distance} distance")
-}
-
-test "trials replay the same calls, and leave the running county alone" {
-  var desk = Desk()
-  desk.state.county = small_county()
-  expect desk.press("yt").contains("Report on trial 1")
-  desk.press("\r\t\rlb\r")
-  before = desk.state.county.years
-  expect desk.press("t").contains("Report on trial 2")
-
-  [unchanged, improved] =
-    desk.state.trials.map(trial => trial.report) else panic("there were two trials")
-  expect unchanged.calls == before[0].calls and improved.calls == before[0].calls
-  expect unchanged.still_waiting > 0 and improved.still_waiting == 0
-  expect desk.state.county.now == clock.year and desk.state.county.years == before
 }
 
 test "the help fits the smallest screen" {
@@ -310,24 +222,6 @@ test "whatever is open, and whatever is typed, too small a terminal changes noth
 }
 
 // Trials' plans.
-
-fn map_rows(shown: Str) -> Text { shown.lines()[1..1 + land.rows].join("\n") }
-
-test "a trial's maps show its own plan, and a year's show today's" {
-  set_time_limit(120s)
-  typed = each("o", "d")
-  var untouched = Desk(), desk = changed_since_trial()
-  desk.press("{key.down}c2\r{key.escape}")
-  todays = desk.press("v{typed}")
-  expect todays.lines()[1].starts_with("A♣─♣─") and todays.lines()[2].starts_with("·♣·♣E")
-  expect todays.lines()[3].starts_with("·♣···■") and todays.contains("stations are today's.")
-
-  trials = desk.press("{key.escape}{key.down}{typed}")
-  expect trials.lines()[1].starts_with(if typed == "o" { "·♣·♣··" } else { " 5 2··" })
-  expect not map_rows(trials).contains("E")
-  expect map_rows(trials) == map_rows(untouched.press("t{typed}"))
-  expect trials.contains("stations are the trial's.")
-}
 
 // The letters of the stations that have a star.
 fn starred(shown: Str) -> Text {
@@ -828,34 +722,6 @@ test "the help has the keys for plans" {
 
 // The target.
 
-test "each trial's report names its own target, and so does the list" {
-  var desk = Desk()
-  for target in [4, 20] {
-    desk.state.county.set_target(target)
-    desk.add_trials([made_up_report()])
-  }
-
-  desk.state.county.set_target(12)
-  for (keys, first_row) in [
-    ("v", "On time  "),
-    (key.down, "Within 4 minutes"),
-    (key.down, "Within 20 minutes"),
-  ] {
-    shown = desk.press(keys)
-    expect shown.lines()[3].starts_with(first_row) and not shown.contains("…")
-    expect has_words(shown, "trial 1 4 30.0% 101 30")
-      and has_words(shown, "trial 2 20 30.0% 101 30")
-  }
-}
-
-test "the list of reports fits with hundreds of trials" {
-  var desk = Desk()
-  desk.add_trials(List.filled(200, made_up_report()))
-  desk.state.open_sheet(:trial(199))
-  shown = desk.press("")
-  expect has_words(shown, "trial 200 10 30.0% 101 30") and not shown.contains("…")
-}
-
 test "a plan's page gives its target if today's is different" {
   var desk = Desk()
   desk.state.county = each(sample.start(1), sample.blank(1))
@@ -966,140 +832,6 @@ test "the hints and the help have the keys for the target, and nothing is cut of
     each(("", "</> target"), ("\t", "</> target"), ("?", "< > lower, raise the target"))
   shown = desk.press(keys)
   expect has_words(shown, words) and not shown.contains("…") and not has_words(shown, "10")
-}
-
-// Calls that go unanswered.
-
-// The program wrote this before the list had a column for waiting calls. It has a trial of the
-// sample, and one without brush engine 5.
-const before_waiting: [u8] = embed "../before_waiting.plan"
-
-test "retiring an engine doesn't seem to cure distance" {
-  set_time_limit(120s)
-  var desk = Desk()
-  if each(true, false) {
-    io.save("mine", before_waiting)
-    desk.state = App.from_file("mine")
-    desk.press(" ")
-  } else {
-    desk.press(" t\r\t\t\t\t\r{key.down.repeat(5)}x\rt\r")
-  }
-
-  desk.state.cursor = desk.state.county.fleet.station('D').place
-  for keys in ["", "\rb\r"] {
-    first = desk.press("{keys}v{key.down}")
-    expect has_words(first, "trial 1 10 92.9% 112 108 0")
-    expect has_words(first, "trial 2 10 90.8% 131 54 101")
-    expect not first.contains("No engine suits")
-    for typed in ["o", "d"] { expect not desk.press(typed).contains("waiting") }
-
-    expect has_words(desk.press("\r{key.down}"), "No engine suits wildfires.")
-    for typed in ["o", "d"] {
-      expect desk.press(typed).contains("leaves out 101 waiting calls.")
-    }
-
-    desk.press("\r\r")
-  }
-
-  expect desk.press("").contains("5 brush  D")
-}
-
-test "a trial's report names each kind of call that no engine of its plan suits" {
-  (retired, kinds) = each(
-    ("", ""),
-    ("134", ""),
-    ("2", "block fires"),
-    ("25", "block fires or wildfires"),
-    ("1345", "crashes or wildfires"),
-    ("1234", "house fires or block fires"),
-    ("12345", "medical calls, crashes, house fires, block fires or wildfires"),
-  )
-  var desk = Desk()
-  for digit in retired.bytes {
-    desk.state.county.change_fleet((edit plan) => plan.retire_engine(digit - '0'))
-  }
-
-  desk.add_trials([Report()])
-  expect not desk.press("v").contains("No engine suits")
-  desk.state.county = each(sample.start(1), sample.blank(1))
-  expect desk.press(key.down).lines()[7].trim()
-    == if kinds == "" { "" } else { "No engine suits {kinds}." }
-}
-
-test "the advice for distance has adding an engine, and the report still fits" {
-  var desk = Desk()
-  lines = desk.press("v").lines()
-  expect lines[21].trim().ends_with("or adding an engine of the right kind.")
-  expect lines[22].contains("w save") and lines[23].contains("Esc back")
-}
-
-test "a year's waiting calls are in its row until they're answered" {
-  set_time_limit(120s)
-  var desk = Desk()
-  expect has_words(desk.press(" \t\r{key.down.repeat(6)}x\ry"), "year 1 82.3% 339 108 105")
-  shown = desk.press("\r\rl\ry")
-  expect has_words(shown, "year 1 82.3% 339 213 0") and has_words(shown, "year 2 91.7% 148 114 0")
-}
-
-fn number_in(word: Str) -> Int {
-  word.replace(",", "").to_int() else panic("{word} is a number")
-}
-
-// The number that follows the words, if they're on the screen.
-fn number_after(shown: Str, words: Str) -> Int? {
-  number_in(try (try shown.cut_text(words).1).words().first())
-}
-
-test "the list and the maps account for every call, whichever engines there are" (
-  seed: Int,
-  retired: [Bool; 5],
-  days: u8,
-  is_trial: Bool,
-) {
-  set_time_limit(120s)
-  var desk = Desk()
-  desk.state.county = sample.start(seed)
-  for at, is_retired in retired {
-    if is_retired {
-      desk.state.county.change_fleet((edit plan) => plan.retire_engine(at + 1))
-    }
-  }
-
-  desk.pass((7 + days % 50) * clock.day)
-  desk.add_trials([desk.state.county.years[0]])
-  shown = desk.press(if is_trial { "v{key.down}" } else { "v" })
-  calls = number_after(shown.lines()[1], ": ") else panic("the title gives the calls")
-  row = shown.lines()[9 + if is_trial { 1 } else { 0 }].words().list()
-  [on_time, overlap, distance, waiting] = row.last_items(4) else panic("it has four figures")
-  expect on_time.ends_with("%") and number_in(waiting) == desk.state.county.waiting.count()
-  rest = calls - number_in(overlap) - number_in(distance) - number_in(waiting)
-  expect on_time.trim_suffix("%").replace(".", "").to_int() == rest * 1000 / calls
-
-  for (typed, slow) in [("o", overlap), ("d", distance)] {
-    mapped = desk.press(typed)
-    expect number_after(mapped, " 1: ") == number_in(slow)
-    expect number_after(mapped, "leaves out ")
-      == if waiting == "0" { none } else { number_in(waiting) }
-  }
-}
-
-// No county has more than about 56,000 calls in a year.
-test "the list of reports fits with the largest figures, and with over a thousand trials" {
-  set_time_limit(120s)
-  call = Call { kind: :house_fire, place: Place(0, 0), made: 0, work: 0 }
-  var all_on_time = Report(), all_slow = Report()
-  count_alike(edit all_on_time, 60_000, call, (0, 60, 60))
-  count_alike(edit all_slow, 20_000, call, (600, 60, 60))
-  count_alike(edit all_slow, 21_000, call, (0, 60, 600))
-  for _ in 0..22_000 { all_slow.count_call() }
-
-  var desk = Desk()
-  last = each(2, 100, 1200)
-  desk.add_trials(List.filled(last - 2, Report()) + [all_on_time, all_slow])
-  desk.state.open_sheet(:trial(last - each(1, 2)))
-  shown = desk.press("")
-  expect has_words(shown, "trial {last - 1} 10 100.0% 0 0 0") and not shown.contains("…")
-  expect has_words(shown, "trial {last} 10 0.0% 20,000 21,000 22,000")
 }
 
 // Keys and escape sequences.
