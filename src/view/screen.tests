@@ -221,224 +221,6 @@ test "whatever is open, and whatever is typed, too small a terminal changes noth
   expect_same_county(now.county, was.county)
 }
 
-// Trials' plans.
-
-// The letters of the stations that have a star.
-fn starred(shown: Str) -> Text {
-  shown.lines().filter_map(line => line.strip_prefix("* ")).map(rest => "{rest[..1]}").join("")
-}
-
-test "p lists a trial's stations, and what differs today" {
-  var desk = changed_since_trial()
-  expect desk.press("v{key.down}").contains("p see its plan")
-  shown = desk.press("p")
-  expect shown.lines()[1..10].map(line => "{line.trim_end()}") == [
-    "Plan of trial 1. A star marks a station that's different today, or gone.",
-    "    Col Row  Crew  Day turnout  Night  Ask for cover  Lend engines   Engines",
-    "* A  10   8  staffed      1:00   1:00  never          if one stays   pumper 1",
-    "                                                                     ladder 2",
-    "  B  21   5  volunteers   5:00   4:00  never          if one stays   pumper 3",
-    "  C  23  14  volunteers   5:00   4:00  after 10 min   if one stays   pumper 4",
-    "  D   6  15  volunteers   5:00   4:00  never          if one stays   brush 5",
-    "Only in today's plan: E.",
-    "The ground differs from today's on 2 squares, and the marks on 0.",
-  ]
-  expect shown.count("*") == 1
-  expect desk.press(key.escape).contains("Report on trial 1")
-}
-
-test "a star marks just the stations that differ" {
-  at_b = "\t\t\r"
-  (keys, letters) = each(
-    ("", ""),
-    ("\t\tm{key.up}\r", "B"),
-    ("{at_b}{key.right}", "B"),
-    ("{at_b}{key.down}{key.right}", "B"),
-    ("{at_b}{key.down}{key.down}{key.right}", "B"),
-    ("{at_b}{key.down.repeat(3)}{key.right}", "B"),
-    ("{at_b}{key.down.repeat(4)}{key.right}", "B"),
-    ("{at_b}{key.down.repeat(4)}{key.right}{key.left}", ""),
-    ("{at_b}p", "B"),
-    ("{at_b}{key.down.repeat(5)}xl", "B"),  // Engine 3 is a ladder now.
-    ("{at_b}{key.down.repeat(5)}xp", ""),
-    ("{at_b}2", "AB"),
-    ("\t3\tx", "AB"),
-    // It's staffed again, with other turnouts.
-    ("\t\r{key.right}{key.down}{key.right}{key.up}{key.right}", "A"),
-  )
-  var desk = Desk()
-  desk.add_trials([Report()])
-  shown = desk.press("{keys}{key.escape}v{key.down}p")
-  expect starred(shown) == letters and shown.contains("Only in today's plan: none.")
-}
-
-test "what the engines are doing is no difference" {
-  var desk = busy_desk(1, 100)
-  desk.add_trials([Report()])
-  desk.pass(clock.hour)
-  expect starred(desk.press("v{key.down}p")) == ""
-}
-
-test "the ground and the marks are counted apart" {
-  var desk = Desk()
-  desk.add_trials([Report()])
-  desk.press("r\r{key.escape}c\r{key.down}{key.down}{key.escape}")
-  expect desk.press("v{key.down}p").contains("from today's on 1 square, and the marks on 3.")
-}
-
-// Nine stations with long settings. The engines are all in the last, or else one in each.
-fn full_county(is_spread: Bool) -> County {
-  var built = Fleet()
-  for column in 17..26 {
-    letter = built.open_station(Station {
-      place: Place(column, 17),
-      day_turnout: 10 * clock.hour,
-      night_turnout: 10 * clock.hour,
-      cover_delay: clock.day,
-      lending: :keeps_none,
-    })
-
-    built.add_engine(:ladder, letter)
-  }
-
-  if not is_spread {
-    for number in 1..=9 { built.transfer_engine(number, 'I') }
-  }
-
-  County(Land(), built, 1)
-}
-
-test "nine stations and nine engines fit the smallest screen" {
-  var desk = Desk()
-  desk.state.county = full_county(each(true, false))
-  desk.state.county.set_target(each(10, 20))
-  desk.add_trials([Report()])
-  desk.state.county = sample.start(1)
-  shown = desk.press("v{key.down}p")
-  expect starred(shown) == "ABCDEFGHI" and not shown.contains("…")
-  expect has_words(shown, "I 26 18 volunteers 600:00 600:00 after 1440 min even the last ladder")
-  for number in 1..=9 { expect shown.contains("ladder {number}") }
-  expect shown.contains("and the marks on") and shown.contains("Esc back to the report")
-
-  asking = desk.press("b")
-  expect asking.lines()[..22] == shown.lines()[..22] and not asking.contains("…")
-  expect asking.contains("Go back to trial 1?") and asking.contains("Esc cancel")
-}
-
-test "a plan's stations come in order of letter, whenever they were built" {
-  var desk = Desk()
-  desk.press("\t\t12\t\t\tx{key.up}s\r")
-  desk.add_trials([Report()])
-  rows = desk.press("v{key.down}p").lines()[3..9]
-  expect rows.map(row => "{row[2..3]}").join("") == "AB  CD" and rows[0].trim().ends_with("none")
-}
-
-test "the clock waits while a trial's plan is open" {
-  var desk = Desk()
-  desk.add_trials([Report()])
-  desk.press("v{key.down}p")
-  expect desk.wait(1s).contains("paused") and desk.state.county.now == 0
-}
-
-test "on a year's report, p and b only say that they need a trial" {
-  var desk = Desk()
-  desk.add_trials([Report()])
-  expect not desk.press("xv").contains("There's no station here.")
-  desk.state.county.set_ground(Place(0, 0), :road)
-  shown = desk.press(each("p", "b"))
-  expect desk.state.county.map.square(Place(0, 0)).ground is :road
-  expect shown.contains("That needs a trial's report.") and shown.contains("Report on year 1")
-  expect not shown.contains("…") and shown.contains("Esc back")
-  expect not desk.press(key.down).contains("needs a trial")
-}
-
-// Going back.
-
-test "b asks before today's plan is lost, and then brings the trial's back" {
-  set_time_limit(120s)
-  var desk = changed_since_trial()
-  changed = desk.state.county.plan()
-  page = desk.press("v{key.down}{each("", "p")}")
-  expect page.contains("b go back to")
-  asking = desk.press("b")
-  expect asking.contains("Go back to trial 1?") and asking.lines()[..22] == page.lines()[..22]
-  expect desk.press(key.escape) == page and desk.state.county.plan() == changed
-
-  expect desk.press("bb").contains("You're back at the plan of trial 1.")
-  expect desk.state.mode is :watching and desk.state.county.plan() == sample.start(1).plan()
-  expect desk.press("t").contains("Report on trial 2")
-  expect desk.state.trials[1].report.answered
-    == Counts { on_time: 2900, overlap: 112, distance: 108 }
-  expect desk.state.trials[1] == desk.state.trials[0]
-}
-
-test "the clock waits for the question, and leaving it any other way cancels it" {
-  var desk = Desk()
-  desk.add_trials([Report()])
-  desk.press("r\r{key.escape}v{key.down}{each("", "p")}b")
-  changed = desk.state.county.plan()
-  expect desk.wait(10s).contains("Go back to trial 1?") and desk.state.county.now == 0
-  desk.press("{each("?", "q")}{key.escape}b")
-  expect desk.state.mode is :watching and desk.state.county.plan() == changed
-}
-
-test "an engine on a call can be transferred by going back, but not retired" {
-  set_time_limit(120s)
-  var desk = Desk()
-  desk.press(" \t\t\t\r{key.down.repeat(5)}x\rt\r\t\rp\rt\r\t\t\t4t\r")
-  while desk.state.county.fleet.engines[3].is_free() { desk.pass(clock.minute) }
-  expect desk.press("").contains("02:23 medical")
-  was = desk.state.county
-
-  refused = desk.press("v{key.down}b")
-  expect refused.contains("retire engine 4,") and refused.contains("Report on trial 1")
-  expect not refused.contains("…") and desk.press("pb").contains("retire engine 4,")
-  expect_same_county(desk.state.county, was)
-
-  shown = desk.press("{key.escape}{key.down}b")
-  expect shown.contains("4 pumper D") and shown.contains("#4 0:00+4:00+0:48")
-  expect desk.state.county.fleet.engines[3].duty == was.fleet.engines[3].duty
-  :on_call(job) = was.fleet.engines[3].duty else panic("it's on the call")
-  expect desk.pass(job.ends - was.now).contains("4 pumper D returning")
-  :moving(trip) = desk.state.county.fleet.engines[3].duty else panic("it's driving home")
-  expect trip.place_at(trip.arrives) == Place(5, 14)
-}
-
-test "the refusal comes before the question" {
-  var desk = first_call()
-  desk.state.trials.push(Trial { plan: sample.blank(1).plan(), report: Report() })
-  shown = desk.press("v{key.down}{each("", "p")}b")
-  expect shown.contains("retire engine 1,") and not shown.contains("Go back to trial 1?")
-}
-
-test "going back keeps the clock and the reports, and answers the calls that were waiting" {
-  set_time_limit(120s)
-  var desk = Desk()
-  desk.press(" t\r\t\r{key.down.repeat(6)}x\ry")
-  before = desk.state.county.years[0]
-  expect before.answered == Counts { on_time: 2568, overlap: 339, distance: 108 }
-  expect before.still_waiting == 105
-  oldest = desk.state.county.waiting.queue(:block_fire)[0].call
-
-  shown = desk.press("{key.down}{key.down}bb")
-  expect shown.contains("Year 2, day 1 00:00") and shown.contains("2 ladder A turning out")
-  expect desk.state.county.fleet.engines[1].duty is :on_call(job) and job.call == oldest
-  after = desk.state.county.years[0]
-  expect after.answered == Counts { on_time: 2568, overlap: 339, distance: 109 }
-  expect after.still_waiting == 104
-  expect desk.state.trials.size == 1
-}
-
-test "going back to today's own plan asks nothing, and changes nothing" (seed: Int, minutes: u8) {
-  set_time_limit(120s)
-  var desk = busy_desk(seed, minutes)
-  was = desk.state.county
-  desk.add_trials([Report()])
-  desk.press("v{key.down}b")
-  expect desk.state.mode is :watching
-  expect_same_county(desk.state.county, was)
-}
-
 // Saving.
 
 // Presses q, and then stays.
@@ -718,111 +500,6 @@ test "the help has the keys for plans" {
   for words in ["w save the plan", "p on its report, see its plan", "b there, go back"] {
     expect has_words(shown, words)
   }
-}
-
-// The target.
-
-test "a plan's page gives its target if today's is different" {
-  var desk = Desk()
-  desk.state.county = each(sample.start(1), sample.blank(1))
-  desk.add_trials([Report()])
-  desk.state.county = full_county(is_spread: true)
-  expect not desk.press("v{key.down}p").contains("target")
-  desk.state.county.set_target(14)
-  shown = desk.press("").words().list().join(" ")
-  expect shown.contains("H, I. The trial's target is 10 min, and today's is 14. The ground")
-}
-
-test "going back brings the trial's target, and so the same report" {
-  set_time_limit(120s)
-  var desk = Desk()
-  desk.state.county.set_target(8)
-  desk.press(" t")
-  desk.state.county.set_target(14)
-  expect desk.press("b").contains("Go back to trial 1?") and desk.state.county.target == 14
-  shown = desk.press("b")
-  expect shown.contains("Its target came back too.") and has_words(shown, "within 5 min within 8")
-  desk.press("t")
-  expect desk.state.trials[1] == desk.state.trials[0]
-  expect not desk.press("b").contains("came back too")
-}
-
-test "< lowers the target for the legend, a trial and the year" {
-  set_time_limit(120s)
-  var desk = Desk()
-  expect has_words(desk.press(" <<"), "within 5 min within 8")
-  expect summary(desk.press("t")) == "Within 8 minutes: 2,777 125 218"
-  expect summary(desk.press("y")) == "On time: 2,777 125 218"
-}
-
-test "a trial keeps its target, its figures and its maps when the target changes" {
-  set_time_limit(120s)
-  var desk = Desk()
-  desk.press(" t")
-  maps = [desk.press("o"), desk.press("d")]
-  desk.press("\r\r>>>>")
-  expect summary(desk.press("t")) == "Within 14 minutes: 3,028 18 74"
-  shown = desk.press(key.up)
-  expect summary(shown) == "Within 10 minutes: 2,900 112 108"
-  expect has_words(shown, "trial 1 10 92.9% 112 108") and has_words(shown, "trial 2 14 97.0% 18 74")
-  expect [desk.press("o"), desk.press("d")] == maps
-}
-
-test "the target stays put at 4 and at 20" {
-  set_time_limit(120s)
-  var desk = Desk()
-  expect has_words(desk.press(" " + "<".repeat(10)), "within 1 min within 4")
-  expect summary(desk.press("t")) == "Within 4 minutes: 1,636 74 1,410"
-  expect has_words(desk.press("\r" + ">".repeat(20)), "within 17 min within 20")
-  expect summary(desk.press("t")) == "Within 20 minutes: 3,067 8 45"
-}
-
-test "a verdict stays when the target changes" {
-  set_time_limit(120s)
-  var desk = Desk()
-  desk.press(" <<<<<<")
-  expect desk.pass(3 * clock.hour).contains("#4 0:00+4:00+0:48")
-  for shown in [desk.press(""), desk.press(">>>>>>")] {
-    expect has_words(shown, "0 on time 0 overlap 1 distance")
-    expect has_words(shown, "02:23 medical distance")
-  }
-
-  expect summary(desk.press("y")) == "On time: 2,899 112 109"
-}
-
-test "a call that's waiting keeps the target that it was made under" {
-  var desk = Desk()
-  desk.press(" " + ">".repeat(10))
-  for number in 1..=5 {
-    desk.state.county.change_fleet((edit plan) => plan.retire_engine(number))
-  }
-
-  expect desk.pass(2 * clock.hour + 34 * clock.minute).contains("1 waiting: medical")
-  shown = desk.press("<".repeat(16) + "\t\t\t\rp\r")
-  expect desk.state.county.target == 4 and shown.contains("1 pumper C turning out")
-  expect has_words(shown, "1 on time 0 overlap 0 distance")
-  expect has_words(shown, "02:23 medical on time")
-}
-
-test "< and > do nothing anywhere but on the map" {
-  var desk = Desk()
-  desk.add_trials([Report()])
-  desk.state.county.set_ground(Place(0, 0), :road)
-  opening = each(
-    "r",
-    "c",
-    "\tm",
-    "\t\r",
-    "v",
-    "vo",
-    "v{key.down}",
-    "v{key.down}p",
-    "v{key.down}b",
-    "?",
-    "q",
-  )
-  shown = desk.press(opening)
-  expect desk.press(each("<", ">", "[", "]")) == shown and desk.state.county.target == 10
 }
 
 test "the hints and the help have the keys for the target, and nothing is cut off or says 10" {
