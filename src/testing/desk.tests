@@ -83,6 +83,14 @@ pub fn Desk.add_trials(edit self, reports: [Report]) {
   }
 }
 
+// Presses q, and then stays. Returns whether that warned of unsaved work.
+pub fn Desk.warns(edit self) -> Bool {
+  question = "{@press("q").lines()[22].trim()}"
+  @press(key.escape)
+  expect question == "Quit?" or question.starts_with("Quit? You have unsaved work.")
+  question != "Quit?"
+}
+
 // Desks that tests start from.
 
 // One staffed pumper in the corner, two fields from a downtown square. Its first call is just in.

@@ -1,7 +1,5 @@
-import file_details
 import io
 import system { FakeDisk }
-import ../app { SaveFile }
 import ../county { County }
 import ../fleet { Fleet }
 import ../land { Ground, Land, Place }
@@ -12,7 +10,6 @@ import ../testing/counties { expect_same_county, small_county }
 import ../testing/desk { Choices, Desk, busy_desk, changed_since_trial, first_call }
 import ../testing/key
 import ../testing/shown { has_words, summary }
-import ../work { Trial, Work, before_targets }
 
 with Fs, Disk, FileInfo, FileControl = FakeDisk.new()
 
@@ -50,16 +47,6 @@ test "a move goes on once the terminal is large enough again" {
   expect desk.state.county.fleet.station('A').place == Place(10, 7)
   desk.press(key.escape)
   expect desk.state.county.fleet.station('A').place == Place(9, 7)
-}
-
-test "a notice waits while the terminal is too small" {
-  var desk = Desk()
-  shown = desk.press("x")
-  expect shown.contains("There's no station here.")
-  desk.resize((79, 24))
-  desk.wait(2 * notice_time)
-  expect desk.resize((80, 24)) == shown
-  expect not desk.wait(notice_time).contains("There's no station here.")
 }
 
 test "the cursor stops at the edge" {
@@ -119,13 +106,6 @@ test "the clock waits while a report or the help is open" {
   expect desk.press("").contains("paused") and desk.state.county.now == 0
 }
 
-test "the end of a year is announced" {
-  var desk = Desk()
-  desk.state.county = small_county()
-  desk.state.county.advance_to(clock.year - 100)
-  expect desk.watch_for("Year 2, day 1").contains("Year 1 is over.")
-}
-
 // The map's three scales each leave the least room beside them at one of these sizes.
 test "nothing is cut off, however long calls wait and engines take" {
   set_time_limit(120s)
@@ -165,16 +145,6 @@ test "the help fits the smallest screen" {
   var desk = Desk()
   shown = desk.press("?")
   expect help_text.lines().all(line => shown.contains(line)) and shown.contains("Esc back")
-}
-
-test "q asks before the plan is lost" {
-  var desk = Desk()
-  expect desk.press("").contains("q quit")
-  desk.press("r\r")
-  expect desk.press("q{key.escape}q").contains("You have unsaved work.")
-    and not desk.session.has_quit()
-  desk.press("q")
-  expect desk.session.has_quit()
 }
 
 test "no run of keys panics" (choices: Choices, is_blank: Bool) {
@@ -219,279 +189,6 @@ test "whatever is open, and whatever is typed, too small a terminal changes noth
   expect now.mode == was.mode and now.cursor == was.cursor and now.trials == was.trials
   expect now.speed == was.speed and now.is_paused == was.is_paused
   expect_same_county(now.county, was.county)
-}
-
-// Saving.
-
-// Presses q, and then stays.
-fn Desk.warns(edit self) -> Bool {
-  question = "{@press("q").lines()[22].trim()}"
-  @press(key.escape)
-  expect question == "Quit?" or question.starts_with("Quit? You have unsaved work.")
-  question != "Quit?"
-}
-
-test "q warns just when the plan or the trials differ" {
-  (keys, is_different) = each(
-    ("", false),
-    ("f+ {key.up}", false),
-    ("r\r", true),
-    ("r\r4", false),
-    ("c\r", true),
-    ("s", true),
-    ("s\rx", false),
-    ("\tm{key.up}", false),  // q puts it back.
-    ("\tm{key.up}\r", true),
-    ("\t\r{key.down.repeat(3)}{key.right}", true),
-    ("\t\r{key.down.repeat(3)}{key.right}{key.left}", false),
-    ("\t3", true),
-    ("\t3\t3", false),
-    ("\t\rp", true),
-    (">", true),
-    ("><", false),
-    ("[", false),
-    ("]", false),
-    ("t", true),
-    ("y", false),
-  )
-  var desk = Desk()
-  desk.pass(3 * clock.hour)
-  desk.press(keys)
-  expect desk.warns() == is_different and Fs.files.is_empty()
-}
-
-test "q compares with what was last saved" {
-  var desk = Desk()
-  desk.add_trials([Report()])
-  desk.press("r\r{key.escape}w")
-  expect not desk.warns()
-  desk.press("v{key.down}bb")
-  expect desk.warns()
-  desk.press("r\r")
-  expect not desk.warns()
-}
-
-test "w saves from the map or a report, and names the file" {
-  var desk = Desk()
-  desk.state = App(sample.start(7))
-  desk.add_trials([made_up_report()])
-  desk.press("r\r{key.escape}")
-  expect desk.press(each("", "\t", "v", "v{key.down}")).contains("w save")
-  shown = desk.press("w")
-  expect shown.contains("Saved the plan and 1 trial in ./county-1.plan") and not shown.contains("…")
-  expect Work.decode(io.read("county-1.plan"))
-    == Work { seed: 7, plan: desk.state.county.plan(), trials: desk.state.trials }
-}
-
-test "the first save takes the first unused name, and later saves keep it" {
-  for name in ["county-1.plan", "county-2.plan/notes", "county-4.plan"] { Fs.files[name] = ['x'] }
-  var desk = Desk()
-  expect desk.press("w").contains("in ./county-3.plan")
-  io.remove("county-1.plan")
-  expect desk.press("r\r{key.escape}w").contains("in ./county-3.plan")
-  expect Fs.files.keys().sorted() == ["county-2.plan/notes", "county-3.plan", "county-4.plan"]
-  expect Work.decode(io.read("county-3.plan")).plan == desk.state.county.plan()
-  expect io.read("county-4.plan") == ['x']
-}
-
-test "a save that fails says why, and can be tried again" {
-  var desk = Desk()
-  if each(true, false) { desk.press("w") }
-  desk.add_trials([Report()])
-  (files, room) = (Fs.files, Fs.free_bytes)
-  Fs.free_bytes = 100
-  expect desk.press("{each("", "v")}w").contains("Can't save ./county-1.plan: the disk is full")
-  expect desk.warns() and Fs.files == files
-
-  Fs.free_bytes = room
-  expect desk.press("w").contains("1 trial in ./county-1.plan") and not desk.warns()
-}
-
-test "a save that was typed while the program was busy still says how it went" {
-  var desk = Desk()
-  desk.state.file = SaveFile { path: "missing/a" }
-  expect desk.press("{each("", "v")}w").contains("Can't save")
-  desk.session.advance(10s)  // This is the time that a trial took before the w was handled.
-  expect desk.wait(notice_time - 100ms).contains("Can't save")
-  expect not desk.wait(100ms).contains("Can't save")
-}
-
-test "a long path doesn't hide the file's name, or why it wasn't saved" {
-  var desk = Desk()
-  folder = each("long", "県").repeat(40)
-  desk.state.file = SaveFile { path: "./{folder}/mine.plan" }
-  (keys, first_row, only_row) = each(("", 20, 21), ("v", 22, 22))
-  Fs.denied.push("county-1.plan")
-  refused = desk.press("{keys}w").lines()[first_row]
-  expect refused.starts_with("Can't save")
-    and refused.contains("/mine.plan: no such file or folder")
-  io.make_folders("./{folder}")
-  saved = desk.press("w").lines()[only_row]
-  expect saved.starts_with("Saved") and saved.trim().ends_with("/mine.plan")
-
-  io.save("./{folder}/mine.plan", "my notes")
-  Fs.denied.clear()
-  lines = desk.press("w").lines()
-  expect lines[first_row].contains("/mine.plan has changed")
-  expect lines[first_row + 1].trim() == "Saved the plan and 0 trials in ./county-1.plan"
-}
-
-test "however a save fails or is cut off, the file has the whole old save or the whole new one" {
-  set_time_limit(120s)
-  var desk = Desk()
-  if each(true, false) { desk.press("w") }
-  old_save = Fs.files.get("county-1.plan").map(contents => Work.decode(contents))
-  desk.add_trials([made_up_report()])
-  new_save = Work { seed: 1, plan: desk.state.county.plan(), trials: desk.state.trials }
-
-  changes = each(0..12)
-  if each(true, false) { Fs.failing_changes = [changes] } else { Disk.power_loss_after = changes }
-  shown = desk.press("w")
-  is_saved = shown.contains("Saved the plan and 1 trial in ./county-1.plan")
-  has_moved = shown.contains("Saved the plan and 1 trial in ./county-2.plan")
-  expect desk.warns() == not (is_saved or has_moved)
-  Disk.restart(each(0..10))
-
-  found = Fs.files.get("county-1.plan").map(contents => Work.decode(contents))
-  expect found == new_save or (found == old_save and not is_saved)
-  elsewhere = Fs.files.get("county-2.plan").map(contents => Work.decode(contents))
-  expect elsewhere == if has_moved { new_save } else { none }
-  if changes == 0 { expect not is_saved }
-  if changes == 11 { expect is_saved }
-}
-
-table FileName | text: Str {
-  mine         | "mine"
-  first        | "county-1.plan"
-  second       | "county-2.plan"
-}
-
-// What another program may do to a file.
-type Meddling = delete | empty | append | garble | touch | copy_from(FileName)
-
-// What happens before one of two windows saves.
-type Prelude = nothing | draw | start(FileName) | meddle(Meddling)
-type Saves = List<(Bool, Prelude)> where it.size <= 12
-
-fn meddle(name: Str, how: Meddling) {
-  had = copy Fs.files.get(name) else []
-  match how {
-    :delete => io.remove("./{name}")
-    :empty => io.save("./{name}", "")
-    :append => io.save("./{name}", concat([had, "my notes"]))
-    :garble => io.save("./{name}", had.map(byte => byte ^ 1))
-    :touch => io.save("./{name}", had)
-    :copy_from(other) => io.save("./{name}", Fs.files.get(other.text) else return)
-  }
-}
-
-// The program, with the name that it should save under and what it last opened or saved there.
-type Window { desk: Desk, name: Text = "", known: List<u8>? = none }
-
-// Starts again with --file, unless that's refused.
-fn Window.start(edit self, name: Str) {
-  if Fs.files.has(name) {
-    @desk.state = App.from_file("./{name}") catch _ { return }
-  } else {
-    @desk.state = App { ..App(sample.start(1)), file: SaveFile { path: "./{name}" } }
-  }
-
-  (@name, @known) = (name, Fs.files.get(name))
-}
-
-fn Window.save(edit self) {
-  var files = copy Fs.files, number = 1
-  while files.has("county-{number}.plan") { number += 1 }
-  is_own = not files.has(@name) or files.get(@name) == @known
-  name = if is_own { copy @name } else { "county-{number}.plan" }
-
-  shown = @desk.press("w")
-  expect shown.contains("Saved the plan and 0 trials in ./{name}") and not @desk.warns()
-  expect shown.contains("has changed") == not is_own
-  files[name] = io.read("./{name}")
-  expect Fs.files == files and Work.decode(files[name]).plan == @desk.state.county.plan()
-  (@name, @known) = (name, files[name])
-}
-
-// Saving it again gives other bytes, since they now include the target.
-test "a file that an older version saved doesn't count as changed" {
-  io.save("mine", before_targets)
-  var window = Window { desk: Desk() }
-  window.start("mine")
-  expect window.desk.press("w").contains("Saved the plan and 1 trial in ./mine")
-  expect Fs.files.keys() == ["mine"] and io.read("mine") != before_targets
-}
-
-test "whatever happens to the files, a save replaces only what its window opened or saved" (
-  saves: Saves,
-) {
-  set_time_limit(120s)
-  var windows = [Window { desk: Desk() }, Window { desk: Desk() }]
-  for edit window in windows { window.start("mine") }
-  for at, (is_second, prelude) in saves {
-    edit window = windows[if is_second { 1 } else { 0 }]
-    match prelude {
-      :nothing => {}
-      :draw => window.desk.state.county.set_ground(land.places[at], :water)
-      :start(name) => window.start(name.text)
-      :meddle(how) => meddle(window.name, how)
-    }
-
-    window.save()
-  }
-}
-
-// Why plans/mine can't be written.
-type Obstacle = no_folder | file_for_folder | folder_for_file | pipe | read_only | denied | bad_disk
-
-fn obstruct(obstacle: Obstacle) {
-  match obstacle {
-    :no_folder => io.remove_tree("plans")
-    :file_for_folder => {
-      io.remove_tree("plans")
-      io.save("plans", "my notes")
-    }
-    :folder_for_file => {
-      io.remove("plans/mine")
-      io.make_folders("plans/mine")
-    }
-    :pipe => {
-      io.remove("plans/mine")
-      file_details.make_pipe("plans/mine", 0o666)
-    }
-    :read_only => file_details.chmod("plans", 0o555)
-    :denied => Fs.denied.push("plans/mine")
-    :bad_disk => Fs.failing_changes = [0]
-  }
-}
-
-test "whatever keeps a file from being written, the work is saved elsewhere if it can be" {
-  var desk = Desk()
-  io.make_folders("plans")
-  desk.state.file = SaveFile { path: "plans/mine" }
-  if each(true, false) { desk.press("w") }
-  desk.add_trials([Report()])
-  obstruct(each(Obstacle.all))
-  can_go_elsewhere = each(true, false)
-  if not can_go_elsewhere { Fs.denied.push("county-1.plan") }
-
-  var files = copy Fs.files
-  (keys, row) = each(("", 20), ("v", 22))
-  lines = desk.press("{keys}w").lines()
-  expect lines[row].starts_with("Can't save plans/mine: ") and not lines.join("").contains("…")
-  if can_go_elsewhere {
-    expect lines[row + 1].trim() == "Saved the plan and 1 trial in ./county-1.plan"
-    files["county-1.plan"] = io.read("county-1.plan")
-    expect Work.decode(files["county-1.plan"]).trials == desk.state.trials
-  } else {
-    expect lines[row + 1].trim() == "Can't save ./county-1.plan: access is denied"
-  }
-
-  expect Fs.files == files and desk.warns() == not can_go_elsewhere
-
-  // The name only changes with a save that works.
-  expect desk.state.file?.path.display()
-    == if can_go_elsewhere { "./county-1.plan" } else { "plans/mine" }
 }
 
 test "the help has the keys for plans" {
