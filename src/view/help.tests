@@ -1,0 +1,20 @@
+// The keys that the help and the hints name.
+import ../testing/desk { Desk }
+import ../testing/shown { has_words }
+
+test "the help has the keys for plans" {
+  var desk = Desk()
+  shown = desk.press("?")
+  for words in ["w save the plan", "p on its report, see its plan", "b there, go back"] {
+    expect has_words(shown, words)
+  }
+}
+
+test "the hints and the help have the keys for the target, and nothing is cut off or says 10" {
+  var desk = Desk()
+  desk.press("ff" + each("<", ">").repeat(10))
+  (keys, words) =
+    each(("", "</> target"), ("\t", "</> target"), ("?", "< > lower, raise the target"))
+  shown = desk.press(keys)
+  expect has_words(shown, words) and not shown.contains("…") and not has_words(shown, "10")
+}

@@ -1,0 +1,103 @@
+import ../county { County }
+import ../fleet { Fleet }
+import ../land { Land, Place }
+import ../station { Lending }
+import ../testing/desk { Desk }
+import ../testing/key
+import ../testing/shown { summary }
+
+const no_engines = "This station has no engines of its own"
+const no_lender = "No other station could lend"
+
+// The warning about cover that's on the screen, or nothing.
+fn cover_warning(shown: Str) -> Text {
+  expect not shown.contains("…")
+  [no_engines, no_lender].filter(warning => shown.contains(warning)).join(" and ")
+}
+
+test "a turnout changes the coverage at once, and stops at zero" {
+  var desk = Desk()
+  expect desk.press("\t\t\r{key.down}{key.right}{key.down}{key.left}")
+    .contains("Response here: 3:30 now")
+  expect desk.press("").contains("Day turnout   5:30")
+  expect desk.press(key.left.repeat(8)).contains("Night turnout 0:00")
+  expect desk.press("{key.up}{key.up}{key.right}").contains("Response here: 1:00 now")
+  expect desk.press("{key.down}{key.right}").contains("A staffed crew's turnout is fixed.")
+}
+
+test "a station's standby rules can be set" {
+  var desk = Desk()
+  expect desk.press("\t\r{key.down}{key.down}{key.down}{key.left}").contains("Ask for cover never")
+  expect desk.press(key.right).contains("Ask for cover at once")
+  expect desk.press(key.right).contains("Ask for cover after 5 min")
+  expect desk.press("{key.down}{key.right}").contains("Lend engines  even the last")
+  town = desk.state.county.fleet.station('A')
+  expect town.cover_delay == 300 and town.lending is :keeps_none
+}
+
+test "engines can be added and retired" {
+  var desk = Desk()
+  expect desk.press("s").contains("No engines yet")
+  expect desk.press("plb{key.down.repeat(6)}").contains("medical, house fire, block fire.")
+  shown = desk.press("x")
+  expect shown.contains("6 pumper E")
+    and shown.contains("8 brush  E")
+    and not shown.contains("7 ladder")
+}
+
+test "Ask for cover warns when it would do nothing" {
+  set_time_limit(120s)
+  to_cover = "\r{key.down.repeat(3)}"
+  var desk = Desk()
+  at_c = desk.press(" \t\t\t{to_cover}")
+  expect at_c.contains("Ask for cover after 10 min") and cover_warning(at_c) == ""
+
+  expect cover_warning(desk.press("\r\t\t{to_cover}")) == ""
+  expect cover_warning(desk.press(key.right)) == no_lender
+  expect cover_warning(desk.press(key.down)) == ""
+    and cover_warning(desk.press(key.up)) == no_lender
+  expect summary(desk.press("\rt")) == "Within 10 minutes: 2,900 112 108"
+
+  desk.press("\r\t{to_cover}{key.down}{key.right}")
+  at_a = desk.press("\r\t\t\t{to_cover}")
+  expect at_a.contains("Ask for cover at once") and cover_warning(at_a) == ""
+  expect summary(desk.press("\rt")) == "Within 10 minutes: 2,928 84 108"
+
+  expect cover_warning(desk.press("\r{key.up}s{key.down.repeat(3)}")) == ""
+  expect cover_warning(desk.press(key.right)) == no_engines
+  expect cover_warning(desk.press("p")) == ""
+}
+
+type Housed = Int where 0 <= it <= 3
+
+test "the warning goes by each station's engines and rule, whatever the engines are doing" (
+  stations: [(Housed, Lending); 3],
+  asks: Bool,
+  minutes: u8,
+) {
+  var desk = Desk(), drawn = Land(), built = Fleet()
+  for place in land.places[..100] { drawn.square(place).zone = :downtown }
+  for at, (housed, lending) in stations {
+    cover_delay: Size? = if asks { 0 } else { none }
+    letter = built.open_station(Station { place: Place(10 * at, 0), lending, cover_delay })
+    for _ in 0..housed { built.add_engine(:pumper, letter) }
+  }
+
+  desk.state.county = County(drawn, built, 1)
+  desk.pass(minutes * clock.minute)
+  has_lender = stations[1..].any(
+    ((housed, lending)) => (lending is :keeps_none and housed >= 1)
+      or (lending is :keeps_one and housed >= 2)
+  )
+  expected = if not asks {
+    ""
+  } else if stations[0].0 == 0 {
+    no_engines
+  } else if has_lender {
+    ""
+  } else {
+    no_lender
+  }
+
+  expect cover_warning(desk.press("\t\r{key.down.repeat(3)}")) == expected
+}
