@@ -85,7 +85,7 @@ pub fn Desk.add_trials(edit self, reports: [Report]) {
 
 // Presses q, and then stays. Returns whether that warned of unsaved work.
 pub fn Desk.warns(edit self) -> Bool {
-  question = "{@press("q").lines()[22].trim()}"
+  question = "{@press(key.quit).lines()[22].trim()}"
   @press(key.escape)
   expect question == "Quit?" or question.starts_with("Quit? You have unsaved work.")
   question != "Quit?"
@@ -127,7 +127,9 @@ pub fn busy_desk(seed: Int, minutes: u8) -> Desk {
 // its right, and builds E below the second of them.
 pub fn changed_since_trial() -> Desk {
   var desk = Desk()
-  desk.press(" t\r\tm{key.up.repeat(7)}{key.left.repeat(9)}\r")
-  desk.press("{key.right}r\r{key.right}{key.escape}{key.down}s\r")
+  desk.press(key.pause + key.run_trial + key.leave)
+  desk.press(key.tab_to('A') + key.pick_up + key.from_a_to_corner + key.put_down)
+  desk.press(key.right + key.draw_roads + key.lower_pen + key.right + key.escape)
+  desk.press(key.down + key.build_station + key.leave)
   desk
 }

@@ -7,14 +7,16 @@ import ../testing/key
 test "the pen draws only while it's down, and a new road shortens the response" {
   var desk = Desk()
   expect desk.press("").contains("Response here: 5:24 now")
-  expect desk.press("r\r").contains("Response here: 4:18 now")
-  desk.press("{key.down}2{key.down}\r{key.down}{key.escape}{key.right}")
+  expect desk.press(key.draw_roads + key.lower_pen).contains("Response here: 4:18 now")
+  desk.press(key.down + key.highway + key.down)
+  desk.press(key.lift_pen + key.down + key.escape + key.right)
   grounds = List.filled_by(4, at => desk.state.county.map.square(Place(13, 9 + at)).ground)
   expect grounds == [:road, :highway, :highway, :field] and desk.state.mode is :watching
 }
 
 test "calls can be marked and erased" {
   var desk = Desk()
-  expect desk.press("c2\r").contains("Here: field, downtown (120 calls a year).")
-  expect desk.press("6").contains("Here: field.")
+  expect desk.press(key.mark_calls + key.downtown + key.lower_pen)
+    .contains("Here: field, downtown (120 calls a year).")
+  expect desk.press(key.erase).contains("Here: field.")
 }

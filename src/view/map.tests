@@ -5,6 +5,7 @@ import ../land { Ground, Square }
 import ../response { Response, Target }
 import ../sample
 import ../testing/desk { Desk }
+import ../testing/key
 
 const middle = Place(5, 5)
 
@@ -76,7 +77,7 @@ test "roads join up, and the map grows with the terminal" {
 
 test "a gap opens when an engine is called out" {
   var desk = Desk()
-  quiet = desk.press("++")
+  quiet = desk.press(key.faster.repeat(2))
   expect quiet.contains("A1") and quiet.contains("3 pumper B ready") and not quiet.contains("///")
   busy = desk.watch_for("3 pumper B at")
   expect busy.contains("///") and busy.contains(" #3 0:00+")
@@ -84,7 +85,7 @@ test "a gap opens when an engine is called out" {
 
 test "a standby move closes the gap" {
   var desk = Desk()
-  desk.press("+")
+  desk.press(key.faster)
   expect desk.watch_for("1 pumper A shifting to C").contains("///")
   desk.state.cursor = Place(22, 13)
   expect desk.watch_for("1 pumper A standby at C").contains("Response here: 1:00 now")
@@ -94,8 +95,9 @@ test "the map shows the coverage for one kind of call at a time" {
   var desk = Desk()
   desk.state.cursor = Place(9, 7)
   expect desk.press("").contains("Response here: 1:00 now")
-  expect desk.press("ffff").contains("wildfire:") and not desk.press("").contains("here: 1:00 now")
-  expect desk.press("f").contains("medical:")
+  expect desk.press(key.next_kind.repeat(4)).contains("wildfire:")
+    and not desk.press("").contains("here: 1:00 now")
+  expect desk.press(key.next_kind).contains("medical:")
 }
 
 test "each square has the legend's color for a call there now" (
@@ -143,9 +145,14 @@ test "a river shows its coverage" {
 
 test "a square recolors at once while paused, and keeps its time" {
   var desk = Desk()
-  desk.press(" ")
+  desk.press(key.pause)
   square = Place(15, 4)
-  for (keys, color) in [(">", 28), ("<", 22), ("<<", 22), ("<", 235)] {
+  for (keys, color) in [
+    (key.raise_target, 28),
+    (key.lower_target, 22),
+    (key.lower_target.repeat(2), 22),
+    (key.lower_target, 235),
+  ] {
     desk.state.cursor = Place(0, 0)
     desk.session.send_keys(keys, uses_alt: false)
     cells = backgrounds(desk.frame().runs()[1 + square.row])

@@ -9,36 +9,41 @@ import ../testing/shown { has_words }
 
 test "a station can be built, given an engine, emptied and closed" {
   var desk = Desk()
-  expect desk.press("2").contains("There's no station here.")
-  expect desk.press("s\r2").contains("2 ladder E ready")
-  expect desk.press("x").contains("Move or retire this station's engines first.")
-  expect desk.press("\t2").contains("2 ladder A ready")
-  desk.press("\t\t\t\tx")
+  expect desk.press(key.transfer_engine(2)).contains("There's no station here.")
+  expect desk.press(key.build_station + key.leave + key.transfer_engine(2))
+    .contains("2 ladder E ready")
+  expect desk.press(key.close_station).contains("Move or retire this station's engines first.")
+  expect desk.press(key.tab_to('A') + key.transfer_engine(2)).contains("2 ladder A ready")
+  desk.press(key.tab_to('D', from: 'A') + key.next_station + key.close_station)
   expect desk.state.county.fleet.letters() == ['A', 'B', 'C', 'D']
 }
 
 test "a station's coverage moves with it, and Escape puts it back" {
   var desk = Desk()
-  expect desk.press("\tm{key.up}{key.up}").contains("Response here: 1:00 now")
-  desk.press("\rm{key.left}{key.escape}")
+  expect desk.press(key.tab_to('A') + key.pick_up + key.up.repeat(2))
+    .contains("Response here: 1:00 now")
+  desk.press(key.put_down + key.pick_up + key.left + key.escape)
   expect desk.state.county.fleet.station('A').place == Place(9, 5)
 }
 
 test "a station can be carried past another, but not put down on it" {
   var desk = Desk()
-  expect desk.press("s\r{key.left}s\rm{key.right}\r").contains("There's a station there already.")
-  desk.press("{key.right}\r")
+  desk.press(key.build_station + key.leave + key.left + key.build_station + key.leave)
+  expect desk.press(key.pick_up + key.right + key.put_down)
+    .contains("There's a station there already.")
+  desk.press(key.right + key.put_down)
   expect desk.state.county.fleet.station('F').place == Place(14, 9) and desk.state.mode is :watching
 }
 
 test "year 1 counts only the site where a station ends up, as a trial does" {
   set_time_limit(120s)
-  (typed, counts) = each((key.escape, (2900, 112, 108)), ("\r", (1144, 97, 1879)))
+  (ending, counts) = each((key.escape, (2900, 112, 108)), (key.put_down, (1144, 97, 1879)))
   var desk = Desk()
-  desk.press(" +++\tm{key.up.repeat(7)}{key.left.repeat(9)} ")
+  desk.press(key.pause + key.faster.repeat(3))
+  desk.press(key.tab_to('A') + key.pick_up + key.from_a_to_corner + key.resume)
   expect has_words(desk.wait(3s), "Year 1, day 1 00:00 night paused")
-  expect has_words(desk.press(typed), "Year 1, day 1 00:00 night 2 days/s")
-  desk.press("yt")
+  expect has_words(desk.press(ending), "Year 1, day 1 00:00 night 2 days/s")
+  desk.press(key.end_year + key.run_trial)
   for year in [desk.state.county.years[0], desk.state.trials[0].report] {
     expect (year.answered.on_time, year.answered.overlap, year.answered.distance) == counts
   }
@@ -47,25 +52,27 @@ test "year 1 counts only the site where a station ends up, as a trial does" {
 test "the clock stands still during a move, and doesn't make up the time" {
   var desk = Desk()
   desk.wait(100ms)
-  desk.press("\tm")
+  desk.press(key.tab_to('A') + key.pick_up)
   expect desk.wait(3s).contains("paused") and desk.state.county.now == 90
-  expect desk.press(each("\r", key.escape)).contains("15 min/s") and desk.state.county.now == 90
+  expect desk.press(each(key.put_down, key.escape)).contains("15 min/s")
+    and desk.state.county.now == 90
   desk.wait(50ms)
   expect desk.state.county.now == 135
 }
 
 test "a clock that was paused before a move stays paused" {
   var desk = Desk()
-  desk.press(" \tm{key.right}{each("\r", key.escape)}")
+  desk.press(key.pause + key.tab_to('A') + key.pick_up + key.right)
+  desk.press(each(key.put_down, key.escape))
   expect desk.wait(1s).contains("paused") and desk.state.county.now == 0
 }
 
 test "Space, + and - during a move only set what the clock does afterwards" {
-  (typed, pace) = each((" ", "paused"), ("+", "1 hour/s"), ("-", "5 min/s"))
+  (clock_key, pace) = each((key.pause, "paused"), (key.faster, "1 hour/s"), (key.slower, "5 min/s"))
   var desk = Desk()
-  desk.press("\tm{typed}")
+  desk.press(key.tab_to('A') + key.pick_up + clock_key)
   expect desk.wait(1s).contains("paused") and desk.state.county.now == 0
-  expect desk.press("\r").contains(pace)
+  expect desk.press(key.put_down).contains(pace)
 }
 
 type MoveEnding = put_down | put_back | help | quit
@@ -79,7 +86,7 @@ test "wherever a station is carried, only the site where it's put down changes t
 ) {
   set_time_limit(120s)
   var desk = busy_desk(seed, minutes), expected = desk.state.county
-  desk.press("\t".repeat(1 + tabs % 4) + "m")
+  desk.press(key.next_station.repeat(1 + tabs % 4) + key.pick_up)
   :carrying(letter, _) = desk.state.mode else panic("it was picked up")
   desk.wait(50ms)
   for choice in choices {
@@ -92,10 +99,10 @@ test "wherever a station is carried, only the site where it's put down changes t
   }
 
   desk.press(match ending {
-    :put_down => "\r"
+    :put_down => key.put_down
     :put_back => key.escape
-    :help => "?"
-    :quit => "q"
+    :help => key.help
+    :quit => key.quit
   })
 
   expect desk.state.mode is not :carrying(_, _)

@@ -17,29 +17,30 @@ fn cover_warning(shown: Str) -> Text {
 
 test "a turnout changes the coverage at once, and stops at zero" {
   var desk = Desk()
-  expect desk.press("\t\t\r{key.down}{key.right}{key.down}{key.left}")
-    .contains("Response here: 3:30 now")
+  desk.press(key.panel_of('B') + key.to_day_turnout + key.increase)
+  expect desk.press(key.down + key.decrease).contains("Response here: 3:30 now")
   expect desk.press("").contains("Day turnout   5:30")
-  expect desk.press(key.left.repeat(8)).contains("Night turnout 0:00")
-  expect desk.press("{key.up}{key.up}{key.right}").contains("Response here: 1:00 now")
-  expect desk.press("{key.down}{key.right}").contains("A staffed crew's turnout is fixed.")
+  expect desk.press(key.decrease.repeat(8)).contains("Night turnout 0:00")
+  expect desk.press(key.up.repeat(2) + key.switch_crew).contains("Response here: 1:00 now")
+  expect desk.press(key.down + key.increase).contains("A staffed crew's turnout is fixed.")
 }
 
 test "a station's standby rules can be set" {
   var desk = Desk()
-  expect desk.press("\t\r{key.down}{key.down}{key.down}{key.left}").contains("Ask for cover never")
-  expect desk.press(key.right).contains("Ask for cover at once")
-  expect desk.press(key.right).contains("Ask for cover after 5 min")
-  expect desk.press("{key.down}{key.right}").contains("Lend engines  even the last")
+  expect desk.press(key.panel_of('A') + key.to_cover + key.decrease).contains("Ask for cover never")
+  expect desk.press(key.increase).contains("Ask for cover at once")
+  expect desk.press(key.increase).contains("Ask for cover after 5 min")
+  expect desk.press(key.down + key.increase).contains("Lend engines  even the last")
   town = desk.state.county.fleet.station('A')
   expect town.cover_delay == 300 and town.lending is :keeps_none
 }
 
 test "engines can be added and retired" {
   var desk = Desk()
-  expect desk.press("s").contains("No engines yet")
-  expect desk.press("plb{key.down.repeat(6)}").contains("medical, house fire, block fire.")
-  shown = desk.press("x")
+  expect desk.press(key.build_station).contains("No engines yet")
+  expect desk.press(key.add_pumper + key.add_ladder + key.add_brush + key.to_second_engine)
+    .contains("medical, house fire, block fire.")
+  shown = desk.press(key.retire)
   expect shown.contains("6 pumper E")
     and shown.contains("8 brush  E")
     and not shown.contains("7 ladder")
@@ -47,25 +48,25 @@ test "engines can be added and retired" {
 
 test "Ask for cover warns when it would do nothing" {
   set_time_limit(120s)
-  to_cover = "\r{key.down.repeat(3)}"
   var desk = Desk()
-  at_c = desk.press(" \t\t\t{to_cover}")
+  at_c = desk.press(key.pause + key.panel_of('C') + key.to_cover)
   expect at_c.contains("Ask for cover after 10 min") and cover_warning(at_c) == ""
 
-  expect cover_warning(desk.press("\r\t\t{to_cover}")) == ""
-  expect cover_warning(desk.press(key.right)) == no_lender
+  expect cover_warning(desk.press(key.leave + key.panel_of('A', from: 'C') + key.to_cover)) == ""
+  expect cover_warning(desk.press(key.increase)) == no_lender
   expect cover_warning(desk.press(key.down)) == ""
     and cover_warning(desk.press(key.up)) == no_lender
-  expect summary(desk.press("\rt")) == "Within 10 minutes: 2,900 112 108"
+  expect summary(desk.press(key.leave + key.run_trial)) == "Within 10 minutes: 2,900 112 108"
 
-  desk.press("\r\t{to_cover}{key.down}{key.right}")
-  at_a = desk.press("\r\t\t\t{to_cover}")
+  desk.press(key.leave + key.panel_of('B', from: 'A') + key.to_lending + key.increase)
+  at_a = desk.press(key.leave + key.panel_of('A', from: 'B') + key.to_cover)
   expect at_a.contains("Ask for cover at once") and cover_warning(at_a) == ""
-  expect summary(desk.press("\rt")) == "Within 10 minutes: 2,928 84 108"
+  expect summary(desk.press(key.leave + key.run_trial)) == "Within 10 minutes: 2,928 84 108"
 
-  expect cover_warning(desk.press("\r{key.up}s{key.down.repeat(3)}")) == ""
-  expect cover_warning(desk.press(key.right)) == no_engines
-  expect cover_warning(desk.press("p")) == ""
+  desk.press(key.leave + key.up + key.build_station)
+  expect cover_warning(desk.press(key.to_cover)) == ""
+  expect cover_warning(desk.press(key.increase)) == no_engines
+  expect cover_warning(desk.press(key.add_pumper)) == ""
 }
 
 type Housed = Int where 0 <= it <= 3
@@ -99,5 +100,5 @@ test "the warning goes by each station's engines and rule, whatever the engines 
     no_lender
   }
 
-  expect cover_warning(desk.press("\t\r{key.down.repeat(3)}")) == expected
+  expect cover_warning(desk.press(key.panel_of('A') + key.to_cover)) == expected
 }
