@@ -84,3 +84,18 @@ pub fn panel_of(letter: Char, from: Char = 'D') -> Text { tab_to(letter, from) +
 
 // This starts on the map, during year 1.
 pub fn open_trial(number: Size) -> Text { open_report + next_report.repeat(number) }
+
+// One for each other screen. The question about going back needs a trial whose plan isn't today's.
+pub const ways_off_the_map: List<Text> = [
+  draw_roads,
+  mark_calls,
+  tab_to('A') + pick_up,
+  panel_of('A'),
+  open_report,
+  open_report + overlap_map,
+  open_trial(1),
+  open_trial(1) + see_plan,
+  open_trial(1) + go_back,
+  help,
+  quit,
+]

@@ -38,8 +38,8 @@ fn full_county(is_spread: Bool) -> County {
 
 test "p lists a trial's stations, and what differs today" {
   var desk = changed_since_trial()
-  expect desk.press("v{key.down}").contains("p see its plan")
-  shown = desk.press("p")
+  expect desk.press(key.open_trial(1)).contains("p see its plan")
+  shown = desk.press(key.see_plan)
   expect shown.lines()[1..10].map(line => "{line.trim_end()}") == [
     "Plan of trial 1. A star marks a station that's different today, or gone.",
     "    Col Row  Crew  Day turnout  Night  Ask for cover  Lend engines   Engines",
@@ -56,27 +56,31 @@ test "p lists a trial's stations, and what differs today" {
 }
 
 test "a star marks just the stations that differ" {
-  at_b = "\t\t\r"
+  at_b = key.panel_of('B')
+  retire_at_b = at_b + key.to_first_engine + key.retire
+  slower_volunteers_at_a = key.panel_of('A') + key.switch_crew + key.to_day_turnout + key.increase
   (keys, letters) = each(
     ("", ""),
-    ("\t\tm{key.up}\r", "B"),
-    ("{at_b}{key.right}", "B"),
-    ("{at_b}{key.down}{key.right}", "B"),
-    ("{at_b}{key.down}{key.down}{key.right}", "B"),
-    ("{at_b}{key.down.repeat(3)}{key.right}", "B"),
-    ("{at_b}{key.down.repeat(4)}{key.right}", "B"),
-    ("{at_b}{key.down.repeat(4)}{key.right}{key.left}", ""),
-    ("{at_b}p", "B"),
-    ("{at_b}{key.down.repeat(5)}xl", "B"),  // Engine 3 is a ladder now.
-    ("{at_b}{key.down.repeat(5)}xp", ""),
-    ("{at_b}2", "AB"),
-    ("\t3\tx", "AB"),
-    // It's staffed again, with other turnouts.
-    ("\t\r{key.right}{key.down}{key.right}{key.up}{key.right}", "A"),
+    (key.tab_to('B') + key.pick_up + key.up + key.put_down, "B"),
+    (at_b + key.switch_crew, "B"),
+    (at_b + key.to_day_turnout + key.increase, "B"),
+    (at_b + key.to_night_turnout + key.increase, "B"),
+    (at_b + key.to_cover + key.increase, "B"),
+    (at_b + key.to_lending + key.increase, "B"),
+    (at_b + key.to_lending + key.increase + key.decrease, ""),
+    (at_b + key.add_pumper, "B"),
+    (retire_at_b + key.add_ladder, "B"),  // Engine 3 is a ladder now.
+    (retire_at_b + key.add_pumper, ""),
+    (at_b + key.transfer_engine(2), "AB"),
+    (
+      key.tab_to('A') + key.transfer_engine(3) + key.tab_to('B', from: 'A') + key.close_station,
+      "AB",
+    ),
+    (slower_volunteers_at_a + key.up + key.switch_crew, "A"),  // It's staffed again.
   )
   var desk = Desk()
   desk.add_trials([Report()])
-  shown = desk.press("{keys}{key.escape}v{key.down}p")
+  shown = desk.press(keys + key.escape + key.open_trial(1) + key.see_plan)
   expect starred(shown) == letters and shown.contains("Only in today's plan: none.")
 }
 
@@ -84,14 +88,15 @@ test "what the engines are doing is no difference" {
   var desk = busy_desk(1, 100)
   desk.add_trials([Report()])
   desk.pass(clock.hour)
-  expect starred(desk.press("v{key.down}p")) == ""
+  expect starred(desk.press(key.open_trial(1) + key.see_plan)) == ""
 }
 
 test "the ground and the marks are counted apart" {
   var desk = Desk()
   desk.add_trials([Report()])
-  desk.press("r\r{key.escape}c\r{key.down}{key.down}{key.escape}")
-  expect desk.press("v{key.down}p").contains("from today's on 1 square, and the marks on 3.")
+  desk.press(key.pave_square + key.mark_calls + key.lower_pen + key.down.repeat(2) + key.escape)
+  expect desk.press(key.open_trial(1) + key.see_plan)
+    .contains("from today's on 1 square, and the marks on 3.")
 }
 
 test "a plan's page gives its target if today's is different" {
@@ -99,7 +104,7 @@ test "a plan's page gives its target if today's is different" {
   desk.state.county = each(sample.start(1), sample.blank(1))
   desk.add_trials([Report()])
   desk.state.county = full_county(is_spread: true)
-  expect not desk.press("v{key.down}p").contains("target")
+  expect not desk.press(key.open_trial(1) + key.see_plan).contains("target")
   desk.state.county.set_target(14)
   shown = desk.press("").words().list().join(" ")
   expect shown.contains("H, I. The trial's target is 10 min, and today's is 14. The ground")
@@ -111,28 +116,30 @@ test "nine stations and nine engines fit the smallest screen" {
   desk.state.county.set_target(each(10, 20))
   desk.add_trials([Report()])
   desk.state.county = sample.start(1)
-  shown = desk.press("v{key.down}p")
+  shown = desk.press(key.open_trial(1) + key.see_plan)
   expect starred(shown) == "ABCDEFGHI" and not shown.contains("…")
   expect has_words(shown, "I 26 18 volunteers 600:00 600:00 after 1440 min even the last ladder")
   for number in 1..=9 { expect shown.contains("ladder {number}") }
   expect shown.contains("and the marks on") and shown.contains("Esc back to the report")
 
-  asking = desk.press("b")
+  asking = desk.press(key.go_back)
   expect asking.lines()[..22] == shown.lines()[..22] and not asking.contains("…")
   expect asking.contains("Go back to trial 1?") and asking.contains("Esc cancel")
 }
 
 test "a plan's stations come in order of letter, whenever they were built" {
   var desk = Desk()
-  desk.press("\t\t12\t\t\tx{key.up}s\r")
+  desk.press(key.tab_to('B') + key.transfer_engine(1) + key.transfer_engine(2))
+  desk.press(key.tab_to('A', from: 'B') + key.close_station)
+  desk.press(key.up + key.build_station + key.leave)
   desk.add_trials([Report()])
-  rows = desk.press("v{key.down}p").lines()[3..9]
+  rows = desk.press(key.open_trial(1) + key.see_plan).lines()[3..9]
   expect rows.map(row => "{row[2..3]}").join("") == "AB  CD" and rows[0].trim().ends_with("none")
 }
 
 test "the clock waits while a trial's plan is open" {
   var desk = Desk()
   desk.add_trials([Report()])
-  desk.press("v{key.down}p")
+  desk.press(key.open_trial(1) + key.see_plan)
   expect desk.wait(1s).contains("paused") and desk.state.county.now == 0
 }

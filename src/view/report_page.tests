@@ -18,7 +18,7 @@ fn map_rows(shown: Str) -> Text { shown.lines()[1..1 + land.rows].join("\n") }
 test "the yearly report shows each cause with its own count and times" {
   var desk = Desk()
   desk.state.county = small_county()
-  shown = desk.press("y")
+  shown = desk.press(key.end_year)
   year = desk.state.county.years[0]
   expect desk.state.county.now == clock.year
     and shown.contains("Report on year 1: {year.calls} calls")
@@ -27,13 +27,13 @@ test "the yearly report shows each cause with its own count and times" {
   expect row_of(shown, "Slow from distance")[0] == "{year.at(Place(10, 0)).total()}"
   expect row_of(shown, "Slow from distance")[3..5] == ["1:00", "30:00"]
   expect row_of(shown, "Still waiting")[0] == "{desk.state.county.waiting.count()}"
-  expect desk.press("{key.down}{key.down}").contains("Report on year 2 so far: 0 calls")
+  expect desk.press(key.next_report.repeat(2)).contains("Report on year 2 so far: 0 calls")
 }
 
 test "every figure of a report is in its own row and column" {
   var desk = Desk()
   desk.add_trials([Report(), made_up_report()])
-  shown = desk.press("v{key.down}{key.down}")
+  shown = desk.press(key.open_trial(2))
   row = each(
     "Report on trial 2, which replayed year 1 under your plan: 200 calls",
     "Calls Share Wait Turnout Drive",
@@ -56,7 +56,7 @@ test "every figure of a report is in its own row and column" {
 
 test "the advice for distance has adding an engine, and the report still fits" {
   var desk = Desk()
-  lines = desk.press("v").lines()
+  lines = desk.press(key.open_report).lines()
   expect lines[21].trim().ends_with("or adding an engine of the right kind.")
   expect lines[22].contains("w save") and lines[23].contains("Esc back")
 }
@@ -64,17 +64,17 @@ test "the advice for distance has adding an engine, and the report still fits" {
 test "v opens the last whole year's report" {
   var desk = Desk()
   desk.state.county = small_county()
-  expect desk.press("yy").contains("Report on year 2:")
-  expect desk.press("\rv").contains("Report on year 2:")
+  expect desk.press(key.end_year.repeat(2)).contains("Report on year 2:")
+  expect desk.press(key.leave + key.open_report).contains("Report on year 2:")
 }
 
 test "trials replay the same calls, and leave the running county alone" {
   var desk = Desk()
   desk.state.county = small_county()
-  expect desk.press("yt").contains("Report on trial 1")
-  desk.press("\r\t\rlb\r")
+  expect desk.press(key.end_year + key.run_trial).contains("Report on trial 1")
+  desk.press(key.leave + key.panel_of('A') + key.add_ladder + key.add_brush + key.leave)
   before = desk.state.county.years
-  expect desk.press("t").contains("Report on trial 2")
+  expect desk.press(key.run_trial).contains("Report on trial 2")
 
   [unchanged, improved] =
     desk.state.trials.map(trial => trial.report) else panic("there were two trials")
@@ -94,9 +94,9 @@ test "each trial's report names its own target, and so does the list" {
 
   desk.state.county.set_target(12)
   for (keys, first_row) in [
-    ("v", "On time  "),
-    (key.down, "Within 4 minutes"),
-    (key.down, "Within 20 minutes"),
+    (key.open_report, "On time  "),
+    (key.next_report, "Within 4 minutes"),
+    (key.next_report, "Within 20 minutes"),
   ] {
     shown = desk.press(keys)
     expect shown.lines()[3].starts_with(first_row) and not shown.contains("…")
@@ -137,10 +137,10 @@ test "the list of reports fits with the largest figures, and with over a thousan
 test "a report's slow calls can be found on the map" {
   var desk = Desk()
   desk.state.county = small_county()
-  top_row = desk.press("yd").lines()[1]
+  top_row = desk.press(key.end_year + key.distance_map).lines()[1]
   count = desk.state.county.years[0].answered.distance
   expect top_row.starts_with("A··■" + "·".repeat(16) + "{count}".pad_start(2))
-  expect desk.press("o").contains("Slow from overlap in year 1")
+  expect desk.press(key.overlap_map).contains("Slow from overlap in year 1")
   expect desk.press(key.escape).contains("Report on year 1")
 }
 
@@ -148,24 +148,25 @@ test "a report's map shows one cause at a time, and never cuts a count short" {
   var desk = Desk()
   desk.state.county = sample.blank(1)
   desk.add_trials([made_up_report()])
-  expect desk.press("v{key.down}o").lines()[1].starts_with("····++······")
-  expect desk.press("d").lines()[1].starts_with("········30··")
+  expect desk.press(key.open_trial(1) + key.overlap_map).lines()[1].starts_with("····++······")
+  expect desk.press(key.distance_map).lines()[1].starts_with("········30··")
   desk.resize((140, 44))
-  expect desk.press("o").lines()[1].starts_with("········ 101····")
+  expect desk.press(key.overlap_map).lines()[1].starts_with("········ 101····")
 }
 
 test "a trial's maps show its own plan, and a year's show today's" {
   set_time_limit(120s)
-  typed = each("o", "d")
+  open_map = each(key.overlap_map, key.distance_map)
   var untouched = Desk(), desk = changed_since_trial()
-  desk.press("{key.down}c2\r{key.escape}")
-  todays = desk.press("v{typed}")
+  desk.press(key.down + key.mark_calls + key.downtown + key.lower_pen + key.escape)
+  todays = desk.press(key.open_report + open_map)
   expect todays.lines()[1].starts_with("A♣─♣─") and todays.lines()[2].starts_with("·♣·♣E")
   expect todays.lines()[3].starts_with("·♣···■") and todays.contains("stations are today's.")
 
-  trials = desk.press("{key.escape}{key.down}{typed}")
-  expect trials.lines()[1].starts_with(if typed == "o" { "·♣·♣··" } else { " 5 2··" })
+  trials = desk.press(key.escape + key.next_report + open_map)
+  expect trials.lines()[1]
+    .starts_with(if open_map == key.overlap_map { "·♣·♣··" } else { " 5 2··" })
   expect not map_rows(trials).contains("E")
-  expect map_rows(trials) == map_rows(untouched.press("t{typed}"))
+  expect map_rows(trials) == map_rows(untouched.press(key.run_trial + open_map))
   expect trials.contains("stations are the trial's.")
 }

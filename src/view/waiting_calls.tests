@@ -30,25 +30,29 @@ test "retiring an engine doesn't seem to cure distance" {
   if each(true, false) {
     io.save("mine", before_waiting)
     desk.state = App.from_file("mine")
-    desk.press(" ")
+    desk.press(key.pause)
   } else {
-    desk.press(" t\r\t\t\t\t\r{key.down.repeat(5)}x\rt\r")
+    desk.press(key.pause + key.run_trial + key.leave)
+    desk.press(key.panel_of('D') + key.to_first_engine + key.retire + key.leave)
+    desk.press(key.run_trial + key.leave)
   }
 
   desk.state.cursor = desk.state.county.fleet.station('D').place
-  for keys in ["", "\rb\r"] {
-    first = desk.press("{keys}v{key.down}")
+  for keys in ["", key.open_panel + key.add_brush + key.leave] {
+    first = desk.press(keys + key.open_trial(1))
     expect has_words(first, "trial 1 10 92.9% 112 108 0")
     expect has_words(first, "trial 2 10 90.8% 131 54 101")
     expect not first.contains("No engine suits")
-    for typed in ["o", "d"] { expect not desk.press(typed).contains("waiting") }
-
-    expect has_words(desk.press("\r{key.down}"), "No engine suits wildfires.")
-    for typed in ["o", "d"] {
-      expect desk.press(typed).contains("leaves out 101 waiting calls.")
+    for open_map in [key.overlap_map, key.distance_map] {
+      expect not desk.press(open_map).contains("waiting")
     }
 
-    desk.press("\r\r")
+    expect has_words(desk.press(key.leave + key.next_report), "No engine suits wildfires.")
+    for open_map in [key.overlap_map, key.distance_map] {
+      expect desk.press(open_map).contains("leaves out 101 waiting calls.")
+    }
+
+    desk.press(key.leave.repeat(2))
   }
 
   expect desk.press("").contains("5 brush  D")
@@ -70,17 +74,18 @@ test "a trial's report names each kind of call that no engine of its plan suits"
   }
 
   desk.add_trials([Report()])
-  expect not desk.press("v").contains("No engine suits")
+  expect not desk.press(key.open_report).contains("No engine suits")
   desk.state.county = each(sample.start(1), sample.blank(1))
-  expect desk.press(key.down).lines()[7].trim()
+  expect desk.press(key.next_report).lines()[7].trim()
     == if kinds == "" { "" } else { "No engine suits {kinds}." }
 }
 
 test "a year's waiting calls are in its row until they're answered" {
   set_time_limit(120s)
   var desk = Desk()
-  expect has_words(desk.press(" \t\r{key.down.repeat(6)}x\ry"), "year 1 82.3% 339 108 105")
-  shown = desk.press("\r\rl\ry")
+  desk.press(key.pause + key.panel_of('A') + key.to_second_engine + key.retire + key.leave)
+  expect has_words(desk.press(key.end_year), "year 1 82.3% 339 108 105")
+  shown = desk.press(key.leave + key.open_panel + key.add_ladder + key.leave + key.end_year)
   expect has_words(shown, "year 1 82.3% 339 213 0") and has_words(shown, "year 2 91.7% 148 114 0")
 }
 
@@ -101,7 +106,7 @@ test "the list and the maps account for every call, whichever engines there are"
 
   desk.pass((7 + days % 50) * clock.day)
   desk.add_trials([desk.state.county.years[0]])
-  shown = desk.press(if is_trial { "v{key.down}" } else { "v" })
+  shown = desk.press(if is_trial { key.open_trial(1) } else { key.open_report })
   calls = number_after(shown.lines()[1], ": ") else panic("the title gives the calls")
   row = shown.lines()[9 + if is_trial { 1 } else { 0 }].words().list()
   [on_time, overlap, distance, waiting] = row.last_items(4) else panic("it has four figures")
@@ -109,8 +114,8 @@ test "the list and the maps account for every call, whichever engines there are"
   rest = calls - number_in(overlap) - number_in(distance) - number_in(waiting)
   expect on_time.trim_suffix("%").replace(".", "").to_int() == rest * 1000 / calls
 
-  for (typed, slow) in [("o", overlap), ("d", distance)] {
-    mapped = desk.press(typed)
+  for (open_map, slow) in [(key.overlap_map, overlap), (key.distance_map, distance)] {
+    mapped = desk.press(open_map)
     expect number_after(mapped, " 1: ") == number_in(slow)
     expect number_after(mapped, "leaves out ")
       == if waiting == "0" { none } else { number_in(waiting) }
