@@ -14,6 +14,8 @@ import ./work { Work }
 
 with scenarios
 
+const ask_for_cover_at_b = key.panel_of('B') + key.to_cover + key.increase
+
 fn on_a_machine(scene: fn()) { scenarios.run(covers.main, autostart: false, scene) }
 
 fn screen_of(program: HostProcess) -> Text {
@@ -32,22 +34,22 @@ fn press(program: HostProcess, keys: Str, text: Str) -> ignorable Text {
 
 fn start_paused(arguments: Str) -> HostProcess {
   program = start_command(arguments, has_terminal: true)
-  press(program, " ", "Year 1, day 1 00:00 night   paused")
+  press(program, key.pause, "Year 1, day 1 00:00 night   paused")
   program
 }
 
 // Quits, and returns whether that warned of unsaved work.
 fn quit(program: HostProcess) -> ignorable Bool {
-  has_warned = press(program, "q", "Quit?").contains("unsaved")
-  program.type_text("q")
+  has_warned = press(program, key.quit, "Quit?").contains("unsaved")
+  program.type_text(key.quit)
   expect program.wait_for_exit(1s) == 0
   has_warned
 }
 
 // The open trial's report and its two maps.
 fn pages(program: HostProcess) -> List<Text> {
-  overlap = press(program, "o", "Slow from overlap in trial")
-  distance = press(program, "d", "Slow from distance in trial")
+  overlap = press(program, key.overlap_map, "Slow from overlap in trial")
+  distance = press(program, key.distance_map, "Slow from distance in trial")
   [overlap, distance, press(program, key.escape, "Report on trial")]
 }
 
@@ -61,29 +63,32 @@ test "the plan and the trials are there again after quitting" {
   set_time_limit(120s)
   on_a_machine(() => {
     first = start_paused("--file a")
-    expect summary(press(first, "t", "Report on trial 1")) == "Within 10 minutes: 2,900 112 108"
-    press(first, "\r\t\t\r{key.down.repeat(3)}{key.right}", "Ask for cover at once")
-    expect summary(press(first, "\rt", "Report on trial 2")) == "Within 10 minutes: 2,905 107 108"
-    press(first, "\rv{key.down}", "Report on trial 1")
+    expect summary(press(first, key.run_trial, "Report on trial 1"))
+      == "Within 10 minutes: 2,900 112 108"
+    press(first, key.leave + ask_for_cover_at_b, "Ask for cover at once")
+    expect summary(press(first, key.leave + key.run_trial, "Report on trial 2"))
+      == "Within 10 minutes: 2,905 107 108"
+    press(first, key.leave + key.open_trial(1), "Report on trial 1")
     trial_1 = pages(first)
-    press(first, key.down, "Report on trial 2")
+    press(first, key.next_report, "Report on trial 2")
     trial_2 = pages(first)
-    press(first, "q", "You have unsaved work.")
+    press(first, key.quit, "You have unsaved work.")
     press(first, key.escape, "w save")
     expect read_file_bytes("a") is none
-    press(first, "w", "Saved the plan and 2 trials in a")
+    press(first, key.save, "Saved the plan and 2 trials in a")
     expect not quit(first)
 
     second = start_paused("--file a")
-    expect not press(second, "q", "Quit?").contains("unsaved")
+    expect not press(second, key.quit, "Quit?").contains("unsaved")
     press(second, key.escape, "w save")
-    press(second, "\t\t\r", "Ask for cover at once")
-    press(second, "\rv{key.down}", "Report on trial 1")
+    press(second, key.panel_of('B'), "Ask for cover at once")
+    press(second, key.leave + key.open_trial(1), "Report on trial 1")
     expect pages(second) == trial_1
-    press(second, key.down, "Report on trial 2")
+    press(second, key.next_report, "Report on trial 2")
     expect pages(second) == trial_2
-    expect summary(press(second, "t", "Report on trial 3")) == "Within 10 minutes: 2,905 107 108"
-    expect summary(press(second, "y", "Report on year 1:")) == "On time: 2,905 107 108"
+    expect summary(press(second, key.run_trial, "Report on trial 3"))
+      == "Within 10 minutes: 2,905 107 108"
+    expect summary(press(second, key.end_year, "Report on year 1:")) == "On time: 2,905 107 108"
 
     // Only w writes the file.
     saved = read_file_bytes("a")
@@ -95,14 +100,20 @@ test "today's target and each trial's are there again after quitting" {
   set_time_limit(120s)
   on_a_machine(() => {
     first = start_paused("--file a")
-    press(first, "<<t\r>>>>>>w", "Saved the plan and 1 trial in a")
+    trial_at_8 = key.lower_target.repeat(2) + key.run_trial + key.leave
+    press(
+      first,
+      trial_at_8 + key.raise_target.repeat(6) + key.save,
+      "Saved the plan and 1 trial in a",
+    )
     expect not quit(first)
 
     second = start_paused("--file a")
     expect screen_of(second).contains("within 14")
-    expect summary(press(second, "v{key.down}", "Within 8 minutes"))
+    expect summary(press(second, key.open_trial(1), "Within 8 minutes"))
       == "Within 8 minutes: 2,777 125 218"
-    expect summary(press(second, "t", "Within 14 minutes")) == "Within 14 minutes: 3,028 18 74"
+    expect summary(press(second, key.run_trial, "Within 14 minutes"))
+      == "Within 14 minutes: 3,028 18 74"
   })
 }
 
@@ -111,7 +122,14 @@ test "keys that are typed behind Esc during a trial all act" {
   on_a_machine(() => {
     program = start_paused("")
     gap = each(0ms, 120ms)
-    for typed in ["t", key.escape, "<", "<", "w", "t"] {
+    for typed in [
+      key.run_trial,
+      key.escape,
+      key.lower_target,
+      key.lower_target,
+      key.save,
+      key.run_trial,
+    ] {
       program.type_text(typed)
       if gap > 0ms { scenarios.wait(gap) }
     }
@@ -135,7 +153,8 @@ test "a split arrow, [ and ] leave the target alone" {
       expect screen_of(program).contains("within 10")
     }
 
-    expect summary(press(program, ">>>>t", "Within 14 minutes")) == "Within 14 minutes: 3,028 18 74"
+    expect summary(press(program, key.raise_target.repeat(4) + key.run_trial, "Within 14 minutes"))
+      == "Within 14 minutes: 3,028 18 74"
   })
 }
 
@@ -144,14 +163,15 @@ test "a save with no --file takes an unused name, and keeps the seed" {
   on_a_machine(() => {
     write_file("county-1.plan", "mine")
     first = start_paused("--seed 3")
-    press(first, "ww", "county-2.plan")
+    press(first, key.save.repeat(2), "county-2.plan")
     quit(first)
     expect file_names() == ["county-1.plan", "county-2.plan"]
     expect read_file_bytes("county-1.plan") == "mine".bytes
 
     second = start_paused("--file county-2.plan")
-    expect summary(press(second, "t", "Report on trial 1")) == "Within 10 minutes: 3,049 127 122"
-    press(second, "w", "1 trial in county-2.plan")
+    expect summary(press(second, key.run_trial, "Report on trial 1"))
+      == "Within 10 minutes: 3,049 127 122"
+    press(second, key.save, "1 trial in county-2.plan")
     quit(second)
     expect file_names() == ["county-1.plan", "county-2.plan"]
 
@@ -166,21 +186,21 @@ test "an opened county starts afresh, with every engine at home" {
   set_time_limit(120s)
   on_a_machine(() => {
     first = start_command("--file a", has_terminal: true)
-    at_start = press(first, " ", "paused")
-    press(first, "y\r ", "Year 2")
+    at_start = press(first, key.pause, "paused")
+    press(first, key.end_year + key.leave + key.resume, "Year 2")
     expect becomes_true(60s, () => screen_of(first).contains(" at "))
-    press(first, " w", "Saved")
+    press(first, key.pause + key.save, "Saved")
     expect not quit(first)
 
     second = start_paused("--file a")
     expect screen_of(second) == at_start
-    expect not press(second, "v", "Report on year 1 so far: 0 calls").contains("year 2")
+    expect not press(second, key.open_report, "Report on year 1 so far: 0 calls").contains("year 2")
   })
 }
 
 test "--seed and --blank start a file that isn't there yet" {
   on_a_machine(() => {
-    press(start_paused("--file a --blank --seed 7"), "w", "Saved")
+    press(start_paused("--file a --blank --seed 7"), key.save, "Saved")
     expect work_in("a") == Work { seed: 7, plan: sample.blank(7).plan(), trials: [] }
   })
 }
@@ -189,7 +209,8 @@ test "a file that can't be opened is refused by name, and left alone" {
   set_time_limit(120s)
   on_a_machine(() => {
     first = start_paused("--file a")
-    press(first, "t\r\t\t\r{key.down.repeat(3)}{key.right}\rtw", "2 trials in a")
+    two_trials = key.run_trial + key.leave + ask_for_cover_at_b + key.leave + key.run_trial
+    press(first, two_trials + key.save, "2 trials in a")
     quit(first)
     whole = read_file_bytes("a") else panic("it was saved")
     for contents in [List<u8>(), copy "hello".bytes, copy whole[..whole.size / 2]] {
@@ -214,19 +235,20 @@ test "a save leaves another window's trials alone, and takes a name of its own" 
   set_time_limit(120s)
   on_a_machine(() => {
     first = start_paused("--file mine")
-    press(first, "tw", "Saved the plan and 1 trial in mine")
+    press(first, key.run_trial + key.save, "Saved the plan and 1 trial in mine")
     second = start_paused("--file mine")
-    press(second, "tttw", "Saved the plan and 4 trials in mine")
+    press(second, key.run_trial.repeat(3) + key.save, "Saved the plan and 4 trials in mine")
     seconds_save = read_file_bytes("mine")
 
-    shown = press(first, "w", "Saved the plan and 1 trial in ./county-1.plan")
+    shown = press(first, key.save, "Saved the plan and 1 trial in ./county-1.plan")
     expect shown.contains("mine has changed") and not shown.contains("…")
     expect work_in("county-1.plan").trials.size == 1 and read_file_bytes("mine") == seconds_save
 
-    expect not press(first, "tw", "2 trials in ./county-1.plan").contains("has changed")
+    expect not press(first, key.run_trial + key.save, "2 trials in ./county-1.plan")
+      .contains("has changed")
     expect work_in("county-1.plan").trials.size == 2 and not quit(first)
 
-    press(second, "tw", "Saved the plan and 5 trials in mine")
+    press(second, key.run_trial + key.save, "Saved the plan and 5 trials in mine")
     expect work_in("mine").trials.size == 5 and file_names() == ["county-1.plan", "mine"]
   })
 }
@@ -236,13 +258,13 @@ test "a save leaves a file that took its name alone, and writes a deleted one ag
     program = start_paused("--file mine")
     write_file("mine", "my notes")
     write_file("county-1.plan", "other")
-    shown = press(program, "w", "Saved the plan and 0 trials in ./county-2.plan")
+    shown = press(program, key.save, "Saved the plan and 0 trials in ./county-2.plan")
     expect shown.contains("mine has changed") and shown.contains("q quit")
     saved = work_in("county-2.plan")
 
     remove_file("county-2.plan")
-    press(program, "v", "Report on year 1")
-    expect not press(program, "w", "0 trials in ./county-2.plan").contains("has changed")
+    press(program, key.open_report, "Report on year 1")
+    expect not press(program, key.save, "0 trials in ./county-2.plan").contains("has changed")
     expect file_names() == ["county-1.plan", "county-2.plan", "mine"]
     expect work_in("county-2.plan") == saved
     expect read_file_bytes("mine") == "my notes".bytes
@@ -258,10 +280,14 @@ test "two windows that save at the same moment both keep their work" {
     }
 
     windows = [start_paused("--file mine"), start_paused("--file mine")]
-    press(windows[0], "s\r", "station E")
-    press(windows[1], "s\r{key.down}s\r", "station F")
+    press(windows[0], key.build_station + key.leave, "station E")
+    press(
+      windows[1],
+      key.build_station + key.leave + key.down + key.build_station + key.leave,
+      "station F",
+    )
     simulate(only: [:slow], () => {
-      for window in windows { window.type_text("w") }
+      for window in windows { window.type_text(key.save) }
       scenarios.wait(1s)
     })
 
@@ -284,7 +310,7 @@ test "a --file whose folder doesn't exist is refused by name" {
 fn start_and_lose_the_folder() -> HostProcess {
   main_host().run_function(() => io.make_folders("plans"))
   program = start_paused("--file plans/mine")
-  press(program, "t", "Report on trial 1")
+  press(program, key.run_trial, "Report on trial 1")
   main_host().run_function(() => io.remove("plans"))
   program
 }
@@ -293,12 +319,12 @@ test "a save into a folder that's gone says why, and takes an unused name" {
   set_time_limit(120s)
   on_a_machine(() => {
     first = start_and_lose_the_folder()
-    shown = press(first, "w", "Saved the plan and 1 trial in ./county-1.plan")
+    shown = press(first, key.save, "Saved the plan and 1 trial in ./county-1.plan")
     expect shown.contains("Can't save plans/mine: no such file or folder")
     expect not shown.contains("…") and not quit(first) and file_names() == ["county-1.plan"]
 
     second = start_paused("--file county-1.plan")
-    expect summary(press(second, "v{key.down}", "Report on trial 1"))
+    expect summary(press(second, key.open_trial(1), "Report on trial 1"))
       == "Within 10 minutes: 2,900 112 108"
   })
 }
@@ -308,7 +334,7 @@ test "a save that can't go anywhere says why, and loses nothing" {
   on_a_machine(() => {
     program = start_and_lose_the_folder()
     main_host().edit_disk(disk => disk.denied.push("county-1.plan"))
-    shown = press(program, "w", "Can't save ./county-1.plan: access is denied")
+    shown = press(program, key.save, "Can't save ./county-1.plan: access is denied")
     expect shown.contains("Can't save plans/mine: no such file or folder")
     expect shown.contains("Report on trial 1")
       and summary(shown) == "Within 10 minutes: 2,900 112 108"
@@ -320,11 +346,11 @@ test "a crash or a failing disk leaves the old save or the new one" {
   set_time_limit(120s)
   on_a_machine(() => {
     program = start_paused("--file a")
-    press(program, "w", "Saved")
+    press(program, key.save, "Saved")
     old_save = read_file_bytes("a")
-    press(program, "s\r", "station E")
+    press(program, key.build_station + key.leave, "station E")
     simulate(() => {
-      program.type_text("w")
+      program.type_text(key.save)
       scenarios.wait(1s)
     })
 

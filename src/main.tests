@@ -6,6 +6,7 @@ import extra/tui
 import ./calls { calls_by }
 import ./clock
 import ./land { Land, Place }
+import ./testing/key
 
 with Env = FakeEnv.new(),
   Log = FakeLog.new(),
@@ -17,14 +18,14 @@ with Env = FakeEnv.new(),
 test "q twice quits, and the terminal is put back" {
   // If the q were lost, the program would rightly keep running.
   run_as_written()
-  Stdin.after(2s, "qq")
+  Stdin.after(2s, key.quit.repeat(2))
   expect main() == 0 and Terminal.mode is :normal
   expect Stdout.out.contains("⌂")
 }
 
 test "Ctrl-C isn't a success" {
   run_as_written()
-  Stdin.after(1s, "\x03")
+  Stdin.after(1s, key.ctrl_c)
   expect main() == 130
 }
 
@@ -32,8 +33,8 @@ test "only Ctrl-C quits while the terminal is too small" {
   run_as_written()
   Terminal.after(1s, 80, 23)
   Signals.after(1s, :winch)
-  Stdin.after(2s, "qq")
-  Stdin.after(3s, "\x03")
+  Stdin.after(2s, key.quit.repeat(2))
+  Stdin.after(3s, key.ctrl_c)
   expect main() == 130 and Terminal.mode is :normal
 }
 
@@ -42,11 +43,11 @@ test "a key is ignored even if it arrives before the news that the terminal has 
   run_as_written()
 
   // With the clock paused, nothing is drawn between the resize and the q that would quit.
-  Stdin.after(0s, " q")
+  Stdin.after(0s, key.pause + key.quit)
   Terminal.after(1s, 79, 24)
-  Stdin.after(2s, "q")
+  Stdin.after(2s, key.quit)
   Signals.after(3s, :winch)
-  Stdin.after(4s, "\x03")
+  Stdin.after(4s, key.ctrl_c)
   expect main() == 130
 }
 
@@ -54,8 +55,8 @@ test "Ctrl-Z suspends the program, unless the terminal is too small" {
   run_as_written()
   (columns, times_taken_over) = each((80, 2), (79, 1))
   Terminal.columns = columns
-  Stdin.after(1s, "\x1a")
-  Stdin.after(2s, "\x03")
+  Stdin.after(1s, key.ctrl_z)
+  Stdin.after(2s, key.ctrl_c)
   expect main() == 130
   expect Stdout.out.utf8_lossy().count("\x1b[?1049h") == times_taken_over
 }
@@ -75,7 +76,7 @@ test "it says so if there's no terminal" {
 test "--blank starts with no engines" {
   run_as_written()
   Env.arguments = ["--blank", "--seed", "7"]
-  Stdin.after(1s, "qq")
+  Stdin.after(1s, key.quit.repeat(2))
   expect main() == 0 and not Stdout.out.contains("pumper")
 
   // Spaces are sent as moves of the cursor, so this looks for one word of "no suitable engine".
@@ -103,10 +104,11 @@ test "--seed chooses the calls of year 1 and of its trials" {
   count = calls_by(clock.year, map, 7).size
   expect count != calls_by(clock.year, map, 1).size
 
-  // Pause, mark the square under the cursor as downtown, and leave the pen by way of the help.
-  Stdin.after(0s, " c2\r??y")
-  Stdin.after(1s, "t")
-  Stdin.after(2s, "qq")
+  // This leaves the pen by way of the help.
+  mark_downtown = key.mark_calls + key.downtown + key.lower_pen + key.help.repeat(2)
+  Stdin.after(0s, key.pause + mark_downtown + key.end_year)
+  Stdin.after(1s, key.run_trial)
+  Stdin.after(2s, key.quit.repeat(2))
   expect main() == 0
   expect has_shown("Report on year 1: {count.with_commas()} calls")
   expect has_shown("under your plan: {count.with_commas()} calls")

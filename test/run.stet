@@ -9,12 +9,8 @@ import net
 import settings
 import tasks
 import extra/tui
+import ../src/testing/key
 import ../src/work { Work }
-
-const up = "\x1b[A"
-const down = "\x1b[B"
-const right = "\x1b[C"
-const left = "\x1b[D"
 
 // Plays the program's output on `screen`, which is a terminal emulator, until that shows `text`.
 fn wait_for(terminal: net.Conn, edit screen: tui.Pane, text: Str) {
@@ -39,7 +35,7 @@ fn with_program<E>(play: fn(net.Conn, edit tui.Pane) fails E) {
   terminal = Exec.stream(child, :input) else panic("it has no terminal")
   var screen = tui.Pane.new(80, 24, 0)
   play(terminal, edit screen)
-  terminal.add("qq".bytes)
+  terminal.add(key.quit.repeat(2))
 
   // Read to the end, since it can't end while the terminal's buffer is full.
   while tasks.limit_waits(10s, () => terminal.next()) is not none {}
@@ -50,16 +46,19 @@ fn run_and_save_the_busiest_county(terminal: net.Conn, edit screen: tui.Pane) {
   wait_for(terminal, edit screen, "1 pumper A")
 
   // Pause, build a station with four more engines, and go to the top left corner.
-  terminal.add(" splbb\r{up.repeat(9)}{left.repeat(13)}".bytes)
+  add_engines = key.add_pumper + key.add_ladder + key.add_brush.repeat(2)
+  terminal.add(key.pause + key.build_station + add_engines + key.leave)
+  terminal.add(key.up.repeat(9) + key.left.repeat(13))
   wait_for(terminal, edit screen, "9 brush  E ready")
 
   // Mark every square as downtown, raise the target to 14, and end the year.
-  two_rows = "{right.repeat(25)}{down}{left.repeat(25)}{down}"
-  terminal.add("c2\r{two_rows.repeat(9)}??>>>>y".bytes)
+  two_rows = key.right.repeat(25) + key.down + key.left.repeat(25) + key.down
+  terminal.add(key.mark_calls + key.downtown + key.lower_pen + two_rows.repeat(9))
+  terminal.add(key.help.repeat(2) + key.raise_target.repeat(4) + key.end_year)
 
   // The last digits depend on how long the clock ran before the pause.
   wait_for(terminal, edit screen, "Report on year 1: 55,")
-  terminal.add("tw".bytes)
+  terminal.add(key.run_trial + key.save)
   wait_for(terminal, edit screen, "Saved the plan and 1 trial in plans/mine")
 }
 
@@ -74,18 +73,18 @@ fn open_twenty_trials() {
     took = Clock.monotonic() - started
     if took > 1s { panic("twenty trials took {took} to open") }
 
-    terminal.add("v{down.repeat(20)}".bytes)
+    terminal.add(key.open_trial(20))
     wait_for(
       terminal,
       edit screen,
       "Report on trial 20, which replayed year 1 under your plan: 55,",
     )
     wait_for(terminal, edit screen, "Within 14 minutes")
-    terminal.add("b".bytes)
+    terminal.add(key.go_back)
     wait_for(terminal, edit screen, "You're back at the plan of trial 20.")
 
     io.save("plans/mine", saved.encode())
-    terminal.add("w".bytes)
+    terminal.add(key.save)
     wait_for(terminal, edit screen, "plans/mine has changed")
     wait_for(terminal, edit screen, "Saved the plan and 20 trials in ./county-1.plan")
     if Work.decode(io.read("plans/mine")) != saved { panic("the changed file was replaced") }
@@ -96,7 +95,7 @@ fn save_without_the_folder() {
   with_program((terminal, edit screen) => {
     wait_for(terminal, edit screen, "9 brush  E")
     io.remove_tree("plans")
-    terminal.add("w".bytes)
+    terminal.add(key.save)
     wait_for(terminal, edit screen, "Can't save plans/mine: no such file or folder")
     wait_for(terminal, edit screen, "Saved the plan and 1 trial in ./county-2.plan")
   })

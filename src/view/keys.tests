@@ -15,23 +15,7 @@ fn any_screen() -> Desk {
   desk.state.county = small_county()
   desk.add_trials([Report()])
   desk.state.county.set_ground(Place(0, 1), :road)
-  desk.press(
-    each(
-      "",
-      "\t",
-      "r",
-      "c",
-      "\tm",
-      "\t\r",
-      "v",
-      "vo",
-      "v{key.down}",
-      "v{key.down}p",
-      "v{key.down}b",
-      "?",
-      "q",
-    )
-  )
+  desk.press(each(key.ways_off_the_map + ["", key.tab_to('A')]))
   desk
 }
 
@@ -56,7 +40,7 @@ test "no run of keys panics" (choices: Choices, is_blank: Bool) {
   set_time_limit(120s)
   var desk = Desk()
   desk.state.county = if is_blank { sample.blank(1) } else { small_county() }
-  desk.press("\t")
+  desk.press(key.tab_to('A'))
   for choice in choices {
     events = desk.session.active_events()
     desk.session.send_event(events[choice % events.size])
@@ -72,9 +56,9 @@ test "no key is lost for coming straight after Esc" {
   for event in escaped.session.active_events() {
     :key(:char(typed), _) = event else continue
     var at_once = desk.twin(), apart = desk.twin()
-    at_once.press("{key.escape}{typed}f")
+    at_once.press(key.escape + "{typed}" + key.next_kind)
     io.remove("county-1.plan")
-    for keys in [key.escape, "{typed}", "f"] { apart.press(keys) }
+    for keys in [key.escape, "{typed}", key.next_kind] { apart.press(keys) }
     at_once.expect_same_screen_as(edit apart)
   }
 }

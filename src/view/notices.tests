@@ -4,6 +4,7 @@ import ../app { SaveFile }
 import ../clock
 import ../testing/counties { small_county }
 import ../testing/desk { Desk }
+import ../testing/key
 
 with Fs, Disk, FileInfo, FileControl = FakeDisk.new()
 
@@ -16,7 +17,7 @@ test "the end of a year is announced" {
 
 test "a notice waits while the terminal is too small" {
   var desk = Desk()
-  shown = desk.press("x")
+  shown = desk.press(key.close_station)
   expect shown.contains("There's no station here.")
   desk.resize((79, 24))
   desk.wait(8s)
@@ -27,7 +28,7 @@ test "a notice waits while the terminal is too small" {
 test "a save that was typed while the program was busy still says how it went" {
   var desk = Desk()
   desk.state.file = SaveFile { path: "missing/a" }
-  expect desk.press("{each("", "v")}w").contains("Can't save")
+  expect desk.press(each("", key.open_report) + key.save).contains("Can't save")
   desk.session.advance(10s)  // This is the time that a trial took before the w was handled.
   expect desk.wait(4s - 100ms).contains("Can't save")
   expect not desk.wait(100ms).contains("Can't save")
@@ -37,18 +38,18 @@ test "a long path doesn't hide the file's name, or why it wasn't saved" {
   var desk = Desk()
   folder = each("long", "県").repeat(40)
   desk.state.file = SaveFile { path: "./{folder}/mine.plan" }
-  (keys, first_row, only_row) = each(("", 20, 21), ("v", 22, 22))
+  (keys, first_row, only_row) = each(("", 20, 21), (key.open_report, 22, 22))
   Fs.denied.push("county-1.plan")
-  refused = desk.press("{keys}w").lines()[first_row]
+  refused = desk.press(keys + key.save).lines()[first_row]
   expect refused.starts_with("Can't save")
     and refused.contains("/mine.plan: no such file or folder")
   io.make_folders("./{folder}")
-  saved = desk.press("w").lines()[only_row]
+  saved = desk.press(key.save).lines()[only_row]
   expect saved.starts_with("Saved") and saved.trim().ends_with("/mine.plan")
 
   io.save("./{folder}/mine.plan", "my notes")
   Fs.denied.clear()
-  lines = desk.press("w").lines()
+  lines = desk.press(key.save).lines()
   expect lines[first_row].contains("/mine.plan has changed")
   expect lines[first_row + 1].trim() == "Saved the plan and 0 trials in ./county-1.plan"
 }

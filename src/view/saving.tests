@@ -15,35 +15,35 @@ with Fs, Disk, FileInfo, FileControl = FakeDisk.new()
 test "q asks before the plan is lost" {
   var desk = Desk()
   expect desk.press("").contains("q quit")
-  desk.press("r\r")
-  expect desk.press("q{key.escape}q").contains("You have unsaved work.")
+  desk.press(key.draw_roads + key.lower_pen)
+  expect desk.press(key.quit + key.escape + key.quit).contains("You have unsaved work.")
     and not desk.session.has_quit()
-  desk.press("q")
+  desk.press(key.quit)
   expect desk.session.has_quit()
 }
 
 test "q warns just when the plan or the trials differ" {
   (keys, is_different) = each(
     ("", false),
-    ("f+ {key.up}", false),
-    ("r\r", true),
-    ("r\r4", false),
-    ("c\r", true),
-    ("s", true),
-    ("s\rx", false),
-    ("\tm{key.up}", false),  // q puts it back.
-    ("\tm{key.up}\r", true),
-    ("\t\r{key.down.repeat(3)}{key.right}", true),
-    ("\t\r{key.down.repeat(3)}{key.right}{key.left}", false),
-    ("\t3", true),
-    ("\t3\t3", false),
-    ("\t\rp", true),
-    (">", true),
+    (key.next_kind + key.faster + key.pause + key.up, false),
+    (key.draw_roads + key.lower_pen, true),
+    (key.draw_roads + key.lower_pen + key.field, false),
+    (key.mark_calls + key.lower_pen, true),
+    (key.build_station, true),
+    (key.build_station + key.leave + key.close_station, false),
+    (key.tab_to('A') + key.pick_up + key.up, false),  // q puts it back.
+    (key.tab_to('A') + key.pick_up + key.up + key.put_down, true),
+    (key.panel_of('A') + key.to_cover + key.increase, true),
+    (key.panel_of('A') + key.to_cover + key.increase + key.decrease, false),
+    (key.tab_to('A') + key.transfer_engine(3), true),
+    (key.tab_to('A') + key.transfer_engine(3) + key.next_station + key.transfer_engine(3), false),
+    (key.panel_of('A') + key.add_pumper, true),
+    (key.raise_target, true),
     ("><", false),
     ("[", false),
     ("]", false),
-    ("t", true),
-    ("y", false),
+    (key.run_trial, true),
+    (key.end_year, false),
   )
   var desk = Desk()
   desk.pass(3 * clock.hour)
@@ -54,11 +54,11 @@ test "q warns just when the plan or the trials differ" {
 test "q compares with what was last saved" {
   var desk = Desk()
   desk.add_trials([Report()])
-  desk.press("r\r{key.escape}w")
+  desk.press(key.pave_square + key.save)
   expect not desk.warns()
-  desk.press("v{key.down}bb")
+  desk.press(key.open_trial(1) + key.go_back + key.confirm)
   expect desk.warns()
-  desk.press("r\r")
+  desk.press(key.draw_roads + key.lower_pen)
   expect not desk.warns()
 }
 
@@ -66,9 +66,10 @@ test "w saves from the map or a report, and names the file" {
   var desk = Desk()
   desk.state = App(sample.start(7))
   desk.add_trials([made_up_report()])
-  desk.press("r\r{key.escape}")
-  expect desk.press(each("", "\t", "v", "v{key.down}")).contains("w save")
-  shown = desk.press("w")
+  desk.press(key.pave_square)
+  expect desk.press(each("", key.tab_to('A'), key.open_report, key.open_trial(1)))
+    .contains("w save")
+  shown = desk.press(key.save)
   expect shown.contains("Saved the plan and 1 trial in ./county-1.plan") and not shown.contains("…")
   expect Work.decode(io.read("county-1.plan"))
     == Work { seed: 7, plan: desk.state.county.plan(), trials: desk.state.trials }
@@ -77,9 +78,9 @@ test "w saves from the map or a report, and names the file" {
 test "the first save takes the first unused name, and later saves keep it" {
   for name in ["county-1.plan", "county-2.plan/notes", "county-4.plan"] { Fs.files[name] = ['x'] }
   var desk = Desk()
-  expect desk.press("w").contains("in ./county-3.plan")
+  expect desk.press(key.save).contains("in ./county-3.plan")
   io.remove("county-1.plan")
-  expect desk.press("r\r{key.escape}w").contains("in ./county-3.plan")
+  expect desk.press(key.pave_square + key.save).contains("in ./county-3.plan")
   expect Fs.files.keys().sorted() == ["county-2.plan/notes", "county-3.plan", "county-4.plan"]
   expect Work.decode(io.read("county-3.plan")).plan == desk.state.county.plan()
   expect io.read("county-4.plan") == ['x']
@@ -87,28 +88,29 @@ test "the first save takes the first unused name, and later saves keep it" {
 
 test "a save that fails says why, and can be tried again" {
   var desk = Desk()
-  if each(true, false) { desk.press("w") }
+  if each(true, false) { desk.press(key.save) }
   desk.add_trials([Report()])
   (files, room) = (Fs.files, Fs.free_bytes)
   Fs.free_bytes = 100
-  expect desk.press("{each("", "v")}w").contains("Can't save ./county-1.plan: the disk is full")
+  expect desk.press(each("", key.open_report) + key.save)
+    .contains("Can't save ./county-1.plan: the disk is full")
   expect desk.warns() and Fs.files == files
 
   Fs.free_bytes = room
-  expect desk.press("w").contains("1 trial in ./county-1.plan") and not desk.warns()
+  expect desk.press(key.save).contains("1 trial in ./county-1.plan") and not desk.warns()
 }
 
 test "however a save fails or is cut off, the file has the whole old save or the whole new one" {
   set_time_limit(120s)
   var desk = Desk()
-  if each(true, false) { desk.press("w") }
+  if each(true, false) { desk.press(key.save) }
   old_save = Fs.files.get("county-1.plan").map(contents => Work.decode(contents))
   desk.add_trials([made_up_report()])
   new_save = Work { seed: 1, plan: desk.state.county.plan(), trials: desk.state.trials }
 
   changes = each(0..12)
   if each(true, false) { Fs.failing_changes = [changes] } else { Disk.power_loss_after = changes }
-  shown = desk.press("w")
+  shown = desk.press(key.save)
   is_saved = shown.contains("Saved the plan and 1 trial in ./county-1.plan")
   has_moved = shown.contains("Saved the plan and 1 trial in ./county-2.plan")
   expect desk.warns() == not (is_saved or has_moved)
@@ -150,15 +152,15 @@ test "whatever keeps a file from being written, the work is saved elsewhere if i
   var desk = Desk()
   io.make_folders("plans")
   desk.state.file = SaveFile { path: "plans/mine" }
-  if each(true, false) { desk.press("w") }
+  if each(true, false) { desk.press(key.save) }
   desk.add_trials([Report()])
   obstruct(each(Obstacle.all))
   can_go_elsewhere = each(true, false)
   if not can_go_elsewhere { Fs.denied.push("county-1.plan") }
 
   var files = copy Fs.files
-  (keys, row) = each(("", 20), ("v", 22))
-  lines = desk.press("{keys}w").lines()
+  (keys, row) = each(("", 20), (key.open_report, 22))
+  lines = desk.press(keys + key.save).lines()
   expect lines[row].starts_with("Can't save plans/mine: ") and not lines.join("").contains("…")
   if can_go_elsewhere {
     expect lines[row + 1].trim() == "Saved the plan and 1 trial in ./county-1.plan"

@@ -12,19 +12,22 @@ with Fs, Disk, FileInfo, FileControl = FakeDisk.new()
 
 test "the clock runs at the chosen speed, and stops for Space" {
   var desk = Desk()
-  desk.press("-----+")
+  desk.press(key.slower.repeat(5) + key.faster)
   desk.session.advance(50ms)
   desk.press("")
   expect desk.state.county.now == 15
 
-  desk.press(" ")
+  desk.press(key.pause)
   desk.session.advance(1s)
   expect desk.press("").contains("paused") and desk.state.county.now == 15
 }
 
 test "the clock waits while a report or the help is open" {
-  (keys, title) =
-    each(("v", "Report on year 1 so far"), ("vo", "overlap in year 1"), ("?", "SYMBOLS"))
+  (keys, title) = each(
+    (key.open_report, "Report on year 1 so far"),
+    (key.open_report + key.overlap_map, "overlap in year 1"),
+    (key.help, "SYMBOLS"),
+  )
   var desk = Desk()
   expect desk.press(keys).contains(title)
   desk.session.advance(1s)
@@ -42,7 +45,7 @@ test "the header counts this year's responses" {
 
 test "the help fits the smallest screen" {
   var desk = Desk()
-  shown = desk.press("?")
+  shown = desk.press(key.help)
   expect help_text.lines().all(line => shown.contains(line)) and shown.contains("Esc back")
 }
 
@@ -67,7 +70,7 @@ test "nothing is cut off, however long calls wait and engines take" {
 
   for seconds in [0, 30 * clock.day] {
     expect not desk.pass(seconds).contains("…")
-    expect not desk.press("v").contains("…")
+    expect not desk.press(key.open_report).contains("…")
     desk.press(key.escape)
   }
 }
@@ -81,17 +84,17 @@ test "a terminal that's too small says so" {
 
 test "keys don't act on a county that can't be seen" {
   var desk = Desk()
-  shown = desk.press(" \t\r{key.down.repeat(6)}")
+  shown = desk.press(key.pause + key.panel_of('A') + key.to_second_engine)
   expect shown.contains("x retire")
   desk.resize((79, 24))
-  desk.press("x qq")
+  desk.press(key.retire + key.resume + key.quit.repeat(2))
   desk.wait(3s)
   expect desk.resize((80, 24)) == shown and not desk.session.has_quit()
 }
 
 test "a program that starts in too small a terminal waits for a larger one" {
   var desk = Desk((79, 24))
-  desk.press("t")
+  desk.press(key.run_trial)
   desk.wait(3s)
   shown = desk.resize((80, 24))
   expect has_words(shown, "Year 1, day 1 00:00 night 15 min/s") and shown.contains("1 pumper A")
@@ -101,9 +104,9 @@ test "a program that starts in too small a terminal waits for a larger one" {
 
 test "a move goes on once the terminal is large enough again" {
   var desk = Desk()
-  desk.press("\tm{key.right}")
+  desk.press(key.tab_to('A') + key.pick_up + key.right)
   desk.resize((80, 23))
-  desk.press("{key.right}\r")
+  desk.press(key.right + key.put_down)
   expect desk.resize((80, 24)).contains("Moving station A.")
   expect desk.state.county.fleet.station('A').place == Place(10, 7)
   desk.press(key.escape)
@@ -121,7 +124,7 @@ test "whatever is open, and whatever is typed, too small a terminal changes noth
   set_time_limit(120s)
   var desk = Desk()
   desk.state.county = small_county()
-  desk.press("\t")
+  desk.press(key.tab_to('A'))
   for choice in before { desk.press_any(choice, except: [:char('q')]) }
   (shown, was, events) = (desk.press(""), desk.state, desk.session.active_events())
 

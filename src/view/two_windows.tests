@@ -5,6 +5,7 @@ import ../app { App, SaveFile }
 import ../land
 import ../sample
 import ../testing/desk { Desk }
+import ../testing/key
 import ../work { Work, before_targets }
 
 with Fs, Disk, FileInfo, FileControl = FakeDisk.new()
@@ -55,7 +56,7 @@ fn Window.save(edit self) {
   is_own = not files.has(@name) or files.get(@name) == @known
   name = if is_own { copy @name } else { "county-{number}.plan" }
 
-  shown = @desk.press("w")
+  shown = @desk.press(key.save)
   expect shown.contains("Saved the plan and 0 trials in ./{name}") and not @desk.warns()
   expect shown.contains("has changed") == not is_own
   files[name] = io.read("./{name}")
@@ -68,7 +69,7 @@ test "a file that an older version saved doesn't count as changed" {
   io.save("mine", before_targets)
   var window = Window { desk: Desk() }
   window.start("mine")
-  expect window.desk.press("w").contains("Saved the plan and 1 trial in ./mine")
+  expect window.desk.press(key.save).contains("Saved the plan and 1 trial in ./mine")
   expect Fs.files.keys() == ["mine"] and io.read("mine") != before_targets
 }
 
