@@ -1,5 +1,7 @@
 // Saving and opening, with the real main on a simulated machine.
+import file_details
 import io
+import unix { Metadata }
 import extra/tui
 import server/scenarios {
   HostProcess, becomes_true, main_host, read_file_bytes, remove_file, run_command, start_command,
@@ -57,6 +59,20 @@ fn file_names() -> List<Text> { main_host().edit_disk(disk => disk.files.keys().
 
 fn work_in(name: Str) -> Work {
   Work.decode(read_file_bytes(name) else panic("{name} was saved"))
+}
+
+fn metadata_of(path: Path) -> Metadata {
+  found = main_host().run_function(() => file_details.metadata(path, follow: false))
+  found else panic("the file is there")
+}
+
+// Starts on plans/mine and runs a trial, and then the folder is removed.
+fn start_and_lose_the_folder() -> HostProcess {
+  main_host().run_function(() => io.make_folders("plans"))
+  program = start_paused("--file plans/mine")
+  press(program, key.run_trial, "Report on trial 1")
+  main_host().run_function(() => io.remove("plans"))
+  program
 }
 
 test "the plan and the trials are there again after quitting" {
@@ -306,15 +322,6 @@ test "a --file whose folder doesn't exist is refused by name" {
   })
 }
 
-// Starts on plans/mine and runs a trial, and then the folder is removed.
-fn start_and_lose_the_folder() -> HostProcess {
-  main_host().run_function(() => io.make_folders("plans"))
-  program = start_paused("--file plans/mine")
-  press(program, key.run_trial, "Report on trial 1")
-  main_host().run_function(() => io.remove("plans"))
-  program
-}
-
 test "a save into a folder that's gone says why, and takes an unused name" {
   set_time_limit(120s)
   on_a_machine(() => {
@@ -362,5 +369,41 @@ test "a crash or a failing disk leaves the old save or the new one" {
     if has_moved or read_file_bytes("county-1.plan") is not none {
       expect work_in("county-1.plan").plan.fleet.stations.has('E')
     }
+  })
+}
+
+test "a save keeps its file's mode, and writes through a link" {
+  set_time_limit(120s)
+  on_a_machine(() => {
+    // The simulated machine comes with this folder.
+    expect main_host().run_function(() => io.list_names(".")) == ["data"]
+
+    first = start_paused("--file mine")
+    press(first, key.save, "Saved the plan and 0 trials in mine")
+    main_host().run_function(() => file_details.chmod("mine", 0o600))
+    press(first, key.run_trial + key.save, "Saved the plan and 1 trial in mine")
+    expect metadata_of("mine").mode == 0o600
+
+    main_host().run_function(() => file_details.make_symlink("mine", "link"))
+    press(start_paused("--file link"), key.run_trial + key.save, "2 trials in link")
+    expect metadata_of("link").kind is :link and work_in("mine").trials.size == 2
+    expect main_host().run_function(() => io.list_names(".")) == ["data", "link", "mine"]
+  })
+}
+
+test "Ctrl-C saves nothing, and a quick wqq keeps both the work and a file that took its name" {
+  set_time_limit(120s)
+  on_a_machine(() => {
+    first = start_paused("--file mine")
+    press(first, key.run_trial, "Report on trial 1")
+    first.type_text(key.ctrl_c)
+    expect first.wait_for_exit(1s) == 130 and file_names().is_empty()
+
+    second = start_paused("--file mine")
+    write_file("mine", "my notes")
+    press(second, key.run_trial, "Report on trial 1")
+    second.type_text(key.save + key.quit.repeat(2))
+    expect second.wait_for_exit(1s) == 0 and read_file_bytes("mine") == "my notes".bytes
+    expect work_in("county-1.plan").trials.size == 1
   })
 }

@@ -1,6 +1,5 @@
 // Drawing roads and marking calls with the pen.
 import ../land { Place }
-import ../response { Response }
 import ../testing/desk { Desk }
 import ../testing/key
 
@@ -19,4 +18,13 @@ test "calls can be marked and erased" {
   expect desk.press(key.mark_calls + key.downtown + key.lower_pen)
     .contains("Here: field, downtown (120 calls a year).")
   expect desk.press(key.erase).contains("Here: field.")
+}
+
+test "changing the palette lifts the pen" {
+  var desk = Desk()
+  desk.press(key.pause + key.draw_roads + key.highway + key.lower_pen + key.down)
+  shown = desk.press(key.mark_calls + key.down)
+  expect shown.contains("■ downtown") and shown.contains("Enter put the pen down")
+  expect shown.contains("Here: field.")
+  for _ in 0..2 { expect desk.press(key.up).contains("Here: highway.") }
 }

@@ -2,7 +2,7 @@ import extra/tui { Color, Run }
 import ../clock
 import ../coverage { Reach }
 import ../land { Ground, Square }
-import ../response { Response, Target }
+import ../response { Target }
 import ../sample
 import ../testing/desk { Desk }
 import ../testing/key

@@ -53,3 +53,15 @@ test "a long path doesn't hide the file's name, or why it wasn't saved" {
   expect lines[first_row].contains("/mine.plan has changed")
   expect lines[first_row + 1].trim() == "Saved the plan and 0 trials in ./county-1.plan"
 }
+
+test "a notice stays for the pen, but not for Esc or another page" {
+  var desk = Desk()
+  expect desk.press(key.pause + key.save + key.draw_roads).contains("Saved")
+  expect not desk.press(key.escape).contains("Saved")
+
+  expect desk.press(key.open_report + key.save).contains("Saved")
+  mapped = desk.press(key.overlap_map)
+  expect mapped.contains("Slow from overlap in year 1") and not mapped.contains("Saved")
+  shown = desk.press(key.leave)
+  expect shown.contains("Report on year 1") and not shown.contains("Saved")
+}

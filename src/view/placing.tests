@@ -1,6 +1,5 @@
 // Building, moving and closing stations from the map.
 import ../land { Place }
-import ../response { Response }
 import ../station { Station }
 import ../testing/counties { expect_same_county }
 import ../testing/desk { Choices, Desk, busy_desk }

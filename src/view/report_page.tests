@@ -13,6 +13,13 @@ fn row_of(shown: Str, label: Str) -> List<Text> {
   line.trim_prefix(label).words().map(word => "{word}")
 }
 
+// The reports in the list, which is to the right of the breakdown.
+fn listed(shown: Str) -> List<Text> { shown.lines()[9..17].map(line => "{line[36..44].trim()}") }
+
+fn trials_from(first: Int, last: Int) -> List<Text> {
+  List.filled_by(last - first + 1, at => "trial {first + at}")
+}
+
 fn map_rows(shown: Str) -> Text { shown.lines()[1..1 + land.rows].join("\n") }
 
 test "the yearly report shows each cause with its own count and times" {
@@ -103,6 +110,25 @@ test "each trial's report names its own target, and so does the list" {
     expect has_words(shown, "trial 1 4 30.0% 101 30")
       and has_words(shown, "trial 2 20 30.0% 101 30")
   }
+}
+
+test "the list follows the open report, and stops at either end" {
+  set_time_limit(120s)
+  var desk = Desk()
+  desk.state = App(sample.blank(1))
+  on_the_map = desk.press(key.pause)
+  cursor = desk.state.cursor
+  expect desk.press(key.next_station) == on_the_map and desk.state.cursor == cursor
+
+  last = desk.press(key.run_trial.repeat(12))
+  expect last.contains("Report on trial 12,") and listed(last) == trials_from(5, 12)
+  expect desk.press(key.right) == last
+  eighth = desk.press(key.left.repeat(4))
+  expect eighth.contains("Report on trial 8,") and listed(eighth) == trials_from(2, 9)
+  first = desk.press(key.left.repeat(10))
+  expect first.contains("Report on year 1") and listed(first)[0] == "year 1"
+  expect listed(first)[1..] == trials_from(1, 7)
+  expect desk.press(key.open_report) == on_the_map
 }
 
 test "the list of reports fits with hundreds of trials" {

@@ -22,6 +22,14 @@ test "the clock runs at the chosen speed, and stops for Space" {
   expect desk.press("").contains("paused") and desk.state.county.now == 15
 }
 
+test "= is the same as +, the speed stops at either end, and Enter leaves the help" {
+  var desk = Desk()
+  expect has_words(desk.press(key.pause + "=".repeat(5) + key.resume), "2 days/s")
+  slowest = desk.press(key.pause + key.slower.repeat(8) + key.resume)
+  expect has_words(slowest, "1 min/s")
+  expect desk.press(key.help).contains("SYMBOLS") and desk.press(key.leave) == slowest
+}
+
 test "the clock waits while a report or the help is open" {
   (keys, title) = each(
     (key.open_report, "Report on year 1 so far"),

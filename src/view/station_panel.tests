@@ -102,3 +102,26 @@ test "the warning goes by each station's engines and rule, whatever the engines 
 
   expect cover_warning(desk.press(key.panel_of('A') + key.to_cover)) == expected
 }
+
+test "a tie goes to the lower number, so the engines' numbers can change a trial" {
+  set_time_limit(120s)
+  var desk = Desk()
+  desk.press(key.pause + key.panel_of('A') + key.to_second_engine + key.retire.repeat(2))
+  shown = desk.press(key.add_ladder + key.add_pumper)
+  expect shown.contains("1 ladder A") and shown.contains("2 pumper A")
+  expect summary(desk.press(key.leave + key.run_trial)) == "Within 10 minutes: 2,917 95 108"
+}
+
+test "in a panel, Tab opens the next one, a digit brings an engine, and a tenth is refused" {
+  set_time_limit(120s)
+  var desk = Desk()
+  expect desk.press(key.pause + key.panel_of('D')).contains("Station D")
+  expect desk.press(key.next_station).contains("Station A")
+  expect desk.press(key.transfer_engine(5)).contains("5 brush  A")
+  expect desk.press(key.transfer_engine(9)).contains("There's no engine with that number.")
+  expect summary(desk.press(key.leave + key.run_trial)) == "Within 10 minutes: 2,939 47 134"
+
+  shown = desk.press(key.leave + key.open_panel + key.add_pumper.repeat(5))
+  for number in 6..=9 { expect shown.contains("{number} pumper A") }
+  expect shown.contains("The county can have nine engines at most.")
+}
