@@ -43,7 +43,7 @@ pub fn App.select_entry(edit self, letter: Char, current: Entry, steps: Int) {
 pub fn App.adjust(edit self, letter: Char, setting: Setting, steps: Int) {
   before = @county.fleet.station(letter)
   if before.is_staffed and setting is :day_turnout | :night_turnout {
-    @notice = "A staffed crew's turnout is fixed. Change the crew to volunteers first."
+    @notice = :fixed_turnout
     return
   }
 

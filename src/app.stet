@@ -7,7 +7,7 @@ import ./calls { CallKind }
 import ./clock { Seconds }
 import ./county { County }
 import ./engine { EngineKind }
-import ./fleet { Fleet, Refusal }
+import ./fleet { BusyEngine, Fleet, Refusal }
 import ./land { Direction, Ground, Place, Zone }
 import ./plan { Plan }
 import ./report { Report }
@@ -39,6 +39,17 @@ pub type Mode =
   | help
   | quitting
 
+// What the planner is being told for a few seconds. view/notices.stet has the words.
+pub type Notice =
+  | no_station
+  | refused(Refusal)
+  | fixed_turnout
+  | year_over(number: Size)
+  | needs_trial
+  | would_retire(BusyEngine)
+  | went_back(trial: Size, had_other_target: Bool)
+  | save(SaveOutcome, trial_count: Size)
+
 pub data App {
   county: County,
   mode: Mode = :watching,
@@ -46,7 +57,7 @@ pub data App {
   speed: Speed = :normal,
   is_paused: Bool = false,
   shown_kind: CallKind = :medical,  // the kind of call whose coverage colors the map
-  notice: Text? = none,             // one line, or two
+  notice: Notice? = none,
   trials: List<Trial>,
   file: SaveFile? = none,  // where the work is saved, once that's known
   saved: Frozen<Work>,     // as it was last saved, opened or started with
@@ -101,9 +112,7 @@ pub fn App.tick(edit self) {
 
   year = @county.years.size
   @county.advance_to(@county.now + @speed.seconds / ticks_per_second)
-  if @county.years.size > year {
-    @notice = "Year {year} is over. Press v on the map for its report."
-  }
+  if @county.years.size > year { @notice = :year_over(year) }
 }
 
 pub fn App.change_speed(edit self, steps: Int) { @speed = stepped(Speed.all, @speed, steps) }

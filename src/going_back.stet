@@ -39,11 +39,9 @@ pub fn App.go_back(edit self, trial: Size) {
 
   has_other_target = @trials[trial].plan.target != @county.target
   @county.go_back_to(@trials[trial].plan) catch busy {
-    @notice =
-      "Going back would retire engine {busy.number}, which is on a call. Try once it's free."
+    @notice = :would_retire(busy)
     return
   }
 
-  remark = if has_other_target { " Its target came back too." } else { "" }
-  (@mode, @notice) = (:watching, "You're back at the plan of trial {trial + 1}.{remark}")
+  (@mode, @notice) = (:watching, :went_back(trial, has_other_target))
 }

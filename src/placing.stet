@@ -4,7 +4,7 @@ part of app
 // Makes a change, or else tells the planner why it was refused. Returns whether it was made.
 fn App.try_change(edit self, change: fn(edit Fleet) fails Refusal) -> ignorable Bool {
   @county.change_fleet(change) catch refusal {
-    @notice = refusal.message
+    @notice = :refused(refusal)
     return false
   }
 
@@ -15,12 +15,7 @@ fn App.try_change(edit self, change: fn(edit Fleet) fails Refusal) -> ignorable 
 // If there's none, this tells the planner so.
 fn App.station_here(edit self) -> Char? {
   letter = @county.fleet.letter_at(@cursor)
-  @notice = if letter is none {
-    "There's no station here. Tab goes to one, and s builds one."
-  } else {
-    none
-  }
-
+  @notice = if letter is none { :no_station } else { none }
   letter
 }
 

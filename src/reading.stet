@@ -55,7 +55,7 @@ pub fn App.turn_page(edit self, current: Sheet, steps: Int) {
 // If the report is a year's, this tells the planner so.
 fn App.trial_on(edit self, sheet: Sheet) -> Size? {
   if sheet is :trial(at) { return at }
-  @notice = "That needs a trial's report. Press t to run a trial."
+  @notice = :needs_trial
   none
 }
 

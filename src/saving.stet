@@ -7,6 +7,12 @@ pub data Unopened { file: Path, flaw: Flaw }
 // work's encoding, since an older version may have written them.
 pub data SaveFile { path: Path, known: Frozen<List<u8>>? = none }
 
+// Why a save left the window's own file alone.
+pub type PassedOver = changed(Path) | unwritable(io.Error)
+
+pub type SaveEnding = written(Path) | failed(io.Error)
+pub data SaveOutcome { passed_over: PassedOver? = none, ending: SaveEnding }
+
 // Less the umask, as for any other program's files.
 const new_file_mode = 0o666
 
@@ -61,42 +67,36 @@ pub fn App.save(edit self) {
 
   current = @work()
   contents = current.encode()
-  var detour = ""
-  path = write(@file, contents, edit detour) catch e {
-    @notice = "{detour}Can't save {e.unquoted()}"
-    return
+  outcome = write(@file, contents)
+  if outcome.ending is :written(path) {
+    (@file, @saved) = (SaveFile { path, known: Frozen.of(contents) }, Frozen.of(current))
   }
 
-  (@file, @saved) = (SaveFile { path, known: Frozen.of(contents) }, Frozen.of(current))
-  trials = @trials.size.with_noun("trial", "trials")
-  @notice = "{detour}Saved the plan and {trials} in {path.display()}"
+  @notice = :save(outcome, @trials.size)
 }
 
-// Writes to the file, or else under the first unused name, and returns where it wrote. If it passes
-// the file over, `detour` gets a line that says why.
-fn write(file: SaveFile?, contents: [u8], edit detour: Text) -> Path {
-  if file is some(own) {
-    {
-      own.replace(contents)
-      return own.path
-    } catch e {
-      detour = if e.reason is :changed {
-        "{own.path.display()} has changed, so it was left alone.\n"
-      } else {
-        "Can't save {e.unquoted()}\n"
-      }
-    }
+// Writes to the window's own file if it has one and can, or else under the first unused name.
+fn write(file: SaveFile?, contents: [u8]) -> SaveOutcome {
+  own = file else return SaveOutcome { ending: write_under_unused_name(contents) }
+  own.replace(contents) catch e {
+    passed_over: PassedOver = if e.reason is :changed { :changed(own.path) } else { :unwritable(e) }
+    return SaveOutcome { passed_over, ending: write_under_unused_name(contents) }
   }
 
+  SaveOutcome { ending: :written(own.path) }
+}
+
+fn write_under_unused_name(contents: [u8]) -> SaveEnding {
   var number = 1
   loop {
     unused: Path = "county-{number}.plan"
-    io.save_new(unused, contents) catch io.Error { reason: :exists, .. } {
+    io.save_new(unused, contents) catch e {
+      if e.reason is not :exists { return :failed(e) }
       number += 1
       continue
     }
 
-    return unused
+    return :written(unused)
   }
 }
 

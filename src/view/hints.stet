@@ -1,9 +1,9 @@
 // The two lines at the bottom of the screen, which list the keys that matter now.
-import unicode
 import extra/term_ui as ui
 import extra/tui { Run, Style }
 import ../app { App, Paint, Pen }
 import ./map
+import ./notices
 import ./station_panel
 import ./theme
 
@@ -40,24 +40,6 @@ fn palette_line(pen: Pen) {
   ui.styled_text(runs, wraps: false)
 }
 
-// One that's too long for the row, as a file's path can make it, loses its middle. Its end has the
-// file's own name, and why a save failed.
-fn notice_line(text: Str, columns: Size) {
-  if unicode.display_width(text) <= columns { return ui.label(text, style: theme.warning) }
-  start = unicode.truncate(text, columns / 4, "")
-  end = unicode.truncate_start(text, columns - columns / 4)
-  ui.label(start + end, style: theme.warning)
-}
-
-pub fn show_notice(notice: Str, columns: Size) {
-  (first, rest) = notice.cut('\n')
-  notice_line(first, columns)
-  if rest is some(second) { notice_line(second, columns) }
-}
-
-// The screen has no row to spare, so a notice's second line takes the place of another.
-pub fn has_long_notice(state: App) -> Bool { state.notice is some(notice) and notice.has('\n') }
-
 pub fn show(state: App, columns: Size) {
   match state.mode {
     :watching => {
@@ -79,24 +61,19 @@ pub fn show(state: App, columns: Size) {
       line("↑↓ choose, {action}, p/l/b add pumper/ladder/brush, Tab next, Esc done")
     }
     :reading(sheet) => {
-      if state.notice is some(notice) {
-        show_notice(notice, columns)
-      } else {
-        line(
-          if sheet is :trial(_) {
-            "w save, p see its plan, b go back to its plan"
-          } else {
-            "w save"
-          }
-        )
-      }
-
-      if not has_long_notice(state) {
-        line("↑↓ other reports, o/d map of overlap/distance, y end year, t trial, Esc back")
-      }
+      plan_hints = if sheet is :trial(_) { ", p see its plan, b go back to its plan" } else { "" }
+      notices.show_over(
+        state.notice,
+        columns,
+        gives_way: :upper,
+        upper: () => line("w save{plan_hints}"),
+        lower: () => line(
+          "↑↓ other reports, o/d map of overlap/distance, y end year, t trial, Esc back"
+        ),
+      )
     }
     :reviewing(_) => {
-      if state.notice is some(notice) { show_notice(notice, columns) }
+      notices.show(state.notice, columns)
       line("b go back to this plan, Esc back to the report")
     }
     :confirming(trial, _) => {

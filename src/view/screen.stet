@@ -1,5 +1,4 @@
 // Lays out the screen, and keeps the county's clock going.
-import bytes
 import extra/term_ui as ui
 import extra/tui { Run }
 import ../app { App }
@@ -10,6 +9,7 @@ import ../response { Verdict }
 import ./hints
 import ./keys
 import ./map
+import ./notices
 import ./plan_page
 import ./report_page
 import ./sidebar
@@ -19,8 +19,6 @@ import ./theme { Band }
 // The header, the legend, two lines about the cursor's square and two of keys.
 const rows_around_map = 6
 const sidebar_gap = 1
-const notice_time = 4s
-const drawing_time = 50ms
 const help_text: Str = embed "help.txt"
 
 // This runs again after every key or timer, so the state changes only inside handlers.
@@ -46,27 +44,8 @@ pub fn show(edit state: App, columns: Int, rows: Int) {
   hints.show(state, columns)
 
   keys.handle(edit state)
-  if state.notice is some(notice) and has_been_read(notice) { state.notice = none }
+  if state.notice is some(notice) and notices.has_been_read(notice) { state.notice = none }
   if state.is_running() and ui.every("tick", 1s / app.ticks_per_second) { state.tick() }
-}
-
-// The timers' clock is behind for keys that were typed during a long trial, so a single timer would
-// be over at once. The second one here starts when that clock has caught up.
-fn has_been_read(notice: Str) -> Bool {
-  var is_over = false
-  ui.with_state(
-    "notice",
-    notice,
-    false,
-    bytes.try_decode<Bool>,
-    bytes.encode_to<Bool>,
-    (edit is_drawn) => {
-      if not is_drawn and ui.after("drawn", drawing_time) { is_drawn = true }
-      is_over = is_drawn and ui.after("read", notice_time - drawing_time)
-    },
-  )
-
-  is_over
 }
 
 fn header(state: App) {
@@ -113,12 +92,13 @@ fn county_view(state: App, scale: map.Scale, columns: Size) {
   })
 
   legend(state)
-  if not hints.has_long_notice(state) { ui.label(reach_text(cover.at(state.cursor))) }
-  if state.notice is some(notice) {
-    hints.show_notice(notice, columns)
-  } else {
-    ui.label(square_text(state))
-  }
+  notices.show_over(
+    state.notice,
+    columns,
+    gives_way: :lower,
+    upper: () => ui.label(reach_text(cover.at(state.cursor))),
+    lower: () => ui.label(square_text(state)),
+  )
 }
 
 fn legend(state: App) {
