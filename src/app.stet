@@ -32,10 +32,10 @@ pub type Mode =
   | drawing(Pen)
   | carrying(station: Char, from: Place)
   | adjusting(station: Char, selected: Entry)
-  | reading(Sheet)
-  | locating(Sheet, Verdict)       // where a report's slow calls were
-  | reviewing(trial: Size)         // a trial's plan
-  | confirming(trial: Size, Page)  // whether to go back to it, and lose today's plan
+  | report(ReportId)
+  | slow_call_map(ReportId, Verdict)
+  | trial_plan(trial: Size)
+  | go_back_question(trial: Size, asked_on: TrialPage)  // whether to lose today's plan
   | help
   | quitting
 
@@ -97,10 +97,10 @@ pub fn App.back_out(edit self) {
 
 fn Mode.stops_clock(self) -> Bool {
   self is :carrying(_, _)
-    | :reading(_)
-    | :locating(_, _)
-    | :reviewing(_)
-    | :confirming(_, _)
+    | :report(_)
+    | :slow_call_map(_, _)
+    | :trial_plan(_)
+    | :go_back_question(_, _)
     | :help
 }
 

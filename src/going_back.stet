@@ -2,27 +2,27 @@
 part of app
 
 // The pages of a trial from which the planner can go back to it.
-pub type Page = report | plan
+pub type TrialPage = report | plan
 
-pub fn Page.mode(self, trial: Size) -> Mode {
+pub fn TrialPage.mode(self, trial: Size) -> Mode {
   match self {
-    :report => :reading(:trial(trial))
-    :plan => :reviewing(trial)
+    :report => :report(:trial(trial))
+    :plan => :trial_plan(trial)
   }
 }
 
 // Asks first if today's plan would be lost, unless it's going to be refused anyway.
-pub fn App.ask_to_go_back(edit self, sheet: Sheet, page: Page) {
+pub fn App.ask_to_go_back(edit self, id: ReportId, page: TrialPage) {
   // A plan that no trial has kept is never lost without the question.
   claim identical(@county, old @county) or any kept in @trials { (old @county).has_plan(kept.plan) }
 
-  trial = @trial_on(sheet) else return
+  trial = @trial_on(id) else return
   today = @county.plan()
   is_refused = @county.fleet.obstacle_to(@trials[trial].plan.fleet) is not none
   if is_refused or @trials.any(each => each.plan == today) {
     @go_back(trial)
   } else {
-    (@mode, @notice) = (:confirming(trial, page), none)
+    (@mode, @notice) = (:go_back_question(trial, page), none)
   }
 }
 

@@ -60,8 +60,8 @@ pub fn show(state: App, columns: Size) {
       action = if selected is :engine(_) { "x retire" } else { "←→ change" }
       line("↑↓ choose, {action}, p/l/b add pumper/ladder/brush, Tab next, Esc done")
     }
-    :reading(sheet) => {
-      plan_hints = if sheet is :trial(_) { ", p see its plan, b go back to its plan" } else { "" }
+    :report(id) => {
+      plan_hints = if id is :trial(_) { ", p see its plan, b go back to its plan" } else { "" }
       notices.show_over(
         state.notice,
         columns,
@@ -72,18 +72,18 @@ pub fn show(state: App, columns: Size) {
         ),
       )
     }
-    :reviewing(_) => {
+    :trial_plan(_) => {
       notices.show(state.notice, columns)
       line("b go back to this plan, Esc back to the report")
     }
-    :confirming(trial, _) => {
+    :go_back_question(trial, _) => {
       ui.label(
         "Go back to trial {trial + 1}? Today's plan is no trial's, and would be lost.",
         style: theme.warning,
       )
       line("b go back, Esc cancel")
     }
-    :locating(_, _) => line("o overlap, d distance, Esc back to the report")
+    :slow_call_map(_, _) => line("o overlap, d distance, Esc back to the report")
     :help => line("Esc back")
     :quitting => {
       question = if state.has_unsaved_work() {

@@ -1,7 +1,7 @@
 // What each key does. A terminal sends an arrow as Esc, [ or O, and a capital, so those do nothing.
 import extra/term_ui as ui
 import extra/tui { Key }
-import ../app { App, Entry, Pen, Sheet }
+import ../app { App, Entry, Pen, ReportId }
 import ../fleet
 import ../land { Direction }
 
@@ -34,13 +34,13 @@ pub fn handle(edit state: App) {
     :drawing(pen) => drawing_keys(edit state, pen)
     :carrying(letter, _) => carrying_keys(edit state, letter)
     :adjusting(letter, selected) => settings_keys(edit state, letter, selected)
-    :reading(sheet) => report_keys(edit state, sheet)
-    :locating(sheet, _) => {
-      locating_keys(edit state, sheet)
-      if ui.is_pressed(:escape) or ui.is_pressed(:enter) { state.open_sheet(sheet) }
+    :report(id) => report_keys(edit state, id)
+    :slow_call_map(id, _) => {
+      slow_call_map_keys(edit state, id)
+      if ui.is_pressed(:escape) or ui.is_pressed(:enter) { state.open_report(id) }
     }
-    :reviewing(trial) => plan_keys(edit state, trial)
-    :confirming(trial, page) => {
+    :trial_plan(trial) => trial_plan_keys(edit state, trial)
+    :go_back_question(trial, page) => {
       if is_typed('b') { state.go_back(trial) }
       if ui.is_pressed(:escape) { state.open(page.mode(trial)) }
     }
@@ -80,7 +80,7 @@ fn map_keys(edit state: App) {
   if is_typed('x') { state.close_station() }
   if is_typed('<') { state.change_target(-1) }
   if is_typed('>') { state.change_target(1) }
-  if is_typed('v') { state.open_report() }
+  if is_typed('v') { state.open_yearly_report() }
   if is_typed('t') { state.run_trial() }
   if is_typed('y') { state.finish_year() }
   if is_typed('w') { state.save() }
@@ -130,24 +130,24 @@ fn settings_keys(edit state: App, letter: Char, selected: Entry) {
   }
 }
 
-fn report_keys(edit state: App, sheet: Sheet) {
-  if ui.is_pressed(:up) or ui.is_pressed(:left) { state.turn_page(sheet, -1) }
-  if ui.is_pressed(:down) or ui.is_pressed(:right) { state.turn_page(sheet, 1) }
+fn report_keys(edit state: App, id: ReportId) {
+  if ui.is_pressed(:up) or ui.is_pressed(:left) { state.open_adjacent_report(id, -1) }
+  if ui.is_pressed(:down) or ui.is_pressed(:right) { state.open_adjacent_report(id, 1) }
   if is_typed('t') { state.run_trial() }
   if is_typed('y') { state.finish_year() }
   if is_typed('w') { state.save() }
-  if is_typed('p') { state.review_plan(sheet) }
-  if is_typed('b') { state.ask_to_go_back(sheet, :report) }
+  if is_typed('p') { state.open_trial_plan(id) }
+  if is_typed('b') { state.ask_to_go_back(id, :report) }
   if is_typed('v') or ui.is_pressed(:enter) { state.back_out() }
-  locating_keys(edit state, sheet)
+  slow_call_map_keys(edit state, id)
 }
 
-fn locating_keys(edit state: App, sheet: Sheet) {
-  if is_typed('o') { state.mode = :locating(sheet, :overlap) }
-  if is_typed('d') { state.mode = :locating(sheet, :distance) }
+fn slow_call_map_keys(edit state: App, id: ReportId) {
+  if is_typed('o') { state.mode = :slow_call_map(id, :overlap) }
+  if is_typed('d') { state.mode = :slow_call_map(id, :distance) }
 }
 
-fn plan_keys(edit state: App, trial: Size) {
+fn trial_plan_keys(edit state: App, trial: Size) {
   if is_typed('b') { state.ask_to_go_back(:trial(trial), :plan) }
-  if ui.is_pressed(:escape) or ui.is_pressed(:enter) { state.open_sheet(:trial(trial)) }
+  if ui.is_pressed(:escape) or ui.is_pressed(:enter) { state.open_report(:trial(trial)) }
 }

@@ -1,7 +1,7 @@
 // The yearly report.
 import extra/term_ui as ui
 import extra/tui { Style }
-import ../app { App, Sheet }
+import ../app { App, ReportId }
 import ../calls { CallKind }
 import ../clock
 import ../plan { Plan }
@@ -122,53 +122,48 @@ fn breakdown(year: Report) {
   counts_row("by night", year.by_night)
 }
 
-fn title(sheet: Sheet) -> Text {
-  match sheet {
+fn title(id: ReportId) -> Text {
+  match id {
     :year(at) => "year {at + 1}"
     :trial(at) => "trial {at + 1}"
   }
 }
 
 // The open report and those around it, side by side.
-fn comparison(state: App, open: Sheet) {
+fn comparison(state: App, open: ReportId) {
   ui.label(
     table_row("", ["Target", "On time", "Overlap", "Distance", "Waiting"], comparison_columns),
     style: theme.muted,
   )
-  sheets = state.sheets()
-  position = sheets.find(open) else panic("the open report exists")
-  for sheet in sheets.first_items(max(position + 2, compared_count)).last_items(compared_count) {
-    year = state.report_on(sheet)
+  ids = state.report_ids()
+  position = ids.find(open) else panic("the open report exists")
+  for id in ids.first_items(max(position + 2, compared_count)).last_items(compared_count) {
+    year = state.report_on(id)
     cells: List<Text> = [
-      if state.target_on(sheet) is some(minutes) { "{minutes}" } else { "" },
+      if state.target_on(id) is some(minutes) { "{minutes}" } else { "" },
       share(year.answered.on_time, year.calls),
       year.answered.overlap.with_commas(),
       year.answered.distance.with_commas(),
       year.still_waiting.with_commas(),
     ]
-    ui.label(table_row(title(sheet), cells, comparison_columns), style: Style {
-      reverse: sheet == open,
-    })
+    ui.label(table_row(title(id), cells, comparison_columns), style: Style { reverse: id == open })
   }
 }
 
-pub fn show(state: App, sheet: Sheet) {
-  year = state.report_on(sheet)
-  remark = match sheet {
+pub fn show(state: App, id: ReportId) {
+  year = state.report_on(id)
+  remark = match id {
     :year(at) => if at == state.county.years.size - 1 { " so far" } else { "" }
     :trial(_) => ", which replayed year 1 under your plan"
   }
 
-  ui.label(
-    "Report on {title(sheet)}{remark}: {year.calls.with_commas()} calls",
-    style: theme.heading,
-  )
-  cause_table(year, state.target_on(sheet))
-  unsuited = if sheet is :trial(at) { unsuited_text(state.trials[at].plan) } else { "" }
+  ui.label("Report on {title(id)}{remark}: {year.calls.with_commas()} calls", style: theme.heading)
+  cause_table(year, state.target_on(id))
+  unsuited = if id is :trial(at) { unsuited_text(state.trials[at].plan) } else { "" }
   ui.label(unsuited, style: theme.warning)
   ui.row(gap: table_gap, () => {
     ui.column(() => breakdown(year))
-    ui.column(() => comparison(state, sheet))
+    ui.column(() => comparison(state, id))
   })
 
   ui.label("")
@@ -180,18 +175,18 @@ pub fn show(state: App, sheet: Sheet) {
   }
 }
 
-pub fn show_map(state: App, sheet: Sheet, verdict: Verdict, scale: map.Scale) {
-  year = state.report_on(sheet)
+pub fn show_map(state: App, id: ReportId, verdict: Verdict, scale: map.Scale) {
+  year = state.report_on(id)
   ui.canvas(
     height: :fixed(scale.rows()),
-    (edit frame) => map.draw_counts(edit frame, scale, state.plan_on(sheet), year, verdict),
+    (edit frame) => map.draw_counts(edit frame, scale, state.plan_on(id), year, verdict),
   )
   total = year.answered.of(verdict).with_commas()
   ui.label(
-    "{heading(verdict, state.target_on(sheet))} in {title(sheet)}: {total} in all",
+    "{heading(verdict, state.target_on(id))} in {title(id)}: {total} in all",
     style: theme.verdict_style(verdict),
   )
-  whose = if sheet is :trial(_) { "the trial's" } else { "today's" }
+  whose = if id is :trial(_) { "the trial's" } else { "today's" }
   ui.label("Each number counts one square's. The roads and stations are {whose}.")
   if year.still_waiting > 0 {
     left_out = year.still_waiting.with_noun("waiting call")

@@ -134,7 +134,7 @@ test "the list follows the open report, and stops at either end" {
 test "the list of reports fits with hundreds of trials" {
   var desk = Desk()
   desk.add_trials(List.filled(200, made_up_report()))
-  desk.state.open_sheet(:trial(199))
+  desk.state.open_report(:trial(199))
   shown = desk.press("")
   expect has_words(shown, "trial 200 10 30.0% 101 30") and not shown.contains("…")
 }
@@ -152,7 +152,7 @@ test "the list of reports fits with the largest figures, and with over a thousan
   var desk = Desk()
   last = each(2, 100, 1200)
   desk.add_trials(List.filled(last - 2, Report()) + [all_on_time, all_slow])
-  desk.state.open_sheet(:trial(last - each(1, 2)))
+  desk.state.open_report(:trial(last - each(1, 2)))
   shown = desk.press("")
   expect has_words(shown, "trial {last - 1} 10 100.0% 0 0 0") and not shown.contains("…")
   expect has_words(shown, "trial {last} 10 0.0% 20,000 21,000 22,000")

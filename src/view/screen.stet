@@ -32,10 +32,10 @@ pub fn show(edit state: App, columns: Int, rows: Int) {
 
   header(state)
   match state.mode {
-    :reading(sheet) => report_page.show(state, sheet)
-    :locating(sheet, verdict) => report_page.show_map(state, sheet, verdict, scale)
-    :confirming(trial, :report) => report_page.show(state, :trial(trial))
-    :reviewing(trial) | :confirming(trial, :plan) => plan_page.show(state, trial)
+    :report(id) => report_page.show(state, id)
+    :slow_call_map(id, verdict) => report_page.show_map(state, id, verdict, scale)
+    :go_back_question(trial, :report) => report_page.show(state, :trial(trial))
+    :trial_plan(trial) | :go_back_question(trial, :plan) => plan_page.show(state, trial)
     :help => for line in help_text.lines() { ui.label(line) }
     else => county_view(state, scale, columns)
   }
