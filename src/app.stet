@@ -80,10 +80,9 @@ pub fn App.move_cursor(edit self, direction: Direction) {
   if @mode is :carrying(letter, _) { @carry_station(letter) }
 }
 
-pub fn App.open(edit self, mode: Mode) {
-  @back_out()
-  @mode = mode
-}
+// Every page is opened here. A notice is about the page that it was given on, so it's cleared. The
+// pen, a move and a station's panel aren't pages, but tools on the map.
+fn App.open(edit self, page: Mode) { (@mode, @notice) = (page, none) }
 
 // Returns to the map. A station that was being moved goes back to where it was.
 pub fn App.back_out(edit self) {
@@ -92,7 +91,18 @@ pub fn App.back_out(edit self) {
     @carry_station(letter)
   }
 
-  (@mode, @notice) = (:watching, none)
+  @open(:watching)
+}
+
+// Unlike the other pages, these two can be asked for during a move, so they back out first.
+pub fn App.open_help(edit self) {
+  @back_out()
+  @open(:help)
+}
+
+pub fn App.ask_to_quit(edit self) {
+  @back_out()
+  @open(:quitting)
 }
 
 fn Mode.stops_clock(self) -> Bool {

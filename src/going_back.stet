@@ -4,25 +4,25 @@ part of app
 // The pages of a trial from which the planner can go back to it.
 pub type TrialPage = report | plan
 
-pub fn TrialPage.mode(self, trial: Size) -> Mode {
-  match self {
-    :report => :report(:trial(trial))
-    :plan => :trial_plan(trial)
-  }
-}
-
 // Asks first if today's plan would be lost, unless it's going to be refused anyway.
 pub fn App.ask_to_go_back(edit self, id: ReportId, page: TrialPage) {
   // A plan that no trial has kept is never lost without the question.
   claim identical(@county, old @county) or any kept in @trials { (old @county).has_plan(kept.plan) }
 
-  trial = @trial_on(id) else return
+  trial = @trial_or_notice(id) else return
   today = @county.plan()
   is_refused = @county.fleet.obstacle_to(@trials[trial].plan.fleet) is not none
   if is_refused or @trials.any(each => each.plan == today) {
     @go_back(trial)
   } else {
-    (@mode, @notice) = (:go_back_question(trial, page), none)
+    @open(:go_back_question(trial, page))
+  }
+}
+
+pub fn App.cancel_going_back(edit self, trial: Size, asked_on: TrialPage) {
+  match asked_on {
+    :report => @open_report(:trial(trial))
+    :plan => @open_trial_plan(:trial(trial))
   }
 }
 
@@ -43,5 +43,6 @@ pub fn App.go_back(edit self, trial: Size) {
     return
   }
 
-  (@mode, @notice) = (:watching, :went_back(trial, has_other_target))
+  @open(:watching)
+  @notice = :went_back(trial, has_other_target)
 }

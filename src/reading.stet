@@ -1,4 +1,4 @@
-// Reading the yearly reports, and trying a plan out.
+// Running trials, and reading the reports of years and trials.
 part of app
 
 // One report, by its position among the county's years or the planner's trials.
@@ -16,24 +16,22 @@ pub fn App.report_on(self, id: ReportId) -> read Report {
   }
 }
 
-// The plan that a report's maps show. A year may have had many, so it gets today's.
-pub fn App.plan_on(self, id: ReportId) -> Plan {
+// The plan that a trial ran. A year has none, since it may have had many.
+pub fn App.tried_plan_on(self, id: ReportId) -> read Plan? {
   match id {
-    :year(_) => @county.plan()
+    :year(_) => none
     :trial(at) => @trials[at].plan
   }
 }
 
-// A year has none, since it may have had several.
-pub fn App.target_on(self, id: ReportId) -> Target? {
-  match id {
-    :year(_) => none
-    :trial(at) => @trials[at].plan.target
-  }
+// The plan that a report's maps show, which for a year is today's.
+pub fn App.plan_on(self, id: ReportId) -> Plan {
+  if @tried_plan_on(id) is some(tried) { tried } else { @county.plan() }
 }
 
-// A notice is about the page that it was given on, so it doesn't carry over.
-pub fn App.open_report(edit self, id: ReportId) { (@mode, @notice) = (:report(id), none) }
+pub fn App.target_on(self, id: ReportId) -> Target? { @tried_plan_on(id)?.target }
+
+pub fn App.open_report(edit self, id: ReportId) { @open(:report(id)) }
 
 // Opens the last whole year's report, or the first year's so far.
 pub fn App.open_yearly_report(edit self) { @open_report(:year(max(@county.years.size - 2, 0))) }
@@ -52,13 +50,17 @@ pub fn App.open_adjacent_report(edit self, current: ReportId, steps: Int) {
   @open_report(stepped(@report_ids(), current, steps))
 }
 
-// If the report is a year's, this tells the planner so.
-fn App.trial_on(edit self, id: ReportId) -> Size? {
+pub fn App.open_slow_call_map(edit self, id: ReportId, verdict: Verdict) {
+  @open(:slow_call_map(id, verdict))
+}
+
+// Returns the trial's position. If the report is a year's, this tells the planner so.
+fn App.trial_or_notice(edit self, id: ReportId) -> Size? {
   if id is :trial(at) { return at }
   @notice = :needs_trial
   none
 }
 
 pub fn App.open_trial_plan(edit self, id: ReportId) {
-  @open(:trial_plan(@trial_on(id) else return))
+  @open(:trial_plan(@trial_or_notice(id) else return))
 }

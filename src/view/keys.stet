@@ -42,7 +42,7 @@ pub fn handle(edit state: App) {
     :trial_plan(trial) => trial_plan_keys(edit state, trial)
     :go_back_question(trial, page) => {
       if is_typed('b') { state.go_back(trial) }
-      if ui.is_pressed(:escape) { state.open(page.mode(trial)) }
+      if ui.is_pressed(:escape) { state.cancel_going_back(trial, page) }
     }
   }
 
@@ -51,8 +51,8 @@ pub fn handle(edit state: App) {
   if is_typed('-') { state.change_speed(-1) }
   if is_typed('f') { state.show_next_kind() }
   if ui.is_pressed(:escape) { state.back_out() }
-  if is_typed('?') { state.open(:help) }
-  if is_typed('q') { state.open(:quitting) }
+  if is_typed('?') { state.open_help() }
+  if is_typed('q') { state.ask_to_quit() }
 }
 
 // This takes the keys that term_ui would handle by itself too, such as Ctrl-Z.
@@ -143,8 +143,8 @@ fn report_keys(edit state: App, id: ReportId) {
 }
 
 fn slow_call_map_keys(edit state: App, id: ReportId) {
-  if is_typed('o') { state.mode = :slow_call_map(id, :overlap) }
-  if is_typed('d') { state.mode = :slow_call_map(id, :distance) }
+  if is_typed('o') { state.open_slow_call_map(id, :overlap) }
+  if is_typed('d') { state.open_slow_call_map(id, :distance) }
 }
 
 fn trial_plan_keys(edit state: App, trial: Size) {

@@ -159,7 +159,7 @@ pub fn show(state: App, id: ReportId) {
 
   ui.label("Report on {title(id)}{remark}: {year.calls.with_commas()} calls", style: theme.heading)
   cause_table(year, state.target_on(id))
-  unsuited = if id is :trial(at) { unsuited_text(state.trials[at].plan) } else { "" }
+  unsuited = if state.tried_plan_on(id) is some(tried) { unsuited_text(tried) } else { "" }
   ui.label(unsuited, style: theme.warning)
   ui.row(gap: table_gap, () => {
     ui.column(() => breakdown(year))
