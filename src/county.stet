@@ -66,25 +66,16 @@ pub spec fn County.has_responses_of(self, earlier: County) -> Bool {
   identical(@years, earlier.years) and identical(@recent, earlier.recent)
 }
 
-// Each engine whose call lasts beyond `until` is still on it.
-spec fn keeps_calls(later: Fleet, earlier: Fleet, until: Int) -> Bool {
-  later.engines.size == earlier.engines.size and every at, engine in earlier.engines {
-    if engine.duty is :on_call(job) and until < job.ends {
-      later.engines[at].number == engine.number and later.engines[at].duty == engine.duty
-    }
-  }
-}
-
 pub fn County.advance_to(edit self, until: Seconds) {
   require until >= @now
   claim @now == until and @nobody_waits_needlessly()
-  claim keeps_calls(@fleet, old @fleet, until)
+  claim @fleet.keeps_unfinished_calls_of(old @fleet, until)
 
   // Every call that's made is taken in.
   claim after CallSource.next_by(_, _, _) returned made { County.act(call: made) called }
 
   loop {
-    invariant keeps_calls(@fleet, old @fleet, until)
+    invariant @fleet.keeps_unfinished_calls_of(old @fleet, until)
 
     next_event = min(@fleet.next_change(@now) else until, until)
     call = @source.next_by(next_event, @map)
@@ -97,7 +88,7 @@ pub fn County.advance_to(edit self, until: Seconds) {
 
 // Does what's due in this second.
 fn County.act(edit self, call: Call?) {
-  claim @nobody_waits_needlessly() and keeps_calls(@fleet, old @fleet, old @now)
+  claim @nobody_waits_needlessly() and @fleet.keeps_unfinished_calls_of(old @fleet, old @now)
   claim before Fleet.catch_up(_, by, now) { identical(by, old @roads) and now == old @now }
   claim if call is some(made) { County.receive(call: made) called }
   claim County.assign_engines called
@@ -124,9 +115,9 @@ fn County.receive(edit self, call: Call) {
 
 // Calls come first, and standby moves get the engines that are left.
 fn County.assign_engines(edit self) {
-  claim @nobody_waits_needlessly() and keeps_calls(@fleet, old @fleet, old @now)
+  claim @nobody_waits_needlessly() and @fleet.keeps_unfinished_calls_of(old @fleet, old @now)
   claim Fleet.follow_standby_rules called
-  claim @fleet.has_busy_engines_of(old @fleet) and @fleet.has_plan_of(old @fleet)
+  claim @fleet.keeps_every_call_of(old @fleet) and @fleet.has_plan_of(old @fleet)
   claim if (old self).nobody_waits_needlessly() { @has_responses_of(old self) }
 
   // Engines are sent now, by today's roads, and the report gets the response that was made.
@@ -177,7 +168,7 @@ pub fn County.change_fleet<E>(edit self, change: fn(edit Fleet) fails E) {
 
   // One that's refused changes nothing, and none takes an engine off its call.
   claim if fails { identical(@fleet, old @fleet) }
-  claim @fleet.has_busy_engines_of(old @fleet)
+  claim @fleet.keeps_every_call_of(old @fleet)
 
   change(edit @fleet)
   @assign_engines()
@@ -189,7 +180,7 @@ pub fn County.go_back_to(edit self, wanted: Plan) {
   claim fails == (old @fleet).would_lose_a_call(wanted.fleet)
   claim if fails { identical(self, old self) } else { @has_plan(wanted) }
   claim if (old self).has_plan(wanted) { identical(self, old self) }
-  claim @now == old @now and @seed == old @seed and @fleet.has_busy_engines_of(old @fleet)
+  claim @now == old @now and @seed == old @seed and @fleet.keeps_every_call_of(old @fleet)
 
   // Engines are sent only once the whole plan is back.
   claim before County.assign_engines(changed) { changed.has_plan(wanted) }

@@ -1,5 +1,5 @@
 // The county's stations and engines, and the changes that the planner can make to them.
-part dispatch, restoring, standby
+part comparing, dispatch, restoring, standby
 
 import ./calls { Call, CallKind }
 import ./clock { Seconds }
@@ -64,15 +64,6 @@ pub fn Fleet.at_rest(self) -> Fleet {
   Fleet { ..self, engines: @engines.map(engine => Engine(engine.number, engine.kind, engine.home)) }
 }
 
-// Each engine that was on a call is still on it, wherever it now comes in the list.
-pub spec fn Fleet.has_busy_engines_of(self, before: Fleet) -> Bool {
-  every was in before.engines {
-    if was.duty is :on_call(_) {
-      any engine in @engines { engine.number == was.number and engine.duty == was.duty }
-    }
-  }
-}
-
 pub fn Fleet.letters(self) -> List<Char> { @stations.keys().sorted() }
 
 pub fn Fleet.station(self, letter: Char) -> Station {
@@ -108,7 +99,7 @@ pub fn Fleet.change_station(edit self, letter: Char, station: Station) {
 }
 
 pub fn Fleet.close_station(edit self, letter: Char) {
-  claim @has_calls_of(old self)
+  claim @has_same_calls_as(old self)
 
   if @engines.any(engine => engine.home == letter) { fail Refusal.has_engines }
   @stations.retain((each, _) => each != letter)
@@ -119,7 +110,7 @@ pub fn Fleet.close_station(edit self, letter: Char) {
 
 pub fn Fleet.add_engine(edit self, kind: EngineKind, home: Char) {
   require @stations.has(home)
-  claim @has_busy_engines_of(old self)
+  claim @keeps_every_call_of(old self)
 
   number = engine_numbers.first_where(each => @engines.all(engine => engine.number != each))
     else fail Refusal.too_many_engines
@@ -133,7 +124,7 @@ fn Fleet.position_of(self, number: Int) -> Size {
 
 pub fn Fleet.transfer_engine(edit self, number: Int, home: Char) {
   require @stations.has(home)
-  claim @has_calls_of(old self)
+  claim @has_same_calls_as(old self)
 
   at = @position_of(number)
   if @engines[at].home != home { @engines[at].rehouse(home) }

@@ -37,7 +37,7 @@ fn Fleet.carried_over(self, planned: Engine, stations: Map<Char, Station>) -> En
 pub fn Fleet.restore(edit self, wanted: Fleet) {
   claim fails == (old self).would_lose_a_call(wanted)
   claim if fails { identical(self, old self) } else { @has_plan_of(wanted) }
-  claim @has_busy_engines_of(old self)
+  claim @keeps_every_call_of(old self)
 
   if @obstacle_to(wanted) is some(busy) { fail busy }
   engines = wanted.engines.map(planned => @carried_over(planned, wanted.stations))
@@ -55,15 +55,4 @@ spec fn Fleet.would_recall(self, engine: Engine) -> Bool {
 
 pub spec fn Fleet.would_lose_a_call(self, wanted: Fleet) -> Bool {
   any engine in @engines { wanted.would_recall(engine) }
-}
-
-// The same stations, and the same engines in each, whatever those are doing.
-pub spec fn Fleet.has_plan_of(self, other: Fleet) -> Bool {
-  @stations == other.stations
-    and @engines.size == other.engines.size
-    and every at, engine in other.engines {
-      @engines[at].number == engine.number
-        and @engines[at].kind == engine.kind
-        and @engines[at].home == engine.home
-    }
 }

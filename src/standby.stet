@@ -80,7 +80,9 @@ fn Fleet.cover(edit self, letter: Char, roads: Roads, now: Seconds) -> Bool {
   spec before = old self
   claim result == before.could_cover(letter, now)
   claim if result { @has_guest(letter) } else { identical(self, before) }
-  claim @has_calls_of(before) and @has_plan_of(before) and identical(@stations, before.stations)
+  claim @has_same_calls_as(before)
+    and @has_plan_of(before)
+    and identical(@stations, before.stations)
   claim if before.lends_fairly() { @lends_fairly() }
 
   if not @wants_cover(letter, now) { return false }
@@ -97,7 +99,7 @@ fn Fleet.cover(edit self, letter: Char, roads: Roads, now: Seconds) -> Bool {
 }
 
 pub fn Fleet.follow_standby_rules(edit self, roads: Roads, now: Seconds) {
-  claim @has_calls_of(old self) and @has_plan_of(old self)
+  claim @has_same_calls_as(old self) and @has_plan_of(old self)
 
   // No engine is left away from a station that should keep it, or at one that doesn't need it.
   claim @lends_fairly()
@@ -194,14 +196,5 @@ spec fn Fleet.lends_fairly(self) -> Bool {
         and @stations.get(engine.post)?.cover_delay is not none
         and @is_emptied(engine.post)
     }
-  }
-}
-
-// The same engines are on the same calls, and the rest are free.
-spec fn Fleet.has_calls_of(self, before: Fleet) -> Bool {
-  @engines.size == before.engines.size and every at, engine in before.engines {
-    @engines[at].number == engine.number
-      and @engines[at].kind == engine.kind
-      and if engine.is_free() { @engines[at].is_free() } else { @engines[at].duty == engine.duty }
   }
 }
