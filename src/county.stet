@@ -200,8 +200,8 @@ pub fn County.go_back_to(edit self, wanted: Plan) {
 // Runs today's plan through a first year of its own, and leaves this county alone. Each trial gets
 // the same calls from the same marks, so a difference between two comes from the plan.
 pub fn County.trial(self) -> Report {
-  claim before County.new(map, plan, seed, target) {
-    map == @map and identical(plan, @fleet.at_rest()) and seed == @seed and target == @target
+  claim before County.new(map, fleet, seed, target) {
+    map == @map and identical(fleet, @fleet.at_rest()) and seed == @seed and target == @target
   }
 
   var twin = County(@map, @fleet.at_rest(), @seed, @target)

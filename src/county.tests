@@ -349,7 +349,7 @@ fn County.expect_fleet_of(self, plain: Model) {
   expect @fleet.engines.map(each => (each.number, each.kind, each.home, each.post))
     == plain.trucks.map(each => (each.number, each.kind, each.home, each.post))
   expect @fleet.engines.map(each => (each.is_free(), @fleet.place_of(each, @now)))
-    == plain.trucks.map(each => (each.work is none, plain.place_of(each)))
+    == plain.trucks.map(each => (each.callout is none, plain.place_of(each)))
 }
 
 fn County.expect_answers_of(self, plain: Model) {

@@ -9,7 +9,7 @@ import ./response { Target, Verdict }
 import ./roads { Roads, Trip }
 import ./station { Lending, Station }
 
-pub data Work { alerted: Int, ends: Int, scene: Place }
+pub data Callout { alerted: Int, ends: Int, scene: Place }
 
 // With no trip, it's parked at its post.
 pub data Truck {
@@ -18,7 +18,7 @@ pub data Truck {
   home: Char,
   post: Char,
   trip: Trip? = none,
-  work: Work? = none,
+  callout: Callout? = none,
 }
 
 pub data Pending { call: Call, best_case: Int?, target: Int }
@@ -50,17 +50,17 @@ pub table duties(kind: EngineKind) -> [CallKind; 3] {
 }
 
 // Starts at `now`, with every engine at home and no earlier calls.
-pub fn Model.new(map: Land, plan: Fleet, seed: Int, now: Int) -> Model {
+pub fn Model.new(map: Land, fleet: Fleet, seed: Int, now: Int) -> Model {
   var source = CallSource(seed)
   _ = source.next_by(now, Land())
-  trucks = plan.engines.map(each => Truck {
+  trucks = fleet.engines.map(each => Truck {
     number: each.number,
     kind: each.kind,
     home: each.home,
     post: each.home,
   })
 
-  Model { now, map, source, stations: plan.stations, trucks }
+  Model { now, map, source, stations: fleet.stations, trucks }
 }
 
 fn Model.station(self, letter: Char) -> Station { @stations.get(letter) else panic("it's open") }
@@ -97,7 +97,7 @@ fn Model.first_to(self, place: Place, is_eligible: fn(Truck) -> Bool) -> Int? {
 }
 
 fn Model.engine_for(self, kind: CallKind, place: Place) -> Int? {
-  @first_to(place, truck => truck.work is none and duties(truck.kind).has(kind))
+  @first_to(place, truck => truck.callout is none and duties(truck.kind).has(kind))
 }
 
 // The response that a call would get now.
@@ -106,7 +106,7 @@ pub fn Model.response(self, kind: CallKind, place: Place) -> Int? {
 }
 
 pub fn Model.best_case(self, kind: CallKind, place: Place) -> Int? {
-  trucks = @trucks.map(truck => Truck { ..truck, post: truck.home, trip: none, work: none })
+  trucks = @trucks.map(truck => Truck { ..truck, post: truck.home, trip: none, callout: none })
   Model { ..self, trucks }.response(kind, place)
 }
 
@@ -132,13 +132,13 @@ fn Model.answer(edit self, pending: Pending) -> Bool {
     verdict,
   })
 
-  work = Work { alerted: @now, ends: trip.arrives + call.work, scene: call.place }
-  @trucks[at] = Truck { ..@trucks[at], post: @trucks[at].home, trip, work }
+  callout = Callout { alerted: @now, ends: trip.arrives + call.work, scene: call.place }
+  @trucks[at] = Truck { ..@trucks[at], post: @trucks[at].home, trip, callout }
   true
 }
 
 fn Model.send_to_station(edit self, at: Int, post: Char, trip: Trip) {
-  @trucks[at] = Truck { ..@trucks[at], post, trip, work: none }
+  @trucks[at] = Truck { ..@trucks[at], post, trip, callout: none }
   if trip.arrives == @now { @trucks[at].trip = none }
 }
 
@@ -149,14 +149,16 @@ fn Model.shift(edit self, at: Int, post: Char) {
 // Whether a call has left the station empty, and it's one that asks for cover.
 fn Model.needs_cover(self, letter: Char) -> Bool {
   @station(letter).cover_delay is not none
-    and @trucks.any(truck => truck.home == letter and truck.work is not none)
-    and @trucks.all(truck => truck.home != letter or truck.work is not none or truck.post != letter)
+    and @trucks.any(truck => truck.home == letter and truck.callout is not none)
+    and @trucks.all(
+      truck => truck.home != letter or truck.callout is not none or truck.post != letter
+    )
 }
 
 fn Model.is_owed_an_engine(self, letter: Char) -> Bool {
   delay = @station(letter).cover_delay else return false
-  @needs_cover(letter) and @trucks.all(truck => match truck.work {
-    some(work) => truck.home != letter or @now - work.alerted >= delay
+  @needs_cover(letter) and @trucks.all(truck => match truck.callout {
+    some(callout) => truck.home != letter or @now - callout.alerted >= delay
     none => truck.post != letter
   })
 }
@@ -212,9 +214,9 @@ pub fn Model.advance_to(edit self, until: Int) {
   while @now < until {
     @now += 1
     for at, truck in copy @trucks {
-      if truck.work is some(work) {
-        if work.ends > @now { continue }
-        @send_to_station(at, truck.home, @route(work.scene, @station(truck.home).place, @now))
+      if truck.callout is some(callout) {
+        if callout.ends > @now { continue }
+        @send_to_station(at, truck.home, @route(callout.scene, @station(truck.home).place, @now))
       } else if truck.trip?.arrives == @now {
         @trucks[at].trip = none
       }
@@ -258,7 +260,7 @@ fn Model.has_station_at(self, place: Place) -> Bool {
 
 fn Truck.rehouse(edit self, home: Char) {
   (@home, @post) = (home, home)
-  if @work is none { @trip = none }
+  if @callout is none { @trip = none }
 }
 
 // Returns false if the change is refused. One that names no station does nothing.
@@ -297,7 +299,7 @@ fn Model.apply(edit self, change: Change) -> Bool {
     }
     :retire(engine) => {
       at = @trucks.find_where(truck => truck.number == engine + 1) else return false
-      if @trucks[at].work is not none { return false }
+      if @trucks[at].callout is not none { return false }
       @trucks.remove(at)
     }
     :draw(place, ground) => @map.square(place).ground = ground
@@ -320,7 +322,7 @@ fn is_same_engine(one: Truck, other: Truck) -> Bool {
 // Goes back to the plan that the model had earlier. If it's refused, returns the engine to name.
 pub fn Model.go_back_to(edit self, earlier: Model) -> Int? {
   retiring = @trucks.filter(truck => not earlier.trucks.any(was => is_same_engine(truck, was)))
-  busy = retiring.filter(truck => truck.work is not none).map(truck => truck.number)
+  busy = retiring.filter(truck => truck.callout is not none).map(truck => truck.number)
   if not busy.is_empty() { return busy.min() }
 
   @trucks.retain(truck => not retiring.has(truck))

@@ -36,8 +36,9 @@ fn Fleet.wants_cover(self, letter: Char, now: Seconds) -> Bool {
   @cover_due(letter) is some(due) and due <= now
 }
 
-// Whether the rule of the engine's own station lets it be away on standby.
-fn Fleet.may_lend(self, engine: Engine) -> Bool {
+// Whether the rule of the engine's own station lets it be away on standby now. Under "if one
+// stays", another of the station's own has to be parked there.
+fn Fleet.may_lend_now(self, engine: Engine) -> Bool {
   claim result == @can_spare(engine)
 
   match @station(engine.home).lending {
@@ -72,7 +73,7 @@ fn Fleet.shift(edit self, at: Size, post: Char, roads: Roads, now: Seconds) {
 
 // The delay plays no part here, so a guest stays while the station's own go from call to call.
 fn Fleet.should_go_home(self, engine: Engine) -> Bool {
-  engine.is_on_standby() and (@cover_due(engine.post) is none or not @may_lend(engine))
+  engine.is_on_standby() and (@cover_due(engine.post) is none or not @may_lend_now(engine))
 }
 
 // If the station is owed an engine, sends the quickest that's idle at home, and returns true.
@@ -92,7 +93,7 @@ fn Fleet.cover(edit self, letter: Char, roads: Roads, now: Seconds) -> Bool {
   chosen = @quickest(
     drives,
     now,
-    engine => engine.duty is :parked and not engine.is_on_standby() and @may_lend(engine),
+    engine => engine.duty is :parked and not engine.is_on_standby() and @may_lend_now(engine),
   )
   @shift(chosen else return false, letter, roads, now)
   true
@@ -143,6 +144,8 @@ pub fn Fleet.futility_of_asking(self, letter: Char) -> Futility? {
   if has_lender { none } else { :no_lender }
 }
 
+// Whether its station's rule would let the engine go if every engine were at home, for the warning
+// above. Unlike may_lend_now, it doesn't ask what the engine that would stay is doing.
 fn Fleet.could_ever_lend(self, engine: Engine) -> Bool {
   match @station(engine.home).lending {
     :keeps_all => false

@@ -113,10 +113,10 @@ pub fn busy_desk(seed: Int, minutes: u8) -> Desk {
   desk.state.county = sample.start(seed)
   edit county = desk.state.county
   for place in land.places[..200] { county.set_zone(place, :downtown) }
-  county.change_fleet((edit plan) => plan.retire_engine(2))
+  county.change_fleet((edit fleet) => fleet.retire_engine(2))
   for letter in county.fleet.letters() {
     asking = Station { ..county.fleet.station(letter), cover_delay: 0, lending: :keeps_none }
-    county.change_fleet((edit plan) => plan.change_station(letter, asking))
+    county.change_fleet((edit fleet) => fleet.change_station(letter, asking))
   }
 
   county.advance_to(5 * minutes * clock.minute)

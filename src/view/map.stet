@@ -154,14 +154,14 @@ pub fn draw(edit frame: Frame, scale: Scale, state: App, cover: Coverage) {
 }
 
 // Writes on each square how many of a report's calls from there had this verdict.
-pub fn draw_counts(edit frame: Frame, scale: Scale, shown: Plan, year: Report, verdict: Verdict) {
+pub fn draw_counts(edit frame: Frame, scale: Scale, shown: Plan, report: Report, verdict: Verdict) {
   for place in land.places {
     draw_square(edit frame, scale, shown.map, place, :too_far, has_cursor: false)
     if shown.fleet.letter_at(place) is some(letter) {
       scale.put(edit frame, place, 0, "{letter}", theme.station)
     }
 
-    count = year.at(place).of(verdict)
+    count = report.at(place).of(verdict)
     if count == 0 { continue }
     text = if "{count}".size > scale.width { "++" } else { "{count}" }
 

@@ -43,8 +43,8 @@ test "year 1 counts only the site where a station ends up, as a trial does" {
   expect has_words(desk.wait(3s), "Year 1, day 1 00:00 night paused")
   expect has_words(desk.press(ending), "Year 1, day 1 00:00 night 2 days/s")
   desk.press(key.end_year + key.run_trial)
-  for year in [desk.state.county.years[0], desk.state.trials[0].report] {
-    expect (year.answered.on_time, year.answered.overlap, year.answered.distance) == counts
+  for report in [desk.state.county.years[0], desk.state.trials[0].report] {
+    expect (report.answered.on_time, report.answered.overlap, report.answered.distance) == counts
   }
 }
 
@@ -94,7 +94,7 @@ test "wherever a station is carried, only the site where it's put down changes t
 
   if ending is :put_down {
     moved = Station { ..expected.fleet.station(letter), place: desk.state.cursor }
-    expected.change_fleet((edit plan) => plan.change_station(letter, moved)) catch _ { return }
+    expected.change_fleet((edit fleet) => fleet.change_station(letter, moved)) catch _ { return }
   }
 
   desk.press(match ending {

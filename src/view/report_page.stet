@@ -1,4 +1,4 @@
-// The yearly report.
+// A year's or a trial's report, with the list of reports beside it, and the maps of its slow calls.
 import extra/term_ui as ui
 import extra/tui { Style }
 import ../app { App, ReportId }
@@ -58,16 +58,16 @@ fn average_text(total: Size, count: Size) -> Text {
   if average < 10 * clock.hour { clock.span_text(average) } else { "{average / clock.hour} h" }
 }
 
-fn cause_table(year: Report, target: Target?) {
+fn cause_table(report: Report, target: Target?) {
   ui.label(
     table_row("", ["Calls", "Share", "Wait", "Turnout", "Drive"], cause_columns)
       + "  (average times)",
     style: theme.muted,
   )
-  slow = year.answered.overlap + year.answered.distance
+  slow = report.answered.overlap + report.answered.distance
   for verdict in Verdict.all {
-    (count, totals) = (year.answered.of(verdict), year.time_totals(verdict))
-    var cells: List<Text> = [count.with_commas(), share(count, year.calls)]
+    (count, totals) = (report.answered.of(verdict), report.time_totals(verdict))
+    var cells: List<Text> = [count.with_commas(), share(count, report.calls)]
     for total in [totals.waiting, totals.turnout, totals.driving] {
       cells.push(average_text(total, count))
     }
@@ -82,7 +82,7 @@ fn cause_table(year: Report, target: Target?) {
   ui.label(
     table_row(
       "Still waiting",
-      [year.still_waiting.with_commas(), share(year.still_waiting, year.calls)],
+      [report.still_waiting.with_commas(), share(report.still_waiting, report.calls)],
       cause_columns,
     )
   )
@@ -111,15 +111,15 @@ fn counts_row(label: Str, counts: Counts) {
   ui.label(table_row(label, cells, breakdown_columns))
 }
 
-fn breakdown(year: Report) {
+fn breakdown(report: Report) {
   ui.label(
     table_row("", ["Answered", "Overlap", "Distance"], breakdown_columns),
     style: theme.muted,
   )
-  for kind in CallKind.all { counts_row(kind.title, year.of_kind(kind)) }
+  for kind in CallKind.all { counts_row(kind.title, report.of_kind(kind)) }
   ui.label("")
-  counts_row("by day", year.by_day)
-  counts_row("by night", year.by_night)
+  counts_row("by day", report.by_day)
+  counts_row("by night", report.by_night)
 }
 
 fn title(id: ReportId) -> Text {
@@ -138,31 +138,34 @@ fn comparison(state: App, open: ReportId) {
   ids = state.report_ids()
   position = ids.find(open) else panic("the open report exists")
   for id in ids.first_items(max(position + 2, compared_count)).last_items(compared_count) {
-    year = state.report_on(id)
+    report = state.report_on(id)
     cells: List<Text> = [
       if state.target_on(id) is some(minutes) { "{minutes}" } else { "" },
-      share(year.answered.on_time, year.calls),
-      year.answered.overlap.with_commas(),
-      year.answered.distance.with_commas(),
-      year.still_waiting.with_commas(),
+      share(report.answered.on_time, report.calls),
+      report.answered.overlap.with_commas(),
+      report.answered.distance.with_commas(),
+      report.still_waiting.with_commas(),
     ]
     ui.label(table_row(title(id), cells, comparison_columns), style: Style { reverse: id == open })
   }
 }
 
 pub fn show(state: App, id: ReportId) {
-  year = state.report_on(id)
+  report = state.report_on(id)
   remark = match id {
     :year(at) => if at == state.county.years.size - 1 { " so far" } else { "" }
     :trial(_) => ", which replayed year 1 under your plan"
   }
 
-  ui.label("Report on {title(id)}{remark}: {year.calls.with_commas()} calls", style: theme.heading)
-  cause_table(year, state.target_on(id))
+  ui.label(
+    "Report on {title(id)}{remark}: {report.calls.with_commas()} calls",
+    style: theme.heading,
+  )
+  cause_table(report, state.target_on(id))
   unsuited = if state.tried_plan_on(id) is some(tried) { unsuited_text(tried) } else { "" }
   ui.label(unsuited, style: theme.warning)
   ui.row(gap: table_gap, () => {
-    ui.column(() => breakdown(year))
+    ui.column(() => breakdown(report))
     ui.column(() => comparison(state, id))
   })
 
@@ -176,20 +179,20 @@ pub fn show(state: App, id: ReportId) {
 }
 
 pub fn show_map(state: App, id: ReportId, verdict: Verdict, scale: map.Scale) {
-  year = state.report_on(id)
+  report = state.report_on(id)
   ui.canvas(
     height: :fixed(scale.rows()),
-    (edit frame) => map.draw_counts(edit frame, scale, state.plan_on(id), year, verdict),
+    (edit frame) => map.draw_counts(edit frame, scale, state.plan_on(id), report, verdict),
   )
-  total = year.answered.of(verdict).with_commas()
+  total = report.answered.of(verdict).with_commas()
   ui.label(
     "{heading(verdict, state.target_on(id))} in {title(id)}: {total} in all",
     style: theme.verdict_style(verdict),
   )
   whose = if id is :trial(_) { "the trial's" } else { "today's" }
   ui.label("Each number counts one square's. The roads and stations are {whose}.")
-  if year.still_waiting > 0 {
-    left_out = year.still_waiting.with_noun("waiting call")
+  if report.still_waiting > 0 {
+    left_out = report.still_waiting.with_noun("waiting call")
     ui.label("This map leaves out {left_out}.", style: theme.warning)
   }
 }

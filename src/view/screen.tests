@@ -74,7 +74,7 @@ test "nothing is cut off, however long calls wait and engines take" {
 
   desk.state.county = County(drawn, built, 1)
   desk.pass(wait)
-  desk.state.county.change_fleet((edit plan) => plan.add_engine(:pumper, 'A'))
+  desk.state.county.change_fleet((edit fleet) => fleet.add_engine(:pumper, 'A'))
 
   for seconds in [0, 30 * clock.day] {
     expect not desk.pass(seconds).contains("…")

@@ -53,7 +53,7 @@ test "a call that's waiting keeps the target that it was made under" {
   var desk = Desk()
   desk.press(key.pause + key.raise_target.repeat(10))
   for number in 1..=5 {
-    desk.state.county.change_fleet((edit plan) => plan.retire_engine(number))
+    desk.state.county.change_fleet((edit fleet) => fleet.retire_engine(number))
   }
 
   expect desk.pass(2 * clock.hour + 34 * clock.minute).contains("1 waiting: medical")

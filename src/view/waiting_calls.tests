@@ -70,7 +70,7 @@ test "a trial's report names each kind of call that no engine of its plan suits"
   )
   var desk = Desk()
   for digit in retired.bytes {
-    desk.state.county.change_fleet((edit plan) => plan.retire_engine(digit - '0'))
+    desk.state.county.change_fleet((edit fleet) => fleet.retire_engine(digit - '0'))
   }
 
   desk.add_trials([Report()])
@@ -100,7 +100,7 @@ test "the list and the maps account for every call, whichever engines there are"
   desk.state.county = sample.start(seed)
   for at, is_retired in retired {
     if is_retired {
-      desk.state.county.change_fleet((edit plan) => plan.retire_engine(at + 1))
+      desk.state.county.change_fleet((edit fleet) => fleet.retire_engine(at + 1))
     }
   }
 
